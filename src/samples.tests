@@ -1,0 +1,52 @@
+// A short way to write marked text in tests. In "a <P>b</> <0>c</>", b is panel only, and c is for
+// the bidder whose id is 0.
+import ./audience { Audience, BidderId }
+import ./cells { Cell, marked }
+import ./report { Report }
+
+pub const acme = BidderId(0)
+pub const birch = BidderId(1)
+
+pub fn parse(markup: Str) -> List<Cell> {
+  var parsed = List<Cell>()
+  for part in markup.split('<') {
+    (tag, some(text)) = part.cut('>') else {
+      parsed.append(marked(part, :public))
+      continue
+    }
+
+    audience: Audience = match tag {
+      "/" => :public
+      "P" => :panel
+      else => :bidder(BidderId(u32(tag.to_int() else panic("a tag is /, P or a number"))))
+    }
+
+    parsed.append(marked(text, audience))
+  }
+
+  parsed
+}
+
+pub fn markup_of(text: [Cell]) -> Text {
+  var markup = "", current = Audience.public
+  for cell in text {
+    if cell.audience != current {
+      markup.add(match cell.audience {
+        :public => "</>"
+        :panel => "<P>"
+        :bidder(id) => "<{u32(id)}>"
+      })
+    }
+
+    current = cell.audience
+    markup.push_char(cell.char)
+  }
+
+  if current is :public { markup } else { markup + "</>" }
+}
+
+pub fn sample(markup: Str) -> Report {
+  var made = Report.new()
+  made.write(cells.Span.at(0), parse(markup))
+  made
+}
