@@ -1,0 +1,161 @@
+// What a reader gets of the report. The preview and the exported copies both come from here.
+import ./audience { Reader }
+import ./cells { Cell }
+
+// Stands in for hidden text of any length. It has no letters, so it can't spell a listed term.
+pub const bar = "████████"
+
+// A blackout holds nothing, so nothing of what it hides can be drawn from it.
+pub type Piece = shown(Char) | blackout
+
+// `sources` has the position in the report of each piece, so that a preview can keep its place.
+pub data Redacted { pieces: List<Piece>, sources: List<Size> }
+
+fn Piece.is_space(self) -> Bool { self is :shown(char) and char.is_space() }
+
+// Hidden passages with only white space between them become one blackout. Otherwise, a reader could
+// count the words or the paragraphs that were hidden one at a time.
+pub fn redact(cells: [Cell], reader: Reader) -> Redacted {
+  claim result.pieces == redacted(cells, reader)
+  claim result.sources.size == result.pieces.size
+
+  var pieces = List<Piece>(), sources = List<Size>()
+  for at, cell in cells {
+    invariant pieces == redacted(cells[..at], reader) and sources.size == pieces.size
+
+    if reader.can_read(cell.audience) {
+      pieces.push(:shown(cell.char))
+      sources.push(at)
+    } else if open_blackout(pieces) is some(last) {
+      pieces.truncate(last + 1)
+      sources.truncate(last + 1)
+    } else {
+      pieces.push(:blackout)
+      sources.push(at)
+    }
+  }
+
+  Redacted { pieces, sources }
+}
+
+// Returns the position of a blackout that only white space follows.
+fn open_blackout(pieces: [Piece]) -> Size? {
+  claim if result is some(last) {
+    trimmed(pieces) == pieces[..last + 1] and pieces[last] is :blackout
+  } else {
+    not ends_in_blackout(trimmed(pieces))
+  }
+
+  var end = pieces.size
+  while end > 0 and pieces[end - 1].is_space() {
+    invariant end <= pieces.size and trimmed(pieces[..end]) == trimmed(pieces)
+
+    end -= 1
+  }
+
+  if end > 0 and pieces[end - 1] is :blackout { end - 1 } else { none }
+}
+
+pub fn Piece.text(self) -> Text {
+  match self {
+    :shown(char) => "{char}"
+    :blackout => bar
+  }
+}
+
+pub fn text_of(pieces: [Piece]) -> Text { pieces.map(piece => piece.text()).join("") }
+
+// The whole of a reader's copy.
+pub fn copy_text(cells: [Cell], reader: Reader) -> Text { text_of(redact(cells, reader).pieces) }
+
+// The rest of this file says what a copy can and can't reveal.
+
+spec fn redacted(cells: [Cell], reader: Reader) -> [Piece] {
+  last = cells.last() else return []
+  before = redacted(cells[..cells.size - 1], reader)
+  if reader.can_read(last.audience) { before + [:shown(last.char)] } else { closed(before) }
+}
+
+spec fn closed(pieces: [Piece]) -> [Piece] {
+  claim ends_in_blackout(result)
+
+  if ends_in_blackout(trimmed(pieces)) { trimmed(pieces) } else { pieces + [:blackout] }
+}
+
+spec fn trimmed(pieces: [Piece]) -> [Piece] {
+  if pieces.last() is some(:shown(char)) and char.is_space() {
+    trimmed(pieces[..pieces.size - 1])
+  } else {
+    pieces
+  }
+}
+
+spec fn ends_in_blackout(pieces: [Piece]) -> Bool { pieces.last() is some(:blackout) }
+
+spec fn is_hidden(passage: [Cell], reader: Reader) -> Bool {
+  passage.size > 0 and every cell in passage { not reader.can_read(cell.audience) }
+}
+
+// Swap a hidden passage for any other, of any length and with any marks that hide it, and the
+// reader's copy is the same. So the copy says nothing about the passage, except that it's there.
+pub proof fn hidden_text_leaves_no_trace(
+  first: [Cell],
+  second: [Cell],
+  reader: Reader,
+  before: [Cell],
+  one: [Cell],
+  other: [Cell],
+  after: [Cell],
+) {
+  require first == before + one + after and second == before + other + after
+  require is_hidden(one, reader) and is_hidden(other, reader)
+  claim copy_text(first, reader) == copy_text(second, reader)
+
+  hiding_closes(before, one, reader)
+  hiding_closes(before, other, reader)
+  same_from_here(before + one, before + other, after, reader)
+}
+
+proof fn hiding_closes(before: [Cell], passage: [Cell], reader: Reader) {
+  require is_hidden(passage, reader)
+  claim redacted(before + passage, reader) == closed(redacted(before, reader))
+
+  if passage.size > 1 { hiding_closes(before, passage[..passage.size - 1], reader) }
+}
+
+proof fn same_from_here(first: [Cell], second: [Cell], after: [Cell], reader: Reader) {
+  require redacted(first, reader) == redacted(second, reader)
+  claim redacted(first + after, reader) == redacted(second + after, reader)
+
+  if after.size > 0 {
+    same_from_here(first, second, after[..after.size - 1], reader)
+  }
+}
+
+// Leaving white space aside, a reader is shown exactly the characters that they may read, in order.
+pub proof fn nothing_readable_is_lost(cells: [Cell], reader: Reader) {
+  claim printed(redacted(cells, reader)) == readable(cells, reader)
+
+  if cells.size > 0 {
+    nothing_readable_is_lost(cells[..cells.size - 1], reader)
+    trimming_drops_only_space(redacted(cells[..cells.size - 1], reader))
+  }
+}
+
+spec fn printed(pieces: [Piece]) -> [Char] {
+  last = pieces.last() else return []
+  before = printed(pieces[..pieces.size - 1])
+  if last is :shown(char) and not char.is_space() { before + [char] } else { before }
+}
+
+spec fn readable(cells: [Cell], reader: Reader) -> [Char] {
+  cells
+    .filter(cell => reader.can_read(cell.audience) and not cell.char.is_space())
+    .map(cell => cell.char)
+}
+
+proof fn trimming_drops_only_space(pieces: [Piece]) {
+  claim printed(trimmed(pieces)) == printed(pieces)
+
+  if pieces.size > 0 { trimming_drops_only_space(pieces[..pieces.size - 1]) }
+}
