@@ -27,8 +27,16 @@ pub fn strictest(cells: [Cell]) -> Audience {
     reader.can_read(result) == every cell in cells { reader.can_read(cell.audience) }
   }
 
+  claim if result is :bidder(_) {
+    any cell in cells { cell.audience == result }
+  }
+
   var audience = Audience.public
   for at, cell in cells {
+    invariant if audience is :bidder(_) {
+      any i in 0..at { cells[i].audience == audience }
+    }
+
     invariant every reader: Reader {
       reader.can_read(audience) == every i in 0..at { reader.can_read(cells[i].audience) }
     }

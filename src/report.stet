@@ -1,16 +1,46 @@
 // The report, and every way in which it can change.
-import ./audience { Audience, Reader, stricter }
+import ./audience { Audience, BidderId, Reader, stricter }
 import ./cells { Cell, Span, typing_audience }
+import ./terms { Term }
 
-pub type Report { pub readonly cells: List<Cell> = [] }
+// `terms` are the firm's other names, and its confidential figures.
+pub data Bidder { id: BidderId, name: Term, terms: List<Term> }
+
+// A firm's name counts as a listed term too.
+pub fn Bidder.listed(self) -> List<Term> { [@name] + @terms }
+
+pub table Refusal | message: Str {
+  no_letters      | "That needs at least one letter or digit."
+  name_taken      | "Another bidder has that name."
+  already_listed  | "That's already listed for this bidder."
+}
+
+pub type Report {
+  pub readonly cells: List<Cell> = [],
+  pub readonly bidders: List<Bidder> = [],
+  next_id: u32 = 0,
+}
+  // No mark is left over from a bidder who's gone, for a later bidder to inherit.
+  claim every cell in @cells { is_known(@bidders, cell.audience) }
+  claim every bidder in @bidders { u32(bidder.id) < @next_id }
 
 pub fn Report.new() -> Report { Report {} }
+
+pub fn is_known(bidders: [Bidder], audience: Audience) -> Bool {
+  if audience is :bidder(id) { bidders.any(bidder => bidder.id == id) } else { true }
+}
+
+pub fn Report.bidder(self, id: BidderId) -> read Bidder {
+  @bidders.first_where(bidder => bidder.id == id) else panic("an id in use is a bidder's")
+}
 
 // Puts typed or pasted text in place of `span`. The text keeps any restriction that it came with,
 // and takes on that of its new place. `choice` is what the author has asked to type for, if
 // anything.
 pub fn Report.write(edit self, span: Span, incoming: [Cell], choice: Audience? = none) {
   require span.end <= @cells.size
+  require incoming.all(cell => is_known(@bidders, cell.audience))
+  require if choice is some(chosen) { is_known(@bidders, chosen) }
   spec before = old @cells
   spec end = span.start + incoming.size
 
@@ -53,11 +83,81 @@ pub fn Report.write(edit self, span: Span, incoming: [Cell], choice: Audience? =
 
 // Gives all of `span` this audience, whether that's wider or narrower than before.
 pub fn Report.mark(edit self, span: Span, audience: Audience) {
-  require span.end <= @cells.size
+  require span.end <= @cells.size and is_known(@bidders, audience)
   claim @cells.size == old @cells.size
   claim every i, cell in old @cells {
     @cells[i] == if span.start <= i < span.end { Cell { ..cell, audience } } else { cell }
   }
 
   for at in span.start..span.end { @cells[at].audience = audience }
+}
+
+pub fn Report.add_bidder(edit self, typed_name: Str) -> BidderId {
+  claim @cells == old @cells
+
+  // A new bidder starts with only the public text.
+  claim if succeeds {
+    every cell in @cells {
+      Reader.bidder(result).can_read(cell.audience) == (cell.audience is :public)
+    }
+  }
+
+  name = Term.of(typed_name) else fail Refusal.no_letters
+  if @bidders.any(other => other.name.key == name.key) { fail Refusal.name_taken }
+  id = BidderId(@next_id)
+  @next_id += 1
+  @bidders.push(Bidder { id, name, terms: [] })
+  id
+}
+
+// The old name stays on the firm's list, since the text may still use it.
+pub fn Report.rename_bidder(edit self, index: Size, typed_name: Str) {
+  require index < @bidders.size
+  claim @cells == old @cells
+
+  name = Term.of(typed_name) else fail Refusal.no_letters
+  id = @bidders[index].id
+  if @bidders.any(other => other.id != id and other.name.key == name.key) {
+    fail Refusal.name_taken
+  }
+
+  terms = @bidders[index].listed().filter(term => term.key != name.key)
+  @bidders[index] = Bidder { id, name, terms }
+}
+
+// What was marked for this bidder becomes panel only.
+pub fn Report.remove_bidder(edit self, index: Size) {
+  require index < @bidders.size
+  spec gone = Reader.bidder((old @bidders)[index].id)
+
+  // Every other reader can read just what they could before.
+  claim @cells.size == old @cells.size
+  claim every i, cell in old @cells {
+    @cells[i].char == cell.char and every reader: Reader {
+      reader == gone or reader.can_read(@cells[i].audience) == reader.can_read(cell.audience)
+    }
+  }
+
+  id = @bidders[index].id
+  @cells = @cells.map(cell => {
+    if cell.audience == :bidder(id) { Cell { ..cell, audience: :panel } } else { cell }
+  })
+
+  @bidders.retain(bidder => bidder.id != id)
+}
+
+pub fn Report.add_term(edit self, index: Size, typed: Str) {
+  require index < @bidders.size
+  claim @cells == old @cells
+
+  term = Term.of(typed) else fail Refusal.no_letters
+  if @bidders[index].listed().any(other => other.key == term.key) { fail Refusal.already_listed }
+  @bidders[index].terms.push(term)
+}
+
+pub fn Report.remove_term(edit self, index: Size, term_index: Size) {
+  require index < @bidders.size and term_index < @bidders[index].terms.size
+  claim @cells == old @cells
+
+  @bidders[index].terms.remove(term_index)
 }

@@ -39,3 +39,39 @@ test "marking changes only the span" {
   report.mark(Span { start: 1, end: 3 }, :bidder(acme))
   expect markup_of(report.cells) == "a<0>bc<P>d</>e"
 }
+
+fn listed_for(report: Report, id: BidderId) -> List<Text> {
+  report.bidder(id).listed().map(term => term.text)
+}
+
+test "two bidders can't have names that read the same" {
+  var report = sample("")
+  expect report.add_bidder(" ACME. ") fails :name_taken
+  expect report.rename_bidder(1, "acme") fails :name_taken
+  expect report.add_bidder("  ") fails :no_letters
+  expect report.bidders.map(bidder => bidder.name.text) == ["Acme", "Birch"]
+}
+
+test "a term is listed once, and can be removed" {
+  var report = sample("")
+  expect report.add_term(0, each("1250000", "acme")) fails :already_listed
+  report.add_term(0, " Apex ")
+  report.remove_term(0, 0)
+  expect listed_for(report, acme) == ["Acme", "Apex"]
+}
+
+test "a renamed bidder keeps its passages, and its old name stays listed" {
+  var report = sample("<0>a")
+  report.rename_bidder(0, "Apex")
+  expect listed_for(report, acme) == ["Apex", "Acme", "£1,250,000"]
+  report.rename_bidder(0, "ACME")
+  expect listed_for(report, acme) == ["ACME", "Apex", "£1,250,000"]
+  expect markup_of(report.cells) == "<0>a</>"
+}
+
+test "a removed bidder's passages go to the panel, and not to the next bidder" {
+  var report = sample("a<0>b<1>c")
+  report.remove_bidder(1)
+  expect report.add_bidder("Birch") != birch
+  expect markup_of(report.cells) == "a<0>b<P>c</>"
+}

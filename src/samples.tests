@@ -45,8 +45,13 @@ pub fn markup_of(text: [Cell]) -> Text {
   if current is :public { markup } else { markup + "</>" }
 }
 
+// Returns a report with this text, on bids from Acme and Birch.
 pub fn sample(markup: Str) -> Report {
   var made = Report.new()
+  _ = made.add_bidder("Acme")
+  made.add_term(0, "£1,250,000")
+  _ = made.add_bidder("Birch")
+  made.add_term(1, "Project Oak")
   made.write(cells.Span.at(0), parse(markup))
   made
 }
