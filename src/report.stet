@@ -1,6 +1,8 @@
 // The report, and every way in which it can change.
+import unicode
 import ./audience { Audience, BidderId, Reader, stricter }
 import ./cells { Cell, Span, typing_audience }
+import ./exposure { Exceptions, Exposure, after_edit }
 import ./terms { Term }
 
 // `terms` are the firm's other names, and its confidential figures.
@@ -13,11 +15,13 @@ pub table Refusal | message: Str {
   no_letters      | "That needs at least one letter or digit."
   name_taken      | "Another bidder has that name."
   already_listed  | "That's already listed for this bidder."
+  no_reason       | "An exception needs a reason."
 }
 
 pub type Report {
   pub readonly cells: List<Cell> = [],
   pub readonly bidders: List<Bidder> = [],
+  pub readonly exceptions: Exceptions = Map(),
   next_id: u32 = 0,
 }
   // No mark is left over from a bidder who's gone, for a later bidder to inherit.
@@ -79,6 +83,7 @@ pub fn Report.write(edit self, span: Span, incoming: [Cell], choice: Audience? =
   place = typing_audience(@cells, span, choice)
   written = incoming.map(cell => Cell { ..cell, audience: stricter(cell.audience, place) })
   @cells.replace_range(span.start, span.end, written)
+  @exceptions = after_edit(@exceptions, span, incoming.size)
 }
 
 // Gives all of `span` this audience, whether that's wider or narrower than before.
@@ -89,7 +94,48 @@ pub fn Report.mark(edit self, span: Span, audience: Audience) {
     @cells[i] == if span.start <= i < span.end { Cell { ..cell, audience } } else { cell }
   }
 
+  @drop_exceptions(span, _ => audience)
   for at in span.start..span.end { @cells[at].audience = audience }
+}
+
+// Hides `span` from everyone outside this audience, and shows none of it to anyone new.
+pub fn Report.restrict(edit self, span: Span, audience: Audience) {
+  require span.end <= @cells.size and is_known(@bidders, audience)
+  claim @cells.size == old @cells.size
+  claim every i, cell in old @cells {
+    @cells[i]
+      == if span.start <= i < span.end {
+        Cell { ..cell, audience: stricter(cell.audience, audience) }
+      } else {
+        cell
+      }
+  }
+
+  @drop_exceptions(span, before => stricter(before, audience))
+  for at in span.start..span.end {
+    @cells[at].audience = stricter(@cells[at].audience, audience)
+  }
+}
+
+// An exception was for the text as it was marked, so it lapses if any of those marks is to change.
+fn Report.drop_exceptions(edit self, span: Span, new_mark: fn(Audience) -> Audience) {
+  @exceptions.retain((exposure, _) => {
+    for at in max(span.start, exposure.span.start)..min(span.end, exposure.span.end) {
+      if new_mark(@cells[at].audience) != @cells[at].audience { return false }
+    }
+
+    true
+  })
+}
+
+pub fn Report.allow(edit self, exposure: Exposure, typed_reason: Str) {
+  reason = unicode.trim(typed_reason)
+  if reason.is_empty() { fail Refusal.no_reason }
+  @exceptions[exposure] = reason
+}
+
+pub fn Report.withdraw(edit self, exposure: Exposure) {
+  @exceptions.retain((other, _) => other != exposure)
 }
 
 pub fn Report.add_bidder(edit self, typed_name: Str) -> BidderId {
@@ -123,6 +169,7 @@ pub fn Report.rename_bidder(edit self, index: Size, typed_name: Str) {
 
   terms = @bidders[index].listed().filter(term => term.key != name.key)
   @bidders[index] = Bidder { id, name, terms }
+  @drop_unlisted_exceptions()
 }
 
 // What was marked for this bidder becomes panel only.
@@ -144,6 +191,7 @@ pub fn Report.remove_bidder(edit self, index: Size) {
   })
 
   @bidders.retain(bidder => bidder.id != id)
+  @drop_unlisted_exceptions()
 }
 
 pub fn Report.add_term(edit self, index: Size, typed: Str) {
@@ -160,4 +208,16 @@ pub fn Report.remove_term(edit self, index: Size, term_index: Size) {
   claim @cells == old @cells
 
   @bidders[index].terms.remove(term_index)
+  @drop_unlisted_exceptions()
+}
+
+// An exception ends with its term or its reader, so listing them again doesn't bring it back.
+fn Report.drop_unlisted_exceptions(edit self) {
+  @exceptions.retain((exposure, _) => {
+    has_reader = exposure.reader is not :bidder(_)
+      or @bidders.any(bidder => exposure.reader == :bidder(bidder.id))
+    has_reader and @bidders.any(bidder => {
+      bidder.id == exposure.owner and bidder.listed().any(term => term.text == exposure.term)
+    })
+  })
 }

@@ -1,0 +1,28 @@
+// One bidder's term, at one place in the report, where one other reader could see it.
+import ./audience { BidderId, Reader }
+import ./cells { Span }
+
+pub data Exposure { span: Span, owner: BidderId, term: Text, reader: Reader }
+
+// The exposures that the author has allowed, each with the reason that was given.
+pub type Exceptions = Map<Exposure, Text>
+
+// Returns where the cells of `span` are once `replaced` has made way for `inserted` new cells, or
+// none if the edit reached into them.
+pub fn moved(span: Span, replaced: Span, inserted: Size) -> Span? {
+  if span.end <= replaced.start { return span }
+  if span.start < replaced.end { return none }
+  shift = inserted - (replaced.end - replaced.start)
+  Span { start: span.start + shift, end: span.end + shift }
+}
+
+// An exception follows its text through an edit, and lapses if that text itself is edited.
+pub fn after_edit(exceptions: Exceptions, replaced: Span, inserted: Size) -> Exceptions {
+  var kept = Exceptions()
+  for exposure, reason in exceptions {
+    span = moved(exposure.span, replaced, inserted) else continue
+    kept[Exposure { ..exposure, span }] = reason
+  }
+
+  kept
+}

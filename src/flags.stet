@@ -1,0 +1,167 @@
+// Finds the places where a listed term could be seen by the wrong reader.
+import ./audience { BidderId, Reader }
+import ./cells { Span }
+import ./exposure { Exposure }
+import ./report { Bidder, Report }
+import ./terms { Letter, Term, letters_of, occurs }
+
+// One term at one place. `open` are the wrong readers who could see it, and `allowed` are those for
+// whom the author has made an exception.
+pub data Flag { span: Span, owner: BidderId, term: Text, open: List<Reader>, allowed: List<Reader> }
+
+pub fn Flag.is_open(self) -> Bool { not @open.is_empty() }
+
+pub fn Flag.exposure(self, reader: Reader) -> Exposure {
+  Exposure { span: @span, owner: @owner, term: @term, reader }
+}
+
+// Returns every flag in the report, in the order of the text.
+pub fn flags_of(report: Report) -> List<Flag> {
+  letters = letters_of(report.cells)
+  var flags = Map<(Span, BidderId, Text), Flag>()
+  for reader in [Reader.public] + report.bidders.map(bidder => Reader.bidder(bidder.id)) {
+    for exposure in exposures(report.bidders, letters, reader) {
+      Exposure { span, owner, term, .. } = exposure
+      edit flag =
+        flags.get_or_insert((span, owner, term), Flag { span, owner, term, open: [], allowed: [] })
+      if report.exceptions.has(exposure) {
+        flag.allowed.push(reader)
+      } else {
+        flag.open.push(reader)
+      }
+    }
+  }
+
+  flags.values().sorted_by(flag => (flag.span.start, flag.span.end))
+}
+
+// Returns where this reader could see another bidder's term, with or without an exception.
+//
+// It searches twice. The whole text gives the terms that are only partly hidden, as in
+// "£█,250,000". The reader's own letters give those with a hidden note in their middle.
+pub fn exposures(bidders: [Bidder], letters: [Letter], reader: Reader) -> Set<Exposure> {
+  claim covers(result, bidders, letters, reader)
+  claim covers(result, bidders, seen_by(letters, reader), reader)
+
+  wanted = wanted_from(bidders, reader)
+  var found = search(wanted, letters, reader)
+  found.add_all(search(wanted, seen_by(letters, reader), reader))
+  found
+}
+
+pub fn seen_by(letters: [Letter], reader: Reader) -> List<Letter> {
+  letters.filter(letter => reader.can_read(letter.audience))
+}
+
+// True if `found` has each place in `letters` where the reader sees any of another bidder's term.
+pub spec fn covers(
+  found: Set<Exposure>,
+  bidders: [Bidder],
+  letters: [Letter],
+  reader: Reader,
+) -> Bool {
+  every bidder in bidders {
+    reader == :bidder(bidder.id) or every term in [bidder.name] + bidder.terms {
+      every at in 0..letters.size { is_covered(found, bidder.id, term, letters, at, reader) }
+    }
+  }
+}
+
+pub spec fn is_covered(
+  found: Set<Exposure>,
+  owner: BidderId,
+  term: Term,
+  letters: [Letter],
+  at: Int,
+  reader: Reader,
+) -> Bool {
+  end = at + term.key.size
+  if occurs(term, letters, at) and any i in at..end { reader.can_read(letters[i].audience) } {
+    span = Span {
+      start: letters[at].span.start,
+      end: max(letters[at].span.end, letters[end - 1].span.end),
+    }
+
+    found.has(Exposure { span, owner, term: term.text, reader })
+  } else {
+    true
+  }
+}
+
+data Wanted { owner: BidderId, term: Term }
+
+fn wanted_from(bidders: [Bidder], reader: Reader) -> List<Wanted> {
+  claim every bidder in bidders {
+    reader == :bidder(bidder.id) or every term in [bidder.name] + bidder.terms {
+      result.has(Wanted { owner: bidder.id, term })
+    }
+  }
+
+  var wanted = List<Wanted>()
+  for bidder in bidders {
+    if reader != :bidder(bidder.id) {
+      wanted.append(bidder.listed().map(term => Wanted { owner: bidder.id, term }))
+    }
+  }
+
+  wanted
+}
+
+// The report is searched after every key, so terms are grouped by their first letter.
+const group_count = 64
+
+fn group_of(char: Char) -> Size { Int(char) % group_count }
+
+fn search(wanted: [Wanted], letters: [Letter], reader: Reader) -> Set<Exposure> {
+  claim every each in wanted {
+    every at in 0..letters.size {
+      is_covered(result, each.owner, each.term, letters, at, reader)
+    }
+  }
+
+  groups =
+    List.filled_by(group_count, group => wanted.filter(each => group_of(each.term.key[0]) == group))
+  var found = Set<Exposure>()
+  for at, first in letters {
+    invariant every each in wanted {
+      every done in 0..at {
+        is_covered(found, each.owner, each.term, letters, done, reader)
+      }
+    }
+
+    if not first.starts_word { continue }
+    group = groups[group_of(first.char)]
+    prove every each in wanted {
+      if occurs(each.term, letters, at) { group.has(each) }
+    }
+
+    spec earlier = found
+    for index, each in group {
+      invariant every exposure in earlier { found.has(exposure) }
+      invariant every done in group[..index] {
+        is_covered(found, done.owner, done.term, letters, at, reader)
+      }
+
+      if exposure_at(each, letters, at, reader) is some(exposure) { found.add(exposure) }
+    }
+  }
+
+  found
+}
+
+fn exposure_at(wanted: Wanted, letters: [Letter], at: Size, reader: Reader) -> Exposure? {
+  claim every found: Set<Exposure> {
+    is_covered(found, wanted.owner, wanted.term, letters, at, reader)
+      == if result is some(exposure) { found.has(exposure) } else { true }
+  }
+
+  if not wanted.term.is_at(letters, at) { return none }
+  end = at + wanted.term.key.size
+  if not letters[at..end].any(letter => reader.can_read(letter.audience)) { return none }
+  span = Span {
+    start: letters[at].span.start,
+    end: max(letters[at].span.end, letters[end - 1].span.end),
+  }
+
+  Exposure { span, owner: wanted.owner, term: wanted.term.text, reader }
+}

@@ -1,0 +1,79 @@
+import ./cells { text_of }
+import ./samples { acme, birch, parse, sample }
+
+// Lists each open flag's text, and who could see it.
+fn open_flags(report: Report) -> List<Text> {
+  flags_of(report).filter(flag => flag.is_open()).map(flag => {
+    names = flag.open.map(reader => {
+      if reader is :bidder(id) { report.bidder(id).name.text } else { Text("public") }
+    })
+
+    "{text_of(report.cells[flag.span.start..flag.span.end])}: {names.join(" ")}"
+  })
+}
+
+// Returns a report in which the first flag is allowed for Birch.
+fn with_exception(markup: Str) -> Report {
+  var report = sample(markup)
+  report.allow(flags_of(report)[0].exposure(:bidder(birch)), "The winner is named.")
+  report
+}
+
+test "a term is flagged for each wrong reader, and never for its owner or the panel" {
+  expect open_flags(sample("Birch beat Acme.")) == ["Birch: public Acme", "Acme: public Birch"]
+  expect open_flags(sample("<1>Acme bid £1,250,000")) == ["Acme: Birch", "1,250,000: Birch"]
+  expect open_flags(sample("<0>Acme bid £1,250,000. <P>Birch bid more.")) == []
+}
+
+test "a term that's only partly hidden is flagged" {
+  expect open_flags(sample("<P>£1</>,250,000")) == ["1,250,000: public Birch"]
+  expect open_flags(sample("<P>Project</> <1>Oak")) == []
+}
+
+test "a term with a hidden note in its middle is flagged" {
+  expect open_flags(sample("<0>Project <P>(sic) <0>Oak")) == ["Project (sic) Oak: Acme"]
+}
+
+test "a term that two bidders list is flagged for both" {
+  var report = sample("<0>Project Oak<P>. <1>Project Oak")
+  report.add_term(0, "Project Oak")
+  expect open_flags(report) == ["Project Oak: Acme", "Project Oak: Birch"]
+}
+
+test "an exception covers one place and one reader, and needs a reason" {
+  var report = with_exception("Acme, Acme")
+  expect open_flags(report) == ["Acme: public", "Acme: public Birch"]
+  expect report.allow(flags_of(report)[1].exposure(:public), " ") fails :no_reason
+  report.withdraw(flags_of(report)[0].exposure(:bidder(birch)))
+  expect open_flags(report) == ["Acme: public Birch", "Acme: public Birch"]
+}
+
+test "an exception follows its text, and doesn't pass to text that takes its place" {
+  var report = with_exception("Acme won.")
+  report.write(Span.at(0), parse("Acme and "))
+  expect open_flags(report) == ["Acme: public Birch", "Acme: public"]
+  report.write(Span { start: 0, end: 9 }, [])
+  expect open_flags(report) == ["Acme: public"]
+  report.write(Span { start: 3, end: 4 }, parse("e"))
+  expect open_flags(report) == ["Acme: public Birch"]
+}
+
+test "an exception for a partly hidden term lapses when the rest is revealed" {
+  var report = with_exception("£1,<P>250,000")
+  report.mark(Span { start: 0, end: 3 }, :public)
+  expect open_flags(report) == ["1,250,000: public"]
+  report.mark(Span { start: 0, end: 10 }, :public)
+  expect open_flags(report) == ["1,250,000: public Birch"]
+}
+
+test "an exception ends with its term or its reader" {
+  var report = with_exception("£1,250,000")
+  if each(true, false) { report.remove_term(0, 0) } else { report.remove_bidder(each(0, 1)) }
+  expect report.exceptions.is_empty()
+}
+
+test "restricting a flagged term to its owner clears the flag, and reveals nothing" {
+  var report = sample("£1,<1>250<P>,000")
+  report.restrict(flags_of(report)[0].span, :bidder(acme))
+  expect open_flags(report) == [] and samples.markup_of(report.cells) == "£<0>1,<P>250,000</>"
+}
