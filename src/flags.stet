@@ -67,7 +67,7 @@ pub spec fn covers(
   }
 }
 
-pub spec fn is_covered(
+spec fn is_covered(
   found: Set<Exposure>,
   owner: BidderId,
   term: Term,
@@ -86,6 +86,17 @@ pub spec fn is_covered(
   } else {
     true
   }
+}
+
+pub proof fn still_covers(
+  found: Set<Exposure>,
+  more: Set<Exposure>,
+  bidders: [Bidder],
+  letters: [Letter],
+  reader: Reader,
+) {
+  require covers(found, bidders, letters, reader), every exposure in found { more.has(exposure) }
+  claim covers(more, bidders, letters, reader)
 }
 
 data Wanted { owner: BidderId, term: Term }

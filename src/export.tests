@@ -1,0 +1,100 @@
+import sim
+import system { FakeDisk, FakeLog }
+import tasks
+import ./audience { Audience }
+import ./cells { Cell, Span, marked }
+import ./flags { flags_of }
+import ./redact { bar }
+import ./samples { acme, birch, sample }
+
+with Fs, Disk, FileInfo, FileControl = FakeDisk.new(), Log = FakeLog.new()
+
+const feedback = "Feedback. <0>Acme bid £1,250,000.</> Next: <1>Birch was late.</>\n"
+
+fn files() -> List<Text> {
+  Fs.files.keys().filter(name => not name.contains("/.")).sorted()
+}
+
+test "each bidder gets a file with only its own text" {
+  outcome = export_copies(sample(feedback), "out")
+  expect outcome == Outcome { folder: "export-1", exported: ["Acme", "Birch"], held_back: [] }
+  expect files() == ["out/export-1/Acme.txt", "out/export-1/Birch.txt"]
+  expect io.read_text("out/export-1/Acme.txt") == "Feedback. Acme bid £1,250,000. Next: {bar}\n"
+  expect io.read_text("out/export-1/Birch.txt") == "Feedback. {bar} Next: Birch was late.\n"
+}
+
+test "a copy is held back until its flag has an exception" {
+  var report = sample("Acme won.")
+  expect export_copies(report, "out").held_back == ["Birch"]
+  report.allow(flags_of(report)[0].exposure(:public), "Not the reader who's held back.")
+  expect not is_clear(report, report.bidder(birch))
+  report.allow(flags_of(report)[0].exposure(:bidder(birch)), "The winner is named.")
+  expect export_copies(report, "out").held_back == []
+  expect files() == ["out/export-1/Acme.txt", "out/export-2/Acme.txt", "out/export-2/Birch.txt"]
+}
+
+test "nothing is written if every copy is held back" {
+  expect export_copies(sample("Acme and Birch"), "out").folder is none and not io.exists("out")
+}
+
+test "a bidder's name can't choose where its file goes" {
+  var report = sample("")
+  report.rename_bidder(0, "../Café & Sons (UK)")
+  expect file_name(report.bidder(acme)) == "Café-Sons-UK.txt"
+}
+
+expect next_name(["export-9", "export-2", "export-x", "notes"], "export-", "") == "export-10"
+
+test "two exports at once each get a whole folder" {
+  _ = tasks.map(["one", "two"], text => export_copies(sample(text), "out"))
+  expect files().size == 4
+  expect io.read("out/export-1/Acme.txt") == io.read("out/export-1/Birch.txt")
+  expect io.read("out/export-1/Acme.txt") != io.read("out/export-2/Acme.txt")
+}
+
+test "an export that fails or crashes leaves a whole folder or none" {
+  report = sample(feedback)
+  simulate(() => sim.with_crashes(() => {
+    _ = export_copies(report, "out") catch _ { return }
+  }))
+
+  Disk.restart(Sim.below(9))
+  for name in files() {
+    (folder, _) = name.cut_last('/')
+    for bidder in report.bidders {
+      expect Fs.files["{folder}/{file_name(bidder)}"] == copy_text(report.cells, :bidder(bidder.id))
+    }
+  }
+}
+
+table Word | text: Str {
+  name     | "Acme"
+  figure   | "£1,250,000"
+  head     | "£1,"
+  tail     | "250,000"
+  other    | "score"
+  space    | " "
+}
+
+table Mark | audience: Audience {
+  public   | :public
+  panel    | :panel
+  own      | :bidder(birch)
+  rival    | :bidder(acme)
+}
+
+test "the text that's cleared for Birch never has a term of Acme's" (words: List<(Word, Mark)>) {
+  var report = sample("")
+  text = words.flat_map(((word, mark)) => {
+    marked(if word is :head { word.text } else { "{word.text} " }, mark.audience)
+  })
+
+  report.write(Span.at(0), text)
+  has_term =
+    ["Acme", "1,250,000"].any(term => copy_text(report.cells, :bidder(birch)).contains(term))
+  is_cleared = is_clear(report, report.bidder(birch))
+  expect not (has_term and is_cleared)
+
+  // The editor's flags tell the author the same as the export does.
+  expect is_cleared != flags_of(report).any(flag => flag.open.has(:bidder(birch)))
+}
