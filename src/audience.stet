@@ -36,3 +36,21 @@ pub fn stricter(first: Audience, second: Audience) -> Audience {
     :panel
   }
 }
+
+// Returns the mark for text that's meant for this reader.
+pub fn Reader.own_audience(self) -> Audience {
+  match self {
+    :public => :public
+    :panel => :panel
+    :bidder(id) => :bidder(id)
+  }
+}
+
+// Returns the reader that text with this mark is meant for.
+pub fn Audience.reader(self) -> Reader {
+  match self {
+    :public => :public
+    :panel => :panel
+    :bidder(id) => :bidder(id)
+  }
+}
