@@ -1,0 +1,145 @@
+// A report that's being edited: the cursor, the selection and the clipboard. It knows nothing about
+// keys or the screen.
+import ./audience { Audience, stricter }
+import ./cells { Cell, Span, marked, may_choose, strictest, typing_audience }
+import ./flags { Flag, flags_of }
+import ./report { Report, is_known }
+
+// `anchor` is the other end of the selection. `choice` and `deleted` last until the cursor is
+// moved.
+pub data Caret {
+  cursor: Size = 0,
+  anchor: Size = 0,
+  // Who the author has asked to type for.
+  choice: Audience? = none,
+  // The strictest mark on what was just deleted. A figure that's erased and typed again has to stay
+  // restricted, though nothing is left of its passage to inherit from.
+  deleted: Audience = :public,
+}
+
+// The large parts are Frozen, since the whole state is copied for each key.
+pub type Editor {
+  pub readonly report: Frozen<Report>,
+  pub readonly flags: Frozen<List<Flag>>,
+  pub readonly caret: Caret = Caret {},
+  // Goes up with each change to the report.
+  pub readonly revision: Int = 0,
+  clipboard: Frozen<List<Cell>>,
+}
+
+pub fn Editor.new(take opened: Report) -> Editor {
+  Editor { flags: Frozen.of(flags_of(opened)), report: Frozen.of(opened), clipboard: Frozen.of([]) }
+}
+
+pub fn Editor.selection(self) -> Span {
+  Span { start: min(@caret.cursor, @caret.anchor), end: max(@caret.cursor, @caret.anchor) }
+}
+
+pub fn Editor.selected(self) -> [Cell] { @report.cells[@selection().start..@selection().end] }
+
+pub fn Editor.move_to(edit self, at: Size, extends: Bool = false) {
+  require at <= @report.cells.size
+
+  @caret = Caret { cursor: at, anchor: if extends { @caret.anchor } else { at } }
+}
+
+pub fn Editor.select(edit self, span: Span) {
+  @move_to(span.start)
+  @move_to(span.end, extends: true)
+}
+
+// Every change to the report comes through here, so the flags are never out of date.
+fn Editor.commit(edit self, take changed: Report) {
+  @flags = Frozen.of(flags_of(changed))
+  @report = Frozen.of(changed)
+  @revision += 1
+}
+
+// Makes a change that leaves the characters where they are. If it fails, nothing changes.
+pub fn Editor.revise<E>(edit self, change: fn(edit Report) fails E) {
+  var changed = copy @report.value
+  change(edit changed)
+  if not is_known(changed.bidders, @caret.choice else :public) { @caret.choice = :panel }
+  if not is_known(changed.bidders, @caret.deleted) { @caret.deleted = :panel }
+  @commit(changed)
+}
+
+fn Editor.write(edit self, incoming: [Cell]) {
+  span = @selection()
+  var changed = copy @report.value
+  changed.write(span, incoming, @caret.choice)
+  @commit(changed)
+  @caret.cursor = span.start + incoming.size
+  @caret.anchor = @caret.cursor
+}
+
+// Returns the audience that the next typed character will have.
+pub fn Editor.next_audience(self) -> Audience {
+  stricter(@caret.deleted, typing_audience(@report.cells, @selection(), @caret.choice))
+}
+
+// Text from the keyboard or from the terminal's paste.
+pub fn Editor.type_text(edit self, typed: Str) {
+  text = cleaned(typed)
+  if not text.is_empty() { @write(marked(text, @caret.deleted)) }
+}
+
+// Every kind of line break becomes LF, and other control characters are dropped.
+fn cleaned(typed: Str) -> Text {
+  var text = ""
+  for char in typed.replace("\r\n", "\n").chars {
+    match char {
+      '\n' | '\r' | '\u{b}' | '\u{c}' | '\u{85}' | '\u{2028}' | '\u{2029}' => text.push('\n')
+      '\t' => text.push('\t')
+      '\u{0}'..='\u{1f}' | '\u{7f}'..='\u{9f}' => {}
+      else => text.push_char(char)
+    }
+  }
+
+  text
+}
+
+// Deletes the selection, or if there's none, the text between the cursor and `toward`.
+pub fn Editor.delete(edit self, toward: Size) {
+  require toward <= @report.cells.size
+
+  if @selection().is_empty() { @caret.anchor = toward }
+  if @selection().is_empty() { return }
+  @caret.deleted = stricter(@caret.deleted, strictest(@selected()))
+  @caret.choice = none
+  @write([])
+}
+
+pub fn Editor.copy_selection(edit self) {
+  if not @selection().is_empty() { @clipboard = Frozen.of(copy @selected()) }
+}
+
+pub fn Editor.cut(edit self) {
+  @copy_selection()
+  @delete(@caret.cursor)
+}
+
+// The text keeps its marks. Any for a bidder who has since been removed become panel only.
+pub fn Editor.paste(edit self) {
+  if @clipboard.is_empty() { return }
+  incoming = @clipboard.map(cell => {
+    if is_known(@report.bidders, cell.audience) { cell } else { Cell { ..cell, audience: :panel } }
+  })
+
+  @write(incoming)
+}
+
+// Marks the selection, or if there's none, what's typed next. Returns false, and does neither, if
+// that would open a hole in a restricted passage.
+pub fn Editor.mark(edit self, audience: Audience) -> Bool {
+  span = @selection()
+  if span.is_empty() {
+    if not may_choose(@report.cells, span.start, audience) { return false }
+    @caret = Caret { ..@caret, choice: audience, deleted: :public }
+  } else {
+    @revise(changed => changed.mark(span, audience))
+    @move_to(@caret.cursor)
+  }
+
+  true
+}
