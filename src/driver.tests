@@ -1,0 +1,48 @@
+// Runs the view with no terminal.
+import extra/term_ui as ui
+import extra/tui { Frame }
+import ./app { App }
+import ./samples { markup_of, sample }
+import ./view
+
+pub const up = "\x1b[A"
+pub const down = "\x1b[B"
+pub const right = "\x1b[C"
+pub const left = "\x1b[D"
+pub const end = "\x1b[F"
+pub const delete = "\x1b[3~"
+pub const escape = "\x1b[27u"
+pub const select_right = "\x1b[1;2C"
+pub const select_word = "\x1b[1;6C"
+
+// Returns the bytes for these keys, in which ^K stands for Ctrl-K.
+pub fn keys(written: Str) -> Text {
+  var bytes = ""
+  for at, part in written.split('^').list() {
+    bytes.add(if at == 0 { Text(part) } else { "{Char(part[0] - 64)}{part[1..]}" })
+  }
+
+  bytes
+}
+
+pub data Driver { app: App, session: ui.Session, frame: Frame }
+
+pub fn Driver.new(markup: Str, size: (Int, Int) = (80, 16)) -> Driver {
+  var driver = Driver {
+    app: App.new("report.json", sample(markup)),
+    session: ui.Session.new(size),
+    frame: Frame.new(size),
+  }
+
+  driver.press("")
+  driver
+}
+
+pub fn Driver.press(edit self, written: Str) {
+  @session.send_keys(keys(written))
+  @frame = @session.render((edit provider) => with ui.View = edit provider { view.show(edit @app) })
+}
+
+pub fn Driver.shows(self, text: Str) -> Bool { @frame.text().contains(text) }
+
+pub fn Driver.markup(self) -> Text { markup_of(@app.editor.report.cells) }
