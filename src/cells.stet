@@ -9,6 +9,10 @@ pub data Span { start: Size, end: Size } where start <= end
 
 pub fn Span.at(position: Size) -> Span { Span { start: position, end: position } }
 
+pub fn Span.between(one: Size, other: Size) -> Span {
+  Span { start: min(one, other), end: max(one, other) }
+}
+
 pub fn Span.is_empty(self) -> Bool { @start == @end }
 
 pub fn marked(text: Str, audience: Audience) -> List<Cell> {

@@ -1,9 +1,9 @@
-// A report that's being edited: the cursor, the selection and the clipboard. It knows nothing about
-// keys or the screen.
+// A report that's being edited: the cursor, the selection, the clipboard and undo. It knows nothing
+// about keys or the screen.
 import ./audience { Audience, stricter }
 import ./cells { Cell, Span, marked, may_choose, strictest, typing_audience }
 import ./flags { Flag, flags_of }
-import ./report { Report, is_known }
+import ./report { Patch, Report, is_known }
 
 // `anchor` is the other end of the selection. `choice` and `deleted` last until the cursor is
 // moved.
@@ -17,6 +17,12 @@ pub data Caret {
   deleted: Audience = :public,
 }
 
+// The way back to another version, and the caret as it was there.
+data Step { patch: Patch, caret: Caret }
+
+// A run of letters is undone as one, and so is a run of deletions.
+type EditKind = typing | deleting | other
+
 // The large parts are Frozen, since the whole state is copied for each key.
 pub type Editor {
   pub readonly report: Frozen<Report>,
@@ -25,15 +31,16 @@ pub type Editor {
   // Goes up with each change to the report.
   pub readonly revision: Int = 0,
   clipboard: Frozen<List<Cell>>,
+  undo_steps: List<Frozen<Step>> = [],
+  redo_steps: List<Frozen<Step>> = [],
+  last_edit: EditKind = :other,
 }
 
 pub fn Editor.new(take opened: Report) -> Editor {
   Editor { flags: Frozen.of(flags_of(opened)), report: Frozen.of(opened), clipboard: Frozen.of([]) }
 }
 
-pub fn Editor.selection(self) -> Span {
-  Span { start: min(@caret.cursor, @caret.anchor), end: max(@caret.cursor, @caret.anchor) }
-}
+pub fn Editor.selection(self) -> Span { Span.between(@caret.cursor, @caret.anchor) }
 
 pub fn Editor.selected(self) -> [Cell] { @report.cells[@selection().start..@selection().end] }
 
@@ -41,6 +48,7 @@ pub fn Editor.move_to(edit self, at: Size, extends: Bool = false) {
   require at <= @report.cells.size
 
   @caret = Caret { cursor: at, anchor: if extends { @caret.anchor } else { at } }
+  @last_edit = :other
 }
 
 pub fn Editor.select(edit self, span: Span) {
@@ -49,26 +57,61 @@ pub fn Editor.select(edit self, span: Span) {
 }
 
 // Every change to the report comes through here, so the flags are never out of date.
-fn Editor.commit(edit self, take changed: Report) {
+fn Editor.set_report(edit self, take changed: Report) {
   @flags = Frozen.of(flags_of(changed))
   @report = Frozen.of(changed)
   @revision += 1
+}
+
+// Makes an edit that can be undone. Call it before moving the caret.
+fn Editor.commit(edit self, take changed: Report, kind: EditKind = :other) {
+  step = if kind is not :other and kind == @last_edit and @undo_steps.pop() is some(last) {
+    Step { patch: changed.patch_to(@report.patched(last.patch)), caret: last.caret }
+  } else {
+    Step { patch: changed.patch_to(@report), caret: @caret }
+  }
+
+  @undo_steps.push(Frozen.of(step))
+  @redo_steps.clear()
+  @last_edit = kind
+  @set_report(changed)
+}
+
+pub fn Editor.undo(edit self) {
+  step = @undo_steps.pop() else return
+  way_back = @follow(step)
+  @redo_steps.push(Frozen.of(way_back))
+}
+
+pub fn Editor.redo(edit self) {
+  step = @redo_steps.pop() else return
+  way_back = @follow(step)
+  @undo_steps.push(Frozen.of(way_back))
+}
+
+// Goes to the step's version, and returns the step that leads back.
+fn Editor.follow(edit self, step: Step) -> Step {
+  other = @report.patched(step.patch)
+  way_back = Step { patch: other.patch_to(@report), caret: @caret }
+  @set_report(other)
+  @caret = step.caret
+  @last_edit = :other
+  way_back
 }
 
 // Makes a change that leaves the characters where they are. If it fails, nothing changes.
 pub fn Editor.revise<E>(edit self, change: fn(edit Report) fails E) {
   var changed = copy @report.value
   change(edit changed)
-  if not is_known(changed.bidders, @caret.choice else :public) { @caret.choice = :panel }
-  if not is_known(changed.bidders, @caret.deleted) { @caret.deleted = :panel }
   @commit(changed)
+  if not is_known(@report.bidders, @caret.choice else :public) { @caret.choice = :panel }
+  if not is_known(@report.bidders, @caret.deleted) { @caret.deleted = :panel }
 }
 
-fn Editor.write(edit self, incoming: [Cell]) {
-  span = @selection()
+fn Editor.write(edit self, span: Span, incoming: [Cell], kind: EditKind) {
   var changed = copy @report.value
   changed.write(span, incoming, @caret.choice)
-  @commit(changed)
+  @commit(changed, kind)
   @caret.cursor = span.start + incoming.size
   @caret.anchor = @caret.cursor
 }
@@ -81,7 +124,9 @@ pub fn Editor.next_audience(self) -> Audience {
 // Text from the keyboard or from the terminal's paste.
 pub fn Editor.type_text(edit self, typed: Str) {
   text = cleaned(typed)
-  if not text.is_empty() { @write(marked(text, @caret.deleted)) }
+  if text.is_empty() { return }
+  is_letter = text.char_count() == 1 and not text.is_blank()
+  @write(@selection(), marked(text, @caret.deleted), if is_letter { :typing } else { :other })
 }
 
 // Every kind of line break becomes LF, and other control characters are dropped.
@@ -103,11 +148,11 @@ fn cleaned(typed: Str) -> Text {
 pub fn Editor.delete(edit self, toward: Size) {
   require toward <= @report.cells.size
 
-  if @selection().is_empty() { @caret.anchor = toward }
-  if @selection().is_empty() { return }
-  @caret.deleted = stricter(@caret.deleted, strictest(@selected()))
-  @caret.choice = none
-  @write([])
+  span = if @selection().is_empty() { Span.between(@caret.cursor, toward) } else { @selection() }
+  if span.is_empty() { return }
+  deleted = stricter(@caret.deleted, strictest(@report.cells[span.start..span.end]))
+  @write(span, [], :deleting)
+  @caret = Caret { ..@caret, choice: none, deleted }
 }
 
 pub fn Editor.copy_selection(edit self) {
@@ -126,7 +171,7 @@ pub fn Editor.paste(edit self) {
     if is_known(@report.bidders, cell.audience) { cell } else { Cell { ..cell, audience: :panel } }
   })
 
-  @write(incoming)
+  @write(@selection(), incoming, :other)
 }
 
 // Marks the selection, or if there's none, what's typed next. Returns false, and does neither, if

@@ -1,4 +1,5 @@
 import ./samples { acme, birch, markup_of, sample }
+import ./terms
 
 fn editing(markup: Str, start: Size, end: Size) -> Editor {
   var editor = Editor.new(sample(markup))
@@ -71,4 +72,97 @@ test "the flags follow each change" {
   expect editor.flags.size == 1
   editor.select(Span { start: 0, end: 4 })
   expect editor.mark(:bidder(acme)) and editor.flags.is_empty()
+}
+
+test "undo takes back a word at a time" {
+  var editor = editing("", 0, 0)
+  for char in "one two".chars { editor.type_text("{char}") }
+  editor.undo()
+  expect editor.markup() == "one "
+  editor.redo()
+  expect editor.markup() == "one two" and editor.caret.cursor == 7
+}
+
+test "after an undo, typing is for whoever it was for then" {
+  var editor = editing("", 0, 0)
+  expect editor.mark(:panel)
+  editor.type_text("a")
+  editor.undo()
+  editor.type_text("b")
+  expect editor.markup() == "<P>b</>"
+}
+
+test "text that was copied for an undone bidder doesn't go to the next one" {
+  var editor = editing("a", 0, 1)
+  editor.revise(changed => _ = changed.add_bidder("Cedar"))
+  expect editor.mark(:bidder(editor.report.bidders[2].id))
+  editor.select(Span { start: 0, end: 1 })
+  editor.copy_selection()
+  for _ in 0..2 { editor.undo() }
+  editor.revise(changed => _ = changed.add_bidder("Delta"))
+  editor.paste()
+  expect editor.markup() == "<P>a</>"
+}
+
+type Action =
+  | select(u8, u8)
+  | type_letter
+  | type_name
+  | backspace
+  | cut
+  | paste
+  | mark(u8)
+  | allow(u8)
+  | remove_bidder
+  | undo
+  | redo
+
+fn Editor.perform(edit self, action: Action) {
+  positions = @report.cells.size + 1
+  match action {
+    :select(one, other) => @select(Span.between(one % positions, other % positions))
+    :type_letter => @type_text("x")
+    :type_name => @type_text(" Acme ")
+    :backspace => @delete(max(@caret.cursor - 1, 0))
+    :cut => @cut()
+    :paste => @paste()
+    :mark(n) => {
+      audiences =
+        [Audience.public, :panel] + @report.bidders.map(bidder => Audience.bidder(bidder.id))
+      _ = @mark(audiences[n % audiences.size])
+    }
+    :allow(n) => if not @flags.is_empty() {
+      flag = copy @flags[n % @flags.size]
+      if flag.open.last() is some(reader) {
+        @revise(changed => changed.allow(flag.exposure(reader), "Agreed"))
+      }
+    }
+    :remove_bidder => if @report.bidders.size > 1 { @revise(changed => changed.remove_bidder(1)) }
+    :undo => @undo()
+    :redo => @redo()
+  }
+}
+
+test "any edits can be undone and redone, with their marks and exceptions" (actions: List<Action>) {
+  var editor = editing("Acme <0>£1,250,000</> <1>Birch <P>note", 0, 0)
+  first = copy editor.report.value
+  for action in actions {
+    editor.perform(action)
+
+    // Every exception is still on the very word that it was made for.
+    for exposure, _ in editor.report.exceptions {
+      word = cells.text_of(editor.report.cells[exposure.span.start..exposure.span.end])
+      expect terms.Term.of(word) is some(found) and terms.Term.of(exposure.term)?.key == found.key
+        or editor.report.cells[exposure.span.start..exposure.span.end].any(
+          cell => not exposure.reader.can_read(cell.audience)
+        )
+    }
+  }
+
+  last = copy editor.report.value
+  steps = editor.undo_steps.size
+  for _ in 0..steps { editor.undo() }
+  expect editor.report.value == first
+  for _ in 0..steps { editor.redo() }
+  expect editor.report.value == last and editor.flags.value == flags_of(last)
 }

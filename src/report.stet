@@ -221,3 +221,34 @@ fn Report.drop_unlisted_exceptions(edit self) {
     })
   })
 }
+
+// The way from one version of a report to another: `cells` go in place of `span`.
+pub type Patch { span: Span, cells: List<Cell>, bidders: List<Bidder>, exceptions: Exceptions }
+
+pub fn Report.patch_to(self, other: Report) -> Patch {
+  claim @cells[..result.span.start] + result.cells + @cells[result.span.end..] == other.cells
+
+  shortest = min(@cells.size, other.cells.size)
+  var head = 0, tail = 0
+  while head < shortest and @cells[head] == other.cells[head] { head += 1 }
+  while head + tail < shortest
+      and @cells[@cells.size - 1 - tail] == other.cells[other.cells.size - 1 - tail] {
+    tail += 1
+  }
+
+  Patch {
+    span: Span { start: head, end: @cells.size - tail },
+    cells: copy other.cells[head..other.cells.size - tail],
+    bidders: other.bidders,
+    exceptions: other.exceptions,
+  }
+}
+
+// The patch has to have been made from this version. Ids that were given out stay used.
+pub fn Report.patched(self, patch: Patch) -> Report {
+  text = @cells[..patch.span.start] + patch.cells + @cells[patch.span.end..]
+  is_whole = text.all(cell => is_known(patch.bidders, cell.audience))
+    and patch.bidders.all(bidder => u32(bidder.id) < @next_id)
+  if not is_whole { panic("the patch is for another version of the report") }
+  Report { cells: text, bidders: patch.bidders, exceptions: patch.exceptions, next_id: @next_id }
+}
