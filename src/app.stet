@@ -4,7 +4,10 @@ import ./editor { Editor }
 import ./report { Report }
 
 // What has the keyboard.
-pub type Mode = editing | quitting
+pub type Mode = editing | quitting | marking | bidders | entering(Entry) | removing_bidder(Size)
+
+// What's being typed into the list of bidders. The number is a bidder's position.
+pub type Entry = bidder | new_name(Size) | term(Size)
 
 pub type Request = save | save_and_quit
 
@@ -23,6 +26,9 @@ pub data App {
   top: Size = 0,
   // The column that Up and Down aim for, so that a short row doesn't pull the cursor left for good.
   goal_column: Size? = none,
+  // The selected row and the typed text of whichever dialog is open.
+  selected: Size = 0,
+  draft: Text = "",
 }
 
 pub fn App.new(title: Str, take opened: Report) -> App { App { title, editor: Editor.new(opened) } }
@@ -32,3 +38,9 @@ pub fn App.is_saved(self) -> Bool { @saved_revision == @editor.revision }
 pub fn App.tell(edit self, text: Str) { @notice = Notice { text, is_warning: false } }
 
 pub fn App.warn(edit self, text: Str) { @notice = Notice { text, is_warning: true } }
+
+pub fn App.open(edit self, take mode: Mode) {
+  if @mode is :editing { @selected = 0 }
+  @draft = ""
+  @mode = mode
+}

@@ -2,8 +2,10 @@
 import extra/term_ui as ui
 import extra/tui { Event, Run, Style }
 import ./app { App }
+import ./bidders_view
 import ./labels { alarm, audience_name, audience_style }
 import ./layout { scrolled_to }
+import ./menus
 import ./page { Area, draw_editor }
 import ./typing
 import ./widgets { hints }
@@ -15,6 +17,10 @@ pub fn show(edit app: App) {
   match app.mode {
     :editing => {}
     :quitting => quit_dialog(edit app)
+    :marking => menus.mark_menu(edit app)
+    :bidders => bidders_view.list_dialog(edit app)
+    :entering(entry) => bidders_view.entry_dialog(edit app, entry)
+    :removing_bidder(bidder) => bidders_view.removal_dialog(edit app, bidder)
   }
 }
 
@@ -41,13 +47,15 @@ fn editor_screen(edit app: App) {
 
   ui.separator()
   status_line(app)
-  hints([("^S", "Save"), ("^Q", "Quit")])
+  hints([("^K", "Mark"), ("^T", "Bidders"), ("^S", "Save"), ("^Q", "Quit")])
 }
 
 // Returns false if the event isn't a command.
 fn run_command(edit app: App, event: Event) -> Bool {
   :key(:char(letter), :ctrl) = event else return false
   match letter {
+    'k' => menus.open_mark_menu(edit app)
+    't' => app.open(:bidders)
     's' => app.request = :save
     'q' => if app.is_saved() { ui.quit() } else { app.mode = :quitting }
     else => return false
