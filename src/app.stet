@@ -1,10 +1,19 @@
 // The state of the interface. There are no ports here, so it leaves a request for main to carry
 // out.
 import ./editor { Editor }
+import ./flags { Flag }
 import ./report { Report }
 
 // What has the keyboard.
-pub type Mode = editing | quitting | marking | bidders | entering(Entry) | removing_bidder(Size)
+pub type Mode =
+  | editing
+  | quitting
+  | marking
+  | bidders
+  | entering(Entry)
+  | removing_bidder(Size)
+  | flags
+  | excepting(Flag, everywhere: Bool)
 
 // What's being typed into the list of bidders. The number is a bidder's position.
 pub type Entry = bidder | new_name(Size) | term(Size)
@@ -38,6 +47,12 @@ pub fn App.is_saved(self) -> Bool { @saved_revision == @editor.revision }
 pub fn App.tell(edit self, text: Str) { @notice = Notice { text, is_warning: false } }
 
 pub fn App.warn(edit self, text: Str) { @notice = Notice { text, is_warning: true } }
+
+pub fn App.jump_to(edit self, at: Size) {
+  @editor.move_to(at)
+  @goal_column = none
+  @mode = :editing
+}
 
 pub fn App.open(edit self, take mode: Mode) {
   if @mode is :editing { @selected = 0 }

@@ -176,3 +176,18 @@ fn exposure_at(wanted: Wanted, letters: [Letter], at: Size, reader: Reader) -> E
 
   Exposure { span, owner: wanted.owner, term: wanted.term.text, reader }
 }
+
+// Returns the flag that a cursor is on or just after. An open one comes first, and then the
+// longest.
+pub fn flag_at(flags: [Flag], cursor: Size) -> read Flag? {
+  at = try flags.find_max_by(flag => {
+    (flag.span.start <= cursor <= flag.span.end, flag.is_open(), flag.span.start, flag.span.end)
+  })
+
+  if flags[at].span.start <= cursor <= flags[at].span.end { flags[at] } else { none }
+}
+
+// Counts the places that stand in the way of this reader's copy.
+pub fn open_count(flags: [Flag], reader: Reader) -> Size {
+  flags.count(flag => flag.open.has(reader))
+}

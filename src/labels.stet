@@ -1,6 +1,6 @@
 // The words and the colors that stand for each audience.
 import extra/tui { Style }
-import ./audience { Audience }
+import ./audience { Audience, Reader }
 import ./report { Report }
 
 pub const muted = Style { dim: true }
@@ -15,6 +15,10 @@ pub fn audience_name(report: Report, audience: Audience) -> Text {
     :panel => "Panel only"
     :bidder(id) => report.bidder(id).name.text
   }
+}
+
+pub fn reader_name(report: Report, reader: Reader) -> Text {
+  if reader is :panel { "Panel" } else { audience_name(report, reader.own_audience()) }
 }
 
 // Restricted text is in italics too, for a terminal that has no color.

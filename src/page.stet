@@ -4,7 +4,8 @@ import extra/tui { Frame, Style }
 import ./audience { Audience }
 import ./cells { Cell, text_of }
 import ./editor { Editor }
-import ./labels { audience_name, audience_style, muted }
+import ./flags { Flag }
+import ./labels { alarm, audience_name, audience_style, muted }
 import ./layout { Glyph, Row, rows_from }
 
 const label_width = 10
@@ -26,11 +27,13 @@ pub fn draw_editor(edit frame: Frame, editor: Editor, top: Size, area: Area, has
   selection = editor.selection()
   cursor = editor.caret.cursor
   for y, row in rows_from(text, top, area.width, area.height) {
+    flags = flags_in(editor.flags, row.start, row.end)
     draw_margin(edit frame, editor, row, y, area)
+    if flags.any(flag => flag.is_open()) { frame.put(area.margin - 2, y, "!", alarm) }
     for glyph in row.glyphs {
       at = glyph.span.start
       style = Style {
-        ..audience_style(text[at].audience),
+        ..flagged(audience_style(text[at].audience), flags, at),
         reverse: selection.start <= at < selection.end,
       }
 
@@ -52,6 +55,18 @@ pub fn draw_editor(edit frame: Frame, editor: Editor, top: Size, area: Area, has
       frame.cursor = (area.margin + row.column_of(cursor), y)
     }
   }
+}
+
+// Returns the flags that touch the cells from `first` to `last`.
+pub fn flags_in(flags: [Flag], first: Size, last: Size) -> List<Flag> {
+  flags.filter(flag => flag.span.start <= last and first < flag.span.end)
+}
+
+// A flagged term is underlined, and it's red too unless it has all its exceptions.
+pub fn flagged(style: Style, flags: [Flag], at: Size) -> Style {
+  here = flags_in(flags, at, at)
+  if here.is_empty() { return style }
+  Style { ..if here.any(flag => flag.is_open()) { alarm } else { style }, underline: true }
 }
 
 pub fn draw_glyph(

@@ -3,12 +3,13 @@ import extra/term_ui as ui
 import extra/tui { Event, Run, Style }
 import ./app { App }
 import ./bidders_view
+import ./flags_view
 import ./labels { alarm, audience_name, audience_style }
 import ./layout { scrolled_to }
 import ./menus
 import ./page { Area, draw_editor }
 import ./typing
-import ./widgets { hints }
+import ./widgets { hints, key_style, reader_bar }
 
 // This runs again after every key, so it changes the report only inside a handler.
 pub fn show(edit app: App) {
@@ -17,6 +18,8 @@ pub fn show(edit app: App) {
   match app.mode {
     :editing => {}
     :quitting => quit_dialog(edit app)
+    :flags => flags_view.list_dialog(edit app)
+    :excepting(flag, everywhere) => flags_view.exception_dialog(edit app, flag, everywhere)
     :marking => menus.mark_menu(edit app)
     :bidders => bidders_view.list_dialog(edit app)
     :entering(entry) => bidders_view.entry_dialog(edit app, entry)
@@ -34,6 +37,8 @@ fn before_any_key(edit app: App, event: Event) -> Bool {
 
 fn editor_screen(edit app: App) {
   title_bar(app)
+  reader_bar(app.editor)
+  ui.separator()
   ui.with_size((columns, rows) => {
     area = Area.of(columns, rows)
     ui.on_event(event => run_command(edit app, event) or typing.handle(edit app, event, area))
@@ -47,7 +52,7 @@ fn editor_screen(edit app: App) {
 
   ui.separator()
   status_line(app)
-  hints([("^K", "Mark"), ("^T", "Bidders"), ("^S", "Save"), ("^Q", "Quit")])
+  hints([("^K", "Mark"), ("^T", "Bidders"), ("^N", "Next flag"), ("^S", "Save"), ("^Q", "Quit")])
 }
 
 // Returns false if the event isn't a command.
@@ -56,6 +61,11 @@ fn run_command(edit app: App, event: Event) -> Bool {
   match letter {
     'k' => menus.open_mark_menu(edit app)
     't' => app.open(:bidders)
+    'n' => flags_view.go_to_flag(edit app, is_forward: true)
+    'p' => flags_view.go_to_flag(edit app, is_forward: false)
+    'd' => flags_view.hide_term(edit app)
+    'o' => flags_view.open_exception_dialog(edit app)
+    'f' => app.open(:flags)
     's' => app.request = :save
     'q' => if app.is_saved() { ui.quit() } else { app.mode = :quitting }
     else => return false
@@ -65,9 +75,15 @@ fn run_command(edit app: App, event: Event) -> Bool {
 }
 
 fn title_bar(app: App) {
-  ui.row(style: Style { reverse: true }, () => {
+  ui.row(() => {
     ui.label(" {app.title}", style: Style { bold: true }, width: :fill)
-    ui.label(if app.is_saved() { "" } else { "not saved " })
+    ui.label(if app.is_saved() { "" } else { "not saved  " })
+    audience = app.editor.next_audience()
+    ui.label("Typing for: ")
+    ui.label("{audience_name(app.editor.report, audience)} ", style: Style {
+      ..audience_style(audience),
+      bold: true,
+    })
   })
 }
 
@@ -76,15 +92,16 @@ fn status_line(app: App) {
     return ui.text(notice.text, style: if notice.is_warning { alarm } else { Style { bold: true } })
   }
 
-  audience = app.editor.next_audience()
-  name = audience_name(app.editor.report, audience)
-  ui.styled_text(
-    [
-      Run { text: "Typing for: " },
-      Run { text: name, style: Style { ..audience_style(audience), bold: true } },
-    ],
-    wraps: false,
-  )
+  if app.mode is :editing and flags_view.current_flag(app) is some(flag) {
+    advice = Run {
+      text: if flag.is_open() { "   ^D Hide  ^O Allow" } else { "" },
+      style: key_style,
+    }
+
+    return ui.styled_text(flags_view.describe(app.editor.report, flag) + [advice])
+  }
+
+  ui.label("")
 }
 
 fn quit_dialog(edit app: App) {

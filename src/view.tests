@@ -2,7 +2,7 @@ import ./driver { Driver, delete, down, end, escape, left, right, select_word, u
 
 test "the margin says who each row is for" {
   screen = Driver.new("Open\n<0>Good</>\n<P>Close</>\n<0>a<1>b")
-  expect screen.frame.text().lines()[1..5] == [
+  expect screen.frame.text().lines()[3..7] == [
     "           │ Open",
     "Acme       │ Good",
     "Panel only │ Close",
@@ -27,7 +27,7 @@ test "text can be selected, cut, pasted and deleted" {
 test "Up and Down keep their column across a short row" {
   var screen = Driver.new("abcd\n\nefgh")
   screen.press("{right}{right}{down}{down}x{up}{up}y")
-  expect screen.markup() == "abcyd\n\nefxgh" and screen.frame.cursor == (17, 1)
+  expect screen.markup() == "abcyd\n\nefxgh" and screen.frame.cursor == (17, 3)
 }
 
 test "the screen scrolls to follow the cursor" {

@@ -1,11 +1,36 @@
 // Small pieces that several screens share.
 import extra/term_ui as ui
 import extra/tui { Run, Style }
+import ./editor { Editor }
+import ./flags { open_count }
+import ./labels { alarm, audience_style }
+
+pub const key_style = Style { color: :cyan, bold: true }
 
 // Lists keys, each with what it does.
 pub fn hints(keys: [(Str, Str)]) {
   ui.styled_text(keys.flat_map(((key, action)) => [
-    Run { text: key, style: Style { color: :cyan, bold: true } },
+    Run { text: key, style: key_style },
     Run { text: " {action}  " },
   ]))
+}
+
+// Shows each bidder in its color, with the number of flags that hold its copy back.
+pub fn reader_bar(editor: Editor) {
+  if editor.report.bidders.is_empty() { return ui.label(" Press Ctrl-T to list the bidders.") }
+  ui.styled_text(
+    editor.report.bidders.flat_map(bidder => {
+      count = open_count(editor.flags, :bidder(bidder.id))
+      [
+        Run { text: " " },
+        Run { text: " {bidder.name.text} ", style: audience_style(:bidder(bidder.id)) },
+        if count == 0 {
+          Run { text: " ✓ ", style: Style { color: :green } }
+        } else {
+          Run { text: " {count}! ", style: alarm }
+        },
+      ]
+    }),
+    wraps: false,
+  )
 }

@@ -1,0 +1,157 @@
+// Going through the flags, and dealing with each by hiding its term or by making an exception.
+import extra/term_ui as ui
+import extra/tui { Run, Style }
+import ./app { App }
+import ./audience { Reader }
+import ./flags { Flag, flag_at }
+import ./labels { alarm, muted, reader_name }
+import ./report { Report }
+import ./widgets { hints }
+
+pub fn current_flag(app: App) -> Flag? { flag_at(app.editor.flags, app.editor.caret.cursor) }
+
+fn names(report: Report, readers: [Reader]) -> Text {
+  readers.map(reader => reader_name(report, reader)).join(", ")
+}
+
+pub fn describe(report: Report, flag: Flag) -> List<Run> {
+  owner = report.bidder(flag.owner).name.text
+  term = if flag.term == owner { "“{owner}”" } else { "“{flag.term}” ({owner})" }
+  if flag.is_open() {
+    return [
+      Run { text: " ! ", style: alarm },
+      Run { text: " {term} is shown to {names(report, flag.open)}" },
+    ]
+  }
+
+  var reasons = List<Text>()
+  for reader in flag.allowed {
+    reasons.push_unique(report.exceptions[flag.exposure(reader)])
+  }
+
+  [Run { text: " ✓  {term} is allowed for {names(report, flag.allowed)}: {reasons.join("; ")}" }]
+}
+
+// Moves to the next open flag or the previous one, and goes round at the end of the report.
+pub fn go_to_flag(edit app: App, is_forward: Bool) {
+  cursor = app.editor.caret.cursor
+  starts = app.editor.flags.filter(flag => flag.is_open()).map(flag => flag.span.start)
+  if starts.is_empty() { return app.tell("No flags are open.") }
+  app.jump_to(
+    if is_forward {
+      starts.first_where(start => start > cursor) else starts[0]
+    } else {
+      starts.last_where(start => start < cursor) else starts[starts.size - 1]
+    }
+  )
+}
+
+const no_flag = "The cursor isn't on an open flag. Ctrl-N goes to the next one."
+
+pub fn hide_term(edit app: App) {
+  flag = current_flag(app) else return app.warn(no_flag)
+  app.editor.revise(changed => changed.restrict(flag.span, :bidder(flag.owner)))
+  app.tell("Hidden from all but the panel and {app.editor.report.bidder(flag.owner).name.text}.")
+}
+
+pub fn open_exception_dialog(edit app: App) {
+  if current_flag(app) is some(flag) and flag.is_open() {
+    app.open(:excepting(flag, everywhere: false))
+  } else {
+    app.warn(no_flag)
+  }
+}
+
+pub fn exception_dialog(edit app: App, flag: Flag, everywhere: Bool) {
+  report = app.editor.report
+  each_alone: List<List<Reader>> = flag.open.map(reader => [reader])
+  choices = if flag.open.size > 1 { [flag.open] + each_alone } else { each_alone }
+  ui.dialog("exception", "Make an exception for “{flag.term}”", width: :fixed(70), () => {
+    ui.label("Who may see it?", style: muted)
+    app.selected = ui.list(
+      "readers",
+      choices.size,
+      app.selected,
+      takes_focus: false,
+      height: :at_most(8),
+      at => {
+        ui.label(
+          "  {if choices[at].size > 1 { Text("All of these") } else { names(report, choices[at]) }}"
+        )
+      },
+    )
+
+    readers = choices[app.selected]
+    places = app.editor.flags.filter(other => {
+      other.owner == flag.owner
+        and other.term == flag.term
+        and other.open.any(reader => readers.has(reader))
+    })
+
+    ui.label("Where?", style: muted)
+    ui.label(
+      if everywhere {
+        "  Wherever they see it now: {places.size.with_noun("place", "places")}"
+      } else {
+        "  Only here"
+      }
+    )
+    ui.label("Why?", style: muted)
+    ui.column(padding: (2, 0), () => {
+      if ui.text_input(
+        "reason",
+        edit app.draft,
+        placeholder: "The reason, for the panel's record",
+      ) {
+        allow(edit app, if everywhere { places } else { [flag] }, readers)
+      }
+    })
+
+    ui.label("")
+    hints([("↑↓", "Who"), ("Tab", "Where"), ("Enter", "Allow"), ("Esc", "Cancel")])
+    if ui.is_pressed(:tab) { app.mode = :excepting(flag, everywhere: not everywhere) }
+    if ui.is_pressed(:escape) { app.mode = :editing }
+  })
+}
+
+fn allow(edit app: App, places: [Flag], readers: [Reader]) {
+  reason = app.draft
+  app.editor.revise(
+    changed => for place in places {
+      for reader in readers {
+        if place.open.has(reader) { changed.allow(place.exposure(reader), reason) }
+      }
+    }
+  ) catch refusal {
+    return app.warn(refusal.message)
+  }
+
+  app.mode = :editing
+}
+
+pub fn list_dialog(edit app: App) {
+  all = app.editor.flags
+  report = app.editor.report
+  ui.dialog("flags", "Flags and exceptions", width: :percent(90), gap: 1, () => {
+    if all.is_empty() {
+      ui.label("No listed term can be seen by the wrong reader.", style: muted)
+    } else {
+      app.selected = ui.list("all", all.size, app.selected, height: :at_most(14), at => {
+        ui.styled_text(describe(report, all[at]))
+        if all[at].is_open() and not all[at].allowed.is_empty() {
+          ui.styled_text(describe(report, Flag { ..all[at], open: [] }))
+        }
+      })
+    }
+
+    hints([("Enter", "Go there"), ("w", "Withdraw its exceptions"), ("Esc", "Close")])
+    if ui.is_pressed(:escape) { app.mode = :editing }
+    flag = all.get(app.selected) else return
+    if ui.is_pressed(:enter) { app.jump_to(flag.span.start) }
+    if not flag.allowed.is_empty() and ui.is_pressed(:char('w')) {
+      app.editor.revise(
+        changed => for reader in flag.allowed { changed.withdraw(flag.exposure(reader)) }
+      )
+    }
+  })
+}

@@ -1,0 +1,48 @@
+import ./driver { Driver, down, end, escape }
+
+test "a flag is marked in the margin, counted against its reader and explained" {
+  var screen = Driver.new("It bid £1,250,000.")
+  expect screen.shows("! It bid") and screen.shows("Acme  ✓") and screen.shows("Birch  1!")
+  screen.press("^N")
+  expect screen.shows("“£1,250,000” (Acme) is shown to Public, Birch")
+}
+
+test "the flags are visited in turn, in either direction" {
+  var screen = Driver.new("a Acme <0>Acme</> Birch")
+  for (key, cursor) in [("^N", 2), ("^N", 12), ("^N", 2), ("^P", 12), ("^P", 2)] {
+    screen.press(key)
+    expect screen.app.editor.caret.cursor == cursor
+  }
+}
+
+test "one key hides a flagged term from the wrong readers" {
+  var screen = Driver.new("a Acme <0>beat Birch")
+  screen.press("^N^D^N^D^N")
+  expect screen.markup() == "a <0>Acme</> <0>beat <P>Birch</>" and screen.shows("No flags are open")
+}
+
+test "an exception needs a reason, is shown, and can be withdrawn" {
+  var screen = Driver.new("Acme won. Acme")
+  screen.press("^O\r")
+  expect screen.shows("needs a reason") and screen.app.editor.report.exceptions.is_empty()
+  screen.press("Winner\r")
+  expect screen.shows("is allowed for Public, Birch: Winner") and screen.shows("Birch  1!")
+  screen.press("^Fw{escape}")
+  expect screen.shows("Birch  2!")
+}
+
+test "an exception for every place is for the chosen reader, and not for later text" {
+  var screen = Driver.new("Acme won. Acme.")
+  screen.press("^O{down}{down}\t")
+  expect screen.shows("2 places")
+  screen.press("Winner\r")
+  expect screen.shows("Birch  ✓") and screen.shows("is shown to Public")
+  screen.press("{end} Acme")
+  expect screen.shows("Birch  1!")
+}
+
+test "the list of flags leads to each" {
+  var screen = Driver.new("Acme, Birch")
+  screen.press("^F{down}\r")
+  expect screen.app.editor.caret.cursor == 6 and screen.app.mode is :editing
+}
