@@ -2,6 +2,7 @@
 // out.
 import ./editor { Editor }
 import ./flags { Flag }
+import ./preview { Preview }
 import ./report { Report }
 
 // What has the keyboard.
@@ -13,6 +14,8 @@ pub type Mode =
   | entering(Entry)
   | removing_bidder(Size)
   | flags
+  | choosing_reader
+  | previewing(Preview)
   | excepting(Flag, everywhere: Bool)
 
 // What's being typed into the list of bidders. The number is a bidder's position.

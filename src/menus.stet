@@ -3,7 +3,8 @@ import extra/term_ui as ui
 import extra/tui { Style }
 import ./app { App }
 import ./audience { Audience }
-import ./labels { audience_name, audience_style }
+import ./labels { audience_name, audience_style, reader_name }
+import ./preview { Preview }
 import ./report { Report }
 import ./widgets { hints }
 
@@ -66,6 +67,17 @@ pub fn mark_menu(edit app: App) {
       app.warn(
         "Text typed inside a restricted passage stays restricted. Select text to change its mark."
       )
+    }
+  })
+}
+
+pub fn reader_menu(edit app: App) {
+  report = app.editor.report
+  ui.dialog("reader", "Read the report as whom?", gap: 1, () => {
+    picked = pick(edit app, audience => reader_name(report, audience.reader()))
+    hints([("Enter", "Choose"), ("Esc", "Cancel")])
+    if picked is some(audience) {
+      app.mode = :previewing(Preview.new(report, audience.reader(), app.top))
     }
   })
 }

@@ -8,15 +8,18 @@ import ./labels { alarm, audience_name, audience_style }
 import ./layout { scrolled_to }
 import ./menus
 import ./page { Area, draw_editor }
+import ./preview_view
 import ./typing
-import ./widgets { hints, key_style, reader_bar }
+import ./widgets { hints, key_style, reader_bar, title_bar }
 
 // This runs again after every key, so it changes the report only inside a handler.
 pub fn show(edit app: App) {
   ui.intercept_keys(event => before_any_key(edit app, event))
+  if app.mode is :previewing(shown) { return preview_view.screen(edit app, shown) }
   editor_screen(edit app)
   match app.mode {
-    :editing => {}
+    :editing | :previewing(_) => {}
+    :choosing_reader => menus.reader_menu(edit app)
     :quitting => quit_dialog(edit app)
     :flags => flags_view.list_dialog(edit app)
     :excepting(flag, everywhere) => flags_view.exception_dialog(edit app, flag, everywhere)
@@ -36,7 +39,13 @@ fn before_any_key(edit app: App, event: Event) -> Bool {
 }
 
 fn editor_screen(edit app: App) {
-  title_bar(app)
+  audience = app.editor.next_audience()
+  title_bar(
+    app,
+    "Typing for: ",
+    audience_name(app.editor.report, audience),
+    audience_style(audience),
+  )
   reader_bar(app.editor)
   ui.separator()
   ui.with_size((columns, rows) => {
@@ -52,7 +61,14 @@ fn editor_screen(edit app: App) {
 
   ui.separator()
   status_line(app)
-  hints([("^K", "Mark"), ("^T", "Bidders"), ("^N", "Next flag"), ("^S", "Save"), ("^Q", "Quit")])
+  hints([
+    ("^K", "Mark"),
+    ("^T", "Bidders"),
+    ("^N", "Next flag"),
+    ("^R", "Read as"),
+    ("^S", "Save"),
+    ("^Q", "Quit"),
+  ])
 }
 
 // Returns false if the event isn't a command.
@@ -66,25 +82,13 @@ fn run_command(edit app: App, event: Event) -> Bool {
     'd' => flags_view.hide_term(edit app)
     'o' => flags_view.open_exception_dialog(edit app)
     'f' => app.open(:flags)
+    'r' => app.open(:choosing_reader)
     's' => app.request = :save
     'q' => if app.is_saved() { ui.quit() } else { app.mode = :quitting }
     else => return false
   }
 
   true
-}
-
-fn title_bar(app: App) {
-  ui.row(() => {
-    ui.label(" {app.title}", style: Style { bold: true }, width: :fill)
-    ui.label(if app.is_saved() { "" } else { "not saved  " })
-    audience = app.editor.next_audience()
-    ui.label("Typing for: ")
-    ui.label("{audience_name(app.editor.report, audience)} ", style: Style {
-      ..audience_style(audience),
-      bold: true,
-    })
-  })
 }
 
 fn status_line(app: App) {

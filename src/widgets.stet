@@ -1,6 +1,7 @@
 // Small pieces that several screens share.
 import extra/term_ui as ui
 import extra/tui { Run, Style }
+import ./app { App }
 import ./editor { Editor }
 import ./flags { open_count }
 import ./labels { alarm, audience_style }
@@ -13,6 +14,15 @@ pub fn hints(keys: [(Str, Str)]) {
     Run { text: key, style: key_style },
     Run { text: " {action}  " },
   ]))
+}
+
+// The right of the bar names whoever the screen is for.
+pub fn title_bar(app: App, caption: Str, name: Str, style: Style) {
+  ui.row(() => {
+    ui.label(" {app.title}", style: Style { bold: true }, width: :fill)
+    ui.label(if app.is_saved() { caption } else { "not saved   {caption}" })
+    ui.label("{name} ", style: Style { ..style, bold: true })
+  })
 }
 
 // Shows each bidder in its color, with the number of flags that hold its copy back.

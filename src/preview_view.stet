@@ -1,0 +1,98 @@
+// The screen that shows the report as one reader will get it. Nothing can be edited here.
+import extra/term_ui as ui
+import extra/tui { Event, Frame, Style }
+import ./app { App }
+import ./flags { open_count }
+import ./labels { alarm, audience_style, muted, reader_name }
+import ./layout { row_near, rows_from }
+import ./menus { all_audiences }
+import ./page { Area, draw_glyph, flagged, flags_in }
+import ./preview { Preview }
+import ./typing { rows_moved_by }
+import ./widgets { hints, reader_bar, title_bar }
+
+pub fn screen(edit app: App, shown: Preview) {
+  name = reader_name(app.editor.report, shown.reader)
+  title_bar(app, "Reading as: ", name, audience_style(shown.reader.own_audience()))
+  reader_bar(app.editor)
+  ui.separator()
+  ui.with_size((columns, rows) => {
+    area = Area.of(columns, rows)
+
+    // The screen stays full, even where the copy is shorter than the report.
+    last_top = row_near(shown.text, shown.text.size, area.width, 1 - area.height).start
+    fitted = Preview { ..shown, top: min(shown.top, last_top) }
+    ui.on_event(event => handle(edit app, fitted, event, area))
+    ui.canvas((edit frame) => draw(edit frame, app, fitted, area))
+  })
+
+  ui.separator()
+  count = open_count(app.editor.flags, shown.reader)
+  if count == 0 {
+    ui.label("No flags are open for this reader.")
+  } else {
+    ui.label(
+      " {count.with_noun("flag is", "flags are")} open for this reader. ",
+      style: alarm,
+      width: :fit,
+    )
+  }
+
+  hints([
+    ("←→", "Other readers"),
+    ("↑↓", "Scroll"),
+    ("^N", "Go to the first flag"),
+    ("Esc", "Back to editing"),
+  ])
+}
+
+fn handle(edit app: App, shown: Preview, event: Event, area: Area) -> Bool {
+  :key(key, mods) = event else return false
+  if rows_moved_by(key, area) is some(rows) {
+    app.mode =
+      :previewing(Preview { ..shown, top: row_near(shown.text, shown.top, area.width, rows).start })
+    return true
+  }
+
+  match (key, mods) {
+    (:home, _) => app.mode = :previewing(Preview { ..shown, top: 0 })
+    (:end, _) => app.mode = :previewing(Preview { ..shown, top: shown.text.size })
+    (:right, _) | (:tab, :plain) => switch_reader(edit app, shown, 1)
+    (:left, _) | (:tab, :shift) => switch_reader(edit app, shown, -1)
+    (:escape, _) | (:char('r' | 'q'), :ctrl) => app.mode = :editing
+    (:char('n'), :ctrl) => {
+      flag = app.editor.flags.first_where(each => each.open.has(shown.reader)) else return true
+      app.jump_to(flag.span.start)
+    }
+    else => return false
+  }
+
+  true
+}
+
+fn switch_reader(edit app: App, shown: Preview, step: Int) {
+  readers = all_audiences(app.editor.report).map(audience => audience.reader())
+  at = readers.find(shown.reader) else panic("bidders can't change during a preview")
+  next = readers[(at + step).floor_mod(readers.size)]
+  app.mode = :previewing(Preview.new(app.editor.report, next, shown.place()))
+}
+
+// The text has none of the editor's colors, apart from the flags that are open for this reader.
+fn draw(edit frame: Frame, app: App, shown: Preview, area: Area) {
+  flags = app.editor.flags.filter(flag => flag.open.has(shown.reader))
+  for y, row in rows_from(shown.text, shown.top, area.width, area.height) {
+    frame.put(area.margin - 2, y, "│", muted)
+    sources = row.glyphs.filter_map(glyph => shown.sources[glyph.span.start])
+    in_row = if sources.is_empty() {
+      []
+    } else {
+      flags_in(flags, sources[0], sources[sources.size - 1])
+    }
+
+    if not in_row.is_empty() { frame.put(area.margin - 2, y, "!", alarm) }
+    for glyph in row.glyphs {
+      style = shown.sources[glyph.span.start].map(at => flagged(Style {}, in_row, at)) else Style {}
+      draw_glyph(edit frame, shown.text, glyph, area.margin, y, style)
+    }
+  }
+}

@@ -1,0 +1,48 @@
+import ./cells { Span, marked, text_of }
+import ./driver { Driver, down, end, escape, left, right }
+import ./redact { bar, copy_text }
+import ./samples { acme, sample }
+
+test "the preview shows each reader only their own text" {
+  var screen = Driver.new("Notes: <0>strong</>, <1>weak</>, <P>dispute</>.")
+  screen.press("^R1")
+  expect screen.shows("Reading as: Acme") and screen.shows("Notes: strong, {bar}, {bar}.")
+  screen.press(right)
+  expect screen.shows("Reading as: Birch") and screen.shows("Notes: {bar}, weak, {bar}.")
+  screen.press(right)
+  expect screen.shows("Reading as: Public") and screen.shows("Notes: {bar}, {bar}, {bar}.")
+  screen.press(right)
+  expect screen.shows("Reading as: Panel") and screen.shows("Notes: strong, weak, dispute.")
+}
+
+test "nothing can be edited in a preview" {
+  var screen = Driver.new("text")
+  screen.press("^R1x\r\x7f^V^K{escape}")
+  expect screen.markup() == "text" and screen.app.mode is :editing
+}
+
+test "the preview shows this reader's flags, and leads to them" {
+  var screen = Driver.new("Acme beat\nBirch")
+  screen.press("^R1")
+  expect screen.shows("│ Acme beat") and screen.shows("! Birch") and screen.shows("1 flag is open")
+  screen.press("^N")
+  expect screen.app.mode is :editing and screen.app.editor.caret.cursor == 10
+}
+
+test "the preview scrolls, and keeps its place from one reader to the next" {
+  var screen = Driver.new("first\n<0>{"own\n".repeat(20)}</>\nmiddle\n{"-\n".repeat(20)}last")
+  screen.press("^R1{down.repeat(22)}{right}")
+  expect screen.frame.text().lines()[3].ends_with("middle")
+  screen.press("{left}{end}")
+  expect screen.shows("last") and not screen.shows("middle")
+}
+
+test "a preview's text is exactly the exported text" (parts: List<(Text, Bool)>) {
+  var report = sample("")
+  report.write(
+    Span.at(0),
+    parts.flat_map(((text, is_hidden)) => marked(text, if is_hidden { :panel } else { :public })),
+  )
+  expect text_of(Preview.new(report, :bidder(acme), 0).text)
+    == copy_text(report.cells, :bidder(acme))
+}
