@@ -14,6 +14,8 @@ pub type Mode =
   | entering(Entry)
   | removing_bidder(Size)
   | flags
+  | exporting
+  | help
   | choosing_reader
   | previewing(Preview)
   | excepting(Flag, everywhere: Bool)
@@ -21,7 +23,7 @@ pub type Mode =
 // What's being typed into the list of bidders. The number is a bidder's position.
 pub type Entry = bidder | new_name(Size) | term(Size)
 
-pub type Request = save | save_and_quit
+pub type Request = save | save_and_quit | export
 
 // A message that's shown until the next key.
 pub data Notice { text: Text, is_warning: Bool }

@@ -1,4 +1,4 @@
-// readers REPORT
+// readers REPORT [--copies FOLDER]
 //
 // Opens a tender evaluation report in a full-screen editor.
 import cli
@@ -8,16 +8,22 @@ import system
 import terminal
 import extra/term_ui as ui
 import ./app { App }
+import ./export { export_copies }
+import ./export_view
 import ./report_json
 import ./storage { Storage }
 import ./view
 
 // Edits a tender evaluation report, and exports a blacked-out copy for each bidder.
 data Options {
-  report: cli.File,  // the report's file, which is created at the first save
+  report: cli.File,   // the report's file, which is created at the first save
+  copies: cli.File?,  // the folder that exports go in, if not ./copies
 }
 
-Options is cli.Cli { report as "REPORT" }
+Options is cli.Cli { report as "REPORT", copies as "--copies FOLDER" }
+
+// Whatever is added later, files are reached only through these, and copies only through the first.
+claim never uses files except [export_copies, storage.open, Storage.save, storage.rescue]
 
 // How long the program has to finish after a signal such as SIGTERM.
 const time_to_stop = 5s
@@ -46,22 +52,31 @@ fn rescue(app: App) -> Text {
   "Your work is in {place}"
 }
 
-fn carry_out_request(edit state: State, path: Path) {
+fn export_to(edit app: App, folder: Path) {
+  outcome = export_copies(app.editor.report, folder) catch e {
+    return app.warn("The export failed: {e}")
+  }
+
+  export_view.announce(edit app, outcome, folder.display())
+}
+
+fn carry_out_request(edit state: State, path: Path, copies: Path) {
   match state.app.request.take() else return {
     :save => _ = save(edit state, path)
+    :export => export_to(edit state.app, copies)
     :save_and_quit => if save(edit state, path) { ui.quit() }
   }
 }
 
 // Takes over the terminal, runs the view until it ends, and then puts the terminal back.
-fn run_on_screen(edit state: State, path: Path) -> ui.Ending {
+fn run_on_screen(edit state: State, path: Path, copies: Path) -> ui.Ending {
   (ending, received) = terminal.full_screen(time_to_stop, screen => with ScreenIo = screen.io() {
     ui.run(
       edit state,
       ui.Options { uses_mouse: false },
       (edit draft, edit provider) => with ui.View = edit provider {
         view.show(edit draft.app)
-        carry_out_request(edit draft, path)
+        carry_out_request(edit draft, path, copies)
       },
     )
   })
@@ -76,6 +91,7 @@ fn complain(message: Str) -> u8 { io.report(1, "readers: {system.unquoted_line(m
 fn main() -> u8 {
   options = cli.read<Options>("readers") catch e { return cli.report(e) }
   path = options.report.path()
+  copies: Path = if options.copies is some(folder) { folder.path() } else { "copies" }
   (opened, report) = storage.open(path) catch e {
     return complain(match e {
       io.Error(problem) => "{problem}"
@@ -84,7 +100,7 @@ fn main() -> u8 {
   }
 
   var state = State { app: App.new(options.report.text(), report), storage: opened }
-  ending = run_on_screen(edit state, path) catch e {
+  ending = run_on_screen(edit state, path, copies) catch e {
     _ = complain("can't use the terminal: {e}")
     ui.Ending.interrupted
   }

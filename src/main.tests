@@ -75,3 +75,23 @@ test "it says so if there's no terminal" {
   Terminal.attached = false
   expect main() == 1 and Log.lines.any(line => line.contains("can't use the terminal"))
 }
+
+test "an export writes the copies that are clear, and names those that aren't" {
+  put_report("Acme won. <0>Well done.")
+  type_after(1s, "^E\r")
+  type_after(2s, "^OWinner\r^E\r")
+  type_after(3s, "^Qy")
+  expect main() == 0
+    and Stdout.out.contains("Exported 1 copy to copies/export-1. Held back: Birch.")
+  expect not Fs.files.has("copies/export-1/Birch.txt")
+  expect Fs.files["copies/export-2/Acme.txt"] == "Acme won. Well done."
+  expect Fs.files["copies/export-2/Birch.txt"] == "Acme won. ████████"
+}
+
+test "an export that fails says so" {
+  put_report("Feedback")
+  Fs.free_bytes = 0
+  type_after(1s, "^E\r")
+  type_after(2s, "^Q")
+  expect main() == 0 and Stdout.out.contains("The export failed")
+}

@@ -9,7 +9,7 @@ import ./menus { all_audiences }
 import ./page { Area, draw_glyph, flagged, flags_in }
 import ./preview { Preview }
 import ./typing { rows_moved_by }
-import ./widgets { hints, reader_bar, title_bar }
+import ./widgets { hints, reader_bar, show_notice, title_bar }
 
 pub fn screen(edit app: App, shown: Preview) {
   name = reader_name(app.editor.report, shown.reader)
@@ -28,7 +28,9 @@ pub fn screen(edit app: App, shown: Preview) {
 
   ui.separator()
   count = open_count(app.editor.flags, shown.reader)
-  if count == 0 {
+  if app.notice is some(notice) {
+    show_notice(notice)
+  } else if count == 0 {
     ui.label("No flags are open for this reader.")
   } else {
     ui.label(
@@ -59,7 +61,7 @@ fn handle(edit app: App, shown: Preview, event: Event, area: Area) -> Bool {
     (:end, _) => app.mode = :previewing(Preview { ..shown, top: shown.text.size })
     (:right, _) | (:tab, :plain) => switch_reader(edit app, shown, 1)
     (:left, _) | (:tab, :shift) => switch_reader(edit app, shown, -1)
-    (:escape, _) | (:char('r' | 'q'), :ctrl) => app.mode = :editing
+    (:escape, _) | (:char('r'), :ctrl) => app.mode = :editing
     (:char('n'), :ctrl) => {
       flag = app.editor.flags.first_where(each => each.open.has(shown.reader)) else return true
       app.jump_to(flag.span.start)

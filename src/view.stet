@@ -1,20 +1,23 @@
 // The screen as a whole, and the keys that give commands.
 import extra/term_ui as ui
-import extra/tui { Event, Run, Style }
+import extra/tui { Event, Run }
 import ./app { App }
 import ./bidders_view
+import ./export_view
 import ./flags_view
-import ./labels { alarm, audience_name, audience_style }
+import ./help
+import ./labels { audience_name, audience_style }
 import ./layout { scrolled_to }
 import ./menus
 import ./page { Area, draw_editor }
 import ./preview_view
 import ./typing
-import ./widgets { hints, key_style, reader_bar, title_bar }
+import ./widgets { hints, key_style, reader_bar, show_notice, title_bar }
 
 // This runs again after every key, so it changes the report only inside a handler.
 pub fn show(edit app: App) {
   ui.intercept_keys(event => before_any_key(edit app, event))
+  ui.on_event(event => run_general_command(edit app, event))
   if app.mode is :previewing(shown) { return preview_view.screen(edit app, shown) }
   editor_screen(edit app)
   match app.mode {
@@ -23,6 +26,8 @@ pub fn show(edit app: App) {
     :quitting => quit_dialog(edit app)
     :flags => flags_view.list_dialog(edit app)
     :excepting(flag, everywhere) => flags_view.exception_dialog(edit app, flag, everywhere)
+    :exporting => export_view.dialog(edit app)
+    :help => help.dialog(edit app)
     :marking => menus.mark_menu(edit app)
     :bidders => bidders_view.list_dialog(edit app)
     :entering(entry) => bidders_view.entry_dialog(edit app, entry)
@@ -30,11 +35,16 @@ pub fn show(edit app: App) {
   }
 }
 
-// Ctrl-C only ever backs out of something, so that it can't end the program with work unsaved.
+// In the editor, Ctrl-C copies and Ctrl-Z undoes. Elsewhere they mustn't stop the program instead.
 fn before_any_key(edit app: App, event: Event) -> Bool {
   app.notice = none
-  if event is not :key(:char('c'), :ctrl) or app.mode is :editing { return false }
-  app.mode = :editing
+  if app.mode is :editing { return false }
+  match event {
+    :key(:char('c'), :ctrl) => app.mode = :editing
+    :key(:char('z'), :ctrl) => app.tell("To undo, go back to the editor first.")
+    else => return false
+  }
+
   true
 }
 
@@ -50,7 +60,9 @@ fn editor_screen(edit app: App) {
   ui.separator()
   ui.with_size((columns, rows) => {
     area = Area.of(columns, rows)
-    ui.on_event(event => run_command(edit app, event) or typing.handle(edit app, event, area))
+    ui.on_event(
+      event => run_editor_command(edit app, event) or typing.handle(edit app, event, area)
+    )
     app.top = scrolled_to(
       app.editor.report.cells, app.top, app.editor.caret.cursor, area.width, area.height,
     )
@@ -64,15 +76,30 @@ fn editor_screen(edit app: App) {
   hints([
     ("^K", "Mark"),
     ("^T", "Bidders"),
-    ("^N", "Next flag"),
+    ("^N", "Flag"),
     ("^R", "Read as"),
-    ("^S", "Save"),
+    ("^E", "Export"),
+
     ("^Q", "Quit"),
+    ("^G", "Help"),
   ])
 }
 
+// These work in a preview too. Returns false if the event isn't one of them.
+fn run_general_command(edit app: App, event: Event) -> Bool {
+  match event {
+    :key(:char('e'), :ctrl) => app.open(:exporting)
+    :key(:char('g'), :ctrl) | :key(:function(1), _) => app.open(:help)
+    :key(:char('s'), :ctrl) => app.request = :save
+    :key(:char('q'), :ctrl) => if app.is_saved() { ui.quit() } else { app.open(:quitting) }
+    else => return false
+  }
+
+  true
+}
+
 // Returns false if the event isn't a command.
-fn run_command(edit app: App, event: Event) -> Bool {
+fn run_editor_command(edit app: App, event: Event) -> Bool {
   :key(:char(letter), :ctrl) = event else return false
   match letter {
     'k' => menus.open_mark_menu(edit app)
@@ -83,8 +110,6 @@ fn run_command(edit app: App, event: Event) -> Bool {
     'o' => flags_view.open_exception_dialog(edit app)
     'f' => app.open(:flags)
     'r' => app.open(:choosing_reader)
-    's' => app.request = :save
-    'q' => if app.is_saved() { ui.quit() } else { app.mode = :quitting }
     else => return false
   }
 
@@ -92,10 +117,7 @@ fn run_command(edit app: App, event: Event) -> Bool {
 }
 
 fn status_line(app: App) {
-  if app.notice is some(notice) {
-    return ui.text(notice.text, style: if notice.is_warning { alarm } else { Style { bold: true } })
-  }
-
+  if app.notice is some(notice) { return show_notice(notice) }
   if app.mode is :editing and flags_view.current_flag(app) is some(flag) {
     advice = Run {
       text: if flag.is_open() { "   ^D Hide  ^O Allow" } else { "" },

@@ -48,3 +48,34 @@ test "quitting asks first only if there's something to lose" {
   screen.press("^Q")
   expect screen.session.has_quit()
 }
+
+test "the export dialog shows what holds each copy back" {
+  var screen = Driver.new("Acme and Birch and Birch")
+  screen.press("^E\r")
+  expect screen.shows("held back by 2 flags") and screen.app.request is none
+  screen.press("{escape}^OWinner\r^E")
+  expect screen.shows("ready, with 1 exception") and screen.shows("Export 1 copy")
+}
+
+test "the help lists the keys" {
+  var screen = Driver.new("", (80, 24))
+  screen.press("^G")
+  expect screen.shows("Make an exception")
+}
+
+// Every key that does something, and a few sequences that reach deeper than single keys would.
+fn any_keys() -> List<Text> {
+  "ACDEFGKNOPQRTVWXYZ".char_list().map(letter => "^{letter}")
+    + "btrdywop12\r\t\x7f".char_list().map(key => "{key}")
+    + [up, down, left, right, end, delete, escape, select_word, "\x1b[5~", "\x1b[6~"]
+    + [" Acme ", "評e\u{301}", "^Tdy", "^TbCedar\r", "^N^Owhy\r"]
+}
+
+test "no keys make the view panic, on a screen of any size" (choices: List<u8>, size: (u8, u8)) {
+  var screen = Driver.new("Acme <0>£1,250,000\n<1>Birch\t<P>note", (size.0 % 100, size.1 % 30))
+  keys = any_keys()
+  for choice in choices.first_items(60) {
+    screen.press(keys[choice % keys.size])
+    expect screen.app.editor.selection().end <= screen.app.editor.report.cells.size
+  }
+}

@@ -1,7 +1,7 @@
 // Small pieces that several screens share.
 import extra/term_ui as ui
 import extra/tui { Run, Style }
-import ./app { App }
+import ./app { App, Notice }
 import ./editor { Editor }
 import ./flags { open_count }
 import ./labels { alarm, audience_style }
@@ -14,6 +14,10 @@ pub fn hints(keys: [(Str, Str)]) {
     Run { text: key, style: key_style },
     Run { text: " {action}  " },
   ]))
+}
+
+pub fn show_notice(notice: Notice) {
+  ui.text(notice.text, style: if notice.is_warning { alarm } else { Style { bold: true } })
 }
 
 // The right of the bar names whoever the screen is for.
