@@ -9,7 +9,7 @@ import ./labels { alarm }
 import ./widgets { hints }
 
 pub fn dialog(edit app: App) {
-  report = app.editor.report
+  report = copy app.editor.report
   bidders = report.bidders
   all = app.editor.flags
   ready = bidders.count(bidder => open_count(all, :bidder(bidder.id)) == 0)

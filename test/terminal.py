@@ -3,9 +3,11 @@ import fcntl
 import os
 import pty
 import select
+import signal
 import struct
 import subprocess
 import termios
+import time
 
 
 def ctrl(letter):
@@ -21,7 +23,6 @@ class Terminal:
         self.press("", "Quit")
 
     def read(self):
-        assert select.select([self.keyboard], [], [], 60)[0], "the program drew nothing for a minute"
         try:
             return os.read(self.keyboard, 65536)
         except OSError:
@@ -30,11 +31,17 @@ class Terminal:
     def press(self, keys, expected):
         """Types the keys, and waits until the program draws the expected text."""
         os.write(self.keyboard, keys.encode())
+        deadline = time.monotonic() + 120
         drawn = b""
         while expected.encode() not in drawn:
-            more = self.read()
-            assert more, f"the program ended without showing {expected!r}: {drawn[-500:]!r}"
-            drawn += more
+            assert time.monotonic() < deadline, f"it never showed {expected!r}: {drawn[-500:]!r}"
+            if select.select([self.keyboard], [], [], 0.2)[0]:
+                more = self.read()
+                assert more, f"it ended without showing {expected!r}: {drawn[-500:]!r}"
+                drawn += more
+            else:
+                # Only cells that changed are sent, which can split the text. This has them all sent.
+                self.program.send_signal(signal.SIGWINCH)
 
     def quit(self):
         os.write(self.keyboard, ctrl("Q").encode())
