@@ -114,12 +114,20 @@ pub fn exception_dialog(edit app: App, flag: Flag, everywhere: Bool) {
   })
 }
 
+// Showing "Acme Roofing" shows "Acme" too, so the same firm's terms inside a place are allowed with
+// it.
 fn allow(edit app: App, places: [Flag], readers: [Reader]) {
   reason = app.draft
+  covered = app.editor.flags.filter(flag => places.any(place => {
+    place.owner == flag.owner
+      and place.span.start <= flag.span.start
+      and flag.span.end <= place.span.end
+  }))
+
   app.editor.revise(
-    changed => for place in places {
+    changed => for flag in covered {
       for reader in readers {
-        if place.open.has(reader) { changed.allow(place.exposure(reader), reason) }
+        if flag.open.has(reader) { changed.allow(flag.exposure(reader), reason) }
       }
     }
   ) catch refusal {

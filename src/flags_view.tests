@@ -5,6 +5,7 @@ test "a flag is marked in the margin, counted against its reader and explained" 
   expect screen.shows("! It bid") and screen.shows("Acme  ✓") and screen.shows("Birch  1!")
   screen.press("^N")
   expect screen.shows("“£1,250,000” (Acme) is shown to Public, Birch")
+  expect screen.shows("^O Make an exception")
 }
 
 test "the flags are visited in turn, in either direction" {
@@ -45,4 +46,11 @@ test "the list of flags leads to each" {
   var screen = Driver.new("Acme, Birch")
   screen.press("^F{down}\r")
   expect screen.app.editor.caret.cursor == 6 and screen.app.mode is :editing
+}
+
+test "an exception for a long name covers the firm's short name inside it, and no other firm's" {
+  var screen = Driver.new("Acme Birch Roofing won. Acme")
+  screen.press("^TtAcme Birch Roofing\r{escape}^OWinner\r")
+  expect screen.app.editor.flags.map(flag => (flag.term, flag.is_open()))
+    == [("Acme", false), ("Acme Birch Roofing", false), ("Birch", true), ("Acme", true)]
 }

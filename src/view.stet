@@ -1,6 +1,6 @@
 // The screen as a whole, and the keys that give commands.
 import extra/term_ui as ui
-import extra/tui { Event, Run }
+import extra/tui { Event }
 import ./app { App }
 import ./bidders_view
 import ./export_view
@@ -12,7 +12,26 @@ import ./menus
 import ./page { Area, draw_editor }
 import ./preview_view
 import ./typing
-import ./widgets { hints, key_style, reader_bar, show_notice, title_bar }
+import ./widgets { hints, reader_bar, show_notice, title_bar }
+
+const editor_keys: List<(Str, Str)> = [
+  ("^K", "Mark"),
+  ("^T", "Bidders"),
+  ("^N", "Flag"),
+  ("^R", "Read as"),
+  ("^E", "Export"),
+  ("^S", "Save"),
+  ("^Q", "Quit"),
+  ("^G", "Help"),
+]
+
+const flag_keys: List<(Str, Str)> = [
+  ("^D", "Hide it"),
+  ("^O", "Make an exception"),
+  ("^N", "Next flag"),
+  ("^Q", "Quit"),
+  ("^G", "Help"),
+]
 
 // This runs again after every key, so it changes the report only inside a handler.
 pub fn show(edit app: App) {
@@ -73,16 +92,8 @@ fn editor_screen(edit app: App) {
 
   ui.separator()
   status_line(app)
-  hints([
-    ("^K", "Mark"),
-    ("^T", "Bidders"),
-    ("^N", "Flag"),
-    ("^R", "Read as"),
-    ("^E", "Export"),
-
-    ("^Q", "Quit"),
-    ("^G", "Help"),
-  ])
+  is_on_flag = app.mode is :editing and (flags_view.current_flag(app)?.is_open() else false)
+  hints(if is_on_flag { flag_keys[..] } else { editor_keys[..] })
 }
 
 // These work in a preview too. Returns false if the event isn't one of them.
@@ -119,12 +130,7 @@ fn run_editor_command(edit app: App, event: Event) -> Bool {
 fn status_line(app: App) {
   if app.notice is some(notice) { return show_notice(notice) }
   if app.mode is :editing and flags_view.current_flag(app) is some(flag) {
-    advice = Run {
-      text: if flag.is_open() { "   ^D Hide  ^O Allow" } else { "" },
-      style: key_style,
-    }
-
-    return ui.styled_text(flags_view.describe(app.editor.report, flag) + [advice])
+    return ui.styled_text(flags_view.describe(app.editor.report, flag))
   }
 
   ui.label("")
