@@ -41,6 +41,7 @@ pub fn Report.bidder(self, id: BidderId) -> read Bidder {
 // Puts typed or pasted text in place of `span`. The text keeps any restriction that it came with,
 // and takes on that of its new place. `choice` is what the author has asked to type for, if
 // anything.
+// allow(slow-guard): it goes through `incoming` anyway
 pub fn Report.write(edit self, span: Span, incoming: [Cell], choice: Audience? = none) {
   require span.end <= @cells.size
   require incoming.all(cell => is_known(@bidders, cell.audience))
@@ -222,8 +223,15 @@ fn Report.drop_unlisted_exceptions(edit self) {
   })
 }
 
-// The way from one version of a report to another: `cells` go in place of `span`.
-pub type Patch { span: Span, cells: List<Cell>, bidders: List<Bidder>, exceptions: Exceptions }
+// The way from one version of a report to another: `cells` go in place of `span`. It has only what
+// differs, since undo keeps one for every word that's typed.
+pub type Patch {
+  span: Span,
+  cells: List<Cell>,
+  bidders: List<Bidder>?,
+  lost_exceptions: Set<Exposure>,
+  new_exceptions: Exceptions,
+}
 
 pub fn Report.patch_to(self, other: Report) -> Patch {
   claim @cells[..result.span.start] + result.cells + @cells[result.span.end..] == other.cells
@@ -236,19 +244,30 @@ pub fn Report.patch_to(self, other: Report) -> Patch {
     tail += 1
   }
 
+  span = Span { start: head, end: @cells.size - tail }
+  inserted = other.cells[head..other.cells.size - tail]
+  carried = after_edit(@exceptions, span, inserted.size)
   Patch {
-    span: Span { start: head, end: @cells.size - tail },
-    cells: copy other.cells[head..other.cells.size - tail],
-    bidders: other.bidders,
-    exceptions: other.exceptions,
+    span,
+    cells: copy inserted,
+    bidders: if other.bidders == @bidders { none } else { other.bidders },
+    lost_exceptions: Set.of(carried.keys().filter(exposure => not other.exceptions.has(exposure))),
+    new_exceptions: Map.of_pairs(other.exceptions.filter_map((exposure, reason) => {
+      if carried.get(exposure) == reason { none } else { (exposure, reason) }
+    })),
   }
 }
 
 // The patch has to have been made from this version. Ids that were given out stay used.
 pub fn Report.patched(self, patch: Patch) -> Report {
   text = @cells[..patch.span.start] + patch.cells + @cells[patch.span.end..]
-  is_whole = text.all(cell => is_known(patch.bidders, cell.audience))
-    and patch.bidders.all(bidder => u32(bidder.id) < @next_id)
+  bidders = patch.bidders else @bidders
+  is_whole = text.all(cell => is_known(bidders, cell.audience))
+    and bidders.all(bidder => u32(bidder.id) < @next_id)
   if not is_whole { panic("the patch is for another version of the report") }
-  Report { cells: text, bidders: patch.bidders, exceptions: patch.exceptions, next_id: @next_id }
+
+  var exceptions = after_edit(@exceptions, patch.span, patch.cells.size)
+  exceptions.retain((exposure, _) => not patch.lost_exceptions.has(exposure))
+  for exposure, reason in patch.new_exceptions { exceptions[exposure] = reason }
+  Report { cells: text, bidders, exceptions, next_id: @next_id }
 }
