@@ -21,3 +21,28 @@
 6. No hidden text reaches a new reader unless I mark it so: not by moving it, by saving and
    reopening, or by changing the list of bidders.
 7. Saving or exporting never destroys somebody's work.
+
+## Other rules that a user would notice
+- Every blackout is the same eight blocks. Hidden passages with only white space between them share
+  one, so that they can't be counted.
+- Text typed between two different bidders' passages is panel only.
+- Text typed straight after a deletion is as restricted as what was deleted, until the cursor moves.
+- A mark that's chosen with nothing selected lasts until the cursor moves or something is deleted.
+- A paste from outside the editor counts as typing. Its control characters are dropped, except tabs
+  and line breaks.
+- A bidder's name is always one of its terms, and a former name stays listed after a rename. Two
+  names can't differ only in case, accents, spacing or punctuation.
+- A term needs a letter or a digit. A final ".00" is ignored, and a figure isn't found inside a
+  longer run of digits.
+- A term that two firms both list is flagged in both their copies.
+- A flag that only the public could see holds back no copy, since there's no public export.
+- An exception needs a reason, which is saved with the report. It covers the same firm's shorter terms
+  inside the flagged one. It lapses if its text is edited or marked differently, or if its term or
+  its reader is removed.
+- A removed bidder's passages become panel only, and its terms are no longer flagged.
+- Each export makes a new numbered folder, which appears whole or not at all. It exports what's on
+  the screen, and doesn't save the report.
+- A save is refused if someone else has changed the file. After any failed save, or a signal or a
+  hang-up with work unsaved, the work goes to a new file in `./rescued`.
+- A new report's file, and a rescued one, can be read only by its owner.
+- A file that isn't wholly a valid report is refused and left alone.
