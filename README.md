@@ -45,10 +45,10 @@ the terms that you list, so read each preview for anything that gives a firm awa
   that copy into each file. That the file has the right bidder's name is only tested.
 - **Nothing readable is lost.** White space aside, blacking out keeps exactly the characters that the
   reader may read, in order. Turning them into the file's text, and the preview, is only tested.
-- **Typing inherits a restriction.** Unless you choose a mark first, new text can be read by just
-  those who can read what it replaces and the characters on both sides. Whatever you choose, text
-  between two restricted characters reaches nobody who can read neither, and pasted text never loses
-  a restriction that it came with. That keys and the clipboard lead to this edit is only tested.
+- **Typing inherits a restriction.** Unless you choose a mark first, new text is hidden from anyone
+  who can't read what it replaces, or the character on either side. Whatever you choose, text between
+  two restricted characters reaches nobody who can read neither, and pasted text never loses a
+  restriction that it came with. That keys and the clipboard lead to this edit is only tested.
 - **No copy is written while it shows another bidder's term without an exception.** That includes a
   term that's partly hidden, or that has hidden text in its middle. Reducing text to the letters and
   words that are compared is only tested. So is that a clear copy does get exported, and that an

@@ -36,17 +36,7 @@ pub fn strictest(cells: [Cell]) -> Audience {
   }
 
   var audience = Audience.public
-  for at, cell in cells {
-    invariant if audience is :bidder(_) {
-      any i in 0..at { cells[i].audience == audience }
-    }
-
-    invariant every reader: Reader {
-      reader.can_read(audience) == every i in 0..at { reader.can_read(cells[i].audience) }
-    }
-
-    audience = stricter(audience, cell.audience)
-  }
+  for cell in cells { audience = stricter(audience, cell.audience) }
 
   audience
 }

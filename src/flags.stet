@@ -142,6 +142,8 @@ fn search(wanted: [Wanted], letters: [Letter], reader: Reader) -> Set<Exposure> 
 
     if not first.starts_word { continue }
     group = groups[group_of(first.char)]
+
+    // No term outside this group can begin here.
     prove every each in wanted {
       if occurs(each.term, letters, at) { group.has(each) }
     }

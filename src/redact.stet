@@ -21,8 +21,6 @@ pub fn redact(cells: [Cell], reader: Reader) -> Redacted {
 
   var pieces = List<Piece>(), sources = List<Size>()
   for at, cell in cells {
-    invariant pieces == redacted(cells[..at], reader) and sources.size == pieces.size
-
     if reader.can_read(cell.audience) {
       pieces.push(:shown(cell.char))
       sources.push(at)
@@ -47,11 +45,7 @@ fn open_blackout(pieces: [Piece]) -> Size? {
   }
 
   var end = pieces.size
-  while end > 0 and pieces[end - 1].is_space() {
-    invariant end <= pieces.size and trimmed(pieces[..end]) == trimmed(pieces)
-
-    end -= 1
-  }
+  while end > 0 and pieces[end - 1].is_space() { end -= 1 }
 
   if end > 0 and pieces[end - 1] is :blackout { end - 1 } else { none }
 }
@@ -111,6 +105,7 @@ pub proof fn hidden_text_leaves_no_trace(
   require is_hidden(one, reader) and is_hidden(other, reader)
   claim copy_text(first, reader) == copy_text(second, reader)
 
+  // Either passage leaves the copy ending in the same blackout, and the rest then reads the same.
   hiding_closes(before, one, reader)
   hiding_closes(before, other, reader)
   same_from_here(before + one, before + other, after, reader)
