@@ -44,10 +44,12 @@ pub fn Editor.selection(self) -> Span { Span.between(@caret.cursor, @caret.ancho
 
 pub fn Editor.selected(self) -> [Cell] { @report.cells[@selection().start..@selection().end] }
 
+// A key that moves nothing, such as End at the end of a row, doesn't change who typing is for.
 pub fn Editor.move_to(edit self, at: Size, extends: Bool = false) {
   require at <= @report.cells.size
 
-  @caret = Caret { cursor: at, anchor: if extends { @caret.anchor } else { at } }
+  anchor = if extends { @caret.anchor } else { at }
+  if at != @caret.cursor or anchor != @caret.anchor { @caret = Caret { cursor: at, anchor } }
   @last_edit = :other
 }
 

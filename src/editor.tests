@@ -17,6 +17,14 @@ test "a figure that's erased and typed again is still restricted" {
   expect editor.markup() == "<0>£13</>."
 }
 
+test "a figure that's erased is still restricted after its bidder is removed" {
+  var editor = editing("£<1>12</>.", 1, 3)
+  editor.delete(3)
+  editor.revise(changed => changed.remove_bidder(1))
+  editor.type_text("13")
+  expect editor.markup() == "£<P>13</>."
+}
+
 test "a choice lasts until the cursor moves" {
   var editor = editing("ab", 1, 1)
   expect editor.mark(:panel)

@@ -18,6 +18,14 @@ test "the status line says who typing is for, and typing inherits that" {
   expect screen.markup() == "a <1>bx\nyc</>"
 }
 
+test "a key that moves nothing doesn't make the next text public" {
+  var screen = Driver.new("<0>1")
+  screen.press("{end}\x7f{each("", "^Kp")}")
+  audience = screen.app.editor.next_audience()
+  screen.press("{each(end, left, right, up, down, escape, "^W", "^A")}2")
+  expect audience is not :public and screen.app.editor.report.cells[0].audience == audience
+}
+
 test "text can be selected, cut, pasted and deleted" {
   var screen = Driver.new("<P>one</> two three")
   screen.press("{select_word}^X{delete}{end}\x7f^V")
