@@ -42,6 +42,8 @@
 - A removed bidder's passages become panel only, and its terms are no longer flagged.
 - Each export makes a new numbered folder, which appears whole or not at all. It exports what's on
   the screen, and doesn't save the report.
+- A copy's file is named after its bidder, with hyphens for spaces and punctuation. A final ".00"
+  stays. A name that's too long for a file is cut, and ends in a hash of the whole name.
 - A save is refused if someone else has changed the file. After any failed save, or a signal or a
   hang-up with work unsaved, the work goes to a new file in `./rescued`.
 - A new report's file, and a rescued one, can be read only by its owner.

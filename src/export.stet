@@ -1,5 +1,7 @@
 // The only way that a copy leaves the program.
+import codec
 import io
+import sha256
 import unicode
 import ./audience { Reader }
 import ./flags { covers, exposures, seen_by, still_covers }
@@ -9,6 +11,9 @@ import ./terms { letters_of }
 
 // Copies are written here first, so that an export that's cut short can't pass for a whole one.
 const unfinished = ".unfinished"
+
+// The longest name that common file systems allow.
+const max_name_bytes = 255
 
 // Returns false while a bidder's copy shows another bidder's term without an exception.
 pub fn is_clear(report: Report, bidder: Bidder) -> Bool {
@@ -27,16 +32,25 @@ pub fn is_clear(report: Report, bidder: Bidder) -> Bool {
   true
 }
 
-// A copy is named after its bidder alone. A number could give away a ranking.
+// A copy is named after its bidder alone. A number could give away a ranking. The name keeps all
+// that tells one bidder from another, so no two copies need the same file.
 pub fn file_name(bidder: Bidder) -> Text {
+  // "Unit 1.00" isn't the same bidder as "Unit 1 00", so that point has to stay.
+  name = bidder.name.text
+  ending = if name.ends_with(".00") { ".00.txt" } else { ".txt" }
   var words = ""
-  for char in unicode.nfc(bidder.name.text).chars {
+  for char in unicode.nfc(name.trim_suffix(".00")).chars {
     is_kept =
       char is not ' ' and unicode.is_printable(char) and not unicode.is_punctuation_or_symbol(char)
     words.push_char(if is_kept { char } else { ' ' })
   }
 
-  "{words.words().list().join("-")}.txt"
+  stem = words.words().list().join("-")
+  if stem.size + ending.size <= max_name_bytes { return stem + ending }
+
+  // A hash stands in for the part that doesn't fit.
+  short_ending = "~{codec.hex(sha256.sha256(name)[..8])}.txt"
+  "{stem.first_bytes(max_name_bytes - short_ending.size)}{short_ending}"
 }
 
 // `folder` is the new folder's name, or none if there was no copy to put in it. The lists have
@@ -54,6 +68,23 @@ pub fn export_copies(report: Report, parent: Path) -> Outcome {
     io.list_names,
     io.rename_new,
   ]
+
+  // A folder appears only once it has the copy of every bidder who's clear, and no other.
+  claim before save_copy(source, bidder, _) {
+    identical(source, report) and report.bidders.has(bidder)
+  }
+
+  claim before io.rename_new(from, _, _) {
+    every bidder in report.bidders {
+      if is_clear(report, bidder) {
+        any save_copy(_, saved, into) returned _ { saved == bidder and into.bytes == from.bytes }
+      }
+    }
+  }
+
+  claim if succeeds and report.bidders.any(bidder => is_clear(report, bidder)) {
+    io.rename_new returned _
+  }
 
   clear = report.bidders.filter(bidder => is_clear(report, bidder))
   exported = clear.map(bidder => bidder.name.text)
@@ -74,14 +105,18 @@ pub fn export_copies(report: Report, parent: Path) -> Outcome {
 
 fn save_copy(report: Report, bidder: Bidder, folder: Path) {
   proved require is_clear(report, bidder)
-  claim before io.save_new(_, contents, _) {
-    contents == copy_text(report.cells, :bidder(bidder.id)).bytes
+  claim before io.save_new(path, contents, _) {
+    path.bytes == file_of(bidder, folder).bytes
+      and contents == copy_text(report.cells, :bidder(bidder.id)).bytes
   }
 
+  claim if succeeds { io.save_new returned _ }
   claim never uses files except [io.save_new]
 
-  io.save_new("{folder}/{file_name(bidder)}", copy_text(report.cells, :bidder(bidder.id)))
+  io.save_new(file_of(bidder, folder), copy_text(report.cells, :bidder(bidder.id)))
 }
+
+fn file_of(bidder: Bidder, folder: Path) -> Path { "{folder}/{file_name(bidder)}" }
 
 // Returns a name whose number is above all those in use, so that the highest is always the latest.
 pub fn next_name(names: [Text], prefix: Str, suffix: Str) -> Text {

@@ -43,6 +43,51 @@ test "a bidder's name can't choose where its file goes" {
   expect file_name(report.bidder(acme)) == "Café-Sons-UK.txt"
 }
 
+// Exports a report in which each bidder has a passage of its own, and looks for each in its file.
+fn expect_own_files(names: [Text]) {
+  var report = Report.new()
+  for name in names {
+    id = report.add_bidder(name) catch _ { continue }
+    report.write(Span.at(0), marked("#".repeat(report.bidders.size), :bidder(id)), :bidder(id))
+  }
+
+  expect export_copies(report, "out").exported.size == report.bidders.size
+  for at, bidder in report.bidders {
+    expect io.read_text("out/export-1/{file_name(bidder)}").count("#") == at + 1
+  }
+
+  // Some disks ignore case, or how an accent is encoded.
+  expect Set.of(files().map(name => unicode.name_key(name))).size == report.bidders.size
+}
+
+test "bidders whose names differ only by a final .00 get a file each" {
+  expect_own_files(["Unit 1.00", "Unit 1 00"])
+  expect files() == ["Unit-1-00.txt", "Unit-1.00.txt"].map(name => "out/export-1/{name}")
+}
+
+test "a name that's too long for a file is cut, and still gets a file of its own" {
+  long = each("a".repeat(250), "a".repeat(251), "三菱".repeat(50))
+  expect_own_files(["{long}1", "{long}2", "{long}1.00", "{long}1 00", "Birch"])
+}
+
+table NamePart | text: Str {
+  word         | "Unit"
+  capitals     | "UNIT"
+  accented     | "Unité"
+  one          | "1"
+  pence        | ".00"
+  zeros        | "00"
+  space        | " "
+  point        | "."
+  hyphen       | "-"
+}
+
+test "bidders with similar names each get their own copy" (names: [List<NamePart>; 6]) {
+  expect_own_files(names.map(parts => parts.map(part => part.text).join("")))
+}
+
+test "bidders with any names each get their own copy" (names: [Text; 3]) { expect_own_files(names) }
+
 expect next_name(["export-9", "export-2", "export-x", "notes"], "export-", "") == "export-10"
 
 test "two exports at once each get a whole folder" {
