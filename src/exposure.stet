@@ -18,6 +18,18 @@ pub fn moved(span: Span, replaced: Span, inserted: Size) -> Span? {
 
 // An exception follows its text through an edit, and lapses if that text itself is edited.
 pub fn after_edit(exceptions: Exceptions, replaced: Span, inserted: Size) -> Exceptions {
+  claim every after, reason in result {
+    any before, given in exceptions {
+      becomes(before, after, replaced, inserted) and given == reason
+    }
+  }
+
+  claim every before, _ in exceptions {
+    every after: Exposure {
+      if becomes(before, after, replaced, inserted) { result.has(after) }
+    }
+  }
+
   var kept = Exceptions()
   for exposure, reason in exceptions {
     span = moved(exposure.span, replaced, inserted) else continue
@@ -25,4 +37,15 @@ pub fn after_edit(exceptions: Exceptions, replaced: Span, inserted: Size) -> Exc
   }
 
   kept
+}
+
+// True if `after` is for the same term, the same reader and the very cells that `before` was for,
+// none of which the edit has touched.
+pub spec fn becomes(before: Exposure, after: Exposure, replaced: Span, inserted: Int) -> Bool {
+  is_ahead = before.span.end <= replaced.start
+  shift = if is_ahead { 0 } else { inserted - (replaced.end - replaced.start) }
+  (is_ahead or replaced.end <= before.span.start)
+    and after.span.start == before.span.start + shift
+    and after.span.end == before.span.end + shift
+    and (after.owner, after.term, after.reader) == (before.owner, before.term, before.reader)
 }

@@ -77,3 +77,20 @@ test "restricting a flagged term to its owner clears the flag, and reveals nothi
   report.restrict(flags_of(report)[0].span, :bidder(acme))
   expect open_flags(report) == [] and samples.markup_of(report.cells) == "£<0>1,<P>250,000</>"
 }
+
+test "an exception lapses when its words are marked differently, or hidden and shown again" {
+  var report = with_exception("Acme won.")
+  report.restrict(Span { start: 3, end: 9 }, each(:panel, :bidder(birch)))
+  report.mark(Span { start: 0, end: 9 }, :public)
+  expect open_flags(report) == ["Acme: public Birch"]
+}
+
+test "an exception outlasts changes to other words, other terms and other bidders" {
+  var report = with_exception("Acme won.")
+  exceptions = copy report.exceptions
+  report.mark(Span { start: 4, end: 9 }, :panel)
+  report.remove_term(0, 0)
+  report.rename_bidder(each(0, 1), "Apex")
+  _ = report.add_bidder("Cedar")
+  expect report.exceptions == exceptions and open_flags(report) == ["Acme: public Cedar"]
+}

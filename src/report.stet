@@ -2,7 +2,7 @@
 import unicode
 import ./audience { Audience, BidderId, Reader, stricter }
 import ./cells { Cell, Span, typing_audience }
-import ./exposure { Exceptions, Exposure, after_edit }
+import ./exposure { Exceptions, Exposure, after_edit, becomes }
 import ./terms { Term }
 
 // `terms` are the firm's other names, and its confidential figures.
@@ -27,6 +27,33 @@ pub type Report {
   // No mark is left over from a bidder who's gone, for a later bidder to inherit.
   claim every cell in @cells { is_known(@bidders, cell.audience) }
   claim every bidder in @bidders { u32(bidder.id) < @next_id }
+  // An exception is for some of the text, a listed term and a reader who's still there.
+  claim every exposure, _ in @exceptions { is_possible(exposure, @cells.size, @bidders) }
+  // No other change makes an exception, moves one, or changes what its reader sees there.
+  claim every pub method except [allow, write] { keeps_exceptions_in_place(old self, self) }
+
+pub spec fn keeps_exceptions_in_place(before: Report, after: Report) -> Bool {
+  after.cells.size == before.cells.size and every exposure, reason in after.exceptions {
+    before.exceptions.get(exposure) == reason
+      and every i in exposure.span.start..exposure.span.end {
+        after.cells[i].char == before.cells[i].char
+          and exposure.reader.can_read(after.cells[i].audience)
+            == exposure.reader.can_read(before.cells[i].audience)
+      }
+  }
+}
+
+pub fn is_possible(exposure: Exposure, text_size: Size, bidders: [Bidder]) -> Bool {
+  exposure.span.start < exposure.span.end <= text_size and is_listed(exposure, bidders)
+}
+
+fn is_listed(exposure: Exposure, bidders: [Bidder]) -> Bool {
+  is_known(bidders, exposure.reader.own_audience()) and bidders.any(bidder => {
+    bidder.id == exposure.owner
+      and (bidder.name.text == exposure.term
+        or bidder.terms.any(term => term.text == exposure.term))
+  })
+}
 
 pub fn Report.new() -> Report { Report {} }
 
@@ -81,6 +108,23 @@ pub fn Report.write(edit self, span: Span, incoming: [Cell], choice: Audience? =
     }
   }
 
+  // An exception stays on its own words, for its own reader, unless the edit reaches into them.
+  claim every now, reason in @exceptions {
+    any was, given in old @exceptions {
+      becomes(was, now, span, incoming.size)
+        and given == reason
+        and @cells[now.span.start..now.span.end] == before[was.span.start..was.span.end]
+    }
+  }
+
+  claim every was, _ in old @exceptions {
+    every now: Exposure {
+      if becomes(was, now, span, incoming.size) { @exceptions.has(now) }
+    }
+  }
+
+  claim @bidders == old @bidders
+
   place = typing_audience(@cells, span, choice)
   written = incoming.map(cell => Cell { ..cell, audience: stricter(cell.audience, place) })
   @cells.replace_range(span.start, span.end, written)
@@ -120,22 +164,49 @@ pub fn Report.restrict(edit self, span: Span, audience: Audience) {
 
 // An exception was for the text as it was marked, so it lapses if any of those marks is to change.
 fn Report.drop_exceptions(edit self, span: Span, new_mark: fn(Audience) -> Audience) {
-  @exceptions.retain((exposure, _) => {
-    for at in max(span.start, exposure.span.start)..min(span.end, exposure.span.end) {
-      if new_mark(@cells[at].audience) != @cells[at].audience { return false }
-    }
+  proved require span.end <= @cells.size
+  claim @cells == old @cells and @bidders == old @bidders
+  claim every exposure, reason in @exceptions {
+    (old @exceptions).get(exposure) == reason
+      and every i in exposure.span.start..exposure.span.end {
+        if span.start <= i < span.end { new_mark(@cells[i].audience) == @cells[i].audience }
+      }
+  }
 
-    true
-  })
+  @exceptions.retain((exposure, _) => keeps_marks(@cells, span, exposure.span, new_mark))
+  prove every exposure, _ in @exceptions { keeps_marks(@cells, span, exposure.span, new_mark) }
+}
+
+fn keeps_marks(cells: [Cell], span: Span, place: Span, new_mark: fn(Audience) -> Audience) -> Bool {
+  require span.end <= cells.size
+  claim result == every i in place.start..place.end {
+    if span.start <= i < span.end { new_mark(cells[i].audience) == cells[i].audience }
+  }
+
+  for at in max(span.start, place.start)..min(span.end, place.end) {
+    if new_mark(cells[at].audience) != cells[at].audience { return false }
+  }
+
+  true
 }
 
 pub fn Report.allow(edit self, exposure: Exposure, typed_reason: Str) {
+  require is_possible(exposure, @cells.size, @bidders)
+  claim @cells == old @cells and @bidders == old @bidders
+  claim fails == unicode.trim(typed_reason).is_empty()
+  claim if succeeds { @exceptions.get(exposure) == unicode.trim(typed_reason) }
+  claim every other: Exposure {
+    (succeeds and other == exposure) or @exceptions.get(other) == (old @exceptions).get(other)
+  }
+
   reason = unicode.trim(typed_reason)
   if reason.is_empty() { fail Refusal.no_reason }
   @exceptions[exposure] = reason
 }
 
 pub fn Report.withdraw(edit self, exposure: Exposure) {
+  claim @cells == old @cells and not @exceptions.has(exposure)
+
   @exceptions.retain((other, _) => other != exposure)
 }
 
@@ -170,7 +241,7 @@ pub fn Report.rename_bidder(edit self, index: Size, typed_name: Str) {
 
   terms = @bidders[index].listed().filter(term => term.key != name.key)
   @bidders[index] = Bidder { id, name, terms }
-  @drop_unlisted_exceptions()
+  drop_unlisted(edit @exceptions, @bidders)
 }
 
 // What was marked for this bidder becomes panel only.
@@ -192,7 +263,7 @@ pub fn Report.remove_bidder(edit self, index: Size) {
   })
 
   @bidders.retain(bidder => bidder.id != id)
-  @drop_unlisted_exceptions()
+  drop_unlisted(edit @exceptions, @bidders)
 }
 
 pub fn Report.add_term(edit self, index: Size, typed: Str) {
@@ -209,18 +280,12 @@ pub fn Report.remove_term(edit self, index: Size, term_index: Size) {
   claim @cells == old @cells
 
   @bidders[index].terms.remove(term_index)
-  @drop_unlisted_exceptions()
+  drop_unlisted(edit @exceptions, @bidders)
 }
 
 // An exception ends with its term or its reader, so listing them again doesn't bring it back.
-fn Report.drop_unlisted_exceptions(edit self) {
-  @exceptions.retain((exposure, _) => {
-    has_reader = exposure.reader is not :bidder(_)
-      or @bidders.any(bidder => exposure.reader == :bidder(bidder.id))
-    has_reader and @bidders.any(bidder => {
-      bidder.id == exposure.owner and bidder.listed().any(term => term.text == exposure.term)
-    })
-  })
+fn drop_unlisted(edit exceptions: Exceptions, bidders: [Bidder]) {
+  exceptions.retain((exposure, _) => is_listed(exposure, bidders))
 }
 
 // The way from one version of a report to another: `cells` go in place of `span`. It has only what
@@ -269,5 +334,9 @@ pub fn Report.patched(self, patch: Patch) -> Report {
   var exceptions = after_edit(@exceptions, patch.span, patch.cells.size)
   exceptions.retain((exposure, _) => not patch.lost_exceptions.has(exposure))
   for exposure, reason in patch.new_exceptions { exceptions[exposure] = reason }
+  if not exceptions.all((exposure, _) => is_possible(exposure, text.size, bidders)) {
+    panic("the patch is for another version of the report")
+  }
+
   Report { cells: text, bidders, exceptions, next_id: @next_id }
 }
