@@ -3,7 +3,7 @@
 import ./audience { Audience, stricter }
 import ./cells { Cell, Span, marked, may_choose, strictest, typing_audience }
 import ./flags { Flag, flags_of }
-import ./report { Patch, Report, is_known }
+import ./report { Patch, Report, is_known, is_same_version }
 
 // `anchor` is the other end of the selection. `choice` and `deleted` last until the cursor is
 // moved.
@@ -35,6 +35,23 @@ pub type Editor {
   redo_steps: List<Frozen<Step>> = [],
   last_edit: EditKind = :other,
 }
+  // The flags are never out of date.
+  claim @flags.value == flags_of(@report)
+  claim leads_away(@undo_steps, @report) and leads_away(@redo_steps, @report)
+
+// True if the last step starts from `report`, and each of the others from where the next one ends.
+spec fn leads_away(steps: [Frozen<Step>], report: Report) -> Bool {
+  (steps.size == 0 or is_same_version(report, steps[steps.size - 1].patch.source))
+    and every i in 1..steps.size {
+      is_same_version(steps[i].patch.target, steps[i - 1].patch.source)
+    }
+}
+
+// The versions that undo goes back through, with the nearest last.
+pub spec fn Editor.past(self) -> [Report] { @undo_steps.map(step => step.patch.target) }
+
+// The same for redo.
+pub spec fn Editor.future(self) -> [Report] { @redo_steps.map(step => step.patch.target) }
 
 pub fn Editor.new(take opened: Report) -> Editor {
   Editor { flags: Frozen.of(flags_of(opened)), report: Frozen.of(opened), clipboard: Frozen.of([]) }
@@ -58,15 +75,19 @@ pub fn Editor.select(edit self, span: Span) {
   @move_to(span.end, extends: true)
 }
 
-// Every change to the report comes through here, so the flags are never out of date.
-fn Editor.set_report(edit self, take changed: Report) {
-  @flags = Frozen.of(flags_of(changed))
-  @report = Frozen.of(changed)
-  @revision += 1
-}
-
 // Makes an edit that can be undone. Call it before moving the caret.
 fn Editor.commit(edit self, take changed: Report, kind: EditKind = :other) {
+  claim identical(@report.value, old changed)
+    and @caret == old @caret
+    and @clipboard == old @clipboard
+  claim @revision == old @revision + 1
+  claim @future().size == 0
+  claim identical(@past(), (old self).past() + [old @report.value])
+    or (kind is not :other
+      and kind == old @last_edit
+      and @past().size == (old self).past().size
+      and every i, version in @past() { is_same_version(version, (old self).past()[i]) })
+
   step = if kind is not :other and kind == @last_edit and @undo_steps.pop() is some(last) {
     Step { patch: changed.patch_to(@report.patched(last.patch)), caret: last.caret }
   } else {
@@ -76,29 +97,48 @@ fn Editor.commit(edit self, take changed: Report, kind: EditKind = :other) {
   @undo_steps.push(Frozen.of(step))
   @redo_steps.clear()
   @last_edit = kind
-  @set_report(changed)
+  @flags = Frozen.of(flags_of(changed))
+  @report = Frozen.of(changed)
+  @revision += 1
 }
 
 pub fn Editor.undo(edit self) {
-  step = @undo_steps.pop() else return
-  way_back = @follow(step)
-  @redo_steps.push(Frozen.of(way_back))
+  spec past = (old self).past()
+  claim if past.size == 0 {
+    identical(self, old self)
+  } else {
+    is_same_version(@report, past[past.size - 1])
+      and identical(@past(), past[..past.size - 1])
+      and identical(@future(), (old self).future() + [old @report.value])
+  }
+
+  @follow(is_undo: true)
 }
 
 pub fn Editor.redo(edit self) {
-  step = @redo_steps.pop() else return
-  way_back = @follow(step)
-  @undo_steps.push(Frozen.of(way_back))
+  spec future = (old self).future()
+  claim if future.size == 0 {
+    identical(self, old self)
+  } else {
+    is_same_version(@report, future[future.size - 1])
+      and identical(@future(), future[..future.size - 1])
+      and identical(@past(), (old self).past() + [old @report.value])
+  }
+
+  @follow(is_undo: false)
 }
 
-// Goes to the step's version, and returns the step that leads back.
-fn Editor.follow(edit self, step: Step) -> Step {
+// Takes the latest step from one list, and puts the way back on the other.
+fn Editor.follow(edit self, is_undo: Bool) {
+  step = (if is_undo { @undo_steps.pop() } else { @redo_steps.pop() }) else return
   other = @report.patched(step.patch)
-  way_back = Step { patch: other.patch_to(@report), caret: @caret }
-  @set_report(other)
+  way_back = Frozen.of(Step { patch: other.patch_to(@report), caret: @caret })
+  if is_undo { @redo_steps.push(way_back) } else { @undo_steps.push(way_back) }
   @caret = step.caret
   @last_edit = :other
-  way_back
+  @flags = Frozen.of(flags_of(other))
+  @report = Frozen.of(other)
+  @revision += 1
 }
 
 // Makes a change that leaves the characters where they are. If it fails, nothing changes.

@@ -296,10 +296,38 @@ pub type Patch {
   bidders: List<Bidder>?,
   lost_exceptions: Set<Exposure>,
   new_exceptions: Exceptions,
+  // The two versions, which only proofs keep.
+  pub readonly source: ProofOnly<Report>,
+  pub readonly target: ProofOnly<Report>,
+}
+  claim @span.end <= @source.cells.size
+    and @source.cells[..@span.start] + @cells + @source.cells[@span.end..] == @target.cells
+  claim (@bidders else @source.bidders) == @target.bidders
+  claim every exposure, reason in @new_exceptions { @target.exceptions.get(exposure) == reason }
+  claim every exposure in @lost_exceptions { not @target.exceptions.has(exposure) }
+  claim every now, _ in @target.exceptions {
+    @new_exceptions.has(now)
+      or any was, _ in @source.exceptions { becomes(was, now, @span, @cells.size) }
+  }
+  claim every was, reason in @source.exceptions {
+    every now: Exposure {
+      if becomes(was, now, @span, @cells.size) {
+        @lost_exceptions.has(now)
+          or @new_exceptions.has(now)
+          or @target.exceptions.get(now) == reason
+      }
+    }
+  }
+
+// True if the two have the same text, marks, bidders, terms and exceptions.
+pub spec fn is_same_version(one: Report, other: Report) -> Bool {
+  one.cells == other.cells and one.bidders == other.bidders and every exposure: Exposure {
+    one.exceptions.get(exposure) == other.exceptions.get(exposure)
+  }
 }
 
 pub fn Report.patch_to(self, other: Report) -> Patch {
-  claim @cells[..result.span.start] + result.cells + @cells[result.span.end..] == other.cells
+  claim identical(result.source, self) and identical(result.target, other)
 
   shortest = min(@cells.size, other.cells.size)
   var head = 0, tail = 0
@@ -320,23 +348,55 @@ pub fn Report.patch_to(self, other: Report) -> Patch {
     new_exceptions: Map.of_pairs(other.exceptions.filter_map((exposure, reason) => {
       if carried.get(exposure) == reason { none } else { (exposure, reason) }
     })),
+    source: proof_only(self),
+    target: proof_only(other),
   }
 }
 
-// The patch has to have been made from this version. Ids that were given out stay used.
+// Ids that were given out stay used.
 pub fn Report.patched(self, patch: Patch) -> Report {
+  proved require is_same_version(self, patch.source)
+  claim is_same_version(result, patch.target)
+
   text = @cells[..patch.span.start] + patch.cells + @cells[patch.span.end..]
   bidders = patch.bidders else @bidders
-  is_whole = text.all(cell => is_known(bidders, cell.audience))
-    and bidders.all(bidder => u32(bidder.id) < @next_id)
-  if not is_whole { panic("the patch is for another version of the report") }
+  if bidders.any(bidder => u32(bidder.id) >= @next_id) { panic("an id was never given out") }
 
+  prove every exposure, reason in @exceptions { patch.source.exceptions.get(exposure) == reason }
+  prove every exposure, reason in patch.source.exceptions { @exceptions.get(exposure) == reason }
   var exceptions = after_edit(@exceptions, patch.span, patch.cells.size)
-  exceptions.retain((exposure, _) => not patch.lost_exceptions.has(exposure))
-  for exposure, reason in patch.new_exceptions { exceptions[exposure] = reason }
-  if not exceptions.all((exposure, _) => is_possible(exposure, text.size, bidders)) {
-    panic("the patch is for another version of the report")
+  prove every exposure, _ in patch.target.exceptions {
+    patch.new_exceptions.has(exposure) or exceptions.has(exposure)
   }
 
+  exceptions.retain((exposure, _) => not patch.lost_exceptions.has(exposure))
+  prove every now, reason in exceptions {
+    any was, given in patch.source.exceptions {
+      becomes(was, now, patch.span, patch.cells.size) and given == reason
+    }
+  }
+
+  prove every exposure, reason in exceptions {
+    patch.new_exceptions.has(exposure) or patch.target.exceptions.get(exposure) == reason
+  }
+
+  prove every exposure, _ in patch.target.exceptions {
+    patch.new_exceptions.has(exposure) or exceptions.has(exposure)
+  }
+
+  for added, why in patch.new_exceptions {
+    invariant every exposure, reason in exceptions {
+      _rest.has(exposure) or patch.target.exceptions.get(exposure) == reason
+    }
+
+    invariant every exposure, _ in patch.target.exceptions {
+      _rest.has(exposure) or exceptions.has(exposure)
+    }
+
+    exceptions[added] = why
+  }
+
+  prove every exposure, reason in exceptions { patch.target.exceptions.get(exposure) == reason }
+  prove every exposure, _ in patch.target.exceptions { exceptions.has(exposure) }
   Report { cells: text, bidders, exceptions, next_id: @next_id }
 }
