@@ -1,6 +1,6 @@
 // A report that's being edited: the cursor, the selection, the clipboard and undo. It knows nothing
 // about keys or the screen.
-import ./audience { Audience, stricter }
+import ./audience { Audience, Reader, stricter }
 import ./cells { Cell, Span, marked, may_choose, strictest, typing_audience }
 import ./flags { Flag, flags_of }
 import ./report { Patch, Report, is_known, is_same_version }
@@ -38,6 +38,31 @@ pub type Editor {
   // The flags are never out of date.
   claim @flags.value == flags_of(@report)
   claim leads_away(@undo_steps, @report) and leads_away(@redo_steps, @report)
+  // No change can pass for saved work.
+  claim every method {
+    @revision > old @revision or (@revision == old @revision and identical(@report, old @report))
+  }
+  // Only moving the cursor, choosing a mark or undoing lifts the restriction of what was deleted.
+  claim every method except [move_to, select, mark, undo, redo, follow] {
+    is_within(@caret.deleted, old @caret.deleted)
+  }
+
+// True if everyone in the first audience is in the second.
+spec fn is_within(narrow: Audience, wide: Audience) -> Bool {
+  every reader: Reader {
+    if reader.can_read(narrow) { reader.can_read(wide) }
+  }
+}
+
+// True if `count` cells have taken the place of `span`, and the rest keep their characters and
+// marks.
+spec fn replaces(before: [Cell], after: [Cell], span: Span, count: Int) -> Bool {
+  span.end <= before.size
+    and count >= 0
+    and after.size == before.size - (span.end - span.start) + count
+    and after[..span.start] == before[..span.start]
+    and after[span.start + count..] == before[span.end..]
+}
 
 // True if the last step starts from `report`, and each of the others from where the next one ends.
 spec fn leads_away(steps: [Frozen<Step>], report: Report) -> Bool {
@@ -64,6 +89,8 @@ pub fn Editor.selected(self) -> [Cell] { @report.cells[@selection().start..@sele
 // A key that moves nothing, such as End at the end of a row, doesn't change who typing is for.
 pub fn Editor.move_to(edit self, at: Size, extends: Bool = false) {
   require at <= @report.cells.size
+  claim identical(@report, old @report) and @caret.cursor == at
+  claim if at == old @caret.cursor and @caret.anchor == old @caret.anchor { @caret == old @caret }
 
   anchor = if extends { @caret.anchor } else { at }
   if at != @caret.cursor or anchor != @caret.anchor { @caret = Caret { cursor: at, anchor } }
@@ -143,6 +170,15 @@ fn Editor.follow(edit self, is_undo: Bool) {
 
 // Makes a change that leaves the characters where they are. If it fails, nothing changes.
 pub fn Editor.revise<E>(edit self, change: fn(edit Report) fails E) {
+  claim if fails { identical(self, old self) }
+
+  // What's typed next reaches nobody new, even if its bidder has just been removed.
+  claim if old @caret.choice is some(before) {
+    @caret.choice is some(now) and is_within(now, before)
+  } else {
+    @caret.choice is none
+  }
+
   var changed = copy @report.value
   change(edit changed)
   @commit(changed)
@@ -151,6 +187,22 @@ pub fn Editor.revise<E>(edit self, change: fn(edit Report) fails E) {
 }
 
 fn Editor.write(edit self, span: Span, incoming: [Cell], kind: EditKind) {
+  spec before = old @report.cells
+  claim replaces(before, @report.cells, span, incoming.size)
+  claim every i, cell in incoming {
+    @report.cells[span.start + i] == Cell {
+      ..cell,
+      audience: stricter(cell.audience, typing_audience(before, span, old @caret.choice)),
+    }
+  }
+
+  claim @clipboard == old @clipboard
+  claim @caret == Caret {
+    ..old @caret,
+    cursor: span.start + incoming.size,
+    anchor: span.start + incoming.size,
+  }
+
   var changed = copy @report.value
   changed.write(span, incoming, @caret.choice)
   @commit(changed, kind)
@@ -160,11 +212,46 @@ fn Editor.write(edit self, span: Span, incoming: [Cell], kind: EditKind) {
 
 // Returns the audience that the next typed character will have.
 pub fn Editor.next_audience(self) -> Audience {
+  spec cells = @report.cells
+  spec span = @selection()
+  claim is_within(result, @caret.deleted)
+
+  // With no choice, it's for just those who could read what was deleted, what it replaces and the
+  // character on either side.
+  claim if @caret.choice is none {
+    every reader: Reader {
+      reader.can_read(result)
+        == (reader.can_read(@caret.deleted)
+          and every i in max(span.start - 1, 0)..min(span.end + 1, cells.size) {
+            reader.can_read(cells[i].audience)
+          })
+    }
+  }
+
+  // No choice opens a hole in a restricted passage.
+  claim if 0 < span.start and span.end < cells.size {
+    left = cells[span.start - 1].audience
+    right = cells[span.end].audience
+    left is :public or right is :public or is_within(result, left) or is_within(result, right)
+  }
+
   stricter(@caret.deleted, typing_audience(@report.cells, @selection(), @caret.choice))
 }
 
 // Text from the keyboard or from the terminal's paste.
 pub fn Editor.type_text(edit self, typed: Str) {
+  spec span = (old self).selection()
+  spec chars = cleaned(typed).char_list()
+
+  // Each character gets the mark that the screen had promised.
+  claim if chars.size == 0 {
+    identical(self, old self)
+  } else {
+    replaces(old @report.cells, @report.cells, span, chars.size) and every i, char in chars {
+      @report.cells[span.start + i] == Cell { char, audience: (old self).next_audience() }
+    }
+  }
+
   text = cleaned(typed)
   if text.is_empty() { return }
   is_letter = text.char_count() == 1 and not text.is_blank()
@@ -189,6 +276,16 @@ fn cleaned(typed: Str) -> Text {
 // Deletes the selection, or if there's none, the text between the cursor and `toward`.
 pub fn Editor.delete(edit self, toward: Size) {
   require toward <= @report.cells.size
+  spec selected = (old self).selection()
+  spec gone = if selected.is_empty() { Span.between(old @caret.cursor, toward) } else { selected }
+  claim gone.is_empty() and identical(self, old self)
+    or replaces(old @report.cells, @report.cells, gone, 0)
+  claim @clipboard == old @clipboard
+
+  // What's typed next is hidden from anyone who couldn't read what has gone.
+  claim every i in gone.start..gone.end {
+    is_within(@caret.deleted, (old @report.cells)[i].audience)
+  }
 
   span = if @selection().is_empty() { Span.between(@caret.cursor, toward) } else { @selection() }
   if span.is_empty() { return }
@@ -198,16 +295,49 @@ pub fn Editor.delete(edit self, toward: Size) {
 }
 
 pub fn Editor.copy_selection(edit self) {
+  claim identical(@report, old @report) and @caret == old @caret
+  claim if @selection().is_empty() {
+    @clipboard == old @clipboard
+  } else {
+    @clipboard.value == @selected()
+  }
+
   if not @selection().is_empty() { @clipboard = Frozen.of(copy @selected()) }
 }
 
 pub fn Editor.cut(edit self) {
+  spec gone = (old self).selection()
+  claim if gone.is_empty() {
+    @report.cells == old @report.cells and @clipboard == old @clipboard
+  } else {
+    replaces(old @report.cells, @report.cells, gone, 0)
+      and @clipboard.value == (old self).selected()
+      and every cell in @clipboard.value { is_within(@caret.deleted, cell.audience) }
+  }
+
   @copy_selection()
   @delete(@caret.cursor)
 }
 
 // The text keeps its marks. Any for a bidder who has since been removed become panel only.
 pub fn Editor.paste(edit self) {
+  spec span = (old self).selection()
+  claim @clipboard == old @clipboard
+  claim if @clipboard.is_empty() {
+    identical(self, old self)
+  } else {
+    replaces(old @report.cells, @report.cells, span, @clipboard.size)
+      and every i, copied in @clipboard.value {
+        pasted = @report.cells[span.start + i]
+        pasted.char == copied.char
+          and is_within(pasted.audience, copied.audience)
+          and is_within(
+            pasted.audience,
+            typing_audience(old @report.cells, span, old @caret.choice),
+          )
+      }
+  }
+
   if @clipboard.is_empty() { return }
   incoming = @clipboard.map(cell => {
     if is_known(@report.bidders, cell.audience) { cell } else { Cell { ..cell, audience: :panel } }
@@ -219,6 +349,18 @@ pub fn Editor.paste(edit self) {
 // Marks the selection, or if there's none, what's typed next. Returns false, and does neither, if
 // that would open a hole in a restricted passage.
 pub fn Editor.mark(edit self, audience: Audience) -> Bool {
+  spec selected = (old self).selection()
+  claim result or identical(self, old self)
+  claim @report.cells.size == old @report.cells.size
+  claim every i, cell in old @report.cells {
+    @report.cells[i]
+      == if selected.start <= i < selected.end { Cell { ..cell, audience } } else { cell }
+  }
+
+  claim if result and selected.is_empty() and @caret.cursor <= @report.cells.size {
+    @next_audience() == audience
+  }
+
   span = @selection()
   if span.is_empty() {
     if not may_choose(@report.cells, span.start, audience) { return false }

@@ -79,7 +79,10 @@ pub fn Report.write(edit self, span: Span, incoming: [Cell], choice: Audience? =
   // The text goes in, and the rest of the report keeps its characters and its marks.
   claim @cells.size == before.size - (span.end - span.start) + incoming.size
   claim @cells[..span.start] == before[..span.start] and @cells[end..] == before[span.end..]
-  claim every i in 0..incoming.size { @cells[span.start + i].char == incoming[i].char }
+  claim every i, cell in incoming {
+    @cells[span.start + i]
+      == Cell { ..cell, audience: stricter(cell.audience, typing_audience(before, span, choice)) }
+  }
 
   // With no choice, it's read by just those who could read it, what it replaces and its neighbors.
   claim if choice is none {

@@ -1,3 +1,5 @@
+import ./audience { Audience }
+import ./samples { acme, birch }
 import ./driver { Driver, delete, down, end, escape, left, right, select_word, up }
 
 test "the margin says who each row is for" {
@@ -86,4 +88,32 @@ test "no keys make the view panic, on a screen of any size" (choices: List<u8>, 
     screen.press(keys[choice % keys.size])
     expect screen.app.editor.selection().end <= screen.app.editor.report.cells.size
   }
+}
+
+// Moves, edits and changes of bidders, but no marking of selected text. A choice for what's typed
+// next isn't that.
+const unmarking_keys: List<Str> = [
+  "^A", "^W", "^X", "^C", "^V", "^Z", "^Y", "^N^D", "x", "\r", "\x7f", "\x1b[3~", "\x1b[C",
+  "\x1b[D", "\x1b[1;2C", "\x1b[1;2D", "\x1b[1;6D", "\x1b[200~pasted\x1b[201~", "\x1b[27u^Ko^C",
+  "\x1b[27u^K2^C", "^Tdy^C", "^TbCedar\r^C", "^TbAcme\r^C", "^Tr Ltd\r^C",
+]
+
+test "no keys show hidden text to a new reader, short of marking it" (choices: List<u8>) {
+  // No key types these letters, so each is known wherever it turns up.
+  secrets: List<(Char, Audience)> = [('α', :bidder(acme)), ('β', :bidder(birch)), ('π', :panel)]
+  var screen = Driver.new("<0>αα</> <1>ββ<P>ππ</> Acme<1>β")
+  for choice in choices.first_items(40) {
+    screen.press(unmarking_keys[choice % unmarking_keys.size])
+    for (secret, audience) in secrets {
+      expect screen.app.editor.report.cells.all(cell => {
+        cell.char != secret or cell.audience == audience or cell.audience is :panel
+      })
+    }
+  }
+}
+
+test "the clipboard keys copy a passage with its mark, and a terminal's paste inherits one" {
+  var screen = Driver.new("<0>one</> two")
+  screen.press("{select_word}^C{end}^V{left}\x1b[200~x\x1b[201~")
+  expect screen.markup() == "<0>one</> two<0>onxe</>"
 }
