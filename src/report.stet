@@ -27,10 +27,28 @@ pub type Report {
   // No mark is left over from a bidder who's gone, for a later bidder to inherit.
   claim every cell in @cells { is_known(@bidders, cell.audience) }
   claim every bidder in @bidders { u32(bidder.id) < @next_id }
+  // An id or a name stands for just one bidder, and a bidder lists a term just once.
+  claim are_distinct(@bidders)
+  claim every bidder in @bidders { lists_each_once(bidder) }
+  claim every _, reason in @exceptions { reason.size > 0 and unicode.trim(reason) == reason }
   // An exception is for some of the text, a listed term and a reader who's still there.
   claim every exposure, _ in @exceptions { is_possible(exposure, @cells.size, @bidders) }
   // No other change makes an exception, moves one, or changes what its reader sees there.
   claim every pub method except [allow, write] { keeps_exceptions_in_place(old self, self) }
+
+pub spec fn are_distinct(bidders: [Bidder]) -> Bool {
+  every i, one in bidders {
+    every j, other in bidders {
+      i == j or (one.id != other.id and one.name.key != other.name.key)
+    }
+  }
+}
+
+pub spec fn lists_each_once(bidder: Bidder) -> Bool {
+  every i, one in bidder.terms {
+    one.key != bidder.name.key and every j, other in bidder.terms { i == j or one.key != other.key }
+  }
+}
 
 pub spec fn keeps_exceptions_in_place(before: Report, after: Report) -> Bool {
   after.cells.size == before.cells.size and every exposure, reason in after.exceptions {
@@ -214,7 +232,13 @@ pub fn Report.withdraw(edit self, exposure: Exposure) {
 }
 
 pub fn Report.add_bidder(edit self, typed_name: Str) -> BidderId {
-  claim @cells == old @cells
+  claim @cells == old @cells and identical(@exceptions, old @exceptions)
+  claim if Term.of(typed_name) is some(name)
+      and every other in old @bidders { other.name.key != name.key } {
+    succeeds and @bidders == old @bidders + [Bidder { id: result, name, terms: [] }]
+  } else {
+    fails
+  }
 
   // A new bidder starts with only the public text.
   claim if succeeds {
@@ -271,7 +295,19 @@ pub fn Report.remove_bidder(edit self, index: Size) {
 
 pub fn Report.add_term(edit self, index: Size, typed: Str) {
   require index < @bidders.size
-  claim @cells == old @cells
+  spec bidder = (old @bidders)[index]
+  claim @cells == old @cells and identical(@exceptions, old @exceptions)
+  claim if Term.of(typed) is some(term)
+      and every other in [bidder.name] + bidder.terms { other.key != term.key } {
+    succeeds
+      and @bidders.size == old @bidders.size
+      and @bidders[index].terms == bidder.terms + [term]
+      and @bidders[index].id == bidder.id
+      and @bidders[index].name == bidder.name
+      and every i, other in old @bidders { i == index or @bidders[i] == other }
+  } else {
+    fails
+  }
 
   term = Term.of(typed) else fail Refusal.no_letters
   if @bidders[index].listed().any(other => other.key == term.key) { fail Refusal.already_listed }

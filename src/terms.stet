@@ -13,15 +13,25 @@ pub data Letter { char: Char, span: Span, audience: Audience, starts_word: Bool 
 
 // `text` is as the author typed it, and `key` is what's searched for.
 pub type Term { pub readonly text: Text, pub readonly key: List<Char> } where key.size > 0
+  // Its text alone is enough to make it again.
+  claim @key == key_of(@text) and unicode.trim(@text) == @text
 
 // Returns none if the text has no letter or digit.
 pub fn Term.of(typed: Str) -> Term? {
-  text = unicode.trim(typed)
+  claim if result is some(term) { term.text == unicode.trim(typed) }
+  claim every term: Term {
+    if term.text == typed { result == term }
+  }
 
-  // A sum that's listed with ".00" is just as secret without it.
-  key = letters_of(marked(text.trim_suffix(".00"), :public)).map(letter => letter.char)
+  text = unicode.trim(typed)
+  key = key_of(text)
   if key.is_empty() { return none }
   Term { text, key }
+}
+
+// A sum that's listed with ".00" is just as secret without it.
+fn key_of(text: Str) -> List<Char> {
+  letters_of(marked(text.trim_suffix(".00"), :public)).map(letter => letter.char)
 }
 
 // Returns whether the term begins at this letter. It has to start a word. A figure or a short name
