@@ -16,12 +16,21 @@ pub fn Span.between(one: Size, other: Size) -> Span {
 pub fn Span.is_empty(self) -> Bool { @start == @end }
 
 pub fn marked(text: Str, audience: Audience) -> List<Cell> {
+  claim result == text.chars.remaining().map(char => Cell { char, audience })
+
   text.char_list().map(char => Cell { char, audience })
 }
 
 pub fn text_of(cells: [Cell]) -> Text {
+  claim result.chars.remaining() == cells.map(cell => cell.char)
+
   var text = ""
-  for cell in cells { text.push_char(cell.char) }
+  for at, cell in cells {
+    invariant text.chars.remaining() == cells[..at].map(done => done.char)
+
+    text.push_char(cell.char)
+  }
+
   text
 }
 

@@ -45,7 +45,15 @@ pub fn exposures(bidders: [Bidder], letters: [Letter], reader: Reader) -> Set<Ex
 
   wanted = wanted_from(bidders, reader)
   var found = search(wanted, letters, reader)
-  found.add_all(search(wanted, seen_by(letters, reader), reader))
+  seen = seen_by(letters, reader)
+  more = search(wanted, seen, reader)
+  spec whole = found
+  prove covers(whole, bidders, letters, reader) and covers(more, bidders, seen, reader)
+  found.add_all(more)
+
+  // Neither search's results are lost in the union.
+  proof still_covers(whole, found, bidders, letters, reader)
+  proof still_covers(more, found, bidders, seen, reader)
   found
 }
 

@@ -34,6 +34,78 @@ test "a file that's wrong anywhere is refused" {
   expect decode(saved.replace(right, wrong)) fails Invalid { .. }
 }
 
+type Change =
+  | add_bidder(Text)
+  | rename(u8, Text)
+  | remove_bidder(u8)
+  | add_term(u8, Text)
+  | write(u8, Text, audience: u8)
+  | mention(u8, audience: u8)
+  | allow(u8, Text)
+
+fn audience_at(report: Report, n: u8) -> Audience {
+  audiences = [Audience.public, :panel] + report.bidders.map(bidder => Audience.bidder(bidder.id))
+  audiences[n % audiences.size]
+}
+
+// A change that's refused leaves the report as it was.
+fn apply(edit report: Report, change: Change) {
+  count = report.bidders.size
+  open = flags_of(report).flat_map(flag => flag.open.map(reader => flag.exposure(reader)))
+  match change {
+    :add_bidder(name) => _ = report.add_bidder(name)
+    :rename(n, name) => if count > 0 { report.rename_bidder(n % count, name) }
+    :remove_bidder(n) => if count > 0 { report.remove_bidder(n % count) }
+    :add_term(n, term) => if count > 0 { report.add_term(n % count, term) }
+    :write(at, text, n) => {
+      report.write(Span.at(at % (report.cells.size + 1)), marked(text, audience_at(report, n)))
+    }
+    :mention(which, n) => if count > 0 {
+      terms = report.bidders.flat_map(bidder => bidder.listed())
+      report.write(
+        Span.at(0),
+        marked("{terms[which % terms.size].text} ", audience_at(report, n)),
+        :public,
+      )
+    }
+    :allow(n, reason) => if not open.is_empty() { report.allow(open[n % open.size], reason) }
+  }
+}
+
+// Ids are given out afresh, so each bidder is judged by what it would be sent.
+fn expect_same_for_each_bidder(report: Report, opened: Report) {
+  expect encode(opened) == encode(report) and opened.exceptions.size == report.exceptions.size
+  expect opened.bidders.map(bidder => bidder.listed())
+    == report.bidders.map(bidder => bidder.listed())
+  for at, bidder in report.bidders {
+    (was, now) = (Reader.bidder(bidder.id), Reader.bidder(opened.bidders[at].id))
+    expect copy_text(opened.cells, now) == copy_text(report.cells, was)
+    expect flags_of(opened).map(flag => (flag.span, flag.open.has(now), flag.allowed.has(now)))
+      == flags_of(report).map(flag => (flag.span, flag.open.has(was), flag.allowed.has(was)))
+  }
+}
+
+test "any bidders, terms and exceptions come through a save" (changes: List<Change>) {
+  var report = sample("Café: Acme beat Birch. <1>It bid £1,250,000.<0> Project Oak")
+  _ = report.add_bidder("panel")
+  for n in [u8(1), 2, 7] { apply(edit report, :allow(n, "Agreed {n}")) }
+  for change in changes.first_items(20) {
+    apply(edit report, change) catch _ {}
+  }
+
+  expect_same_for_each_bidder(report, reopened(report))
+}
+
+test "an exception stays with its owner and its reader, though ids are given out afresh" {
+  var report = sample("Birch")
+  cedar = report.add_bidder("Cedar")
+  _ = report.add_bidder("Delta")
+  report.allow(flags_of(report)[0].exposure(:bidder(cedar)), "Its partner")
+  report.remove_bidder(0)
+  expect report.exceptions.size == 1
+  expect_same_for_each_bidder(report, reopened(report))
+}
+
 test "any text keeps its marks through a save" (parts: List<(Text, u8)>) {
   audiences: List<Audience> = [:public, :panel, :bidder(acme), :bidder(birch)]
   var report = sample("")

@@ -1,8 +1,10 @@
 // Listed names and figures, and what counts as one of them in a text. Only letters and digits are
 // compared, without their case or accents, so "£1,250,000" is found in "1 250 000".
+part proofs/spelling
+
 import text_search
 import unicode
-import ./audience { Audience }
+import ./audience { Audience, Reader }
 import ./cells { Cell, Span, marked }
 
 // A shorter name, such as "Ace", begins too many ordinary words to be flagged in each.
@@ -14,7 +16,8 @@ pub data Letter { char: Char, span: Span, audience: Audience, starts_word: Bool 
 // `text` is as the author typed it, and `key` is what's searched for.
 pub type Term { pub readonly text: Text, pub readonly key: List<Char> } where key.size > 0
   // Its text alone is enough to make it again.
-  claim @key == key_of(@text) and unicode.trim(@text) == @text
+  claim @key == spelling(@text.trim_suffix(".00").chars.remaining())
+    and unicode.trim(@text) == @text
 
 // Returns none if the text has no letter or digit.
 pub fn Term.of(typed: Str) -> Term? {
@@ -31,7 +34,15 @@ pub fn Term.of(typed: Str) -> Term? {
 
 // A sum that's listed with ".00" is just as secret without it.
 fn key_of(text: Str) -> List<Char> {
-  letters_of(marked(text.trim_suffix(".00"), :public)).map(letter => letter.char)
+  claim result == spelling(text.trim_suffix(".00").chars.remaining())
+
+  cells = marked(text.trim_suffix(".00"), :public)
+  proof outlines_spell(cells, 0, cells.size, :panel)
+  prove seen_chars(cells, 0, cells.size, :panel) == cells.map(cell => cell.char) by {
+    panel_sees_all(cells, cells.size)
+  }
+
+  letters_of(cells).map(letter => letter.char)
 }
 
 // Returns whether the term begins at this letter. It has to start a word. A figure or a short name
@@ -64,7 +75,9 @@ type Kind = lower | upper | caseless | digit | accent | separator
 
 fn kind_of(char: Char) -> Kind {
   if char is 'a'..='z' { return :lower }
-  if char is ' ' { return :separator }
+  if char is 'A'..='Z' { return :upper }
+  if char is '0'..='9' { return :digit }
+  if Int(char) < 128 { return :separator }
   match unicode.category(char) {
     :lowercase_letter => :lower
     :uppercase_letter | :titlecase_letter => :upper
@@ -85,9 +98,15 @@ table continues_word(previous: Kind, next: Kind) -> Bool {
 }
 
 pub fn letters_of(text: [Cell]) -> List<Letter> {
+  claim result.map(letter => outline(letter)) == outlines(text, 0, text.size, :panel)
+
   var letters = List<Letter>(), previous = Kind.separator
   letters.reserve(text.size)
   for at, cell in text {
+    invariant letters.map(letter => outline(letter)) == outlines(text, 0, at, :panel)
+    invariant previous == kind_ending(text, at)
+    invariant every letter in letters { letter.span.start < at }
+
     // For some reader, a change of audience is the edge of a blackout.
     if at > 0 and text[at - 1].audience != cell.audience { previous = :separator }
     kind = kind_of(cell.char)
@@ -99,26 +118,52 @@ pub fn letters_of(text: [Cell]) -> List<Letter> {
       continue
     }
 
+    count = letters.size
     if kind is not :separator {
-      var starts_word = not continues_word(previous, kind)
-      span = Span { start: at, end: at + 1 }
-      each_plain_char(cell.char, char => {
-        letters.push(Letter { char, span, audience: cell.audience, starts_word })
-        starts_word = false
-      })
+      add_letters(edit letters, cell, at, not continues_word(previous, kind))
     }
 
-    previous = kind
+    previous = if letters.size == count { :separator } else { kind }
   }
 
   letters
 }
 
-// Calls `add` with what a letter or a digit is compared as. A ligature is more than one letter.
-fn each_plain_char(char: Char, add: fn(Char)) {
-  if Int(char) < 128 { return add(char.lower_ascii()) }
-  if unicode.digit_value(char) is some(digit) { return add(Char(u8(digit) + '0')) }
-  for plain in text_search.fold(unicode.fold_full(unicode.nfkd("{char}"))).chars {
-    if unicode.is_letter(plain) { add(plain) }
+// Adds what a letter or a digit is compared as. A ligature is more than one letter.
+fn add_letters(edit letters: List<Letter>, cell: Cell, at: Size, starts_word: Bool) {
+  proved require kind_of(cell.char) is not :separator | :accent
+  claim letters.map(letter => outline(letter))
+    == (old letters).map(letter => outline(letter)) + cell_outlines(cell, at, starts_word)
+  claim every letter in letters { letter.span.start == at or (old letters).has(letter) }
+
+  span = Span { start: at, end: at + 1 }
+  if Int(cell.char) < 128 {
+    return letters.push(Letter {
+      char: cell.char.lower_ascii(),
+      span,
+      audience: cell.audience,
+      starts_word,
+    })
   }
+
+  chars = folded(cell.char) else return
+  for i, char in chars {
+    invariant letters.map(letter => outline(letter))
+      == (old letters).map(letter => outline(letter)) + cell_outlines(cell, at, starts_word)[..i]
+
+    letters.push(Letter {
+      char,
+      span,
+      audience: cell.audience,
+      starts_word: starts_word and i == 0,
+    })
+  }
+}
+
+// Returns the plain letters or the digit that Unicode gives for a character, if there are any.
+fn folded(char: Char) -> List<Char>? {
+  if unicode.digit_value(char) is some(digit) { return [Char(u8(digit) + '0')] }
+  chars = text_search.fold(unicode.fold_full(unicode.nfkd("{char}"))).char_list()
+  letters = chars.filter(each => unicode.is_letter(each))
+  if letters.is_empty() { none } else { letters }
 }

@@ -50,3 +50,7 @@ test "any term is found where it's written as it was listed" (text: Text) {
   term = Term.of(text) else return
   expect term.is_at(letters_of(marked("a {text} b", :public)), 1)
 }
+
+test "a figure is found in the digits of any script" {
+  expect is_found("1,250", each("١٢٥٠", "१,२५०", "１２５０"))
+}
