@@ -78,6 +78,9 @@ fn kind_of(char: Char) -> Kind {
   if char is 'A'..='Z' { return :upper }
   if char is '0'..='9' { return :digit }
   if Int(char) < 128 { return :separator }
+
+  // The iota that Greek writes below a letter is a letter of its own in capitals.
+  if char is '\u{345}' { return :lower }
   match unicode.category(char) {
     :lowercase_letter => :lower
     :uppercase_letter | :titlecase_letter => :upper
@@ -163,7 +166,13 @@ fn add_letters(edit letters: List<Letter>, cell: Cell, at: Size, starts_word: Bo
 // Returns the plain letters or the digit that Unicode gives for a character, if there are any.
 fn folded(char: Char) -> List<Char>? {
   if unicode.digit_value(char) is some(digit) { return [Char(u8(digit) + '0')] }
-  chars = text_search.fold(unicode.fold_full(unicode.nfkd("{char}"))).char_list()
-  letters = chars.filter(each => unicode.is_letter(each))
+
+  // The accents come off first, since text_search keeps the one on "й".
+  var bare = ""
+  for part in unicode.fold_full(unicode.nfkd("{char}")).chars {
+    if kind_of(part) is not :separator | :accent { bare.push_char(part) }
+  }
+
+  letters = text_search.fold(bare).char_list().filter(each => unicode.is_letter(each))
   if letters.is_empty() { none } else { letters }
 }

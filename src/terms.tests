@@ -54,3 +54,25 @@ test "any term is found where it's written as it was listed" (text: Text) {
 test "a figure is found in the digits of any script" {
   expect is_found("1,250", each("١٢٥٠", "१,२५०", "１２５０"))
 }
+
+test "a name is found whether its accents are joined to their letters or not" {
+  expect is_found(each("Строй", "Строи\u{306}"), each("ООО Строй", "ООО СТРОИ\u{306}"))
+}
+
+// The proofs take Unicode's tables as they are, so this goes through every script that has case or
+// accents.
+test "every letter is compared alike in either case, and with its accents apart" {
+  for code in 0..0x20000 {
+    char = Char.of(u32(code)) else continue
+    text = "{char}"
+    if kind_of(char) is :lower | :upper | :digit {
+      expect not key_of(text).is_empty()
+      expect key_of(unicode.lower(text)) == key_of(text)
+        and key_of(unicode.upper(text)) == key_of(text)
+    }
+
+    if kind_of(char) is not :separator and unicode.nfd(text) != text {
+      expect key_of(unicode.nfd(text)) == key_of(text)
+    }
+  }
+}
