@@ -3,7 +3,7 @@ import system { FakeDisk, FakeLog }
 import tasks
 import ./audience { Audience }
 import ./cells { Cell, Span, marked }
-import ./flags { flags_of }
+import ./flags { flags_of, open_count }
 import ./redact { bar }
 import ./samples { acme, birch, sample }
 
@@ -143,3 +143,44 @@ test "the text that's cleared for Birch never has a term of Acme's" (words: List
   // The editor's flags tell the author the same as the export does.
   expect is_cleared != flags_of(report).any(flag => flag.open.has(:bidder(birch)))
 }
+
+table Scrap | text: Str {
+  head      | "Ac"
+  tail      | "me"
+  capitals  | "ME"
+  million   | "1,25"
+  rest      | "0 000"
+  letter    | "x"
+  space     | " "
+  point     | "."
+}
+
+// Reads a copy as a person would, with none of the program's own search.
+fn shows_acme(sent: Str) -> Bool {
+  words = unicode
+    .split_where(sent.lower_ascii(), char => char is not 'a'..='z' | '0'..='9')
+    .filter(word => not word.is_empty())
+  any start in 0..words.size {
+    any end in start..words.size {
+      joined = words[start..end + 1].join("")
+      joined.starts_with("acme") or joined == "1250000"
+    }
+  }
+}
+
+test "no exported file spells a rival's term, however it's cut up and marked" (
+  scraps: List<(Scrap, Mark)>,
+) {
+  var report = sample("")
+  report.write(
+    Span.at(0),
+    scraps.first_items(30).flat_map(((scrap, mark)) => marked(scrap.text, mark.audience)),
+  )
+  if export_copies(report, "out").exported.has("Birch") {
+    expect not shows_acme(io.read_text("out/export-1/Birch.txt"))
+  } else {
+    expect open_count(flags_of(report), :bidder(birch)) > 0
+  }
+}
+
+expect shows_acme("x Ac{bar}me") and shows_acme("1,250 000.") and not shows_acme("xAcme 1,250")

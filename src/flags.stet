@@ -1,9 +1,12 @@
 // Finds the places where a listed term could be seen by the wrong reader.
 import ./audience { BidderId, Reader }
-import ./cells { Span }
+import ./cells { Cell, Span }
 import ./exposure { Exposure }
 import ./report { Bidder, Report }
-import ./terms { Letter, Term, letters_of, occurs }
+import ./terms {
+  Letter, Term, is_written, letters_of, occurs, outline, outlines, seen_chars, sees_a_letter,
+  spelling, written_term_occurs,
+}
 
 // One term at one place. `open` are the wrong readers who could see it, and `allowed` are those for
 // whom the author has made an exception.
@@ -43,12 +46,28 @@ pub fn exposures(bidders: [Bidder], letters: [Letter], reader: Reader) -> Set<Ex
   claim covers(result, bidders, letters, reader)
   claim covers(result, bidders, seen_by(letters, reader), reader)
 
+  // It finds nothing else.
+  claim every enough: Set<Exposure> {
+    if covers(enough, bidders, letters, reader)
+        and covers(enough, bidders, seen_by(letters, reader), reader) {
+      every exposure in result { enough.has(exposure) }
+    }
+  }
+
   wanted = wanted_from(bidders, reader)
   var found = search(wanted, letters, reader)
   seen = seen_by(letters, reader)
   more = search(wanted, seen, reader)
   spec whole = found
   prove covers(whole, bidders, letters, reader) and covers(more, bidders, seen, reader)
+  prove every enough: Set<Exposure> {
+    if covers(enough, bidders, letters, reader) { covers_each(enough, wanted, letters, reader) }
+  }
+
+  prove every enough: Set<Exposure> {
+    if covers(enough, bidders, seen, reader) { covers_each(enough, wanted, seen, reader) }
+  }
+
   found.add_all(more)
 
   // Neither search's results are lost in the union.
@@ -58,6 +77,9 @@ pub fn exposures(bidders: [Bidder], letters: [Letter], reader: Reader) -> Set<Ex
 }
 
 pub fn seen_by(letters: [Letter], reader: Reader) -> List<Letter> {
+  claim result.map(letter => outline(letter))
+    == letters.map(letter => outline(letter)).filter(each => reader.can_read(each.audience))
+
   letters.filter(letter => reader.can_read(letter.audience))
 }
 
@@ -107,12 +129,56 @@ pub proof fn still_covers(
   claim covers(more, bidders, letters, reader)
 }
 
+// What `covers` comes to in the report's own characters. `viewer` is the reader, or else the panel
+// for a term that's partly hidden.
+pub proof fn covers_what_is_written(
+  found: Set<Exposure>,
+  bidders: [Bidder],
+  text: [Cell],
+  letters: [Letter],
+  reader: Reader,
+  viewer: Reader,
+  rival: Bidder,
+  term: Term,
+  span: Span,
+) {
+  require covers(found, bidders, letters, reader)
+  require letters.map(letter => outline(letter)) == outlines(text, 0, text.size, viewer)
+  require viewer is :panel or viewer == reader
+  require bidders.has(rival)
+    and reader != :bidder(rival.id)
+    and ([rival.name] + rival.terms).has(term)
+  require is_written(term, text, span, viewer)
+  require spelling(seen_chars(text, span.start, span.end, reader)).size > 0
+  claim any exposure in found {
+    (exposure.owner, exposure.term, exposure.reader) == (rival.id, term.text, reader)
+      and span.start <= exposure.span.start < span.end
+  }
+
+  written_term_occurs(term, text, span, viewer, letters)
+  sees_a_letter(text, span, viewer, reader)
+  spec at = outlines(text, 0, span.start, viewer).size
+  spec inside = outlines(text, span.start, span.end, viewer)
+  prove every i, each in inside { letters[at + i].audience == each.audience }
+  prove any i in at..at + term.key.size { reader.can_read(letters[i].audience) }
+  prove is_covered(found, rival.id, term, letters, at, reader)
+  prove outline(letters[at]) == inside[0]
+}
+
 data Wanted { owner: BidderId, term: Term }
 
 fn wanted_from(bidders: [Bidder], reader: Reader) -> List<Wanted> {
   claim every bidder in bidders {
     reader == :bidder(bidder.id) or every term in [bidder.name] + bidder.terms {
       result.has(Wanted { owner: bidder.id, term })
+    }
+  }
+
+  claim every each in result {
+    any bidder in bidders {
+      bidder.id == each.owner
+        and reader != :bidder(bidder.id)
+        and ([bidder.name] + bidder.terms).has(each.term)
     }
   }
 
@@ -131,10 +197,24 @@ const group_count = 64
 
 fn group_of(char: Char) -> Size { Int(char) % group_count }
 
-fn search(wanted: [Wanted], letters: [Letter], reader: Reader) -> Set<Exposure> {
-  claim every each in wanted {
+spec fn covers_each(
+  found: Set<Exposure>,
+  wanted: [Wanted],
+  letters: [Letter],
+  reader: Reader,
+) -> Bool {
+  every each in wanted {
     every at in 0..letters.size {
-      is_covered(result, each.owner, each.term, letters, at, reader)
+      is_covered(found, each.owner, each.term, letters, at, reader)
+    }
+  }
+}
+
+fn search(wanted: [Wanted], letters: [Letter], reader: Reader) -> Set<Exposure> {
+  claim covers_each(result, wanted, letters, reader)
+  claim every enough: Set<Exposure> {
+    if covers_each(enough, wanted, letters, reader) {
+      every exposure in result { enough.has(exposure) }
     }
   }
 
@@ -145,6 +225,12 @@ fn search(wanted: [Wanted], letters: [Letter], reader: Reader) -> Set<Exposure> 
     invariant every each in wanted {
       every done in 0..at {
         is_covered(found, each.owner, each.term, letters, done, reader)
+      }
+    }
+
+    invariant every enough: Set<Exposure> {
+      if covers_each(enough, wanted, letters, reader) {
+        every exposure in found { enough.has(exposure) }
       }
     }
 
@@ -159,6 +245,12 @@ fn search(wanted: [Wanted], letters: [Letter], reader: Reader) -> Set<Exposure> 
     spec earlier = found
     for index, each in group {
       invariant every exposure in earlier { found.has(exposure) }
+      invariant every enough: Set<Exposure> {
+        if covers_each(enough, wanted, letters, reader) {
+          every exposure in found { enough.has(exposure) }
+        }
+      }
+
       invariant every done in group[..index] {
         is_covered(found, done.owner, done.term, letters, at, reader)
       }
