@@ -1,7 +1,7 @@
 // A reader's copy, laid out to be read on the screen.
 import ./audience { Reader }
 import ./cells { Cell, marked }
-import ./redact { redact }
+import ./redact { copy_text, drawn, redact }
 import ./report { Report }
 
 // `sources` has the position in the report of each cell of `text`, or none for a blackout's.
@@ -15,9 +15,16 @@ pub data Preview {
 
 // It opens at `place` in the report, or at the blackout that covers it.
 pub fn Preview.new(report: Report, reader: Reader, place: Size) -> Preview {
+  // It has the very text that this reader's file would have.
+  claim result.reader == reader
+  claim result.text.value.map(cell => cell.char)
+    == copy_text(report.cells, reader).chars.remaining()
+
   redacted = redact(report.cells, reader)
   var text = List<Cell>(), sources = List<Size?>(), top = 0
   for at, piece in redacted.pieces {
+    invariant text.map(cell => cell.char) == drawn(redacted.pieces[..at])
+
     source = redacted.sources[at]
     if source <= place { top = text.size }
     text.append(marked(piece.text(), :public))

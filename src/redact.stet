@@ -51,18 +51,44 @@ fn open_blackout(pieces: [Piece]) -> Size? {
 }
 
 pub fn Piece.text(self) -> Text {
+  claim result.chars.remaining() == chars_of(self)
+
   match self {
     :shown(char) => "{char}"
     :blackout => bar
   }
 }
 
-pub fn text_of(pieces: [Piece]) -> Text { pieces.map(piece => piece.text()).join("") }
+pub fn text_of(pieces: [Piece]) -> Text {
+  claim result.chars.remaining() == drawn(pieces)
+
+  var text = ""
+  for at, piece in pieces {
+    invariant text.chars.remaining() == drawn(pieces[..at])
+
+    text.add(piece.text())
+  }
+
+  text
+}
 
 // The whole of a reader's copy.
-pub fn copy_text(cells: [Cell], reader: Reader) -> Text { text_of(redact(cells, reader).pieces) }
+pub fn copy_text(cells: [Cell], reader: Reader) -> Text {
+  claim result.chars.remaining() == drawn(redacted(cells, reader))
+
+  text_of(redact(cells, reader).pieces)
+}
 
 // The rest of this file says what a copy can and can't reveal.
+
+spec fn chars_of(piece: Piece) -> [Char] {
+  if piece is :shown(char) { [char] } else { bar.chars.remaining() }
+}
+
+pub spec fn drawn(pieces: [Piece]) -> [Char] {
+  last = pieces.last() else return []
+  drawn(pieces[..pieces.size - 1]) + chars_of(last)
+}
 
 spec fn redacted(cells: [Cell], reader: Reader) -> [Piece] {
   last = cells.last() else return []
