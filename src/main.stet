@@ -32,6 +32,14 @@ type State { app: App, storage: Storage }
 
 // Returns whether the report is now in its file.
 fn save(edit state: State, path: Path) -> Bool {
+  // Work counts as saved only once it has been.
+  claim before Storage.save(_, _, report) { identical(report, old state.app.editor.report.value) }
+  claim if result {
+    Storage.save returned _
+  } else {
+    state.app.saved_revision == old state.app.saved_revision and storage.rescue called
+  }
+
   state.storage.save(path, state.app.editor.report) catch e {
     why = if e.reason is :changed { Text("someone else has changed the file") } else { "{e}" }
     state.app.warn("Not saved: {why}. {rescue(state.app)}")

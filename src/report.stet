@@ -258,7 +258,15 @@ pub fn Report.add_bidder(edit self, typed_name: Str) -> BidderId {
 // The old name stays on the firm's list, since the text may still use it.
 pub fn Report.rename_bidder(edit self, index: Size, typed_name: Str) {
   require index < @bidders.size
+  spec was = (old @bidders)[index]
   claim @cells == old @cells
+
+  // No passage changes hands, and no term stops being flagged.
+  claim @bidders.size == old @bidders.size and @bidders[index].id == was.id
+  claim every i, other in old @bidders { i == index or @bidders[i] == other }
+  claim every term in [was.name] + was.terms {
+    @bidders[index].name.key == term.key or @bidders[index].terms.has(term)
+  }
 
   name = Term.of(typed_name) else fail Refusal.no_letters
   id = @bidders[index].id
@@ -275,6 +283,8 @@ pub fn Report.rename_bidder(edit self, index: Size, typed_name: Str) {
 pub fn Report.remove_bidder(edit self, index: Size) {
   require index < @bidders.size
   spec gone = Reader.bidder((old @bidders)[index].id)
+
+  claim @bidders == (old @bidders).filter(bidder => gone != :bidder(bidder.id))
 
   // Every other reader can read just what they could before.
   claim @cells.size == old @cells.size

@@ -18,6 +18,8 @@ pub type Storage { known: List<Frozen<List<u8>?>> }
 
 // A missing file is a new, empty report.
 pub fn open(path: Path) -> (Storage, Report) {
+  claim never uses files except [file_changes.snapshot]
+
   seen = file_changes.snapshot(path)
   report = if seen.bytes is some(bytes) { report_json.decode(bytes) } else { Report.new() }
   (Storage { known: [Frozen.of(seen.bytes)] }, report)
@@ -25,6 +27,20 @@ pub fn open(path: Path) -> (Storage, Report) {
 
 // Fails with `changed`, and leaves the file alone, if someone else has saved it meanwhile.
 pub fn Storage.save(edit self, path: Path, report: Report) {
+  // It replaces only what this run read or wrote, and only with this report.
+  claim before Snapshot.replace_if_unchanged(found, file, contents, _) {
+    file.bytes == path.bytes
+      and contents == report_json.encode(report).bytes
+      and (found.bytes is none or any known in old @known { known.value == found.bytes })
+  }
+
+  claim every known in @known {
+    (old @known).has(known) or known.value == report_json.encode(report).bytes
+  }
+
+  claim if succeeds { Snapshot.replace_if_unchanged returned _ }
+  claim never uses files except [file_changes.snapshot, Snapshot.replace_if_unchanged]
+
   seen = file_changes.snapshot(path)
   if seen.bytes is not none and not @known.any(known => known.value == seen.bytes) {
     fail io.error(path, :changed)

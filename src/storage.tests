@@ -40,3 +40,21 @@ test "a save that fails leaves the old report or the new, and can be tried again
   Disk.restart(Sim.below(9))
   expect on_disk() == sample("newer")
 }
+
+test "a rescue leaves earlier ones alone, even when two runs make one at once" {
+  expect rescue(sample("one")) == "rescued/report-1.json"
+  texts = ["two", "three"]
+  places = simulate(only: [], () => tasks.map(texts, text => rescue(sample(text))))
+  expect report_json.decode(Fs.files["rescued/report-1.json"]) == sample("one")
+  for at, text in texts {
+    expect report_json.decode(Fs.files[places[at]]) == sample(text)
+  }
+}
+
+test "a report that someone has put back to an earlier save isn't overwritten" {
+  var storage = open("report.json").0
+  for text in ["one", "two"] { storage.save("report.json", sample(text)) }
+  io.save("report.json", report_json.encode(sample("one")))
+  expect storage.save("report.json", sample("three")) fails io.Error { reason: :changed, .. }
+  expect on_disk() == sample("one")
+}
