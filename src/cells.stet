@@ -25,11 +25,7 @@ pub fn text_of(cells: [Cell]) -> Text {
   claim result.chars.remaining() == cells.map(cell => cell.char)
 
   var text = ""
-  for at, cell in cells {
-    invariant text.chars.remaining() == cells[..at].map(done => done.char)
-
-    text.push_char(cell.char)
-  }
+  for cell in cells { text.push_char(cell.char) }
 
   text
 }

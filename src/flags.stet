@@ -59,15 +59,6 @@ pub fn exposures(bidders: [Bidder], letters: [Letter], reader: Reader) -> Set<Ex
   seen = seen_by(letters, reader)
   more = search(wanted, seen, reader)
   spec whole = found
-  prove covers(whole, bidders, letters, reader) and covers(more, bidders, seen, reader)
-  prove every enough: Set<Exposure> {
-    if covers(enough, bidders, letters, reader) { covers_each(enough, wanted, letters, reader) }
-  }
-
-  prove every enough: Set<Exposure> {
-    if covers(enough, bidders, seen, reader) { covers_each(enough, wanted, seen, reader) }
-  }
-
   found.add_all(more)
 
   // Neither search's results are lost in the union.
@@ -158,11 +149,7 @@ pub proof fn covers_what_is_written(
   written_term_occurs(term, text, span, viewer, letters)
   sees_a_letter(text, span, viewer, reader)
   spec at = outlines(text, 0, span.start, viewer).size
-  spec inside = outlines(text, span.start, span.end, viewer)
-  prove every i, each in inside { letters[at + i].audience == each.audience }
-  prove any i in at..at + term.key.size { reader.can_read(letters[i].audience) }
   prove is_covered(found, rival.id, term, letters, at, reader)
-  prove outline(letters[at]) == inside[0]
 }
 
 data Wanted { owner: BidderId, term: Term }
@@ -228,12 +215,6 @@ fn search(wanted: [Wanted], letters: [Letter], reader: Reader) -> Set<Exposure> 
       }
     }
 
-    invariant every enough: Set<Exposure> {
-      if covers_each(enough, wanted, letters, reader) {
-        every exposure in found { enough.has(exposure) }
-      }
-    }
-
     if not first.starts_word { continue }
     group = groups[group_of(first.char)]
 
@@ -245,12 +226,6 @@ fn search(wanted: [Wanted], letters: [Letter], reader: Reader) -> Set<Exposure> 
     spec earlier = found
     for index, each in group {
       invariant every exposure in earlier { found.has(exposure) }
-      invariant every enough: Set<Exposure> {
-        if covers_each(enough, wanted, letters, reader) {
-          every exposure in found { enough.has(exposure) }
-        }
-      }
-
       invariant every done in group[..index] {
         is_covered(found, done.owner, done.term, letters, at, reader)
       }

@@ -127,6 +127,7 @@ fn allow(edit app: App, places: [Flag], readers: [Reader]) {
   app.editor.revise(
     changed => for flag in covered {
       for reader in readers {
+        // allow(slow-guard): it goes through the bidders, once for each new exception
         if flag.open.has(reader) { changed.allow(flag.exposure(reader), reason) }
       }
     }

@@ -63,11 +63,7 @@ pub fn text_of(pieces: [Piece]) -> Text {
   claim result.chars.remaining() == drawn(pieces)
 
   var text = ""
-  for at, piece in pieces {
-    invariant text.chars.remaining() == drawn(pieces[..at])
-
-    text.add(piece.text())
-  }
+  for piece in pieces { text.add(piece.text()) }
 
   text
 }

@@ -195,7 +195,6 @@ fn Report.drop_exceptions(edit self, span: Span, new_mark: fn(Audience) -> Audie
   }
 
   @exceptions.retain((exposure, _) => keeps_marks(@cells, span, exposure.span, new_mark))
-  prove every exposure, _ in @exceptions { keeps_marks(@cells, span, exposure.span, new_mark) }
 }
 
 fn keeps_marks(cells: [Cell], span: Span, place: Span, new_mark: fn(Audience) -> Audience) -> Bool {

@@ -138,8 +138,6 @@ fn rebuild(saved: SavedReport) -> Report {
   }
 
   report.write(Span.at(0), text)
-  prove every i, cell in text { report.cells[i] == cell }
-  prove report.cells == text
   prove every original: Report {
     if describes(saved, original) {
       are_sound(saved.exceptions, report.cells.size, report.bidders)
@@ -192,10 +190,6 @@ fn add_bidder(edit report: Report, saved: SavedBidder) {
   index = report.bidders.size
   _ = report.add_bidder(saved.name)
   for at, term in saved.terms {
-    invariant report.cells == old report.cells
-      and identical(report.exceptions, old report.exceptions)
-    invariant report.bidders.size == before.size + 1
-      and every i, other in before { report.bidders[i] == other }
     invariant every original: Bidder {
       if has_terms(saved, original) {
         report.bidders[index].name == original.name

@@ -106,9 +106,9 @@ pub fn letters_of(text: [Cell]) -> List<Letter> {
   var letters = List<Letter>(), previous = Kind.separator
   letters.reserve(text.size)
   for at, cell in text {
+    // Each cell so far has given just its own letters.
     invariant letters.map(letter => outline(letter)) == outlines(text, 0, at, :panel)
     invariant previous == kind_ending(text, at)
-    invariant every letter in letters { letter.span.start < at }
 
     // For some reader, a change of audience is the edge of a blackout.
     if at > 0 and text[at - 1].audience != cell.audience { previous = :separator }
@@ -151,9 +151,6 @@ fn add_letters(edit letters: List<Letter>, cell: Cell, at: Size, starts_word: Bo
 
   chars = folded(cell.char) else return
   for i, char in chars {
-    invariant letters.map(letter => outline(letter))
-      == (old letters).map(letter => outline(letter)) + cell_outlines(cell, at, starts_word)[..i]
-
     letters.push(Letter {
       char,
       span,

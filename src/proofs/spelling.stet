@@ -170,18 +170,14 @@ pub proof fn written_term_occurs(
   claim occurs(term, letters, at) and inside.size == term.key.size
   claim every i, each in inside { outline(letters[at + i]) == each }
 
+  // The letters are those before the span, then the term's, and then the rest.
   outlines_join(text, 0, span.start, span.end, reader)
   outlines_join(text, 0, span.end, text.size, reader)
   outlines_spell(text, span.start, span.end, reader)
-  prove inside.map(each => each.char) == term.key
-  prove every i, each in inside { outline(letters[at + i]) == each }
+
+  // The term starts a word, and so does what follows it, unless it may run on.
   word_starts_after_edge(text, span.start, span.end, reader)
-  prove outline(letters[at]) == inside[0]
-  if is_word_edge(text, span.end) {
-    word_starts_after_edge(text, span.end, text.size, reader)
-    prove at + inside.size == letters.size
-      or outline(letters[at + inside.size]) == outlines(text, span.end, text.size, reader)[0]
-  }
+  if is_word_edge(text, span.end) { word_starts_after_edge(text, span.end, text.size, reader) }
 }
 
 // Some of what `viewer` sees of `span` is a letter or a digit that `reader` sees too.
@@ -192,6 +188,4 @@ pub proof fn sees_a_letter(text: [Cell], span: Span, viewer: Reader, reader: Rea
 
   outlines_spell(text, span.start, span.end, reader)
   seen_outlines(text, span.start, span.end, reader)
-  prove outlines(text, span.start, span.end, viewer)
-    .has(outlines(text, span.start, span.end, reader)[0])
 }
