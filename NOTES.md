@@ -11,6 +11,8 @@
   mistake that can be put right. The author can choose otherwise there before typing.
 - **Does one blocked copy hold up the others?** We say no. The copies that are clear are exported,
   and the author is told which are missing.
+- **Should the clipboard follow a later mark?** We say no. Text that's copied while it's public is
+  pasted as public, even if its original has been hidden since. A listed term in it is still flagged.
 
 ## Rules that must always hold
 1. A bidder's copy has nothing of the text that's hidden from that bidder.
@@ -28,6 +30,7 @@
 - Text typed between two different bidders' passages is panel only.
 - Text typed straight after a deletion is as restricted as what was deleted, until the cursor moves.
 - A mark that's chosen with nothing selected lasts until the cursor moves or something is deleted.
+- A key that moves neither the cursor nor the selection, such as Escape, ends neither of those.
 - A paste from outside the editor counts as typing. Its control characters are dropped, except tabs
   and line breaks.
 - A bidder's name is always one of its terms, and a former name stays listed after a rename. Two

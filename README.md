@@ -40,25 +40,51 @@ The example has three slips. The bar at the top counts the flags that hold back 
 the terms that you list, so read each preview for anything that gives a firm away in other words.
 
 ## What's proved
+These hold whenever the operation finishes. It isn't proved that the program never panics.
+
 - **Hidden text leaves no trace.** Swap a passage that's hidden from a bidder for any other hidden
-  passage, of any length, and that bidder's copy is the same, byte for byte. An export writes just
-  that copy into each file. That the file has the right bidder's name is only tested.
-- **Nothing readable is lost.** White space aside, blacking out keeps exactly the characters that the
-  reader may read, in order. Turning them into the file's text, and the preview, is only tested.
+  passage, of any length, and that bidder's copy is the same, byte for byte.
+- **Nothing readable is lost.** White space aside, a copy has exactly the characters that the reader
+  may read, in order, with blackouts among them. The preview has the same text. Drawing it on the
+  screen is only tested.
+- **Each copy goes in its own bidder's file,** and an export's folder appears only once every clear
+  copy is in it. Making a file's name from the bidder's name is only tested, and so is that no two
+  bidders get the same one. If they did, the export would fail and overwrite nothing.
+- **No copy is written while it shows another bidder's term without an exception** for that term,
+  that place and that reader. This goes from the report's own characters, in any case and with any
+  spacing or punctuation. It includes a term that's partly hidden, or that has hidden text in its
+  middle. Nothing else holds a copy back. Beyond ASCII, which characters are letters and what each is
+  compared as are only tested, as is which words divide without a space, as in "AcmeLtd".
+- **An exception stays on its own words, for its own reader.** It moves with them through any edit.
+  It lapses if they're edited, if its reader could then see more or less of them, or if its term or
+  its reader is removed. No other change makes one, though undo and redo bring back those that a
+  version had. Which flags the exception dialog allows is only tested.
 - **Typing inherits a restriction.** Unless you choose a mark first, new text is hidden from anyone
-  who can't read what it replaces, or the character on either side. Whatever you choose, text between
-  two restricted characters reaches nobody who can read neither, and pasted text never loses a
-  restriction that it came with. That keys and the clipboard lead to this edit is only tested.
-- **No copy is written while it shows another bidder's term without an exception.** That includes a
-  term that's partly hidden, or that has hidden text in its middle. Reducing text to the letters and
-  words that are compared is only tested. So is that a clear copy does get exported, and that an
-  exception stays on its own words through later edits.
-- **Changing the bidders reveals nothing.** A new bidder can read only public text, and removing one
-  changes nothing in what any other reader may read.
+  who can't read what it replaces, the character on either side, or what you've just deleted, even
+  if that text's bidder has since been removed. Whatever you choose, text between two restricted
+  characters reaches nobody who can read neither.
+- **Editing reveals nothing.** Typing, deleting and pasting leave the marks on all other text alone.
+  Cut, copied and pasted text never loses a restriction that it had when it was copied. Marking
+  changes only the selection.
+- **Undo and redo give back an earlier version exactly,** with its marks, bidders and exceptions.
+  How many keys make one step, and putting back the cursor and who you were typing for, are only
+  tested.
+- **Changing the bidders reveals nothing.** A new bidder can read only public text, removing one
+  changes nothing in what any other reader may read, and a renamed one keeps all its terms.
+- **A saved report reopens as the same report,** with the same text, marks, bidders, terms and
+  exceptions. This is about the text that's written to the file. That the disk gives it back is only
+  tested.
+- **A save replaces only a file that it found as this run had read or written it,** and a save that
+  fails doesn't count as one. Noticing a change that's made during the save is only tested.
 
 ## What's only tested
-The screen and its keys, the flags that it shows, undo, and saving and reopening. Saving and
-exporting are also tested on a failing disk, with a power cut, and with two runs at once.
+Which edit each key leads to, and everything that's drawn. The flags are proved to be worked out
+afresh after every change, but that they agree with what the export decides is only tested. So are
+refusing a damaged file, rescuing unsaved work, and leaving earlier exports and rescues alone. Saving
+and exporting are tested on a failing disk, with a power cut, and with two runs at once.
+
+Some things are checked as the program runs, and a failure abandons that key: that an edit lies
+inside the text, that a mark is for a listed bidder, and that a new exception is for a listed term.
 
 The whole report is searched after each edit. With ten bidders and over a hundred pages, as in
 test/large.py, that takes about 50 ms a key.
