@@ -51,13 +51,14 @@ These hold whenever the operation finishes. It isn't proved that the program nev
   copy is in it. Making a file's name from the bidder's name is only tested, and so is that no two
   bidders get the same one. If they did, the export would fail and overwrite nothing.
 - **No copy is written while it shows another bidder's term without an exception** for that term,
-  that place and that reader. This goes from the report's own characters, in any case and with any
-  spacing or punctuation. It includes a term that's partly hidden, or that has hidden text in its
-  middle. Nothing else holds a copy back. Beyond ASCII, which characters are letters and what each is
+  that place and that reader. This goes from the report's own characters, for a term that starts a
+  word, in any case and with any spacing or punctuation. A figure or a short name has to end a word
+  too. It includes a term that's partly hidden, or that has hidden text in its middle. Nothing but
+  such a match holds a copy back. Beyond ASCII, which characters are letters and what each is
   compared as are only tested, as is which words divide without a space, as in "AcmeLtd".
 - **An exception stays on its own words, for its own reader.** It moves with them through any edit.
   It lapses if they're edited, if its reader could then see more or less of them, or if its term or
-  its reader is removed. No other change makes one, though undo and redo bring back those that a
+  its reader is removed. Only granting one makes one, though undo and redo bring back those that a
   version had. Which flags the exception dialog allows is only tested.
 - **Typing inherits a restriction.** Unless you choose a mark first, new text is hidden from anyone
   who can't read what it replaces, the character on either side, or what you've just deleted, even

@@ -4,11 +4,10 @@ import io
 import sha256
 import unicode
 import ./audience { Reader }
-import ./cells { Span }
-import ./flags { covers, covers_what_is_written, exposures, seen_by, still_covers }
+import ./flags { covers, covers_what_is_written, covers_written, exposures, seen_by, still_covers }
 import ./redact { copy_text }
 import ./report { Bidder, Report }
-import ./terms { Term, is_written, letters_of, seen_chars, seen_outlines, spelling }
+import ./terms { letters_of, seen_outlines }
 
 // Copies are written here first, so that an export that's cut short can't pass for a whole one.
 const unfinished = ".unfinished"
@@ -24,61 +23,24 @@ pub fn is_clear(report: Report, bidder: Bidder) -> Bool {
     == (covers(allowed, report.bidders, letters_of(report.cells), who)
       and covers(allowed, report.bidders, seen_by(letters_of(report.cells), who), who))
 
+  // The same rule in the report's own characters.
+  claim if result { covers_written(allowed, report.bidders, report.cells, who) }
+
   letters = letters_of(report.cells)
   found = exposures(report.bidders, letters, :bidder(bidder.id))
   if found.any(exposure => not report.exceptions.has(exposure)) { return false }
   proof still_covers(found, allowed, report.bidders, letters, who)
   proof still_covers(found, allowed, report.bidders, seen_by(letters, who), who)
+  proof seen_outlines(report.cells, 0, report.cells.size, who)
+  proof covers_what_is_written(
+    allowed,
+    report.bidders,
+    report.cells,
+    letters,
+    seen_by(letters, who),
+    who,
+  )
   true
-}
-
-// The same rule in the report's own characters: wherever a rival's term is written, and a bidder
-// can see any letter of it, that bidder's copy is clear only by an exception for that place.
-pub proof fn written_term_needs_exception(
-  report: Report,
-  bidder: Bidder,
-  rival: Bidder,
-  term: Term,
-  span: Span,
-) {
-  spec reader = Reader.bidder(bidder.id)
-  spec text = report.cells
-
-  require report.bidders.has(rival)
-    and rival.id != bidder.id
-    and ([rival.name] + rival.terms).has(term)
-  require is_written(term, text, span, reader) or is_written(term, text, span, :panel)
-  require spelling(seen_chars(text, span.start, span.end, reader)).size > 0
-
-  claim if Set.of(report.exceptions.keys()) returns _ and is_clear(report, bidder) {
-    any exposure, _ in report.exceptions {
-      (exposure.owner, exposure.term, exposure.reader) == (rival.id, term.text, reader)
-        and span.start <= exposure.span.start < span.end
-    }
-  }
-
-  if is_clear(report, bidder) {
-    allowed = Set.of(report.exceptions.keys())
-    letters = letters_of(text)
-    if is_written(term, text, span, :panel) {
-      covers_what_is_written(
-        allowed, report.bidders, text, letters, reader, :panel, rival, term, span,
-      )
-    } else {
-      seen_outlines(text, 0, text.size, reader)
-      covers_what_is_written(
-        allowed,
-        report.bidders,
-        text,
-        seen_by(letters, reader),
-        reader,
-        reader,
-        rival,
-        term,
-        span,
-      )
-    }
-  }
 }
 
 // A copy is named after its bidder alone. A number could give away a ranking. The name keeps all

@@ -120,9 +120,73 @@ pub proof fn still_covers(
   claim covers(more, bidders, letters, reader)
 }
 
-// What `covers` comes to in the report's own characters. `viewer` is the reader, or else the panel
-// for a term that's partly hidden.
+// True if `found` has each place where a rival's term is written and the reader sees any letter of
+// it. It may be written in the whole text, or in just what the reader sees.
+pub spec fn covers_written(
+  found: Set<Exposure>,
+  bidders: [Bidder],
+  text: [Cell],
+  reader: Reader,
+) -> Bool {
+  every rival in bidders {
+    reader == :bidder(rival.id) or every term in [rival.name] + rival.terms {
+      every span: Span {
+        if is_shown(term, text, span, reader) { has_place(found, rival, term, span, reader) }
+      }
+    }
+  }
+}
+
+spec fn is_shown(term: Term, text: [Cell], span: Span, reader: Reader) -> Bool {
+  (is_written(term, text, span, :panel) or is_written(term, text, span, reader))
+    and spelling(seen_chars(text, span.start, span.end, reader)).size > 0
+}
+
+spec fn has_place(
+  found: Set<Exposure>,
+  rival: Bidder,
+  term: Term,
+  span: Span,
+  reader: Reader,
+) -> Bool {
+  any exposure in found {
+    (exposure.owner, exposure.term, exposure.reader) == (rival.id, term.text, reader)
+      and span.start <= exposure.span.start < span.end
+  }
+}
+
 pub proof fn covers_what_is_written(
+  found: Set<Exposure>,
+  bidders: [Bidder],
+  text: [Cell],
+  letters: [Letter],
+  seen: [Letter],
+  reader: Reader,
+) {
+  require covers(found, bidders, letters, reader) and covers(found, bidders, seen, reader)
+  require letters.map(letter => outline(letter)) == outlines(text, 0, text.size, :panel)
+  require seen.map(letter => outline(letter)) == outlines(text, 0, text.size, reader)
+  claim covers_written(found, bidders, text, reader)
+
+  prove every rival in bidders {
+    every term in [rival.name] + rival.terms {
+      every span: Span {
+        if reader != :bidder(rival.id) and is_shown(term, text, span, reader) {
+          has_place(found, rival, term, span, reader)
+        }
+      }
+    }
+  } by {
+    if is_written(term, text, span, :panel) {
+      covers_one_place(found, bidders, text, letters, reader, :panel, rival, term, span)
+    } else {
+      covers_one_place(found, bidders, text, seen, reader, reader, rival, term, span)
+    }
+  }
+}
+
+// `viewer` is the reader, or else the panel for a term that's partly hidden.
+proof fn covers_one_place(
   found: Set<Exposure>,
   bidders: [Bidder],
   text: [Cell],
@@ -141,10 +205,7 @@ pub proof fn covers_what_is_written(
     and ([rival.name] + rival.terms).has(term)
   require is_written(term, text, span, viewer)
   require spelling(seen_chars(text, span.start, span.end, reader)).size > 0
-  claim any exposure in found {
-    (exposure.owner, exposure.term, exposure.reader) == (rival.id, term.text, reader)
-      and span.start <= exposure.span.start < span.end
-  }
+  claim has_place(found, rival, term, span, reader)
 
   written_term_occurs(term, text, span, viewer, letters)
   sees_a_letter(text, span, viewer, reader)

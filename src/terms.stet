@@ -114,10 +114,15 @@ pub fn letters_of(text: [Cell]) -> List<Letter> {
     if at > 0 and text[at - 1].audience != cell.audience { previous = :separator }
     kind = kind_of(cell.char)
     if kind is :accent {
+      spec earlier = letters
       if previous is not :separator and edit letters.last() is some(last) {
         last.span = Span { start: last.span.start, end: at + 1 }
       }
 
+      // An accent changes only where the last letter ends.
+      prove letters.size == earlier.size
+        and every i, letter in letters { outline(letter) == outline(earlier[i]) }
+      prove letters.map(letter => outline(letter)) == earlier.map(letter => outline(letter))
       continue
     }
 
