@@ -122,7 +122,6 @@ pub fn letters_of(text: [Cell]) -> List<Letter> {
       // An accent changes only where the last letter ends.
       prove letters.size == earlier.size
         and every i, letter in letters { outline(letter) == outline(earlier[i]) }
-      prove letters.map(letter => outline(letter)) == earlier.map(letter => outline(letter))
       continue
     }
 
