@@ -54,3 +54,11 @@ test "an exception for a long name covers the firm's short name inside it, and n
   expect screen.app.editor.flags.map(flag => (flag.term, flag.is_open()))
     == [("Acme", false), ("Acme Birch Roofing", false), ("Birch", true), ("Acme", true)]
 }
+
+test "an exception for every place doesn't let out a figure that's written inside one of them" {
+  var screen = Driver.new("Apex Roofing won. Apex <1>(at £1,250,000) </>Roofing")
+  screen.press("^TtApex Roofing\r{escape}^O\tWinner\r")
+  expect screen.app.editor.flags.filter(flag => flag.is_open()).map(flag => flag.term)
+    == ["£1,250,000"]
+  expect screen.shows("Birch  1!")
+}
