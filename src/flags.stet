@@ -329,3 +329,38 @@ pub fn flag_at(flags: [Flag], cursor: Size) -> read Flag? {
 pub fn open_count(flags: [Flag], reader: Reader) -> Size {
   flags.count(flag => flag.open.has(reader))
 }
+
+// Returns what an exception at these places allows for these readers. Showing "Acme Roofing" shows
+// "Acme" too, so the same firm's terms inside a place are allowed with it.
+pub fn granted_with(flags: [Flag], places: [Flag], readers: [Reader]) -> List<Exposure> {
+  // Nobody is allowed anything outside the places where they see the term that the author chose.
+  claim every exposure in result {
+    readers.has(exposure.reader) and any place in places {
+      place.open.has(exposure.reader)
+        and place.owner == exposure.owner
+        and place.span.start <= exposure.span.start
+        and exposure.span.end <= place.span.end
+    }
+  }
+
+  claim every place in flags {
+    every reader in readers {
+      if places.has(place) and place.open.has(reader) { result.has(place.exposure(reader)) }
+    }
+  }
+
+  var granted = List<Exposure>()
+  for flag in flags {
+    around = places.filter(place => {
+      place.owner == flag.owner
+        and place.span.start <= flag.span.start
+        and flag.span.end <= place.span.end
+    })
+
+    for reader in readers {
+      if flag.open.has(reader) and not around.is_empty() { granted.push(flag.exposure(reader)) }
+    }
+  }
+
+  granted
+}

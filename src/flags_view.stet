@@ -3,7 +3,7 @@ import extra/term_ui as ui
 import extra/tui { Run, Style }
 import ./app { App }
 import ./audience { Reader }
-import ./flags { Flag, flag_at }
+import ./flags { Flag, flag_at, granted_with }
 import ./labels { alarm, muted, reader_name }
 import ./report { Report }
 import ./widgets { hints }
@@ -114,22 +114,13 @@ pub fn exception_dialog(edit app: App, flag: Flag, everywhere: Bool) {
   })
 }
 
-// Showing "Acme Roofing" shows "Acme" too, so the same firm's terms inside a place are allowed with
-// it.
 fn allow(edit app: App, places: [Flag], readers: [Reader]) {
   reason = app.draft
-  covered = app.editor.flags.filter(flag => places.any(place => {
-    place.owner == flag.owner
-      and place.span.start <= flag.span.start
-      and flag.span.end <= place.span.end
-  }))
-
+  granted = granted_with(app.editor.flags, places, readers)
   app.editor.revise(
-    changed => for flag in covered {
-      for reader in readers {
-        // allow(slow-guard): it goes through the bidders, once for each new exception
-        if flag.open.has(reader) { changed.allow(flag.exposure(reader), reason) }
-      }
+    changed => for exposure in granted {
+      // allow(slow-guard): it goes through the bidders, once for each new exception
+      changed.allow(exposure, reason)
     }
   ) catch refusal {
     return app.warn(refusal.message)
