@@ -358,7 +358,9 @@ pub fn granted_with(flags: [Flag], places: [Flag], readers: [Reader]) -> List<Ex
     })
 
     for reader in readers {
-      if flag.open.has(reader) and not around.is_empty() { granted.push(flag.exposure(reader)) }
+      if flag.open.has(reader) and around.any(place => place.open.has(reader)) {
+        granted.push(flag.exposure(reader))
+      }
     }
   }
 
