@@ -62,3 +62,9 @@ test "an exception for every place doesn't let out a figure that's written insid
     == ["£1,250,000"]
   expect screen.shows("Birch  1!")
 }
+
+test "hiding a term doesn't take away the feedback that's written in its middle" {
+  var screen = Driver.new("Lot 1\n<1>Yours was late.</>\n250,000 tiles")
+  screen.press("^N^D")
+  expect screen.markup() == "Lot <0>1\n<1>Yours was late.<0>\n250,000</> tiles"
+}
