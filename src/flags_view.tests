@@ -68,3 +68,34 @@ test "hiding a term doesn't take away the feedback that's written in its middle"
   screen.press("^N^D")
   expect screen.markup() == "Lot <0>1\n<1>Yours was late.<0>\n250,000</> tiles"
 }
+
+table Word | text: Str {
+  head     | "£1,"
+  tail     | "250,000 "
+  name     | "Acme "
+  feedback | "zz "
+}
+
+table Mark | tag: Str {
+  public   | "</>"
+  panel    | "<P>"
+  owner    | "<0>"
+  rival    | "<1>"
+}
+
+test "hiding any flag hides its term from its readers, and leaves other words alone" (
+  words: List<(Word, Mark)>,
+) {
+  markup = words.first_items(12).map(((word, mark)) => "{mark.tag}{word.text}").join("")
+  var screen = Driver.new("£1,{markup}</>250,000")
+  while not screen.app.editor.flags.is_empty() {
+    screen.press("^N")
+    flag = current_flag(screen.app) else panic("Ctrl-N goes to a flag")
+    before = copy screen.app.editor.report.cells
+    screen.press("^D")
+    after = screen.app.editor.report.cells
+    hidden = after[flag.span.start..flag.span.end]
+    expect not hidden.any(cell => flag.open.any(reader => reader.can_read(cell.audience)))
+    expect after.filter(cell => cell.char == 'z') == before.filter(cell => cell.char == 'z')
+  }
+}
