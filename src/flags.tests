@@ -74,13 +74,14 @@ test "an exception ends with its term or its reader" {
 
 test "restricting a flagged term to its owner clears the flag, and reveals nothing" {
   var report = sample("£1,<1>250<P>,000")
-  report.restrict(flags_of(report)[0].span, :bidder(acme))
+  flag = flags_of(report)[0]
+  report.restrict(flag.span, flag.open, :bidder(acme))
   expect open_flags(report) == [] and samples.markup_of(report.cells) == "£<0>1,<P>250,000</>"
 }
 
 test "an exception lapses when its words are marked differently, or hidden and shown again" {
   var report = with_exception("Acme won.")
-  report.restrict(Span { start: 3, end: 9 }, each(:panel, :bidder(birch)))
+  report.restrict(Span { start: 3, end: 9 }, [:public], each(:panel, :bidder(birch)))
   report.mark(Span { start: 0, end: 9 }, :public)
   expect open_flags(report) == ["Acme: public Birch"]
 }

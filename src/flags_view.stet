@@ -50,7 +50,9 @@ const no_flag = "The cursor isn't on an open flag. Ctrl-N goes to the next one."
 
 pub fn hide_term(edit app: App) {
   flag = current_flag(app) else return app.warn(no_flag)
-  app.editor.revise(changed => changed.restrict(flag.span, :bidder(flag.owner)))
+  app.editor.revise(
+    changed => changed.restrict(flag.span, flag.open + flag.allowed, :bidder(flag.owner))
+  )
   app.tell("Hidden from all but the panel and {app.editor.report.bidder(flag.owner).name.text}.")
 }
 

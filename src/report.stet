@@ -164,23 +164,28 @@ pub fn Report.mark(edit self, span: Span, audience: Audience) {
   for at in span.start..span.end { @cells[at].audience = audience }
 }
 
-// Hides `span` from everyone outside this audience, and shows none of it to anyone new.
-pub fn Report.restrict(edit self, span: Span, audience: Audience) {
+// Hides what `readers` can see of `span` from everyone outside this audience. The rest of it may be
+// someone else's passage, so it's left alone.
+pub fn Report.restrict(edit self, span: Span, readers: [Reader], audience: Audience) {
   require span.end <= @cells.size and is_known(@bidders, audience)
   claim @cells.size == old @cells.size
   claim every i, cell in old @cells {
     @cells[i]
-      == if span.start <= i < span.end {
+      == if span.start <= i < span.end and readers.any(reader => reader.can_read(cell.audience)) {
         Cell { ..cell, audience: stricter(cell.audience, audience) }
       } else {
         cell
       }
   }
 
-  @drop_exceptions(span, before => stricter(before, audience))
+  @drop_exceptions(span, before => restricted(before, readers, audience))
   for at in span.start..span.end {
-    @cells[at].audience = stricter(@cells[at].audience, audience)
+    @cells[at].audience = restricted(@cells[at].audience, readers, audience)
   }
+}
+
+fn restricted(mark: Audience, readers: [Reader], audience: Audience) -> Audience {
+  if readers.any(reader => reader.can_read(mark)) { stricter(mark, audience) } else { mark }
 }
 
 // An exception was for the text as it was marked, so it lapses if any of those marks is to change.
