@@ -117,3 +117,13 @@ test "the clipboard keys copy a passage with its mark, and a terminal's paste in
   screen.press("{select_word}^C{end}^V{left}\x1b[200~x\x1b[201~")
   expect screen.markup() == "<0>one</> two<0>onxe</>"
 }
+
+test "a mark that's been chosen isn't lost by deleting a stray space" {
+  var screen = Driver.new("")
+  screen.press("Price:  ^K1\x7f12")
+  expect screen.markup() == "Price: <0>12</>"
+
+  screen = Driver.new("<1>a</> <1>b")
+  screen.press("{right}^K1{delete}12")
+  expect screen.markup() == "<1>a<P>12<1>b</>"
+}
