@@ -42,9 +42,11 @@ pub type Editor {
   claim every method {
     @revision > old @revision or (@revision == old @revision and identical(@report, old @report))
   }
-  // Only moving the cursor, choosing a mark or undoing lifts the restriction of what was deleted.
+  // Only moving the cursor, choosing a mark or undoing lifts a restriction that was chosen, or that
+  // of what was deleted.
   claim every method except [move_to, select, mark, undo, redo, follow] {
-    is_within(@caret.deleted, old @caret.deleted)
+    is_within(@caret.choice else :public, old @caret.choice else :public)
+      and is_within(@caret.deleted, old @caret.deleted)
   }
 
 // True if everyone in the first audience is in the second.
@@ -215,6 +217,7 @@ pub fn Editor.next_audience(self) -> Audience {
   spec cells = @report.cells
   spec span = @selection()
   claim is_within(result, @caret.deleted)
+  claim is_within(result, @caret.choice else :public)
 
   // With no choice, it's for just those who could read what was deleted, what it replaces and the
   // character on either side.
