@@ -29,7 +29,9 @@
   one, so that they can't be counted.
 - Text typed between two different bidders' passages is panel only.
 - Text typed straight after a deletion is as restricted as what was deleted, until the cursor moves.
-- A mark that's chosen with nothing selected lasts until the cursor moves or something is deleted.
+- A mark that's chosen with nothing selected lasts until the cursor moves. A choice of public also
+  ends when something is deleted. If an edit leaves a choice of one bidder inside another's passage,
+  the text is panel only.
 - A key that moves neither the cursor nor the selection, such as Escape, ends neither of those.
 - A paste from outside the editor counts as typing. Its control characters are dropped, except tabs
   and line breaks.

@@ -63,7 +63,8 @@ These hold whenever the operation finishes. It isn't proved that the program nev
 - **Typing inherits a restriction.** Unless you choose a mark first, new text is hidden from anyone
   who can't read what it replaces, the character on either side, or what you've just deleted, even
   if that text's bidder has since been removed. Whatever you choose, text between two restricted
-  characters reaches nobody who can read neither.
+  characters reaches nobody who can read neither. Nor does text reach anyone outside the mark that
+  you chose, until you move the cursor, choose again, undo or redo.
 - **Editing reveals nothing.** Typing, deleting and pasting leave the marks on all other text alone.
   Cut, copied and pasted text never loses a restriction that it had when it was copied. Marking
   changes only the selection.

@@ -56,7 +56,7 @@ pub fn may_choose(cells: [Cell], at: Size, choice: Audience) -> Bool {
 }
 
 // Returns the audience of text that's typed in place of `span`. It's the author's choice, if that's
-// allowed here, and otherwise as strict as all that the text replaces or touches.
+// allowed here, and otherwise as strict as both that and all that the text replaces or touches.
 pub fn typing_audience(cells: [Cell], span: Span, choice: Audience?) -> Audience {
   require span.end <= cells.size
 
@@ -64,5 +64,6 @@ pub fn typing_audience(cells: [Cell], span: Span, choice: Audience?) -> Audience
     return chosen
   }
 
-  strictest(cells[max(span.start - 1, 0)..min(span.end + 1, cells.size)])
+  around = cells[max(span.start - 1, 0)..min(span.end + 1, cells.size)]
+  stricter(choice else :public, strictest(around))
 }

@@ -294,7 +294,10 @@ pub fn Editor.delete(edit self, toward: Size) {
   if span.is_empty() { return }
   deleted = stricter(@caret.deleted, strictest(@report.cells[span.start..span.end]))
   @write(span, [], :deleting)
-  @caret = Caret { ..@caret, choice: none, deleted }
+
+  // A choice to type in public was for the place as it was. One that restricts is still wanted.
+  choice = if @caret.choice is some(:public) { none } else { @caret.choice }
+  @caret = Caret { ..@caret, choice, deleted }
 }
 
 pub fn Editor.copy_selection(edit self) {

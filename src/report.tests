@@ -30,7 +30,7 @@ test "pasted text keeps its own restriction, and takes on that of its place" {
 test "a choice of audience counts at a passage's edge, but can't widen its inside" {
   expect written("<0>ab", 2, 2, "x", :public) == "<0>ab</>x"
   expect written("<0>ab", 1, 1, "x", :public) == "<0>axb</>"
-  expect written("<0>ab", 1, 1, "x", :bidder(birch)) == "<0>axb</>"
+  expect written("<0>ab", 1, 1, "x", :bidder(birch)) == "<0>a<P>x<0>b</>"
   expect written("<0>ab", 1, 1, "x", :panel) == "<0>a<P>x<0>b</>"
 }
 
