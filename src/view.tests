@@ -127,3 +127,9 @@ test "a mark that's been chosen isn't lost by deleting a stray space" {
   screen.press("{right}^K1{delete}12")
   expect screen.markup() == "<1>a<P>12<1>b</>"
 }
+
+test "undoing a figure doesn't undo the mark that was chosen for it" {
+  var screen = Driver.new("")
+  screen.press("Price £^K112^Z13")
+  expect screen.markup() == "Price £<0>13</>"
+}
