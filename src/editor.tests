@@ -174,3 +174,16 @@ test "any edits can be undone and redone, with their marks and exceptions" (acti
   for _ in 0..steps { editor.redo() }
   expect editor.report.value == last and editor.flags.value == flags_of(last)
 }
+
+test "after any edits, typing that's undone and done again is for the same readers" (
+  actions: List<Action>,
+) {
+  var editor = editing("Acme <0>£1,250,000</> <1>Birch <P>note", 0, 0)
+  for action in actions {
+    editor.perform(action)
+    var retyping = copy editor
+    retyping.type_text("x")
+    retyping.undo()
+    expect retyping.next_audience() == editor.next_audience()
+  }
+}
