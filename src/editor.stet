@@ -371,6 +371,9 @@ pub fn Editor.mark(edit self, audience: Audience) -> Bool {
   if span.is_empty() {
     if not may_choose(@report.cells, span.start, audience) { return false }
     @caret = Caret { ..@caret, choice: audience, deleted: :public }
+
+    // Undoing what's typed next mustn't reach back past this choice.
+    @last_edit = :other
   } else {
     @revise(changed => changed.mark(span, audience))
     @move_to(@caret.cursor)
