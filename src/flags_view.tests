@@ -99,3 +99,11 @@ test "hiding any flag hides its term from its readers, and leaves other words al
     expect after.filter(cell => cell.char == 'z') == before.filter(cell => cell.char == 'z')
   }
 }
+
+test "a long reason doesn't push the report off the screen" {
+  var screen = Driver.new("Acme won the tender.", (80, 24))
+  screen.press(
+    "^O\x1b[200~{"The winner has to be named in the award notice. ".repeat(35)}\x1b[201~\r"
+  )
+  expect screen.shows("is allowed for") and screen.shows("won the tender")
+}
