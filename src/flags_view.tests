@@ -107,3 +107,18 @@ test "a long reason doesn't push the report off the screen" {
   )
   expect screen.shows("is allowed for") and screen.shows("won the tender")
 }
+
+type BidderCount = Int where 0 <= it <= 30
+type WordCount = Int where 1 <= it <= 400
+
+test "a flag leaves room for the report and the keys, however much there is to say of it" (
+  bidders: BidderCount,
+  words: WordCount,
+) {
+  var screen = Driver.new("Acme won the tender.")
+  for n in 0..bidders { screen.press("^TbBuilding Contractor {n} Limited\r{escape}") }
+
+  expect screen.shows("is shown to") and screen.shows("won the tender") and screen.shows("Help")
+  screen.press("^O\x1b[200~{"because ".repeat(words)}\x1b[201~\r")
+  expect screen.shows("is allowed for") and screen.shows("won the tender") and screen.shows("Help")
+}
