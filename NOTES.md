@@ -44,6 +44,7 @@
 - An exception needs a reason, which is saved with the report. It covers the same firm's shorter terms
   inside the flagged one. It lapses if its text is edited or marked differently, or if its term or
   its reader is removed.
+- The line that explains a flag is cut after three rows. Ctrl-F shows more.
 - A removed bidder's passages become panel only, and its terms are no longer flagged.
 - Each export makes a new numbered folder, which appears whole or not at all. It exports what's on
   the screen, and doesn't save the report.

@@ -33,6 +33,9 @@ const flag_keys: List<(Str, Str)> = [
   ("^G", "Help"),
 ]
 
+// A flag can have many readers and long reasons. The list of flags has room for more of them.
+const max_flag_rows = 3
+
 // This runs again after every key, so it changes the report only inside a handler.
 pub fn show(edit app: App) {
   ui.intercept_keys(event => before_any_key(edit app, event))
@@ -130,7 +133,9 @@ fn run_editor_command(edit app: App, event: Event) -> Bool {
 fn status_line(app: App) {
   if app.notice is some(notice) { return show_notice(notice) }
   if app.mode is :editing and flags_view.current_flag(app) is some(flag) {
-    return ui.styled_text(flags_view.describe(app.editor.report, flag))
+    return ui.column(height: :at_most(max_flag_rows), () => {
+      ui.styled_text(flags_view.describe(app.editor.report, flag))
+    })
   }
 
   ui.label("")
