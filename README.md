@@ -73,6 +73,8 @@ These hold whenever the operation finishes. It isn't proved that the program nev
   tested.
 - **Changing the bidders reveals nothing.** A new bidder can read only public text, removing one
   changes nothing in what any other reader may read, and a renamed one keeps all its terms.
+- **A term stays listed** through typing, deleting, pasting, marking and exceptions. Removing one
+  term removes no other.
 - **A saved report reopens as the same report,** with the same text, marks, bidders, terms and
   exceptions. This is about the text that's written to the file. That the disk gives it back is only
   tested.

@@ -35,6 +35,10 @@ pub type Report {
   claim every exposure, _ in @exceptions { is_possible(exposure, @cells.size, @bidders) }
   // No other change makes an exception, moves one, or changes what its reader sees there.
   claim every pub method except [allow, write] { keeps_exceptions_in_place(old self, self) }
+  // No other change lists a term, or stops one from being flagged.
+  claim every pub method except [add_bidder, rename_bidder, remove_bidder, add_term, remove_term] {
+    @bidders == old @bidders
+  }
 
 pub spec fn are_distinct(bidders: [Bidder]) -> Bool {
   every i, one in bidders {
@@ -143,8 +147,6 @@ pub fn Report.write(edit self, span: Span, incoming: [Cell], choice: Audience? =
       if becomes(was, now, span, incoming.size) { @exceptions.has(now) }
     }
   }
-
-  claim @bidders == old @bidders
 
   place = typing_audience(@cells, span, choice)
   written = incoming.map(cell => Cell { ..cell, audience: stricter(cell.audience, place) })
@@ -330,7 +332,14 @@ pub fn Report.add_term(edit self, index: Size, typed: Str) {
 
 pub fn Report.remove_term(edit self, index: Size, term_index: Size) {
   require index < @bidders.size and term_index < @bidders[index].terms.size
+  spec was = (old @bidders)[index]
   claim @cells == old @cells
+
+  // Every other term stays listed.
+  claim @bidders.size == old @bidders.size
+  claim @bidders[index]
+    == Bidder { ..was, terms: was.terms[..term_index] + was.terms[term_index + 1..] }
+  claim every i, other in old @bidders { i == index or @bidders[i] == other }
 
   @bidders[index].terms.remove(term_index)
   drop_unlisted(edit @exceptions, @bidders)
