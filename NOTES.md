@@ -5,14 +5,30 @@
   starts where a word does. A name of four or more letters may run on into a longer word, so "Acme"
   is flagged in "acmeroofing.com", at the price of flagging "Capita" in "capital". It isn't flagged
   in "myacme", and "£1.25m" isn't a match for "£1,250,000". Such forms have to be listed too.
+  So does "BTs" for "BT", "Birch and Sons" for "Birch & Sons", and the bare figure where
+  "GBP 90,000" or "90,000.00 €" is listed. A comma starts a word, so "£250,000" is flagged in
+  "£1,250,000". Should figures be compared as numbers instead?
 - **How far does an exception reach?** We took the narrowest reading: one term, at one place, for
   one reader. The author can grant many at once, but none covers text that's written later.
+  One does outlast edits beside the term, so an exception for "Capita" in "Capital" still holds once
+  the "l" is deleted. It could lapse with any change to the word instead.
 - **Is the edge of a restricted passage inside it?** We say yes, since hiding too much is the
   mistake that can be put right. The author can choose otherwise there before typing.
 - **Does one blocked copy hold up the others?** We say no. The copies that are clear are exported,
   and the author is told which are missing.
 - **Should the clipboard follow a later mark?** We say no. Text that's copied while it's public is
   pasted as public, even if its original has been hidden since. A listed term in it is still flagged.
+  Nor does Ctrl-V take on the mark of what was just deleted, as typing does, so that text can be cut
+  and put back as it was.
+- **Should a removed bidder's terms still be flagged?** We say no, and the dialog warns of it. So a
+  firm that withdraws should be left on the list, or its price can go out unflagged.
+- **Should undo say when it takes a term off the list?** It doesn't, so one Ctrl-Z too many can do
+  that with no change on the screen. It could name what it undid, or skip changes to the list.
+- **Can two firms' names differ only in case, accents, spacing or punctuation?** We say no, since
+  the search can't tell them apart. That goes for "й" and "и", and for the vowel signs of Indian
+  scripts. One of the names needs another word, and a file that has both is refused.
+- **Who else on this computer may read the copies?** They get the usual permissions, so that they
+  can be handed on. They could be private, as a new report's file is.
 
 ## Rules that must always hold
 1. A bidder's copy has nothing of the text that's hidden from that bidder.
@@ -35,15 +51,15 @@
 - A key that moves neither the cursor nor the selection, such as Escape, ends neither of those.
 - A paste from outside the editor counts as typing. Its control characters are dropped, except tabs
   and line breaks.
-- A bidder's name is always one of its terms, and a former name stays listed after a rename. Two
-  names can't differ only in case, accents, spacing or punctuation.
+- A bidder's name is always one of its terms, and a former name stays listed after a rename.
 - A term needs a letter or a digit. A final ".00" is ignored, and a figure isn't found inside a
-  longer run of digits.
+  longer run of digits. Several lines that are pasted as a term become one term.
 - A term that two firms both list is flagged in both their copies.
 - A flag that only the public could see holds back no copy, since there's no public export.
-- An exception needs a reason, which is saved with the report. It covers the same firm's shorter terms
-  inside the flagged one. It lapses if its text is edited or marked differently, or if its term or
-  its reader is removed.
+- An exception needs a reason, which is saved with the report. It covers the same firm's shorter
+  terms inside the flagged one, for the readers who see that one there. It lapses if its text is
+  edited or marked differently, or if its term or its reader is removed.
+- Hiding a term leaves alone any passage in its middle that the flag's readers can't see.
 - The line that explains a flag is cut after three rows. Ctrl-F shows more.
 - A removed bidder's passages become panel only, and its terms are no longer flagged.
 - Each export makes a new numbered folder, which appears whole or not at all. It exports what's on

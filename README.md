@@ -57,17 +57,20 @@ These hold whenever the operation finishes. It isn't proved that the program nev
   such a match holds a copy back. Beyond ASCII, which characters are letters and what each is
   compared as are only tested, as is which words divide without a space, as in "AcmeLtd".
 - **An exception stays on its own words, for its own reader.** It moves with them through any edit.
-  It lapses if they're edited, if its reader could then see more or less of them, or if its term or
-  its reader is removed. Only granting one makes one, though undo and redo bring back those that a
-  version had. Which flags the exception dialog allows is only tested.
+  It lapses if the flagged characters are edited, if its reader could then see more or less of them,
+  or if its term or its reader is removed. It outlasts a change to the rest of the word. Only
+  granting one makes one, though undo and redo bring back those that a version had. A reader is
+  granted only the same firm's terms inside the chosen places that are open for that reader. Which
+  places and readers the dialog chooses is only tested.
 - **Typing inherits a restriction.** Unless you choose a mark first, new text is hidden from anyone
   who can't read what it replaces, the character on either side, or what you've just deleted, even
   if that text's bidder has since been removed. Whatever you choose, text between two restricted
-  characters reaches nobody who can read neither. Nor does text reach anyone outside the mark that
-  you chose, until you move the cursor, choose again, undo or redo.
+  characters reaches nobody who can read neither. Nor does typed text reach anyone outside the mark
+  that you chose, until you move the cursor, choose again, undo or redo.
 - **Editing reveals nothing.** Typing, deleting and pasting leave the marks on all other text alone.
   Cut, copied and pasted text never loses a restriction that it had when it was copied. Marking
-  changes only the selection.
+  changes only the selection. Hiding a term widens no mark, and leaves alone what its readers can't
+  see. That Ctrl-D hides the flag at the cursor, from that flag's readers, is only tested.
 - **Undo and redo give back an earlier version exactly,** with its marks, bidders and exceptions.
   How many keys make one step, and putting back the cursor and who you were typing for, are only
   tested.
