@@ -58,7 +58,8 @@
 - A flag that only the public could see holds back no copy, since there's no public export.
 - An exception needs a reason, which is saved with the report. It covers the same firm's shorter
   terms inside the flagged one, for the readers who see that one there. It lapses if its text is
-  edited or marked differently, or if its term or its reader is removed.
+  edited or marked differently, or if its term or its reader is removed. Those shorter terms are
+  listed, and withdrawn, on their own.
 - Hiding a term leaves alone any passage in its middle that the flag's readers can't see.
 - The line that explains a flag is cut after three rows. Ctrl-F shows more.
 - A removed bidder's passages become panel only, and its terms are no longer flagged.
