@@ -2,6 +2,10 @@
 import extra/term_ui as ui
 import extra/tui { Frame }
 import ./app { App }
+import ./export { is_clear }
+import ./flags { open_count }
+import ./redact { copy_text }
+import ./report { Report }
 import ./samples { markup_of, sample }
 import ./view
 
@@ -28,8 +32,12 @@ pub fn keys(written: Str) -> Text {
 pub data Driver { app: App, session: ui.Session, frame: Frame }
 
 pub fn Driver.new(markup: Str, size: (Int, Int) = (80, 16)) -> Driver {
+  Driver.of(sample(markup), size)
+}
+
+pub fn Driver.of(take opened: Report, size: (Int, Int) = (80, 16)) -> Driver {
   var driver = Driver {
-    app: App.new("report.json", sample(markup)),
+    app: App.new("report.json", opened),
     session: ui.Session.new(size),
     frame: Frame.new(size),
   }
@@ -46,3 +54,15 @@ pub fn Driver.press(edit self, written: Str) {
 pub fn Driver.shows(self, text: Str) -> Bool { @frame.text().contains(text) }
 
 pub fn Driver.markup(self) -> Text { markup_of(@app.editor.report.cells) }
+
+// Returns what an export would send the bidder at this position, or none if it's held back.
+pub fn Driver.sent_to(self, index: Size) -> Text? {
+  report = @app.editor.report
+  bidder = report.bidders[index]
+  if is_clear(report, bidder) { copy_text(report.cells, :bidder(bidder.id)) } else { none }
+}
+
+// Returns the number of open flags for each bidder.
+pub fn Driver.open_counts(self) -> List<Size> {
+  @app.editor.report.bidders.map(bidder => open_count(@app.editor.flags, :bidder(bidder.id)))
+}

@@ -45,13 +45,19 @@ pub fn markup_of(text: [Cell]) -> Text {
   if current is :public { markup } else { markup + "</>" }
 }
 
-// Returns a report with this text, on bids from Acme and Birch.
-pub fn sample(markup: Str) -> Report {
+// Returns a report with this text. Each firm is its name, and then its terms.
+pub fn report_on(firms: [List<Text>], markup: Str) -> Report {
   var made = Report.new()
-  _ = made.add_bidder("Acme")
-  made.add_term(0, "£1,250,000")
-  _ = made.add_bidder("Birch")
-  made.add_term(1, "Project Oak")
+  for index, firm in firms {
+    _ = made.add_bidder(firm[0])
+    for term in firm[1..] { made.add_term(index, term) }
+  }
+
   made.write(cells.Span.at(0), parse(markup))
   made
+}
+
+// Returns a report with this text, on bids from Acme and Birch.
+pub fn sample(markup: Str) -> Report {
+  report_on([["Acme", "£1,250,000"], ["Birch", "Project Oak"]], markup)
 }
