@@ -1,5 +1,7 @@
+import arrays
 import ./cells { text_of }
-import ./samples { acme, birch, parse, sample }
+import ./export { is_clear }
+import ./samples { acme, birch, parse, report_on, sample }
 
 // Lists each open flag's text, and who could see it.
 fn open_flags(report: Report) -> List<Text> {
@@ -94,4 +96,86 @@ test "an exception outlasts changes to other words, other terms and other bidder
   report.rename_bidder(each(0, 1), "Apex")
   _ = report.add_bidder("Cedar")
   expect report.exceptions == exceptions and open_flags(report) == ["Acme: public Cedar"]
+}
+
+// Returns whether a report with this text can go to Birch, if Acme lists this term.
+fn goes_out(listed: Str, text: Str) -> Bool {
+  report = report_on([["Acme", listed], ["Birch"]], text)
+  is_cleared = is_clear(report, report.bidder(birch))
+  expect is_cleared == (open_count(flags_of(report), :bidder(birch)) == 0)
+  is_cleared
+}
+
+table Currency | text: Str {
+  unnamed      | ""
+  pound        | "£"
+  dollar       | "$"
+  euro         | "€"
+  yen          | "¥"
+  gbp          | "GBP"
+  eur          | "eur"
+  usd          | "USD"
+}
+
+table Gap  | text: Str {
+  closed   | ""
+  space    | " "
+  spaces   | "  "
+  no_break | "\u{a0}"
+}
+
+table Decimals | text: Str {
+  whole        | ""
+  zeros        | ".00"
+  pence        | ".50"
+  long         | ".1234"
+}
+
+type Amount = Int where 0 <= it <= 99_000_000
+
+data Price {
+  amount: Amount,
+  has_commas: Bool,
+  decimals: Decimals,
+  currency: Currency,
+  gap: Gap,
+  is_currency_first: Bool,
+}
+
+fn Price.text(self) -> Text {
+  number = "{if @has_commas { @amount.with_commas() } else { "{@amount}" }}{@decimals.text}"
+  parts: List<Str> = [@currency.text, @gap.text, number]
+  (if @is_currency_first { parts } else { parts.reversed() }).join("")
+}
+
+fn Price.is_sum(self) -> Bool {
+  @amount >= 1000 and (@has_commas or @currency is not :unnamed)
+}
+
+test "a number in a term holds a copy back by itself just when it's a sum" (
+  prices: [Price; 2],
+  amount: Amount,
+) {
+  listed = "from {prices[0].text()} to {prices[1].text()} a year"
+  for written in [prices[0].amount, prices[1].amount, amount, 1234] {
+    is_secret = prices.any(price => price.is_sum() and price.amount == written)
+    expect goes_out(listed, "It bid {written}.") == not is_secret
+    if is_secret {
+      expect not goes_out(listed, "It bid £{written.with_commas()}.75.")
+    }
+  }
+}
+
+test "a price that's written as it was listed is one flag, however it's marked" (
+  price: Price,
+  marks: [Bool; 3],
+) {
+  listed = "up to {price.text()} a year"
+  [first, second, third] = arrays.map(marks, is_hidden => if is_hidden { "<P>" } else { "</>" })
+  var report =
+    report_on([["Acme", listed], ["Birch"]], "up {first}to {second}{price.text()}{third} a year")
+  flags = flags_of(report)
+  expect flags.map(flag => flag.span) == [Span { start: 0, end: report.cells.size }]
+  report.allow(flags[0].exposure(:bidder(birch)), "Agreed")
+  expect is_clear(report, report.bidder(birch))
 }
