@@ -5,8 +5,8 @@
   starts where a word does. A name of four or more letters may run on into a longer word, so "Acme"
   is flagged in "acmeroofing.com", at the price of flagging "Capita" in "capital". It isn't flagged
   in "myacme", and "£1.25m" isn't a match for "£1,250,000". Such forms have to be listed too.
-  So does "BTs" for "BT", "Birch and Sons" for "Birch & Sons", and the bare figure where
-  "GBP 90,000" or "90,000.00 €" is listed. A comma starts a word, so "£250,000" is flagged in
+  So does "BTs" for "BT", and "Birch and Sons" for "Birch & Sons".
+  A comma starts a word, so "£250,000" is flagged in
   "£1,250,000". Should figures be compared as numbers instead?
 - **How far does an exception reach?** We took the narrowest reading: one term, at one place, for
   one reader. The author can grant many at once, but none covers text that's written later.
@@ -54,6 +54,12 @@
 - A bidder's name is always one of its terms, and a former name stays listed after a rename.
 - A term needs a letter or a digit. A final ".00" is ignored, and a figure isn't found inside a
   longer run of digits. Several lines that are pasted as a term become one term.
+- A sum is a number of 1,000 or more that has thousands commas, or has a currency sign, or the word
+  GBP, EUR or USD in any case, just before or after it, spaces aside. Each sum in a term is flagged
+  by itself too, without its decimals. Beside a currency, it may be written "90 000" or "8200,50".
+- A term's other forms aren't shown on the list. Their flags and exceptions go by the listed term,
+  so "wherever they see it now" takes in every form. One that's inside another flag for the same
+  firm and reader isn't a second flag.
 - A term that two firms both list is flagged in both their copies.
 - A flag that only the public could see holds back no copy, since there's no public export.
 - An exception needs a reason, which is saved with the report. It covers the same firm's shorter

@@ -15,6 +15,8 @@ pub fn Span.between(one: Size, other: Size) -> Span {
 
 pub fn Span.is_empty(self) -> Bool { @start == @end }
 
+pub fn Span.encloses(self, other: Span) -> Bool { @start <= other.start and other.end <= @end }
+
 pub fn marked(text: Str, audience: Audience) -> List<Cell> {
   claim result == text.chars.remaining().map(char => Cell { char, audience })
 

@@ -4,7 +4,10 @@ import io
 import sha256
 import unicode
 import ./audience { Reader }
-import ./flags { covers, covers_what_is_written, covers_written, exposures, seen_by, still_covers }
+import ./exposure { Exposure }
+import ./flags {
+  covers, covers_what_is_written, covers_written, exposures, is_match, seen_by, still_covers,
+}
 import ./redact { copy_text }
 import ./report { Bidder, Report }
 import ./terms { letters_of, seen_outlines }
@@ -19,9 +22,17 @@ const max_name_bytes = 255
 pub fn is_clear(report: Report, bidder: Bidder) -> Bool {
   spec who = Reader.bidder(bidder.id)
   spec allowed = Set.of(report.exceptions.keys())
-  claim result
-    == (covers(allowed, report.bidders, letters_of(report.cells), who)
-      and covers(allowed, report.bidders, seen_by(letters_of(report.cells), who), who))
+  spec whole = letters_of(report.cells)
+  spec seen = seen_by(whole, who)
+  claim if result {
+    covers(allowed, report.bidders, whole, who) and covers(allowed, report.bidders, seen, who)
+  } else {
+    any exposure: Exposure {
+      not allowed.has(exposure)
+        and (is_match(exposure, report.bidders, whole, who)
+          or is_match(exposure, report.bidders, seen, who))
+    }
+  }
 
   // The same rule in the report's own characters.
   claim if result { covers_written(allowed, report.bidders, report.cells, who) }

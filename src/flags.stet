@@ -2,14 +2,15 @@
 import ./audience { BidderId, Reader }
 import ./cells { Cell, Span }
 import ./exposure { Exposure }
+import ./forms { other_forms }
 import ./report { Bidder, Report }
 import ./terms {
   Letter, Term, is_written, letters_of, occurs, outline, outlines, seen_chars, sees_a_letter,
   spelling, written_term_occurs,
 }
 
-// One term at one place. `open` are the wrong readers who could see it, and `allowed` are those for
-// whom the author has made an exception.
+// One term at one place, as it's listed or in another form. `open` are the wrong readers who could
+// see it, and `allowed` are those for whom the author has made an exception.
 pub data Flag { span: Span, owner: BidderId, term: Text, open: List<Reader>, allowed: List<Reader> }
 
 pub fn Flag.is_open(self) -> Bool { not @open.is_empty() }
@@ -43,28 +44,50 @@ pub fn flags_of(report: Report) -> List<Flag> {
 // It searches twice. The whole text gives the terms that are only partly hidden, as in
 // "£█,250,000". The reader's own letters give those with a hidden note in their middle.
 pub fn exposures(bidders: [Bidder], letters: [Letter], reader: Reader) -> Set<Exposure> {
-  claim covers(result, bidders, letters, reader)
-  claim covers(result, bidders, seen_by(letters, reader), reader)
+  spec visible = seen_by(letters, reader)
+  claim covers(result, bidders, letters, reader) and covers(result, bidders, visible, reader)
 
   // It finds nothing else.
-  claim every enough: Set<Exposure> {
-    if covers(enough, bidders, letters, reader)
-        and covers(enough, bidders, seen_by(letters, reader), reader) {
-      every exposure in result { enough.has(exposure) }
-    }
+  claim every exposure in result {
+    is_match(exposure, bidders, letters, reader) or is_match(exposure, bidders, visible, reader)
   }
 
   wanted = wanted_from(bidders, reader)
   var found = search(wanted, letters, reader)
-  seen = seen_by(letters, reader)
-  more = search(wanted, seen, reader)
-  spec whole = found
-  found.add_all(more)
+  found.add_all(search(wanted, seen_by(letters, reader), reader))
+  without_repeats(found.keys())
+}
 
-  // Neither search's results are lost in the union.
-  proof still_covers(whole, found, bidders, letters, reader)
-  proof still_covers(more, found, bidders, seen, reader)
-  found
+// `is_as_listed` is false where a term is written in one of its other forms.
+data Match { exposure: Exposure, is_as_listed: Bool }
+
+// The sum in "£90,000.50" is no second flag where all of that is flagged. So another form is left
+// out if it's inside one of the same firm's places, whose exception would allow it anyway.
+fn without_repeats(matches: [Match]) -> Set<Exposure> {
+  claim every each in matches {
+    result.has(each.exposure)
+      or (not each.is_as_listed and any around in result {
+        around.owner == each.exposure.owner and around.span.encloses(each.exposure.span)
+      })
+  }
+
+  claim every exposure in result {
+    any each in matches { each.exposure == exposure }
+  }
+
+  // Whatever encloses a match comes before it.
+  in_order = matches.sorted_by(
+    each => (each.exposure.span.start, -each.exposure.span.end, not each.is_as_listed)
+  )
+  var kept = Set<Exposure>(), furthest = Map<BidderId, Span>()
+  for each in in_order {
+    Exposure { span, owner, .. } = each.exposure
+    is_inside = furthest.get(owner) is some(around) and around.encloses(span)
+    if each.is_as_listed or not is_inside { kept.add(each.exposure) }
+    if not is_inside { furthest[owner] = span }
+  }
+
+  kept
 }
 
 pub fn seen_by(letters: [Letter], reader: Reader) -> List<Letter> {
@@ -75,6 +98,7 @@ pub fn seen_by(letters: [Letter], reader: Reader) -> List<Letter> {
 }
 
 // True if `found` has each place in `letters` where the reader sees any of another bidder's term.
+// For a term's other forms, it's enough that one of the same bidder's places encloses it.
 pub spec fn covers(
   found: Set<Exposure>,
   bidders: [Bidder],
@@ -83,8 +107,27 @@ pub spec fn covers(
 ) -> Bool {
   every bidder in bidders {
     reader == :bidder(bidder.id) or every term in [bidder.name] + bidder.terms {
-      every at in 0..letters.size { is_covered(found, bidder.id, term, letters, at, reader) }
+      every at in 0..letters.size {
+        is_covered(found, bidder.id, term, letters, at, reader)
+          and every form in other_forms(term) {
+            is_enclosed(found, bidder.id, form, letters, at, reader)
+          }
+      }
     }
+  }
+}
+
+// The cells that a term or a form takes up, if it begins at this letter and the reader sees any of
+// it.
+spec fn place_of(form: Term, letters: [Letter], at: Int, reader: Reader) -> Span? {
+  end = at + form.key.size
+  if occurs(form, letters, at) and any i in at..end { reader.can_read(letters[i].audience) } {
+    Span {
+      start: letters[at].span.start,
+      end: max(letters[at].span.end, letters[end - 1].span.end),
+    }
+  } else {
+    none
   }
 }
 
@@ -96,16 +139,37 @@ spec fn is_covered(
   at: Int,
   reader: Reader,
 ) -> Bool {
-  end = at + term.key.size
-  if occurs(term, letters, at) and any i in at..end { reader.can_read(letters[i].audience) } {
-    span = Span {
-      start: letters[at].span.start,
-      end: max(letters[at].span.end, letters[end - 1].span.end),
-    }
+  span = place_of(term, letters, at, reader) else return true
+  found.has(Exposure { span, owner, term: term.text, reader })
+}
 
-    found.has(Exposure { span, owner, term: term.text, reader })
-  } else {
-    true
+spec fn is_enclosed(
+  found: Set<Exposure>,
+  owner: BidderId,
+  form: Term,
+  letters: [Letter],
+  at: Int,
+  reader: Reader,
+) -> Bool {
+  span = place_of(form, letters, at, reader) else return true
+  any around in found {
+    around.owner == owner and around.reader == reader and around.span.encloses(span)
+  }
+}
+
+// True if the reader does see some of another bidder's term there, in one form or another.
+pub spec fn is_match(
+  exposure: Exposure,
+  bidders: [Bidder],
+  letters: [Letter],
+  reader: Reader,
+) -> Bool {
+  exposure.reader == reader and reader != :bidder(exposure.owner) and any bidder in bidders {
+    bidder.id == exposure.owner and any term in [bidder.name] + bidder.terms {
+      term.text == exposure.term and any form in [term] + other_forms(term) {
+        any at in 0..letters.size { place_of(form, letters, at, reader) == exposure.span }
+      }
+    }
   }
 }
 
@@ -213,31 +277,36 @@ proof fn covers_one_place(
   prove is_covered(found, rival.id, term, letters, at, reader)
 }
 
-data Wanted { owner: BidderId, term: Term }
+// `form` is what to search for, and `term` is what's listed.
+data Wanted { owner: BidderId, term: Text, form: Term, is_as_listed: Bool }
 
 fn wanted_from(bidders: [Bidder], reader: Reader) -> List<Wanted> {
   claim every bidder in bidders {
     reader == :bidder(bidder.id) or every term in [bidder.name] + bidder.terms {
-      result.has(Wanted { owner: bidder.id, term })
+      every each in wanted_for(bidder.id, term) { result.has(each) }
     }
   }
 
   claim every each in result {
     any bidder in bidders {
-      bidder.id == each.owner
-        and reader != :bidder(bidder.id)
-        and ([bidder.name] + bidder.terms).has(each.term)
+      reader != :bidder(bidder.id)
+        and any term in [bidder.name] + bidder.terms { wanted_for(bidder.id, term).has(each) }
     }
   }
 
   var wanted = List<Wanted>()
   for bidder in bidders {
     if reader != :bidder(bidder.id) {
-      wanted.append(bidder.listed().map(term => Wanted { owner: bidder.id, term }))
+      wanted.append(bidder.listed().flat_map(term => wanted_for(bidder.id, term)))
     }
   }
 
   wanted
+}
+
+fn wanted_for(owner: BidderId, term: Term) -> List<Wanted> {
+  [Wanted { owner, term: term.text, form: term, is_as_listed: true }]
+    + other_forms(term).map(form => Wanted { owner, term: term.text, form, is_as_listed: false })
 }
 
 // The report is searched after every key, so terms are grouped by their first letter.
@@ -245,35 +314,23 @@ const group_count = 64
 
 fn group_of(char: Char) -> Size { Int(char) % group_count }
 
-spec fn covers_each(
-  found: Set<Exposure>,
-  wanted: [Wanted],
-  letters: [Letter],
-  reader: Reader,
-) -> Bool {
-  every each in wanted {
-    every at in 0..letters.size {
-      is_covered(found, each.owner, each.term, letters, at, reader)
-    }
+fn search(wanted: [Wanted], letters: [Letter], reader: Reader) -> Set<Match> {
+  claim every each in wanted {
+    every at in 0..letters.size { is_found(result, each, letters, at, reader) }
   }
-}
 
-fn search(wanted: [Wanted], letters: [Letter], reader: Reader) -> Set<Exposure> {
-  claim covers_each(result, wanted, letters, reader)
-  claim every enough: Set<Exposure> {
-    if covers_each(enough, wanted, letters, reader) {
-      every exposure in result { enough.has(exposure) }
+  claim every one in result {
+    any each in wanted {
+      any at in 0..letters.size { is_match_at(one, each, letters, at, reader) }
     }
   }
 
   groups =
-    List.filled_by(group_count, group => wanted.filter(each => group_of(each.term.key[0]) == group))
-  var found = Set<Exposure>()
+    List.filled_by(group_count, group => wanted.filter(each => group_of(each.form.key[0]) == group))
+  var found = Set<Match>()
   for at, first in letters {
     invariant every each in wanted {
-      every done in 0..at {
-        is_covered(found, each.owner, each.term, letters, done, reader)
-      }
+      every done in 0..at { is_found(found, each, letters, done, reader) }
     }
 
     if not first.starts_word { continue }
@@ -281,38 +338,60 @@ fn search(wanted: [Wanted], letters: [Letter], reader: Reader) -> Set<Exposure> 
 
     // No term outside this group can begin here.
     prove every each in wanted {
-      if occurs(each.term, letters, at) { group.has(each) }
+      if occurs(each.form, letters, at) { group.has(each) }
     }
 
     spec earlier = found
     for index, each in group {
-      invariant every exposure in earlier { found.has(exposure) }
-      invariant every done in group[..index] {
-        is_covered(found, done.owner, done.term, letters, at, reader)
-      }
+      invariant every one in earlier { found.has(one) }
+      invariant every done in group[..index] { is_found(found, done, letters, at, reader) }
 
-      if exposure_at(each, letters, at, reader) is some(exposure) { found.add(exposure) }
+      if match_at(each, letters, at, reader) is some(one) { found.add(one) }
     }
   }
 
   found
 }
 
-fn exposure_at(wanted: Wanted, letters: [Letter], at: Size, reader: Reader) -> Exposure? {
-  claim every found: Set<Exposure> {
-    is_covered(found, wanted.owner, wanted.term, letters, at, reader)
-      == if result is some(exposure) { found.has(exposure) } else { true }
-  }
+spec fn is_found(
+  found: Set<Match>,
+  wanted: Wanted,
+  letters: [Letter],
+  at: Int,
+  reader: Reader,
+) -> Bool {
+  span = place_of(wanted.form, letters, at, reader) else return true
+  found.has(match_of(wanted, span, reader))
+}
 
-  if not wanted.term.is_at(letters, at) { return none }
-  end = at + wanted.term.key.size
+spec fn is_match_at(
+  one: Match,
+  wanted: Wanted,
+  letters: [Letter],
+  at: Int,
+  reader: Reader,
+) -> Bool {
+  place_of(wanted.form, letters, at, reader) is some(span) and one == match_of(wanted, span, reader)
+}
+
+fn match_of(wanted: Wanted, span: Span, reader: Reader) -> Match {
+  exposure = Exposure { span, owner: wanted.owner, term: wanted.term, reader }
+  Match { exposure, is_as_listed: wanted.is_as_listed }
+}
+
+fn match_at(wanted: Wanted, letters: [Letter], at: Size, reader: Reader) -> Match? {
+  claim result
+    == place_of(wanted.form, letters, at, reader).map(span => match_of(wanted, span, reader))
+
+  if not wanted.form.is_at(letters, at) { return none }
+  end = at + wanted.form.key.size
   if not letters[at..end].any(letter => reader.can_read(letter.audience)) { return none }
   span = Span {
     start: letters[at].span.start,
     end: max(letters[at].span.end, letters[end - 1].span.end),
   }
 
-  Exposure { span, owner: wanted.owner, term: wanted.term.text, reader }
+  match_of(wanted, span, reader)
 }
 
 // Returns the flag that a cursor is on or just after. An open one comes first, and then the

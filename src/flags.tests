@@ -179,3 +179,25 @@ test "a price that's written as it was listed is one flag, however it's marked" 
   report.allow(flags[0].exposure(:bidder(birch)), "Agreed")
   expect is_clear(report, report.bidder(birch))
 }
+
+test "a sum is one flag, however many of a firm's terms have it" {
+  firm: List<Text> = ["Acme", "GBP 90,000", "£90,000 a year", each("90,000.00 €", "£90,000")]
+  expect open_flags(report_on([firm, ["Birch"]], "£90,000")) == ["90,000: public Birch"]
+}
+
+test "a sum is flagged inside another firm's term, and beside its own" {
+  report = report_on([["Acme", "GBP 90,000"], ["Birch", "£90,000.50"]], "£90,000.50, £90,000")
+  expect open_flags(report) == [
+    "90,000: public Birch",
+    "90,000.50: public Acme",
+    "90,000: public Birch",
+    "90,000: public Acme",
+  ]
+}
+
+test "a price with a hidden note before its pence is one flag for the reader who sees the rest" {
+  report = report_on([["Acme", "£90,000.50"], ["Birch"]], "£90,000<P> or so</>.50")
+  expect open_flags(report) == ["90,000 or so.50: public Birch"]
+}
+
+test "figures aren't compared as numbers" { expect not goes_out("£250,000", "£1,250,000") }
