@@ -174,3 +174,13 @@ test "a sum's flag takes an exception, which is saved, and both go with their te
   screen.press("^T{down}d")
   expect screen.app.editor.flags.is_empty() and screen.app.editor.report.exceptions.is_empty()
 }
+
+test "a name is flagged with & for and, or with and for &" {
+  firms: List<List<Text>> = [["Birch & Sons"], ["Hale and Webb"], ["Cedar"]]
+  var screen = Driver.of(report_on(firms, "Birch and Sons beat Hale & Webb."))
+  expect screen.open_counts() == [1, 1, 2] and screen.sent_to(each(0..3)) is none
+  screen.press("^N^D^N^D")
+  expect screen.sent_to(2) == "{bar} beat {bar}."
+  expect screen.sent_to(0) == "Birch and Sons beat {bar}."
+  expect Driver.of(report_on(firms, "Birch Sons")).open_counts() == [0, 1, 1]
+}
