@@ -201,3 +201,32 @@ test "a price with a hidden note before its pence is one flag for the reader who
 }
 
 test "figures aren't compared as numbers" { expect not goes_out("£250,000", "£1,250,000") }
+
+table Surname | text: Str {
+  plain       | "Webb"
+  initial     | "Q"
+  inside      | "Sandy"
+  begins      | "Anderson"
+  ends        | "Holland"
+}
+
+table Joiner | text: Str | as_and: Str | as_sign: Str {
+  space      | " "       | " "         | " "
+  sign       | " & "     | " and "     | " & "
+  tight      | "&"       | " and "     | "&"
+  word       | " and "   | " and "     | " & "
+  capitals   | " AND "   | " and "     | "&"
+}
+
+test "a name holds a copy back whichever way its parts are joined, and is one flag" (
+  parts: List<(Joiner, Surname)>,
+) {
+  rest = parts.first_items(4)
+  listed = "Hale{rest.map(((joiner, name)) => joiner.text + name.text).join("")}"
+  with_and = "Hale{rest.map(((joiner, name)) => joiner.as_and + name.text).join("")}"
+  with_sign = "Hale{rest.map(((joiner, name)) => joiner.as_sign + name.text).join("")}"
+  for written in [listed, with_and, with_sign] {
+    expect not goes_out(listed, "Then {written} bid.")
+    expect open_flags(report_on([[listed], ["Birch"]], written)) == ["{written}: public Birch"]
+  }
+}
