@@ -5,7 +5,7 @@
   starts where a word does. A name of four or more letters may run on into a longer word, so "Acme"
   is flagged in "acmeroofing.com", at the price of flagging "Capita" in "capital". It isn't flagged
   in "myacme", and "£1.25m" isn't a match for "£1,250,000". Such forms have to be listed too.
-  So does "BTs" for "BT", and "Birch and Sons" for "Birch & Sons".
+  So does "BTs" for "BT".
   A comma starts a word, so "£250,000" is flagged in
   "£1,250,000". Should figures be compared as numbers instead?
 - **How far does an exception reach?** We took the narrowest reading: one term, at one place, for
@@ -57,6 +57,9 @@
 - A sum is a number of 1,000 or more that has thousands commas, or has a currency sign, or the word
   GBP, EUR or USD in any case, just before or after it, spaces aside. Each sum in a term is flagged
   by itself too, without its decimals. Beside a currency, it may be written "90 000" or "8200,50".
+- A term, a bidder's name included, is also flagged with every "&" written as "and", with every word
+  "and" written as "&", and with both at once. Punctuation is ignored, so "Hale and Webb" is flagged
+  in "Hale Webb" too.
 - A term's other forms aren't shown on the list. Their flags and exceptions go by the listed term,
   so "wherever they see it now" takes in every form. One that's inside another flag for the same
   firm and reader isn't a second flag.

@@ -230,3 +230,9 @@ test "a name holds a copy back whichever way its parts are joined, and is one fl
     expect open_flags(report_on([[listed], ["Birch"]], written)) == ["{written}: public Birch"]
   }
 }
+
+test "a name that's listed both ways is one flag" {
+  report =
+    report_on([["Hale & Webb", "Hale and Webb"], ["Birch"]], each("Hale & Webb", "Hale and Webb"))
+  expect flags_of(report).map(flag => flag.term) == [text_of(report.cells)]
+}

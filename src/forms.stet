@@ -1,12 +1,15 @@
 // The other ways of writing a listed term that give it away too.
 import unicode { is_digit, is_letter, split_prefix_where, split_suffix_where }
-import ./terms { Term }
+import ./cells { marked, text_of }
+import ./terms { Term, letters_of }
 
 const currency_codes: List<Text> = ["GBP", "EUR", "USD"]
 
 // Each is searched for as if it were listed by itself. None is spelled like the term or another.
 pub fn other_forms(term: Term) -> List<Term> {
-  written = sums_in(term.text, char => char is ',') + sums_in(term.text, char => char.is_space())
+  written = joined_otherwise(term.text)
+    + sums_in(term.text, char => char is ',')
+    + sums_in(term.text, char => char.is_space())
   var forms = List<Term>()
   for text in written {
     form = Term.of(text) else continue
@@ -14,6 +17,26 @@ pub fn other_forms(term: Term) -> List<Term> {
   }
 
   forms
+}
+
+// Returns the text with "and" for every "&", with "&" for every "and", and with both at once. The
+// search ignores punctuation, so to look for an "&" it's enough to leave out the "and".
+fn joined_otherwise(text: Str) -> List<Text> {
+  shortened = without_and(text)
+  [text.replace("&", " and "), shortened, shortened.replace("&", " and ")]
+}
+
+const and_word = Term.of("and") else panic("it has letters")
+
+fn without_and(text: Str) -> Text {
+  var cells = marked(text, :public)
+  letters = letters_of(cells)
+  for at in 0..letters.size {
+    if not and_word.is_at(letters, at) { continue }
+    for letter in letters[at..at + and_word.key.size] { cells[letter.span.start].char = ' ' }
+  }
+
+  text_of(cells)
 }
 
 // A sum is a number of 1,000 or more that has thousands commas, or a currency beside it. This

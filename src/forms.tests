@@ -25,3 +25,18 @@ test "any term's forms can be worked out" (text: Text) {
   term = Term.of(text) else return
   expect other_forms(term).all(form => form.key != term.key)
 }
+
+fn spellings_of(listed: Str) -> List<Text> {
+  forms_of(listed).map(form => unicode.words(form).join(" "))
+}
+
+test "every & is written as and, every and as &, or both" {
+  expect spellings_of("A&B & Co") == ["A and B and Co"]
+  expect spellings_of("Hale and Webb & Co")
+    == ["Hale and Webb and Co", "Hale Webb & Co", "Hale Webb and Co"]
+}
+
+test "only the word and is written as &" {
+  expect spellings_of(each("Sandy Anderson", "Holland", "and")) == []
+  expect spellings_of("HaleAndWebb") == ["Hale Webb"]
+}
