@@ -236,3 +236,10 @@ test "a name that's listed both ways is one flag" {
     report_on([["Hale & Webb", "Hale and Webb"], ["Birch"]], each("Hale & Webb", "Hale and Webb"))
   expect flags_of(report).map(flag => flag.term) == [text_of(report.cells)]
 }
+
+test "a term's other forms aren't lost to a term with the same letters" {
+  var report = report_on([["Hale & Webb", "£125,050"], ["Birch"]], "Hale and Webb bid £1,250.")
+  report.rename_bidder(0, "Hale + Webb")
+  report.add_term(0, "£1,250.50") catch _ {}
+  expect open_flags(report) == ["Hale and Webb: public Birch", "1,250: public Birch"]
+}
