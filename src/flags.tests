@@ -1,6 +1,7 @@
 import arrays
 import ./cells { text_of }
 import ./export { is_clear }
+import ./report_json
 import ./samples { acme, birch, parse, report_on, sample }
 
 // Lists each open flag's text, and who could see it.
@@ -242,4 +243,35 @@ test "a term's other forms aren't lost to a term with the same letters" {
   report.rename_bidder(0, "Hale + Webb")
   report.add_term(0, "£1,250.50") catch _ {}
   expect open_flags(report) == ["Hale and Webb: public Birch", "1,250: public Birch"]
+}
+
+table Lookalike | text: Str {
+  sign          | "Hale & Webb"
+  plus          | "Hale + Webb"
+  word          | "Hale and Webb"
+  bare          | "8200 a year"
+  sum           | "£8200 a year"
+  pence         | "£1,250.50"
+  pounds        | "£125,050"
+}
+
+test "whatever else a firm lists or is called, each entry holds back all that it would alone" (
+  entries: List<(Lookalike, Bool)>,
+) {
+  written = ["Hale and Webb", "Hale & Webb", "8200", "1,250", "125,050"]
+  var report = report_on([["Acme"], ["Birch"]], written.join("; "))
+  for (entry, is_name) in entries.first_items(6) {
+    if is_name {
+      report.rename_bidder(0, entry.text)
+    } else {
+      report.add_term(0, entry.text) catch :already_listed {}
+    }
+  }
+
+  flagged = open_flags(report_json.reopened(report))
+  for (entry, _) in entries.first_items(6) {
+    for text in written {
+      expect goes_out(entry.text, text) or flagged.any(flag => flag.starts_with(text))
+    }
+  }
 }
