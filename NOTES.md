@@ -63,6 +63,8 @@
 - A term's other forms aren't shown on the list. Their flags and exceptions go by the listed term,
   so "wherever they see it now" takes in every form. One that's inside another flag for the same
   firm and reader isn't a second flag.
+- A term counts as already listed if the firm has one with the same letters and digits, and with all
+  its other forms. So "Birch & Sons" can be added to "Birch Sons", and outlasts a rename to it.
 - A term that two firms both list is flagged in both their copies.
 - A flag that only the public could see holds back no copy, since there's no public export.
 - An exception needs a reason, which is saved with the report. It covers the same firm's shorter

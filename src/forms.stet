@@ -19,6 +19,13 @@ pub fn other_forms(term: Term) -> List<Term> {
   forms
 }
 
+// Returns whether `term` would add nothing to a list that has `listed`. The same letters aren't
+// enough: "£1,250.50" has a sum that "£125,050" lacks.
+pub fn repeats(term: Term, listed: Term) -> Bool {
+  term.key == listed.key
+    and other_forms(term).all(form => other_forms(listed).any(other => other.key == form.key))
+}
+
 // Returns the text with "and" for every "&", with "&" for every "and", and with both at once. The
 // search ignores punctuation, so to look for an "&" it's enough to leave out the "and".
 fn joined_otherwise(text: Str) -> List<Text> {

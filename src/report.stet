@@ -3,6 +3,7 @@ import unicode
 import ./audience { Audience, BidderId, Reader, stricter }
 import ./cells { Cell, Span, typing_audience }
 import ./exposure { Exceptions, Exposure, after_edit, becomes }
+import ./forms { repeats }
 import ./terms { Term }
 
 // `terms` are the firm's other names, and its confidential figures.
@@ -50,7 +51,7 @@ pub spec fn are_distinct(bidders: [Bidder]) -> Bool {
 
 pub spec fn lists_each_once(bidder: Bidder) -> Bool {
   every i, one in bidder.terms {
-    one.key != bidder.name.key and every j, other in bidder.terms { i == j or one.key != other.key }
+    not repeats(one, bidder.name) and every j in 0..i { not repeats(one, bidder.terms[j]) }
   }
 }
 
@@ -271,7 +272,7 @@ pub fn Report.rename_bidder(edit self, index: Size, typed_name: Str) {
   claim @bidders.size == old @bidders.size and @bidders[index].id == was.id
   claim every i, other in old @bidders { i == index or @bidders[i] == other }
   claim every term in [was.name] + was.terms {
-    @bidders[index].name.key == term.key or @bidders[index].terms.has(term)
+    repeats(term, @bidders[index].name) or @bidders[index].terms.has(term)
   }
 
   name = Term.of(typed_name) else fail Refusal.no_letters
@@ -280,7 +281,7 @@ pub fn Report.rename_bidder(edit self, index: Size, typed_name: Str) {
     fail Refusal.name_taken
   }
 
-  terms = @bidders[index].listed().filter(term => term.key != name.key)
+  terms = @bidders[index].listed().filter(term => not repeats(term, name))
   @bidders[index] = Bidder { id, name, terms }
   drop_unlisted(edit @exceptions, @bidders)
 }
@@ -314,7 +315,7 @@ pub fn Report.add_term(edit self, index: Size, typed: Str) {
   spec bidder = (old @bidders)[index]
   claim @cells == old @cells and identical(@exceptions, old @exceptions)
   claim if Term.of(typed) is some(term)
-      and every other in [bidder.name] + bidder.terms { other.key != term.key } {
+      and every other in [bidder.name] + bidder.terms { not repeats(term, other) } {
     succeeds
       and @bidders.size == old @bidders.size
       and @bidders[index].terms == bidder.terms + [term]
@@ -326,7 +327,7 @@ pub fn Report.add_term(edit self, index: Size, typed: Str) {
   }
 
   term = Term.of(typed) else fail Refusal.no_letters
-  if @bidders[index].listed().any(other => other.key == term.key) { fail Refusal.already_listed }
+  if @bidders[index].listed().any(other => repeats(term, other)) { fail Refusal.already_listed }
   @bidders[index].terms.push(term)
 }
 

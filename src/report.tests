@@ -75,3 +75,10 @@ test "a removed bidder's passages go to the panel, and not to the next bidder" {
   expect report.add_bidder("Birch") != birch
   expect markup_of(report.cells) == "a<0>b<P>c</>"
 }
+
+test "a term with another's letters is listed only if it has a form that the other lacks" {
+  var report = sample("")
+  report.add_term(1, "Project & Oak")
+  expect report.add_term(1, each("PROJECT&OAK", "Project-Oak")) fails :already_listed
+  expect listed_for(report, birch) == ["Birch", "Project Oak", "Project & Oak"]
+}
