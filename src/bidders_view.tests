@@ -1,4 +1,5 @@
-import ./driver { Driver, down, escape }
+import ./driver { Driver, down, escape, pasted }
+import ./samples { report_on }
 
 fn listed(screen: Driver) -> List<Text> {
   screen.app.editor.report.bidders.map(bidder => bidder.listed().map(term => term.text).join(", "))
@@ -29,4 +30,25 @@ test "a term is removed at once, and a bidder after a question" {
   expect screen.shows("no bidders yet")
   screen.press("{escape}^Z^Z")
   expect screen.markup() == "<1>late</>"
+}
+
+test "each pasted line and cell is a term, and one undo takes them all back" {
+  var screen = Driver.of(report_on([["Acme", "QuickSeal"], ["Cedar"]], ""))
+  screen.press("^Tt{pasted("£90,000\t12.5%\n\n---\nQuickSeal")}\r")
+  expect listed(screen) == ["Acme, QuickSeal, £90,000, 12.5%", "Cedar"]
+  screen.press("{escape}^Z")
+  expect listed(screen) == ["Acme, QuickSeal", "Cedar"]
+}
+
+test "a pasted name stays one name" {
+  var screen = Driver.new("")
+  screen.press("^Tb{pasted("Cedar\nRoofing")}\rr{pasted(" North\nLtd\n")}\r")
+  expect listed(screen)[2] == "Cedar Roofing North Ltd, Cedar Roofing"
+}
+
+test "a paste with nothing new in it is refused, and leaves nothing to undo" {
+  var screen = Driver.new("")
+  (text, why) = each(("acme\n--\n1250000\n", "already listed"), ("--\n\t\n", "letter or digit"))
+  screen.press("^Tt{pasted(text)}\r")
+  expect screen.shows(why) and screen.app.mode is :entering(_) and screen.app.is_saved()
 }

@@ -29,6 +29,9 @@ pub fn keys(written: Str) -> Text {
   bytes
 }
 
+// Returns what a terminal sends for a paste.
+pub fn pasted(text: Str) -> Text { "\x1b[200~{text}\x1b[201~" }
+
 pub data Driver { app: App, session: ui.Session, frame: Frame }
 
 pub fn Driver.new(markup: Str, size: (Int, Int) = (80, 16)) -> Driver {
