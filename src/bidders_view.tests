@@ -52,3 +52,37 @@ test "a paste with nothing new in it is refused, and leaves nothing to undo" {
   screen.press("^Tt{pasted(text)}\r")
   expect screen.shows(why) and screen.app.mode is :entering(_) and screen.app.is_saved()
 }
+
+table Item | text: Str {
+  price    | "£90,000"
+  padded   | "  Quick Seal "
+  comma    | "Hale, Webb"
+  known    | "Acme"
+  empty    | ""
+  rule     | "---"
+}
+
+table Divider     | text: Str {
+  tab             | "\t"
+  line_feed       | "\n"
+  carriage_return | "\r"
+  both            | "\r\n"
+  soft_break      | "\u{b}"
+  page            | "\u{c}"
+  next_line       | "\u{85}"
+  line            | "\u{2028}"
+  paragraph       | "\u{2029}"
+}
+
+test "pasting any list is the same as typing its items one at a time" (
+  items: List<(Item, Divider)>,
+) {
+  var pasting = Driver.new(""), typing = Driver.new("")
+  list = items.first_items(8)
+  for (item, _) in list { typing.press("^Tt{item.text}\r^C") }
+
+  pasting.press("^Tt{pasted(list.map(((item, divider)) => item.text + divider.text).join(""))}\r^C")
+  expect listed(pasting) == listed(typing)
+  pasting.press("^Z")
+  expect listed(pasting) == listed(Driver.new(""))
+}
