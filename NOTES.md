@@ -53,7 +53,10 @@
   and line breaks.
 - A bidder's name is always one of its terms, and a former name stays listed after a rename.
 - A term needs a letter or a digit. A final ".00" is ignored, and a figure isn't found inside a
-  longer run of digits. Several lines that are pasted as a term become one term.
+  longer run of digits.
+- Each line that's pasted into "Add term", and each cell between tabs, is its own term. Those with no
+  letter or digit, or that the firm already lists, are skipped, and if that's all of them the entry
+  is refused. One undo takes them all back. A pasted bidder's name stays one name.
 - A sum is a number of 1,000 or more that has thousands commas, or has a currency sign, or the word
   GBP, EUR or USD in any case, just before or after it, spaces aside. Each sum in a term is flagged
   by itself too, without its decimals. Beside a currency, it may be written "90 000" or "8200,50".

@@ -26,7 +26,7 @@ The example has three slips. The bar at the top counts the flags that hold back 
 |-|-|
 | Shift-arrows, Ctrl-W, Ctrl-A | Select text, the paragraph or everything |
 | Ctrl-K | Mark the selection, or what you type next: `o` public (open), `p` panel only, `1`–`9` a bidder |
-| Ctrl-T | List the bidders, with their names and figures |
+| Ctrl-T | List the bidders, with their names and figures. A pasted list gives a term for each line or cell |
 | Ctrl-N, Ctrl-P | Go to the next flag, or the previous one |
 | Ctrl-D, Ctrl-O | Hide the flagged term, or make an exception for it |
 | Ctrl-F | List all flags and exceptions, and withdraw exceptions |

@@ -2,8 +2,9 @@
 import extra/term_ui as ui
 import extra/tui { Style }
 import ./app { App, Entry }
+import ./editor { cleaned }
 import ./labels { audience_style, muted }
-import ./report { Report }
+import ./report { Refusal, Report }
 import ./widgets { hints }
 
 // A row of the list: a bidder, or one of its terms. Both are positions.
@@ -90,8 +91,10 @@ pub fn entry_dialog(edit app: App, entry: Entry) {
     :term(bidder) => "A name or figure of {app.editor.report.bidders[bidder].name.text}"
   }
 
+  // A field of one row turns a paste's line breaks into spaces, which suits only a name.
+  max_rows = if entry is :term(_) { 5 } else { 1 }
   ui.dialog("entry", title, width: :fixed(60), gap: 1, () => {
-    if ui.text_input("text", edit app.draft) { submit(edit app, entry) }
+    if ui.text_input("text", edit app.draft, max_rows: max_rows) { submit(edit app, entry) }
     hints([("Enter", "Done"), ("Esc", "Cancel")])
     if ui.is_pressed(:escape) { app.mode = :bidders }
   })
@@ -103,11 +106,24 @@ fn submit(edit app: App, entry: Entry) {
   app.editor.revise(changed => match entry {
     :bidder => _ = changed.add_bidder(typed)
     :new_name(bidder) => changed.rename_bidder(bidder, typed)
-    :term(bidder) => changed.add_term(bidder, typed)
+    :term(bidder) => add_terms(edit changed, bidder, typed)
   }) catch refusal {
     return app.warn(refusal.message)
   }
 
   app.mode = :bidders
   if entry is :bidder { app.selected = lines_of(app.editor.report).size - 1 }
+}
+
+// Lists each line, and each cell between tabs. It's refused only if none of them can be listed.
+fn add_terms(edit report: Report, bidder: Size, typed: Str) {
+  count = report.bidders[bidder].terms.size
+  var refusal = Refusal.no_letters
+  for cell in cleaned(typed).split_in(ascii_set("\n\t")) {
+    report.add_term(bidder, cell) catch skipped {
+      if skipped is :already_listed { refusal = skipped }
+    }
+  }
+
+  if report.bidders[bidder].terms.size == count { fail refusal }
 }

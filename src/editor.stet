@@ -264,7 +264,7 @@ pub fn Editor.type_text(edit self, typed: Str) {
 }
 
 // Every kind of line break becomes LF, and other control characters are dropped.
-fn cleaned(typed: Str) -> Text {
+pub fn cleaned(typed: Str) -> Text {
   var text = ""
   for char in typed.replace("\r\n", "\n").chars {
     match char {
