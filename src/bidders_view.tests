@@ -86,3 +86,17 @@ test "pasting any list is the same as typing its items one at a time" (
   pasting.press("^Z")
   expect listed(pasting) == listed(Driver.new(""))
 }
+
+test "an undo that unlists a term says so, and further undos don't clear that" {
+  var screen = Driver.of(report_on([["Acme"], ["Cedar"]], ""))
+  screen.press("a^Tt£90,000\r{escape}x^Z")
+  expect screen.markup() == "a" and screen.app.notice is none
+  screen.press("^Z")
+  expect screen.shows("£90,000 is no longer listed.")
+  screen.press("^Z")
+  expect screen.markup() == "" and screen.shows("£90,000 is no longer listed.")
+  screen.press("^Y^Y")
+  expect screen.shows("£90,000 is listed again.") and not screen.shows("no longer")
+  screen.press(each(down, "b", pasted("b"), "^T"))
+  expect not screen.shows("listed again")
+}
