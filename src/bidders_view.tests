@@ -1,3 +1,4 @@
+import ./audience { BidderId }
 import ./driver { Driver, down, escape, pasted }
 import ./samples { report_on }
 
@@ -99,4 +100,48 @@ test "an undo that unlists a term says so, and further undos don't clear that" {
   expect screen.shows("£90,000 is listed again.") and not screen.shows("no longer")
   screen.press(each(down, "b", pasted("b"), "^T"))
   expect not screen.shows("listed again")
+}
+
+// Each of these starts and ends in the editor.
+table Deed     | keys: Str {
+  undo         | "^Z"
+  undo_twice   | "^Z^Z"
+  redo         | "^Y"
+  type_word    | "a "
+  add_term     | "^Tt£90,000\r^C"
+  paste_terms  | "^Tt\x1b[200~Seal\t12.5%\x1b[201~\r^C"
+  add_bidder   | "^TbCedar\r^C"
+  rename       | "^Tr\x15Apex\r^C"
+  rename_back  | "^Tr\x15Acme\r^C"
+  remove       | "^T\x1b[Bdy^C"
+  remove_first | "^Tdy^C"
+}
+
+// Each bidder's name and terms, which are told apart so that a rename counts as a change.
+fn entries(screen: Driver) -> List<(BidderId, Bool, Text)> {
+  screen.app.editor.report.bidders.flat_map(bidder => {
+    bidder.listed().map(term => (bidder.id, term == bidder.name, term.text))
+  })
+}
+
+test "any undo or redo names what it changes in the list, and otherwise keeps the last such message" (
+  deeds: List<Deed>,
+) {
+  var screen = Driver.new("")
+  for deed in deeds.first_items(20) {
+    screen.press(deed.keys)
+    var undoing = copy screen
+    undoing.press(down)
+    for key in ["^Z", "^Z", "^Y", "^Y", "^Y"] {
+      (before, message) = (entries(undoing), copy undoing.app.notice)
+      undoing.press(key)
+      after = entries(undoing)
+      if after == before { expect undoing.app.notice == message }
+      for entry in before + after {
+        if before.has(entry) != after.has(entry) {
+          expect undoing.app.notice is some(notice) and notice.text.contains(entry.2)
+        }
+      }
+    }
+  }
 }
