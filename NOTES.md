@@ -22,8 +22,6 @@
   and put back as it was.
 - **Should a removed bidder's terms still be flagged?** We say no, and the dialog warns of it. So a
   firm that withdraws should be left on the list, or its price can go out unflagged.
-- **Should undo say when it takes a term off the list?** It doesn't, so one Ctrl-Z too many can do
-  that with no change on the screen. It could name what it undid, or skip changes to the list.
 - **Can two firms' names differ only in case, accents, spacing or punctuation?** We say no, since
   the search can't tell them apart. That goes for "й" and "и", and for the vowel signs of Indian
   scripts. One of the names needs another word, and a file that has both is refused.
@@ -39,6 +37,7 @@
 6. No hidden text reaches a new reader unless I mark it so: not by moving it, by saving and
    reopening, or by changing the list of bidders.
 7. Saving or exporting never destroys somebody's work.
+8. A term never leaves the list without my removing it or being told.
 
 ## Other rules that a user would notice
 - Every blackout is the same eight blocks. Hidden passages with only white space between them share
@@ -68,6 +67,9 @@
   firm and reader isn't a second flag.
 - A term counts as already listed if the firm has one with the same letters and digits, and with all
   its other forms. So "Birch & Sons" can be added to "Birch Sons", and outlasts a rename to it.
+- An undo or a redo that changes the bidders or their terms names the change on the message line.
+  That stays through further undos and redos, until another such change or another key. A long list
+  of terms is counted, and cut short.
 - A term that two firms both list is flagged in both their copies.
 - A flag that only the public could see holds back no copy, since there's no public export.
 - An exception needs a reason, which is saved with the report. It covers the same firm's shorter

@@ -2,6 +2,7 @@
 // out.
 import ./editor { Editor }
 import ./flags { Flag }
+import ./list_change
 import ./preview { Preview }
 import ./report { Report }
 
@@ -25,8 +26,9 @@ pub type Entry = bidder | new_name(Size) | term(Size)
 
 pub type Request = save | save_and_quit | export
 
-// A message that's shown until the next key.
-pub data Notice { text: Text, is_warning: Bool }
+// A message that's shown until the next key. News of a change to the list outlasts undo and redo,
+// since those keys are often pressed several times in a row.
+pub data Notice { text: Text, is_warning: Bool, outlasts_undo: Bool = false }
 
 pub data App {
   title: Text,
@@ -52,6 +54,24 @@ pub fn App.is_saved(self) -> Bool { @saved_revision == @editor.revision }
 pub fn App.tell(edit self, text: Str) { @notice = Notice { text, is_warning: false } }
 
 pub fn App.warn(edit self, text: Str) { @notice = Notice { text, is_warning: true } }
+
+pub fn App.undo(edit self) {
+  before = @editor.report
+  @editor.undo()
+  @tell_list_change(before)
+}
+
+pub fn App.redo(edit self) {
+  before = @editor.report
+  @editor.redo()
+  @tell_list_change(before)
+}
+
+// The list isn't on the screen, so nothing else would show that it has changed.
+fn App.tell_list_change(edit self, before: Report) {
+  text = list_change.describe(before.bidders, @editor.report.bidders) else return
+  @notice = Notice { text, is_warning: false, outlasts_undo: true }
+}
 
 pub fn App.jump_to(edit self, at: Size) {
   @editor.move_to(at)

@@ -145,3 +145,38 @@ test "any undo or redo names what it changes in the list, and otherwise keeps th
     }
   }
 }
+
+test "an undo names a bidder, a rename or several terms" {
+  (pressed, undone, redone) = each(
+    ("bCedar\r", "Cedar is no longer listed as a bidder.", "Cedar is listed again as a bidder."),
+    (
+      "dy",
+      "Acme is listed again as a bidder. £1,250,000 is listed again.",
+      "Acme is no longer listed as a bidder. £1,250,000 is no longer listed.",
+    ),
+    (
+      "r Ltd\r",
+      "Acme Ltd is renamed Acme. Acme Ltd is no longer listed.",
+      "Acme is renamed Acme Ltd. Acme Ltd is listed again.",
+    ),
+    (
+      "t\x1b[200~A\tB\x1b[201~\r",
+      "2 terms are no longer listed: A; B",
+      "2 terms are listed again: A; B",
+    ),
+  )
+
+  var screen = Driver.new("")
+  screen.press("^T{pressed}{escape}^Z")
+  expect screen.shows(undone)
+  screen.press("^Y")
+  expect screen.shows(redone)
+}
+
+test "an undo of a long list leaves room for the report, and other messages don't outlast one" {
+  var screen = Driver.new("The report")
+  screen.press("^Tt{pasted(List.filled_by(300, n => "Product {n}").join("\n"))}\r{escape}^Z")
+  expect screen.shows("300 terms are no longer listed: Product 0;") and screen.shows("The report")
+  screen.press("^N^Z")
+  expect screen.app.notice is none
+}

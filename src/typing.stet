@@ -25,8 +25,8 @@ pub fn handle(edit app: App, event: Event, area: Area) -> Bool {
     :key(:escape, _) => editor.move_to(cursor)
     :key(:char('a'), :ctrl) => editor.select(Span { start: 0, end: editor.report.cells.size })
     :key(:char('w'), :ctrl) => editor.select(paragraph_at(editor.report.cells, cursor))
-    :key(:char('z'), :ctrl) => editor.undo()
-    :key(:char('y'), :ctrl) => editor.redo()
+    :key(:char('z'), :ctrl) => app.undo()
+    :key(:char('y'), :ctrl) => app.redo()
     :key(:char('x'), :ctrl) => editor.cut()
     :key(:char('v'), :ctrl) => editor.paste()
     :key(:char('c'), :ctrl) => {
