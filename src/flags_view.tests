@@ -1,4 +1,4 @@
-import ./driver { Driver, down, end, escape }
+import ./driver { Driver, delete, down, end, escape, right, select_right }
 import ./redact { bar }
 import ./report_json
 import ./samples { report_on }
@@ -170,7 +170,7 @@ test "a sum's flag takes an exception, which is saved, and both go with their te
   screen.press("^N")
   expect screen.shows("“GBP 90,000” (Acme) is shown to Public, Cedar")
   screen.press("^OAgreed\r")
-  expect Driver.of(report_json.reopened(screen.app.editor.report)).sent_to(1) == "£90,000"
+  expect screen.reopened().sent_to(1) == "£90,000"
   screen.press("^T{down}d")
   expect screen.app.editor.flags.is_empty() and screen.app.editor.report.exceptions.is_empty()
 }
@@ -183,4 +183,37 @@ test "a name is flagged with & for and, or with and for &" {
   expect screen.sent_to(2) == "{bar} beat {bar}."
   expect screen.sent_to(0) == "Birch and Sons beat {bar}."
   expect Driver.of(report_on(firms, "Birch Sons")).open_counts() == [0, 1, 1]
+}
+
+fn Driver.reopened(self) -> Driver { Driver.of(report_json.reopened(@app.editor.report)) }
+
+// "Capita" is allowed as part of an ordinary word, and the cursor is before the "l".
+fn capital_costs() -> Driver {
+  var screen = Driver.of(report_on([["Capita"], ["Cedar"]], "Capital costs"))
+  screen.press("^OAn ordinary word\r")
+  if each(false, true) { screen = screen.reopened() }
+  screen.press(right.repeat(6))
+  expect screen.sent_to(1) == "Capital costs"
+  screen
+}
+
+test "an exception for a name in a longer word lapses when the rest of the word changes" {
+  var screen = capital_costs()
+  screen.press(each(delete, " ", "{select_right}^Kp"))
+  expect screen.sent_to(1) is none and screen.reopened().sent_to(1) is none
+  screen.press("^Z")
+  expect screen.sent_to(1) == "Capital costs"
+}
+
+test "an exception for a name in a longer word outlasts a change to the next word" {
+  var screen = capital_costs()
+  screen.press("{end}{"\x7f".repeat(5)}works")
+  expect screen.sent_to(1) == "Capital works"
+}
+
+test "an exception outlasts typing in front of its word" {
+  var screen = Driver.of(report_on([["Acme"], ["Cedar"]], "Acme won."))
+  screen.press("^OWinner\r")
+  for char in "Only ".chars { screen.press("{char}") }
+  expect screen.sent_to(1) == "Only Acme won."
 }
