@@ -275,3 +275,63 @@ test "whatever else a firm lists or is called, each entry holds back all that it
     }
   }
 }
+
+// `rest` is what's left of the word that the name begins.
+table RunOn   | name_text: Str | rest: Str           | next: Str {
+  letter      | "Capita"       | "l"                 | " costs"
+  address     | "acme"         | "roofing"           | ".com"
+  capitals    | "ACME"         | "RS"                | "2"
+  accents     | "Cafe\u{301}"  | "te\u{301}e\u{301}" | ""
+  cyrillic    | "Строй"        | "ка"                | " и"
+  hidden_note | "Ac<P>x</>me"  | "s"                 | "<P>s"
+  whole_word  | "Acme"         | ""                  | " won"
+  next_word   | "Acme"         | ""                  | "Ltd"
+  other_mark  | "Acme"         | ""                  | "<P>s"
+}
+
+type Change = write(Bool) | mark(Bool) | restrict
+
+fn apply(edit report: Report, change: Change, span: Span) {
+  match change {
+    :write(is_deletion) => report.write(span, parse(if is_deletion { "" } else { " " }))
+    :mark(is_public) => report.mark(span, if is_public { :public } else { :panel })
+    :restrict => report.restrict(span, [:public], :bidder(acme))
+  }
+}
+
+// Returns a report in which Acme lists `listed`, and has an exception where `word` begins.
+fn allowing(listed: Str, word: Str) -> Report {
+  var report = report_on(
+    [["Apex", text_of(parse(listed).filter(cell => cell.audience is :public))], ["Birch"]],
+    "a {word}",
+  )
+  report.allow(flags_of(report)[0].exposure(:bidder(birch)), "Agreed")
+  report
+}
+
+test "an exception for a name lapses just when one for its whole word would" (
+  word: RunOn,
+  change: Change,
+) {
+  text = word.name_text + word.rest + word.next
+  for_name = allowing(word.name_text, text)
+  for_word = allowing(word.name_text + word.rest, text)
+  for end in 0..=for_name.cells.size {
+    for start in 0..=end {
+      var one = copy for_name, other = copy for_word
+      apply(edit one, change, Span { start, end })
+      apply(edit other, change, Span { start, end })
+      expect one.exceptions.size == other.exceptions.size
+      if start >= 2 + parse(word.name_text + word.rest).size { expect one.exceptions.size == 1 }
+    }
+  }
+}
+
+test "an exception for a short name or a figure outlasts a slip just after it" {
+  (listed, slip) = each(("BT", "s"), ("£90,000", "0"))
+  var report = allowing(listed, listed)
+  end = report.cells.size
+  report.write(Span.at(end), parse(slip))
+  report.write(Span { start: end, end: end + 1 }, [])
+  expect is_clear(report, report.bidder(birch))
+}
