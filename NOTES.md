@@ -10,8 +10,6 @@
   "£1,250,000". Should figures be compared as numbers instead?
 - **How far does an exception reach?** We took the narrowest reading: one term, at one place, for
   one reader. The author can grant many at once, but none covers text that's written later.
-  One does outlast edits beside the term, so an exception for "Capita" in "Capital" still holds once
-  the "l" is deleted. It could lapse with any change to the word instead.
 - **Is the edge of a restricted passage inside it?** We say yes, since hiding too much is the
   mistake that can be put right. The author can choose otherwise there before typing.
 - **Does one blocked copy hold up the others?** We say no. The copies that are clear are exported,
@@ -76,6 +74,9 @@
   terms inside the flagged one, for the readers who see that one there. It lapses if its text is
   edited or marked differently, or if its term or its reader is removed. Those shorter terms are
   listed, and withdrawn, on their own.
+- Where a name runs on into a longer word, the rest of that word counts as its exception's text.
+  That's the word as it stands before each edit, so typing "s" after an allowed "Acme" and deleting
+  it again ends the exception.
 - Hiding a term leaves alone any passage in its middle that the flag's readers can't see.
 - The line that explains a flag is cut after three rows. Ctrl-F shows more.
 - A removed bidder's passages become panel only, and its terms are no longer flagged.

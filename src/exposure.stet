@@ -7,11 +7,16 @@ pub data Exposure { span: Span, owner: BidderId, term: Text, reader: Reader }
 // The exposures that the author has allowed, each with the reason that was given.
 pub type Exceptions = Map<Exposure, Text>
 
+// Returns whether an edit of `replaced` leaves all of `span` as it was, and in one piece.
+pub fn is_untouched(span: Span, replaced: Span) -> Bool {
+  span.end <= replaced.start or replaced.end <= span.start
+}
+
 // Returns where the cells of `span` are once `replaced` has made way for `inserted` new cells, or
 // none if the edit reached into them.
 pub fn moved(span: Span, replaced: Span, inserted: Size) -> Span? {
+  if not is_untouched(span, replaced) { return none }
   if span.end <= replaced.start { return span }
-  if span.start < replaced.end { return none }
   shift = inserted - (replaced.end - replaced.start)
   Span { start: span.start + shift, end: span.end + shift }
 }

@@ -2,9 +2,9 @@
 import unicode
 import ./audience { Audience, BidderId, Reader, stricter }
 import ./cells { Cell, Span, typing_audience }
-import ./exposure { Exceptions, Exposure, after_edit, becomes }
+import ./exposure { Exceptions, Exposure, after_edit, becomes, is_untouched }
 import ./forms { repeats }
-import ./terms { Term }
+import ./terms { Term, with_rest_of_word }
 
 // `terms` are the firm's other names, and its confidential figures.
 pub data Bidder { id: BidderId, name: Term, terms: List<Term> }
@@ -58,7 +58,7 @@ pub spec fn lists_each_once(bidder: Bidder) -> Bool {
 pub spec fn keeps_exceptions_in_place(before: Report, after: Report) -> Bool {
   after.cells.size == before.cells.size and every exposure, reason in after.exceptions {
     before.exceptions.get(exposure) == reason
-      and every i in exposure.span.start..exposure.span.end {
+      and every i in exposure.span.start..with_rest_of_word(before.cells, exposure.span).end {
         after.cells[i].char == before.cells[i].char
           and exposure.reader.can_read(after.cells[i].audience)
             == exposure.reader.can_read(before.cells[i].audience)
@@ -135,20 +135,26 @@ pub fn Report.write(edit self, span: Span, incoming: [Cell], choice: Audience? =
   }
 
   // An exception stays on its own words, for its own reader, unless the edit reaches into them.
+  // They include the rest of a word that its name runs on into.
   claim every now, reason in @exceptions {
     any was, given in old @exceptions {
       becomes(was, now, span, incoming.size)
         and given == reason
         and @cells[now.span.start..now.span.end] == before[was.span.start..was.span.end]
+        and is_untouched(with_rest_of_word(before, was.span), span)
     }
   }
 
   claim every was, _ in old @exceptions {
     every now: Exposure {
-      if becomes(was, now, span, incoming.size) { @exceptions.has(now) }
+      if becomes(was, now, span, incoming.size)
+          and is_untouched(with_rest_of_word(before, was.span), span) {
+        @exceptions.has(now)
+      }
     }
   }
 
+  @exceptions.retain((exposure, _) => is_untouched(with_rest_of_word(@cells, exposure.span), span))
   place = typing_audience(@cells, span, choice)
   written = incoming.map(cell => Cell { ..cell, audience: stricter(cell.audience, place) })
   @cells.replace_range(span.start, span.end, written)
@@ -197,12 +203,14 @@ fn Report.drop_exceptions(edit self, span: Span, new_mark: fn(Audience) -> Audie
   claim @cells == old @cells and @bidders == old @bidders
   claim every exposure, reason in @exceptions {
     (old @exceptions).get(exposure) == reason
-      and every i in exposure.span.start..exposure.span.end {
+      and every i in exposure.span.start..with_rest_of_word(@cells, exposure.span).end {
         if span.start <= i < span.end { new_mark(@cells[i].audience) == @cells[i].audience }
       }
   }
 
-  @exceptions.retain((exposure, _) => keeps_marks(@cells, span, exposure.span, new_mark))
+  @exceptions.retain((exposure, _) => {
+    keeps_marks(@cells, span, with_rest_of_word(@cells, exposure.span), new_mark)
+  })
 }
 
 fn keeps_marks(cells: [Cell], span: Span, place: Span, new_mark: fn(Audience) -> Audience) -> Bool {

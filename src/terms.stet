@@ -57,7 +57,34 @@ pub fn Term.is_at(self, letters: [Letter], at: Size) -> Bool {
 
   end = at + @key.size
   if end == letters.size or letters[end].starts_word { return true }
-  @key.size >= min_letters_to_run_on and not @key[@key.size - 1].is_digit()
+  may_run_on(@key)
+}
+
+fn may_run_on(key: [Char]) -> Bool {
+  key.size >= min_letters_to_run_on and not key[key.size - 1].is_digit()
+}
+
+// Where the name in `span` runs on into a longer word, returns the span with the rest of that word.
+pub fn with_rest_of_word(text: [Cell], span: Span) -> Span {
+  claim result.start == span.start and span.end <= result.end <= max(span.end, text.size)
+
+  if span.end >= text.size or kind_of(text[span.end].char) is :separator | :accent { return span }
+  flagged = text[span.start..span.end]
+  name = letters_of(flagged)
+  if not may_run_on(name.map(letter => letter.char)) { return span }
+
+  var previous = kind_of(flagged[name[name.size - 1].span.start].char), end = span.end
+  while end < text.size and text[end].audience == text[end - 1].audience {
+    kind = kind_of(text[end].char)
+    if kind is not :accent {
+      if not continues_word(previous, kind) { break }
+      previous = kind
+    }
+
+    end += 1
+  }
+
+  Span { start: span.start, end }
 }
 
 pub spec fn occurs(term: Term, letters: [Letter], at: Int) -> Bool {
