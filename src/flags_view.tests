@@ -217,3 +217,27 @@ test "an exception outlasts typing in front of its word" {
   for char in "Only ".chars { screen.press("{char}") }
   expect screen.sent_to(1) == "Only Acme won."
 }
+
+test "hiding a term hides it from the readers who have an exception too" {
+  var screen = Driver.of(report_on([["Acme"], ["Cedar"]], "Acme won."))
+  screen.press("^OWinner\r^D")
+  expect screen.shows("Hidden") and screen.sent_to(1) == "{bar} won."
+  expect screen.sent_to(0) == "Acme won."
+}
+
+test "whoever has an exception, a hidden term is left to its own firm and the panel" (
+  marks: [Mark; 2],
+  is_allowed: [Bool; 3],
+) {
+  var report = report_on([["Acme"], ["Birch"], ["Cedar"]], "{marks[0].tag}Ac{marks[1].tag}me")
+  flag = flags.flags_of(report).first() else return
+  for at, reader in flag.open {
+    if is_allowed[at] { report.allow(flag.exposure(reader), "Agreed") }
+  }
+
+  var screen = Driver.of(report)
+  screen.press("^D")
+  expect screen.app.editor.report.cells.all(
+    cell => cell.audience is :panel or cell.audience == :bidder(flag.owner)
+  )
+}
