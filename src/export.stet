@@ -28,7 +28,7 @@ pub fn is_clear(report: Report, bidder: Bidder) -> Bool {
     covers(allowed, report.bidders, whole, who) and covers(allowed, report.bidders, seen, who)
   } else {
     any exposure: Exposure {
-      not allowed.has(exposure)
+      not report.exceptions.has(exposure)
         and (is_match(exposure, report.bidders, whole, who)
           or is_match(exposure, report.bidders, seen, who))
     }
@@ -39,7 +39,11 @@ pub fn is_clear(report: Report, bidder: Bidder) -> Bool {
 
   letters = letters_of(report.cells)
   found = exposures(report.bidders, letters, :bidder(bidder.id))
-  if found.any(exposure => not report.exceptions.has(exposure)) { return false }
+  if found.keys().first_where(exposure => not report.exceptions.has(exposure)) is some(open) {
+    prove is_match(open, report.bidders, whole, who) or is_match(open, report.bidders, seen, who)
+    return false
+  }
+
   proof still_covers(found, allowed, report.bidders, letters, who)
   proof still_covers(found, allowed, report.bidders, seen_by(letters, who), who)
   proof seen_outlines(report.cells, 0, report.cells.size, who)

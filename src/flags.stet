@@ -53,9 +53,44 @@ pub fn exposures(bidders: [Bidder], letters: [Letter], reader: Reader) -> Set<Ex
   }
 
   wanted = wanted_from(bidders, reader)
-  var found = search(wanted, letters, reader)
-  found.add_all(search(wanted, seen_by(letters, reader), reader))
-  without_repeats(found.keys())
+  in_whole = search(wanted, letters, reader)
+  seen = seen_by(letters, reader)
+  in_seen = search(wanted, seen, reader)
+  matches = in_whole.keys() + in_seen.keys()
+  kept = without_repeats(matches)
+
+  // Neither search's results are lost when the repeats are left out.
+  prove every one in matches { one.exposure.reader == reader }
+  proof kept_matches_cover(kept, in_whole, wanted, bidders, letters, reader)
+  proof kept_matches_cover(kept, in_seen, wanted, bidders, seen, reader)
+  prove every one in in_whole { is_match(one.exposure, bidders, letters, reader) }
+  prove every one in in_seen { is_match(one.exposure, bidders, seen, reader) }
+  kept
+}
+
+proof fn kept_matches_cover(
+  kept: Set<Exposure>,
+  found: Set<Match>,
+  wanted: [Wanted],
+  bidders: [Bidder],
+  letters: [Letter],
+  reader: Reader,
+) {
+  require wants_all(wanted, bidders, reader) and finds_all(found, wanted, letters, reader)
+  require every one in found { is_kept(kept, one) }
+  require every exposure in kept { exposure.reader == reader }
+  claim covers(kept, bidders, letters, reader)
+
+  prove every each in wanted {
+    every at in 0..letters.size {
+      is_enclosed(kept, each.owner, each.form, letters, at, reader)
+        and if each.is_as_listed and each.term == each.form.text {
+          is_covered(kept, each.owner, each.form, letters, at, reader)
+        }
+    }
+  } by {
+    prove is_found(found, each, letters, at, reader)
+  }
 }
 
 // `is_as_listed` is false where a term is written in one of its other forms.
@@ -64,13 +99,7 @@ data Match { exposure: Exposure, is_as_listed: Bool }
 // The sum in "£90,000.50" is no second flag where all of that is flagged. So another form is left
 // out if it's inside one of the same firm's places, whose exception would allow it anyway.
 fn without_repeats(matches: [Match]) -> Set<Exposure> {
-  claim every each in matches {
-    result.has(each.exposure)
-      or (not each.is_as_listed and any around in result {
-        around.owner == each.exposure.owner and around.span.encloses(each.exposure.span)
-      })
-  }
-
+  claim every each in matches { is_kept(result, each) }
   claim every exposure in result {
     any each in matches { each.exposure == exposure }
   }
@@ -80,7 +109,16 @@ fn without_repeats(matches: [Match]) -> Set<Exposure> {
     each => (each.exposure.span.start, -each.exposure.span.end, not each.is_as_listed)
   )
   var kept = Set<Exposure>(), furthest = Map<BidderId, Span>()
-  for each in in_order {
+  for at, each in in_order {
+    invariant every firm, span in furthest {
+      any exposure in kept { exposure.owner == firm and exposure.span == span }
+    }
+
+    invariant every done in in_order[..at] { is_kept(kept, done) }
+    invariant every exposure in kept {
+      any one in matches { one.exposure == exposure }
+    }
+
     Exposure { span, owner, .. } = each.exposure
     is_inside = furthest.get(owner) is some(around) and around.encloses(span)
     if each.is_as_listed or not is_inside { kept.add(each.exposure) }
@@ -88,6 +126,13 @@ fn without_repeats(matches: [Match]) -> Set<Exposure> {
   }
 
   kept
+}
+
+spec fn is_kept(kept: Set<Exposure>, one: Match) -> Bool {
+  kept.has(one.exposure)
+    or (not one.is_as_listed and any around in kept {
+      around.owner == one.exposure.owner and around.span.encloses(one.exposure.span)
+    })
 }
 
 pub fn seen_by(letters: [Letter], reader: Reader) -> List<Letter> {
@@ -164,12 +209,12 @@ pub spec fn is_match(
   letters: [Letter],
   reader: Reader,
 ) -> Bool {
-  exposure.reader == reader and reader != :bidder(exposure.owner) and any bidder in bidders {
-    bidder.id == exposure.owner and any term in [bidder.name] + bidder.terms {
-      term.text == exposure.term and any form in [term] + other_forms(term) {
-        any at in 0..letters.size { place_of(form, letters, at, reader) == exposure.span }
-      }
-    }
+  opaque
+
+  any wanted: Wanted {
+    is_rivals(wanted, bidders, reader)
+      and (exposure.owner, exposure.term, exposure.reader) == (wanted.owner, wanted.term, reader)
+      and any at in 0..letters.size { place_of(wanted.form, letters, at, reader) == exposure.span }
   }
 }
 
@@ -195,7 +240,10 @@ pub spec fn covers_written(
   every rival in bidders {
     reader == :bidder(rival.id) or every term in [rival.name] + rival.terms {
       every span: Span {
-        if is_shown(term, text, span, reader) { has_place(found, rival, term, span, reader) }
+        (if is_shown(term, text, span, reader) { has_place(found, rival, term, span, reader) })
+          and every form in other_forms(term) {
+            if is_shown(form, text, span, reader) { reaches(found, rival, span, reader) }
+          }
       }
     }
   }
@@ -216,6 +264,14 @@ spec fn has_place(
   any exposure in found {
     (exposure.owner, exposure.term, exposure.reader) == (rival.id, term.text, reader)
       and span.start <= exposure.span.start < span.end
+  }
+}
+
+spec fn reaches(found: Set<Exposure>, rival: Bidder, span: Span, reader: Reader) -> Bool {
+  any around in found {
+    (around.owner, around.reader) == (rival.id, reader)
+      and around.span.start < span.end
+      and span.start <= around.span.end
   }
 }
 
@@ -245,6 +301,24 @@ pub proof fn covers_what_is_written(
       covers_one_place(found, bidders, text, letters, reader, :panel, rival, term, span)
     } else {
       covers_one_place(found, bidders, text, seen, reader, reader, rival, term, span)
+    }
+  }
+
+  prove every rival in bidders {
+    every term in [rival.name] + rival.terms {
+      every form in other_forms(term) {
+        every span: Span {
+          if reader != :bidder(rival.id) and is_shown(form, text, span, reader) {
+            reaches(found, rival, span, reader)
+          }
+        }
+      }
+    }
+  } by {
+    if is_written(form, text, span, :panel) {
+      encloses_one_place(found, text, letters, reader, :panel, rival, form, span)
+    } else {
+      encloses_one_place(found, text, seen, reader, reader, rival, form, span)
     }
   }
 }
@@ -277,36 +351,88 @@ proof fn covers_one_place(
   prove is_covered(found, rival.id, term, letters, at, reader)
 }
 
+// The same for one of a term's other forms.
+proof fn encloses_one_place(
+  found: Set<Exposure>,
+  text: [Cell],
+  letters: [Letter],
+  reader: Reader,
+  viewer: Reader,
+  rival: Bidder,
+  form: Term,
+  span: Span,
+) {
+  require every at in 0..letters.size { is_enclosed(found, rival.id, form, letters, at, reader) }
+  require letters.map(letter => outline(letter)) == outlines(text, 0, text.size, viewer)
+  require viewer is :panel or viewer == reader
+  require is_written(form, text, span, viewer)
+  require spelling(seen_chars(text, span.start, span.end, reader)).size > 0
+  claim reaches(found, rival, span, reader)
+
+  written_term_occurs(form, text, span, viewer, letters)
+  sees_a_letter(text, span, viewer, reader)
+  spec at = outlines(text, 0, span.start, viewer).size
+  prove is_enclosed(found, rival.id, form, letters, at, reader)
+}
+
 // `form` is what to search for, and `term` is what's listed.
 data Wanted { owner: BidderId, term: Text, form: Term, is_as_listed: Bool }
 
-fn wanted_from(bidders: [Bidder], reader: Reader) -> List<Wanted> {
-  claim every bidder in bidders {
-    reader == :bidder(bidder.id) or every term in [bidder.name] + bidder.terms {
-      every each in wanted_for(bidder.id, term) { result.has(each) }
-    }
+spec fn wants_all(wanted: [Wanted], bidders: [Bidder], reader: Reader) -> Bool {
+  every bidder in bidders {
+    reader == :bidder(bidder.id)
+      or every term in [bidder.name] + bidder.terms { wants(wanted, bidder.id, term) }
   }
+}
 
-  claim every each in result {
-    any bidder in bidders {
-      reader != :bidder(bidder.id)
-        and any term in [bidder.name] + bidder.terms { wanted_for(bidder.id, term).has(each) }
+spec fn wants(wanted: [Wanted], owner: BidderId, term: Term) -> Bool {
+  wanted.has(Wanted { owner, term: term.text, form: term, is_as_listed: true })
+    and every form in other_forms(term) {
+      wanted.has(Wanted { owner, term: term.text, form, is_as_listed: false })
     }
+}
+
+spec fn is_form_of(wanted: Wanted, bidder: Bidder) -> Bool {
+  wanted.owner == bidder.id and any term in [bidder.name] + bidder.terms {
+    term.text == wanted.term and (wanted.form == term or other_forms(term).has(wanted.form))
   }
+}
+
+spec fn is_rivals(wanted: Wanted, bidders: [Bidder], reader: Reader) -> Bool {
+  any bidder in bidders { reader != :bidder(bidder.id) and is_form_of(wanted, bidder) }
+}
+
+fn wanted_from(bidders: [Bidder], reader: Reader) -> List<Wanted> {
+  claim wants_all(result, bidders, reader)
+  claim every each in result { is_rivals(each, bidders, reader) }
 
   var wanted = List<Wanted>()
-  for bidder in bidders {
-    if reader != :bidder(bidder.id) {
-      wanted.append(bidder.listed().flat_map(term => wanted_for(bidder.id, term)))
-    }
+  for at, bidder in bidders {
+    invariant wants_all(wanted, bidders[..at], reader)
+    invariant every each in wanted { is_rivals(each, bidders, reader) }
+
+    if reader != :bidder(bidder.id) { wanted.append(wanted_for(bidder)) }
   }
 
   wanted
 }
 
-fn wanted_for(owner: BidderId, term: Term) -> List<Wanted> {
-  [Wanted { owner, term: term.text, form: term, is_as_listed: true }]
-    + other_forms(term).map(form => Wanted { owner, term: term.text, form, is_as_listed: false })
+fn wanted_for(bidder: Bidder) -> List<Wanted> {
+  claim every term in [bidder.name] + bidder.terms { wants(result, bidder.id, term) }
+  claim every each in result { is_form_of(each, bidder) }
+
+  var wanted = List<Wanted>()
+  listed = bidder.listed()
+  for at, term in listed {
+    invariant every done in listed[..at] { wants(wanted, bidder.id, done) }
+    invariant every each in wanted { is_form_of(each, bidder) }
+
+    as_listed = Wanted { owner: bidder.id, term: term.text, form: term, is_as_listed: true }
+    wanted.push(as_listed)
+    wanted.append(other_forms(term).map(form => Wanted { ..as_listed, form, is_as_listed: false }))
+  }
+
+  wanted
 }
 
 // The report is searched after every key, so terms are grouped by their first letter.
@@ -315,9 +441,7 @@ const group_count = 64
 fn group_of(char: Char) -> Size { Int(char) % group_count }
 
 fn search(wanted: [Wanted], letters: [Letter], reader: Reader) -> Set<Match> {
-  claim every each in wanted {
-    every at in 0..letters.size { is_found(result, each, letters, at, reader) }
-  }
+  claim finds_all(result, wanted, letters, reader)
 
   claim every one in result {
     any each in wanted {
@@ -351,6 +475,12 @@ fn search(wanted: [Wanted], letters: [Letter], reader: Reader) -> Set<Match> {
   }
 
   found
+}
+
+spec fn finds_all(found: Set<Match>, wanted: [Wanted], letters: [Letter], reader: Reader) -> Bool {
+  every each in wanted {
+    every at in 0..letters.size { is_found(found, each, letters, at, reader) }
+  }
 }
 
 spec fn is_found(

@@ -22,6 +22,7 @@ pub fn other_forms(term: Term) -> List<Term> {
 // Returns whether `term` would add nothing to a list that has `listed`. The same letters aren't
 // enough: "£1,250.50" has a sum that "£125,050" lacks.
 pub fn repeats(term: Term, listed: Term) -> Bool {
+  if term == listed { return true }
   term.key == listed.key
     and other_forms(term).all(form => other_forms(listed).any(other => other.key == form.key))
 }

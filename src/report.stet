@@ -36,6 +36,14 @@ pub type Report {
   claim every exposure, _ in @exceptions { is_possible(exposure, @cells.size, @bidders) }
   // No other change makes an exception, moves one, or changes what its reader sees there.
   claim every pub method except [allow, write] { keeps_exceptions_in_place(old self, self) }
+  // Nor does one hide the rest of the word that an exception's name runs on into.
+  claim every pub method except [allow, write] {
+    every exposure, _ in @exceptions {
+      if with_rest_of_word(old @cells, exposure.span) returns word {
+        every i in word.start..word.end { looks_same(exposure.reader, (old @cells)[i], @cells[i]) }
+      }
+    }
+  }
   // No other change lists a term, or stops one from being flagged.
   claim every pub method except [add_bidder, rename_bidder, remove_bidder, add_term, remove_term] {
     @bidders == old @bidders
@@ -58,12 +66,14 @@ pub spec fn lists_each_once(bidder: Bidder) -> Bool {
 pub spec fn keeps_exceptions_in_place(before: Report, after: Report) -> Bool {
   after.cells.size == before.cells.size and every exposure, reason in after.exceptions {
     before.exceptions.get(exposure) == reason
-      and every i in exposure.span.start..with_rest_of_word(before.cells, exposure.span).end {
-        after.cells[i].char == before.cells[i].char
-          and exposure.reader.can_read(after.cells[i].audience)
-            == exposure.reader.can_read(before.cells[i].audience)
+      and every i in exposure.span.start..exposure.span.end {
+        looks_same(exposure.reader, before.cells[i], after.cells[i])
       }
   }
+}
+
+spec fn looks_same(reader: Reader, one: Cell, other: Cell) -> Bool {
+  one.char == other.char and reader.can_read(one.audience) == reader.can_read(other.audience)
 }
 
 pub fn is_possible(exposure: Exposure, text_size: Size, bidders: [Bidder]) -> Bool {
