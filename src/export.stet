@@ -44,6 +44,7 @@ pub fn is_clear(report: Report, bidder: Bidder) -> Bool {
     return false
   }
 
+  // All that either search found has an exception.
   proof still_covers(found, allowed, report.bidders, letters, who)
   proof still_covers(found, allowed, report.bidders, seen_by(letters, who), who)
   proof seen_outlines(report.cells, 0, report.cells.size, who)

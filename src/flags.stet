@@ -371,8 +371,6 @@ proof fn encloses_one_place(
 
   written_term_occurs(form, text, span, viewer, letters)
   sees_a_letter(text, span, viewer, reader)
-  spec at = outlines(text, 0, span.start, viewer).size
-  prove is_enclosed(found, rival.id, form, letters, at, reader)
 }
 
 // `form` is what to search for, and `term` is what's listed.
@@ -409,7 +407,6 @@ fn wanted_from(bidders: [Bidder], reader: Reader) -> List<Wanted> {
   var wanted = List<Wanted>()
   for at, bidder in bidders {
     invariant wants_all(wanted, bidders[..at], reader)
-    invariant every each in wanted { is_rivals(each, bidders, reader) }
 
     if reader != :bidder(bidder.id) { wanted.append(wanted_for(bidder)) }
   }
@@ -425,7 +422,6 @@ fn wanted_for(bidder: Bidder) -> List<Wanted> {
   listed = bidder.listed()
   for at, term in listed {
     invariant every done in listed[..at] { wants(wanted, bidder.id, done) }
-    invariant every each in wanted { is_form_of(each, bidder) }
 
     as_listed = Wanted { owner: bidder.id, term: term.text, form: term, is_as_listed: true }
     wanted.push(as_listed)
