@@ -39,7 +39,8 @@ pub fn is_clear(report: Report, bidder: Bidder) -> Bool {
 
   letters = letters_of(report.cells)
   found = exposures(report.bidders, letters, :bidder(bidder.id))
-  if found.keys().first_where(exposure => not report.exceptions.has(exposure)) is some(open) {
+  excepted = Set.of(report.exceptions.keys())
+  if found.keys().first_where(exposure => not excepted.has(exposure)) is some(open) {
     prove is_match(open, report.bidders, whole, who) or is_match(open, report.bidders, seen, who)
     return false
   }

@@ -22,9 +22,10 @@ pub fn Flag.exposure(self, reader: Reader) -> Exposure {
 // Returns every flag in the report, in the order of the text.
 pub fn flags_of(report: Report) -> List<Flag> {
   letters = letters_of(report.cells)
+  wanted = wanted_from(report.bidders)
   var flags = Map<(Span, BidderId, Text), Flag>()
   for reader in [Reader.public] + report.bidders.map(bidder => Reader.bidder(bidder.id)) {
-    for exposure in exposures(report.bidders, letters, reader) {
+    for exposure in exposures_of(wanted, letters, reader) {
       Exposure { span, owner, term, .. } = exposure
       edit flag =
         flags.get_or_insert((span, owner, term), Flag { span, owner, term, open: [], allowed: [] })
@@ -40,9 +41,6 @@ pub fn flags_of(report: Report) -> List<Flag> {
 }
 
 // Returns where this reader could see another bidder's term, with or without an exception.
-//
-// It searches twice. The whole text gives the terms that are only partly hidden, as in
-// "£█,250,000". The reader's own letters give those with a hidden note in their middle.
 pub fn exposures(bidders: [Bidder], letters: [Letter], reader: Reader) -> Set<Exposure> {
   spec visible = seen_by(letters, reader)
   claim covers(result, bidders, letters, reader) and covers(result, bidders, visible, reader)
@@ -52,45 +50,71 @@ pub fn exposures(bidders: [Bidder], letters: [Letter], reader: Reader) -> Set<Ex
     is_match(exposure, bidders, letters, reader) or is_match(exposure, bidders, visible, reader)
   }
 
-  wanted = wanted_from(bidders, reader)
-  in_whole = search(wanted, letters, reader)
+  exposures_of(wanted_from(bidders), letters, reader)
+}
+
+// It searches twice. The whole text gives the terms that are only partly hidden, as in
+// "£█,250,000". The reader's own letters give those with a hidden note in their middle.
+fn exposures_of(wanted: [Wanted], letters: [Letter], reader: Reader) -> Set<Exposure> {
+  spec visible = seen_by(letters, reader)
+  claim covers_each(result, wanted, letters, reader)
+    and covers_each(result, wanted, visible, reader)
+  claim every exposure in result {
+    any each in wanted {
+      is_match_for(exposure, each, letters, reader) or is_match_for(exposure, each, visible, reader)
+    }
+  }
+
+  rivals = wanted.filter(each => reader != :bidder(each.owner))
+  var found = search(rivals, letters, reader)
   seen = seen_by(letters, reader)
-  in_seen = search(wanted, seen, reader)
-  matches = in_whole.keys() + in_seen.keys()
-  kept = without_repeats(matches)
+  more = search(rivals, seen, reader)
+  spec whole = found
+  found.add_all(more)
+  kept = without_repeats(found)
 
   // Neither search's results are lost when the repeats are left out.
-  prove every one in matches { one.exposure.reader == reader }
-  proof kept_matches_cover(kept, in_whole, wanted, bidders, letters, reader)
-  proof kept_matches_cover(kept, in_seen, wanted, bidders, seen, reader)
-  prove every one in in_whole { is_match(one.exposure, bidders, letters, reader) }
-  prove every one in in_seen { is_match(one.exposure, bidders, seen, reader) }
+  prove every one in found { one.exposure.reader == reader }
+  proof kept_matches_cover(kept, whole, rivals, letters, reader)
+  proof kept_matches_cover(kept, more, rivals, seen, reader)
+  prove every one in whole {
+    any each in rivals { is_match_for(one.exposure, each, letters, reader) }
+  }
+
+  prove every one in more {
+    any each in rivals { is_match_for(one.exposure, each, seen, reader) }
+  }
+
   kept
+}
+
+spec fn covers_each(
+  found: Set<Exposure>,
+  wanted: [Wanted],
+  letters: [Letter],
+  reader: Reader,
+) -> Bool {
+  every each in wanted {
+    reader == :bidder(each.owner) or every at in 0..letters.size {
+      is_enclosed(found, each.owner, each.form, letters, at, reader)
+        and if each.is_as_listed and each.term == each.form.text {
+          is_covered(found, each.owner, each.form, letters, at, reader)
+        }
+    }
+  }
 }
 
 proof fn kept_matches_cover(
   kept: Set<Exposure>,
   found: Set<Match>,
   wanted: [Wanted],
-  bidders: [Bidder],
   letters: [Letter],
   reader: Reader,
 ) {
-  require wants_all(wanted, bidders, reader) and finds_all(found, wanted, letters, reader)
+  require finds_all(found, wanted, letters, reader)
   require every one in found { is_kept(kept, one) }
   require every exposure in kept { exposure.reader == reader }
-  claim covers(kept, bidders, letters, reader)
-
-  prove every each in wanted {
-    every at in 0..letters.size {
-      is_enclosed(kept, each.owner, each.form, letters, at, reader)
-        and if each.is_as_listed and each.term == each.form.text {
-          is_covered(kept, each.owner, each.form, letters, at, reader)
-        }
-    }
-  } by {
-    prove is_found(found, each, letters, at, reader)
-  }
+  claim covers_each(kept, wanted, letters, reader)
 }
 
 // `is_as_listed` is false where a term is written in one of its other forms.
@@ -98,16 +122,17 @@ data Match { exposure: Exposure, is_as_listed: Bool }
 
 // The sum in "£90,000.50" is no second flag where all of that is flagged. So another form is left
 // out if it's inside one of the same firm's places, whose exception would allow it anyway.
-fn without_repeats(matches: [Match]) -> Set<Exposure> {
+fn without_repeats(matches: Set<Match>) -> Set<Exposure> {
   claim every each in matches { is_kept(result, each) }
   claim every exposure in result {
     any each in matches { each.exposure == exposure }
   }
 
+  if matches.all(each => each.is_as_listed) { return Set.of(matches.map(each => each.exposure)) }
+
   // Whatever encloses a match comes before it.
-  in_order = matches.sorted_by(
-    each => (each.exposure.span.start, -each.exposure.span.end, not each.is_as_listed)
-  )
+  in_order = matches.keys()
+    .sorted_by(each => (each.exposure.span.start, -each.exposure.span.end, not each.is_as_listed))
   var kept = Set<Exposure>(), furthest = Map<BidderId, Span>()
   for at, each in in_order {
     invariant every firm, span in furthest {
@@ -212,10 +237,19 @@ pub spec fn is_match(
   opaque
 
   any wanted: Wanted {
-    is_rivals(wanted, bidders, reader)
-      and (exposure.owner, exposure.term, exposure.reader) == (wanted.owner, wanted.term, reader)
-      and any at in 0..letters.size { place_of(wanted.form, letters, at, reader) == exposure.span }
+    is_listed_by(wanted, bidders) and is_match_for(exposure, wanted, letters, reader)
   }
+}
+
+spec fn is_match_for(
+  exposure: Exposure,
+  wanted: Wanted,
+  letters: [Letter],
+  reader: Reader,
+) -> Bool {
+  reader != :bidder(wanted.owner)
+    and (exposure.owner, exposure.term, exposure.reader) == (wanted.owner, wanted.term, reader)
+    and any at in 0..letters.size { place_of(wanted.form, letters, at, reader) == exposure.span }
 }
 
 pub proof fn still_covers(
@@ -376,10 +410,9 @@ proof fn encloses_one_place(
 // `form` is what to search for, and `term` is what's listed.
 data Wanted { owner: BidderId, term: Text, form: Term, is_as_listed: Bool }
 
-spec fn wants_all(wanted: [Wanted], bidders: [Bidder], reader: Reader) -> Bool {
+spec fn wants_all(wanted: [Wanted], bidders: [Bidder]) -> Bool {
   every bidder in bidders {
-    reader == :bidder(bidder.id)
-      or every term in [bidder.name] + bidder.terms { wants(wanted, bidder.id, term) }
+    every term in [bidder.name] + bidder.terms { wants(wanted, bidder.id, term) }
   }
 }
 
@@ -396,19 +429,19 @@ spec fn is_form_of(wanted: Wanted, bidder: Bidder) -> Bool {
   }
 }
 
-spec fn is_rivals(wanted: Wanted, bidders: [Bidder], reader: Reader) -> Bool {
-  any bidder in bidders { reader != :bidder(bidder.id) and is_form_of(wanted, bidder) }
+spec fn is_listed_by(wanted: Wanted, bidders: [Bidder]) -> Bool {
+  any bidder in bidders { is_form_of(wanted, bidder) }
 }
 
-fn wanted_from(bidders: [Bidder], reader: Reader) -> List<Wanted> {
-  claim wants_all(result, bidders, reader)
-  claim every each in result { is_rivals(each, bidders, reader) }
+fn wanted_from(bidders: [Bidder]) -> List<Wanted> {
+  claim wants_all(result, bidders)
+  claim every each in result { is_listed_by(each, bidders) }
 
   var wanted = List<Wanted>()
   for at, bidder in bidders {
-    invariant wants_all(wanted, bidders[..at], reader)
+    invariant wants_all(wanted, bidders[..at])
 
-    if reader != :bidder(bidder.id) { wanted.append(wanted_for(bidder)) }
+    wanted.append(wanted_for(bidder))
   }
 
   wanted
