@@ -241,3 +241,12 @@ test "whoever has an exception, a hidden term is left to its own firm and the pa
     cell => cell.audience is :panel or cell.audience == :bidder(flag.owner)
   )
 }
+
+test "an exception for a sum in every place doesn't let out the term's other sum, or its pence" {
+  text = "£90,000, £95,000, £90,000.50 (was £95,000) and £90,<P>or so </>000"
+  var screen = Driver.of(report_on([["Acme", "£90,000.50 (was £95,000)"], ["Cedar"]], text))
+  screen.press("^N^O\t")
+  expect screen.shows("2 places")
+  screen.press("Agreed\r")
+  expect screen.app.editor.flags.map(flag => flag.is_open()) == [false, true, true, false]
+}
