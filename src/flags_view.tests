@@ -250,3 +250,23 @@ test "an exception for a sum in every place doesn't let out the term's other sum
   screen.press("Agreed\r")
   expect screen.app.editor.flags.map(flag => flag.is_open()) == [false, true, true, false]
 }
+
+table Mention   | text: Str                 | is_whole: Bool {
+  listed        | "£90,000 & £95,000"       | true
+  partly_hidden | "£90,000<P> & £95,000</>" | true
+  joined        | "£90,000 and £95,000"     | true
+  first         | "£90,000"                 | false
+  second        | "£95,000"                 | false
+}
+
+test "an exception for every place allows all of a term, or else just the sum that was chosen" (
+  chosen: Mention,
+  others: List<Mention>,
+) {
+  mentions = [chosen] + others.first_items(6)
+  text = mentions.map(mention => mention.text).join(" or ")
+  var screen = Driver.of(report_on([["Acme", "£90,000 & £95,000"], ["Cedar"]], text))
+  screen.press("{right}^O\tAgreed\r")
+  expect screen.app.editor.flags.map(flag => not flag.is_open())
+    == mentions.map(mention => chosen.is_whole or mention == chosen)
+}
