@@ -60,9 +60,10 @@
 - A term, a bidder's name included, is also flagged with every "&" written as "and", with every word
   "and" written as "&", and with both at once. Punctuation is ignored, so "Hale and Webb" is flagged
   in "Hale Webb" too.
-- A term's other forms aren't shown on the list. Their flags and exceptions go by the listed term,
-  so "wherever they see it now" takes in every form. One that's inside another flag for the same
-  firm and reader isn't a second flag.
+- A term's other forms aren't shown on the list. Their flags and exceptions go by the listed term.
+  One that's inside another flag for the same firm and reader isn't a second flag.
+- An exception for a term "wherever they see it now" takes in all its forms. One for a sum that's
+  flagged by itself takes in only that sum.
 - A term counts as already listed if the firm has one with the same letters and digits, and with all
   its other forms. So "Birch & Sons" can be added to "Birch Sons", and outlasts a rename to it.
 - An undo or a redo that changes the bidders or their terms names the change on the message line.

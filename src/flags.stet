@@ -2,7 +2,7 @@
 import ./audience { BidderId, Reader }
 import ./cells { Cell, Span }
 import ./exposure { Exposure }
-import ./forms { other_forms }
+import ./forms { other_forms, sums_of }
 import ./report { Bidder, Report }
 import ./terms {
   Letter, Term, is_written, letters_of, occurs, outline, outlines, seen_chars, sees_a_letter,
@@ -566,6 +566,28 @@ pub fn flag_at(flags: [Flag], cursor: Size) -> read Flag? {
 // Counts the places that stand in the way of this reader's copy.
 pub fn open_count(flags: [Flag], reader: Reader) -> Size {
   flags.count(flag => flag.open.has(reader))
+}
+
+// Returns the places where these readers see what `chosen` flags. A term may be in any of its
+// forms, but a sum stands for itself alone, and not for its pence or for another sum in its term.
+pub fn places_like(report: Report, flags: [Flag], chosen: Flag, readers: [Reader]) -> List<Flag> {
+  sum = sum_at(report, chosen)
+  flags.filter(other => {
+    other.owner == chosen.owner
+      and other.term == chosen.term
+      and other.open.any(reader => readers.has(reader))
+      and (sum is none or sum_at(report, other) == sum)
+  })
+}
+
+// Returns the sum that's flagged, unless it's there with the rest of its term.
+fn sum_at(report: Report, flag: Flag) -> Term? {
+  term = Term.of(flag.term) else panic("a flag is for a listed term")
+  letters = letters_of(report.cells[flag.span.start..flag.span.end])
+  spellings =
+    ([Reader.panel] + flag.open).map(reader => seen_by(letters, reader).map(letter => letter.char))
+  form = try ([term] + other_forms(term)).first_where(each => spellings.has(each.key))
+  if form != term and sums_of(term).has(form) { form } else { none }
 }
 
 // Returns what an exception at these places allows for these readers. Showing "Acme Roofing" shows

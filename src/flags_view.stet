@@ -3,7 +3,7 @@ import extra/term_ui as ui
 import extra/tui { Run, Style }
 import ./app { App }
 import ./audience { Reader }
-import ./flags { Flag, flag_at, granted_with }
+import ./flags { Flag, flag_at, granted_with, places_like }
 import ./labels { alarm, muted, reader_name }
 import ./report { Report }
 import ./widgets { hints }
@@ -84,11 +84,7 @@ pub fn exception_dialog(edit app: App, flag: Flag, everywhere: Bool) {
     )
 
     readers = choices[app.selected]
-    places = app.editor.flags.filter(other => {
-      other.owner == flag.owner
-        and other.term == flag.term
-        and other.open.any(reader => readers.has(reader))
-    })
+    places = places_like(report, app.editor.flags, flag, readers)
 
     ui.label("Where?", style: muted)
     ui.label(

@@ -7,16 +7,17 @@ const currency_codes: List<Text> = ["GBP", "EUR", "USD"]
 
 // Each is searched for as if it were listed by itself. None is spelled like the term or another.
 pub fn other_forms(term: Term) -> List<Term> {
-  written = joined_otherwise(term.text)
-    + sums_in(term.text, char => char is ',')
-    + sums_in(term.text, char => char.is_space())
   var forms = List<Term>()
-  for text in written {
-    form = Term.of(text) else continue
+  for form in joined_otherwise(term.text).filter_map(Term.of) + sums_of(term) {
     if form.key != term.key and forms.all(other => other.key != form.key) { forms.push(form) }
   }
 
   forms
+}
+
+pub fn sums_of(term: Term) -> List<Term> {
+  written = sums_in(term.text, char => char is ',') + sums_in(term.text, char => char.is_space())
+  written.filter_map(Term.of)
 }
 
 // Returns whether `term` would add nothing to a list that has `listed`. The same letters aren't
@@ -31,7 +32,9 @@ pub fn repeats(term: Term, listed: Term) -> Bool {
 // search ignores punctuation, so to look for an "&" it's enough to leave out the "and".
 fn joined_otherwise(text: Str) -> List<Text> {
   shortened = without_and(text)
-  [text.replace("&", " and "), shortened, shortened.replace("&", " and ")]
+  [text.replace("&", " and "), shortened, shortened.replace("&", " and ")].filter(
+    other => other != text
+  )
 }
 
 const and_word = Term.of("and") else panic("it has letters")
