@@ -1,37 +1,19 @@
 # Notes
 
 ## Open questions about the spec
-- **What counts as showing a term?** A match ignores case, accents, spacing and punctuation, and
-  starts where a word does. A name of four or more letters may run on into a longer word, so "Acme"
-  is flagged in "acmeroofing.com", at the price of flagging "Capita" in "capital". It isn't flagged
-  in "myacme", and "£1.25m" isn't a match for "£1,250,000". Such forms have to be listed too.
-  So does "BTs" for "BT".
-  A comma starts a word, so "£250,000" is flagged in
-  "£1,250,000". Should figures be compared as numbers instead?
-- **How far does an exception reach?** We took the narrowest reading: one term, at one place, for
-  one reader. The author can grant many at once, but none covers text that's written later.
-- **Is the edge of a restricted passage inside it?** We say yes, since hiding too much is the
-  mistake that can be put right. The author can choose otherwise there before typing.
-- **Does one blocked copy hold up the others?** We say no. The copies that are clear are exported,
-  and the author is told which are missing.
-- **Should the clipboard follow a later mark?** We say no. Text that's copied while it's public is
-  pasted as public, even if its original has been hidden since. A listed term in it is still flagged.
-  Nor does Ctrl-V take on the mark of what was just deleted, as typing does, so that text can be cut
-  and put back as it was.
-- **Should a removed bidder's terms still be flagged?** We say no, and the dialog warns of it. So a
-  firm that withdraws should be left on the list, or its price can go out unflagged.
-- **Can two firms' names differ only in case, accents, spacing or punctuation?** We say no, since
-  the search can't tell them apart. That goes for "й" and "и", and for the vowel signs of Indian
-  scripts. One of the names needs another word, and a file that has both is refused.
-- **Who else on this computer may read the copies?** They get the usual permissions, so that they
-  can be handed on. They could be private, as a new report's file is.
+- **Should a slip just after an allowed name end its exception?** We say yes. The rest of a word is
+  judged as it stands before each edit, so typing "s" after an allowed "Acme" and deleting it again
+  ends the exception, as deleting the "l" of "Capital" does.
+- **Which other ways of writing a number make a sum?** Beside a currency, we take "90 000" and
+  "8200,50" as numbers. A point always starts the decimals, so "EUR 90.000" has no sum in it.
 
 ## Rules that must always hold
 1. A bidder's copy has nothing of the text that's hidden from that bidder.
 2. A blackout doesn't tell the reader how much it hides.
 3. A bidder gets every word that's public or marked for that bidder, just as the preview showed it.
 4. What I type inside a restricted passage is restricted too.
-5. No copy goes out showing another bidder's listed term, unless I made an exception for it.
+5. No copy goes out showing another bidder's listed term, in any of its forms, unless I made an
+   exception for it.
 6. No hidden text reaches a new reader unless I mark it so: not by moving it, by saving and
    reopening, or by changing the list of bidders.
 7. Saving or exporting never destroys somebody's work.
@@ -40,6 +22,7 @@
 ## Other rules that a user would notice
 - Every blackout is the same eight blocks. Hidden passages with only white space between them share
   one, so that they can't be counted.
+- The edge of a restricted passage is inside it, unless the author chooses otherwise before typing.
 - Text typed between two different bidders' passages is panel only.
 - Text typed straight after a deletion is as restricted as what was deleted, until the cursor moves.
 - A mark that's chosen with nothing selected lasts until the cursor moves. A choice of public also
@@ -48,15 +31,23 @@
 - A key that moves neither the cursor nor the selection, such as Escape, ends neither of those.
 - A paste from outside the editor counts as typing. Its control characters are dropped, except tabs
   and line breaks.
+- The clipboard doesn't follow a later mark: text that's copied while it's public is pasted as
+  public. Nor does Ctrl-V take on the mark of what was just deleted, as typing does.
 - A bidder's name is always one of its terms, and a former name stays listed after a rename.
+- Two firms' names can't differ only in case, accents, spacing or punctuation, and a file that has
+  both is refused. That goes for "й" and "и", and for the vowel signs of Indian scripts.
+- A match ignores case, accents, spacing and punctuation, and starts where a word does, so "Acme"
+  isn't flagged in "myacme". A name of four or more letters may run on into a longer word, as in
+  "acmeroofing.com", at the price of flagging "Capita" in "capital".
 - A term needs a letter or a digit. A final ".00" is ignored, and a figure isn't found inside a
-  longer run of digits.
-- Each line that's pasted into "Add term", and each cell between tabs, is its own term. Those with no
-  letter or digit, or that the firm already lists, are skipped, and if that's all of them the entry
-  is refused. One undo takes them all back. A pasted bidder's name stays one name.
+  longer run of digits. Figures aren't compared as numbers, and a comma starts a word, so "£250,000"
+  is flagged in "£1,250,000".
+- Each line that's pasted into "Add term", and each cell between tabs, is its own term. Those with
+  no letter or digit, or that the firm already lists, are skipped, and if that's all of them the
+  entry is refused. One undo takes them all back. A pasted bidder's name stays one name.
 - A sum is a number of 1,000 or more that has thousands commas, or has a currency sign, or the word
   GBP, EUR or USD in any case, just before or after it, spaces aside. Each sum in a term is flagged
-  by itself too, without its decimals. Beside a currency, it may be written "90 000" or "8200,50".
+  by itself too, without its decimals.
 - A term, a bidder's name included, is also flagged with every "&" written as "and", with every word
   "and" written as "&", and with both at once. Punctuation is ignored, so "Hale and Webb" is flagged
   in "Hale Webb" too.
@@ -71,21 +62,25 @@
   of terms is counted, and cut short.
 - A term that two firms both list is flagged in both their copies.
 - A flag that only the public could see holds back no copy, since there's no public export.
+- An exception is for one term, at one place, for one reader. The author can grant many at once,
+  but none covers text that's written later.
 - An exception needs a reason, which is saved with the report. It covers the same firm's shorter
   terms inside the flagged one, for the readers who see that one there. It lapses if its text is
   edited or marked differently, or if its term or its reader is removed. Those shorter terms are
   listed, and withdrawn, on their own.
 - Where a name runs on into a longer word, the rest of that word counts as its exception's text.
-  That's the word as it stands before each edit, so typing "s" after an allowed "Acme" and deleting
-  it again ends the exception.
-- Hiding a term leaves alone any passage in its middle that the flag's readers can't see.
+- Hiding a term hides it from readers who have an exception too. It leaves alone any passage in its
+  middle that the flag's readers can't see.
 - The line that explains a flag is cut after three rows. Ctrl-F shows more.
-- A removed bidder's passages become panel only, and its terms are no longer flagged.
+- A removed bidder's passages become panel only, and its terms are no longer flagged. The dialog
+  warns of that.
+- A copy that's held back doesn't hold up the others, and the author is told which are missing.
 - Each export makes a new numbered folder, which appears whole or not at all. It exports what's on
   the screen, and doesn't save the report.
 - A copy's file is named after its bidder, with hyphens for spaces and punctuation. A final ".00"
   stays. A name that's too long for a file is cut, and ends in a hash of the whole name.
 - A save is refused if someone else has changed the file. After any failed save, or a signal or a
   hang-up with work unsaved, the work goes to a new file in `./rescued`.
-- A new report's file, and a rescued one, can be read only by its owner.
+- A new report's file, and a rescued one, can be read only by its owner. Exported copies get the
+  usual permissions, so that they can be handed on.
 - A file that isn't wholly a valid report is refused and left alone.

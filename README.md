@@ -39,6 +39,10 @@ The example has three slips. The bar at the top counts the flags that hold back 
 **Send only the exported files.** The report's own file has everything in it. The editor finds only
 the terms that you list, so read each preview for anything that gives a firm away in other words.
 
+A term is also flagged with "and" for "&" or "&" for "and", and so is each sum of 1,000 or more in
+it, without its currency or its pence. So "GBP 90,000.50" is flagged in "£90,000". Other forms, such
+as "£1.25m", "BTs", or "Limited" for "Ltd", have to be listed too.
+
 ## What's proved
 These hold whenever the operation finishes. It isn't proved that the program never panics.
 
@@ -53,13 +57,17 @@ These hold whenever the operation finishes. It isn't proved that the program nev
 - **No copy is written while it shows another bidder's term without an exception** for that term,
   that place and that reader. This goes from the report's own characters, for a term that starts a
   word, in any case and with any spacing or punctuation. A figure or a short name has to end a word
-  too. It includes a term that's partly hidden, or that has hidden text in its middle. Nothing but
-  such a match holds a copy back. Beyond ASCII, which characters are letters and what each is
-  compared as are only tested, as is which words divide without a space, as in "AcmeLtd".
+  too. It includes a term that's partly hidden, or that has hidden text in its middle. A term's
+  other forms need that reader to have an exception too, for any of the same firm's terms at a
+  place that takes them in. Nothing but such a match holds a copy back. Working out the other forms
+  is only tested, and so is that a term's own sum isn't a second flag. Beyond ASCII, which
+  characters are letters and what each is compared as are only tested, as is which words divide
+  without a space, as in "AcmeLtd".
 - **An exception stays on its own words, for its own reader.** It moves with them through any edit.
   It lapses if the flagged characters are edited, if its reader could then see more or less of them,
-  or if its term or its reader is removed. It outlasts a change to the rest of the word. Only
-  granting one makes one, though undo and redo bring back those that a version had. A reader is
+  or if its term or its reader is removed. Where a name runs on into a longer word, the rest of that
+  word counts as flagged characters. Finding where that word ends is only tested. Only granting an
+  exception makes one, though undo and redo bring back those that a version had. A reader is
   granted only the same firm's terms inside the chosen places that are open for that reader. Which
   places and readers the dialog chooses is only tested.
 - **Typing inherits a restriction.** Unless you choose a mark first, new text is hidden from anyone
@@ -75,9 +83,10 @@ These hold whenever the operation finishes. It isn't proved that the program nev
   How many keys make one step, and putting back the cursor and who you were typing for, are only
   tested.
 - **Changing the bidders reveals nothing.** A new bidder can read only public text, removing one
-  changes nothing in what any other reader may read, and a renamed one keeps all its terms.
+  changes nothing in what any other reader may read, and a renamed one keeps all its terms, apart
+  from any that its new name repeats. Telling which those are is only tested.
 - **A term stays listed** through typing, deleting, pasting, marking and exceptions. Removing one
-  term removes no other.
+  term removes no other. That an undo or a redo names what it changes in the list is only tested.
 - **A saved report reopens as the same report,** with the same text, marks, bidders, terms and
   exceptions. This is about the text that's written to the file. That the disk gives it back is only
   tested.
@@ -87,8 +96,9 @@ These hold whenever the operation finishes. It isn't proved that the program nev
 ## What's only tested
 Which edit each key leads to, and everything that's drawn. The flags are proved to be worked out
 afresh after every change, but that they agree with what the export decides is only tested. So are
-refusing a damaged file, rescuing unsaved work, and leaving earlier exports and rescues alone. Saving
-and exporting are tested on a failing disk, with a power cut, and with two runs at once.
+splitting a pasted list into terms, refusing a damaged file, rescuing unsaved work, and leaving
+earlier exports and rescues alone. Saving and exporting are tested on a failing disk, with a power
+cut, and with two runs at once.
 
 Some things are checked as the program runs, and a failure abandons that key: that an edit lies
 inside the text, that a mark is for a listed bidder, and that a new exception is for a listed term.
