@@ -79,6 +79,8 @@ fn exposures_of(wanted: [Wanted], letters: [Letter], reader: Reader) -> Set<Expo
   prove every one in found { one.exposure.reader == reader }
   proof kept_matches_cover(kept, whole, rivals, letters, reader)
   proof kept_matches_cover(kept, more, rivals, seen, reader)
+
+  // Each search found only what's there.
   prove every one in whole {
     any each in rivals { is_match_for(one.exposure, each, letters, reader) }
   }

@@ -1,4 +1,3 @@
-import arrays
 import ./cells { text_of }
 import ./export { is_clear }
 import ./report_json
@@ -172,9 +171,11 @@ test "a price that's written as it was listed is one flag, however it's marked" 
   marks: [Bool; 3],
 ) {
   listed = "up to {price.text()} a year"
-  [first, second, third] = arrays.map(marks, is_hidden => if is_hidden { "<P>" } else { "</>" })
-  var report =
-    report_on([["Acme", listed], ["Birch"]], "up {first}to {second}{price.text()}{third} a year")
+  tags = marks.map(is_hidden => if is_hidden { "<P>" } else { "</>" })
+  var report = report_on(
+    [["Acme", listed], ["Birch"]],
+    "up {tags[0]}to {tags[1]}{price.text()}{tags[2]} a year",
+  )
   flags = flags_of(report)
   expect flags.map(flag => flag.span) == [Span { start: 0, end: report.cells.size }]
   report.allow(flags[0].exposure(:bidder(birch)), "Agreed")
