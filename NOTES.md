@@ -1,11 +1,10 @@
 # Notes
 
 ## Open questions about the spec
-- **Should a slip just after an allowed name end its exception?** We say yes. The rest of a word is
-  judged as it stands before each edit, so typing "s" after an allowed "Acme" and deleting it again
-  ends the exception, as deleting the "l" of "Capital" does.
-- **Which other ways of writing a number make a sum?** Beside a currency, we take "90 000" and
-  "8200,50" as numbers. A point always starts the decimals, so "EUR 90.000" has no sum in it.
+- **Do spaces inside `[scores]` count?** We take "spaces aside" to mean all white space, so
+  `[ scores ]` gets the table too. `[Scores]` doesn't.
+- **Is a term that's in a table twice one flag or two?** We say one, since both are flagged at the
+  same line. So its exception allows that term, in any of its forms, anywhere in that table.
 
 ## Rules that must always hold
 1. A bidder's copy has nothing of the text that's hidden from that bidder.
@@ -18,6 +17,10 @@
    reopening, or by changing the list of bidders.
 7. Saving or exporting never destroys somebody's work.
 8. A term never leaves the list without my removing it or being told.
+9. A copy tells its reader nothing of any other loser's scores, nor of its own rank among the losers.
+10. No bidder sees another's scores unless I named that one the winner, and it still has the highest
+    total.
+11. Every rule about a copy's text holds for a copy with a table in it.
 
 ## Other rules that a user would notice
 - Every blackout is the same eight blocks. Hidden passages with only white space between them share
@@ -48,6 +51,8 @@
 - A sum is a number of 1,000 or more that has thousands commas, or has a currency sign, or the word
   GBP, EUR or USD in any case, just before or after it, spaces aside. Each sum in a term is flagged
   by itself too, without its decimals.
+- Beside a currency, "90 000" and "8200,50" are numbers too. A point always starts the decimals, so
+  "EUR 90.000" has no sum in it.
 - A term, a bidder's name included, is also flagged with every "&" written as "and", with every word
   "and" written as "&", and with both at once. Punctuation is ignored, so "Hale and Webb" is flagged
   in "Hale Webb" too.
@@ -69,11 +74,13 @@
   edited or marked differently, or if its term or its reader is removed. Those shorter terms are
   listed, and withdrawn, on their own.
 - Where a name runs on into a longer word, the rest of that word counts as its exception's text.
+  It's judged as it stands before each edit, so typing "s" after an allowed "Acme" and deleting it
+  again ends the exception.
 - Hiding a term hides it from readers who have an exception too. It leaves alone any passage in its
   middle that the flag's readers can't see.
 - The line that explains a flag is cut after three rows. Ctrl-F shows more.
-- A removed bidder's passages become panel only, and its terms are no longer flagged. The dialog
-  warns of that.
+- A removed bidder's passages become panel only, its terms are no longer flagged, and its scores go.
+  The dialog warns of that.
 - A copy that's held back doesn't hold up the others, and the author is told which are missing.
 - Each export makes a new numbered folder, which appears whole or not at all. It exports what's on
   the screen, and doesn't save the report.
@@ -84,3 +91,25 @@
 - A new report's file, and a rescued one, can be read only by its owner. Exported copies get the
   usual permissions, so that they can be handed on.
 - A file that isn't wholly a valid report is refused and left alone.
+- A criterion's name can't be blank, or have a tab or another control character. Two criteria may
+  have the same name. Removing one removes its scores.
+- A score is written in digits, with a point for any decimals, so "7.500" and "7,5" are refused. A
+  weight may end in "%".
+- Until a bidder has all its scores, its total is that of the ones it has. In the panel's table, a
+  blank score is an empty cell. The "Total" row has the weights' real sum.
+- An award's refusal gives one reason: that the bidder is excluded, or else the weights, or else the
+  first blank score, or else a bidder with a higher total. A new award replaces the last.
+- Excluding the winner ends the award, and putting it back doesn't restore it.
+- An entry that leaves the sheet as it was isn't a change, and leaves nothing to undo.
+- An undo or a redo that changes the sheet or the award says so on the message line, after any news
+  of the list of bidders, which it doesn't clear.
+- A `[scores]` line counts for a reader only if they can read all of it, and the line breaks on both
+  sides. The table takes the place of the line's spaces too. There may be several such lines.
+- With no winner, a bidder's preview shows the `[scores]` line as it's written, and the bar at the
+  top says "no winner" for each copy that this holds back. The public and the panel have their
+  tables with or without one.
+- A term that runs from a table into the text beside it is flagged too, and counts as the table's.
+  The word "scores" isn't searched in a line that's replaced.
+- An exception for a term in a table covers the same firm's shorter terms only if each place where
+  that table has them is inside the flagged one. Once it has lapsed, putting the table back as it
+  was doesn't restore it, though an undo does.
