@@ -3,6 +3,8 @@
 import ./audience { Audience, BidderId }
 import ./cells { Cell, marked }
 import ./report { Report }
+import ./scores { Criterion, Score }
+import ./sheet { Sheet }
 
 pub const acme = BidderId(0)
 pub const birch = BidderId(1)
@@ -60,4 +62,27 @@ pub fn report_on(firms: [List<Text>], markup: Str) -> Report {
 // Returns a report with this text, on bids from Acme and Birch.
 pub fn sample(markup: Str) -> Report {
   report_on([["Acme", "£1,250,000"], ["Birch", "Project Oak"]], markup)
+}
+
+// Returns a sheet with these criteria, a row of scores for each bidder, and no winner.
+pub fn sheet_of(criteria: [Criterion], rows: [List<Score?>]) -> Sheet {
+  var made = Sheet.new()
+  for criterion in criteria { made.add_criterion(criterion) }
+
+  for bidder, row in rows {
+    made.add_tender()
+    for criterion, score in row { made.set_score(bidder, criterion, score) }
+  }
+
+  made
+}
+
+pub const quality = Criterion { name: "Quality", weight: 60, top: 10 }
+pub const price = Criterion { name: "Price", weight: 40, top: 30 }
+
+// The totals are 87.33, 75.67 and 76.00, and the first is the winner's.
+pub fn awarded_sheet() -> Sheet {
+  var made = sheet_of([quality, price], [[9, 25], [7.5, 23], [6, 30]])
+  made.award(0)
+  made
 }
