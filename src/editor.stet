@@ -42,8 +42,10 @@ pub type Editor {
   claim every method {
     @revision > old @revision or (@revision == old @revision and identical(@report, old @report))
   }
-  // Typing, deleting, pasting and marking never change which terms are listed.
-  claim every pub method except [revise, undo, redo] { @report.bidders == old @report.bidders }
+  // Typing, deleting, pasting and marking never change which terms are listed, or the sheet.
+  claim every pub method except [revise, undo, redo] {
+    @report.bidders == old @report.bidders and @report.sheet == old @report.sheet
+  }
   // Only moving the cursor, choosing a mark or undoing lifts a restriction that was chosen, or that
   // of what was deleted.
   claim every method except [move_to, select, mark, undo, redo, follow] {

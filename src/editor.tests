@@ -1,4 +1,4 @@
-import ./samples { acme, birch, markup_of, sample }
+import ./samples { acme, birch, markup_of, sample, scored }
 import ./terms
 
 fn editing(markup: Str, start: Size, end: Size) -> Editor {
@@ -186,4 +186,14 @@ test "after any edits, typing that's undone and done again is for the same reade
     retyping.undo()
     expect retyping.next_audience() == editor.next_audience()
   }
+}
+
+test "undo brings back a removed winner with its scores and its award" {
+  var editor = Editor.new(scored())
+  editor.revise(changed => changed.remove_bidder(0))
+  removed = copy editor.report.value
+  editor.undo()
+  expect editor.report.value == scored()
+  editor.redo()
+  expect editor.report.value == removed
 }

@@ -4,6 +4,7 @@ import ./audience { Audience, BidderId, Reader, stricter }
 import ./cells { Cell, Span, typing_audience }
 import ./exposure { Exceptions, Exposure, after_edit, becomes, is_untouched }
 import ./forms { repeats }
+import ./sheet { Sheet }
 import ./terms { Term, with_rest_of_word }
 
 // `terms` are the firm's other names, and its confidential figures.
@@ -23,6 +24,7 @@ pub type Report {
   pub readonly cells: List<Cell> = [],
   pub readonly bidders: List<Bidder> = [],
   pub readonly exceptions: Exceptions = Map(),
+  pub readonly sheet: Sheet = Sheet.new(),
   next_id: u32 = 0,
 }
   // No mark is left over from a bidder who's gone, for a later bidder to inherit.
@@ -48,6 +50,10 @@ pub type Report {
   claim every pub method except [add_bidder, rename_bidder, remove_bidder, add_term, remove_term] {
     @bidders == old @bidders
   }
+  // The sheet has a tender for each bidder, in the same order.
+  claim @sheet.tenders.size == @bidders.size
+  // No other change alters a score or the award.
+  claim every pub method except [set_sheet, add_bidder, remove_bidder] { @sheet == old @sheet }
 
 pub spec fn are_distinct(bidders: [Bidder]) -> Bool {
   every i, one in bidders {
@@ -96,6 +102,13 @@ pub fn is_known(bidders: [Bidder], audience: Audience) -> Bool {
 
 pub fn Report.bidder(self, id: BidderId) -> read Bidder {
   @bidders.first_where(bidder => bidder.id == id) else panic("an id in use is a bidder's")
+}
+
+pub fn Report.set_sheet(edit self, sheet: Sheet) {
+  require sheet.tenders.size == @bidders.size
+  claim @sheet == sheet and @cells == old @cells
+
+  @sheet = sheet
 }
 
 // Puts typed or pasted text in place of `span`. The text keeps any restriction that it came with,
@@ -272,11 +285,16 @@ pub fn Report.add_bidder(edit self, typed_name: Str) -> BidderId {
     }
   }
 
+  // The others keep their scores, and none of them becomes the winner.
+  claim @sheet.tenders[..old @bidders.size] == old @sheet.tenders
+  claim @sheet.winner is none or @sheet.winner == old @sheet.winner
+
   name = Term.of(typed_name) else fail Refusal.no_letters
   if @bidders.any(other => other.name.key == name.key) { fail Refusal.name_taken }
   id = BidderId(@next_id)
   @next_id += 1
   @bidders.push(Bidder { id, name, terms: [] })
+  @sheet.add_tender()
   id
 }
 
@@ -304,7 +322,7 @@ pub fn Report.rename_bidder(edit self, index: Size, typed_name: Str) {
   drop_unlisted(edit @exceptions, @bidders)
 }
 
-// What was marked for this bidder becomes panel only.
+// What was marked for this bidder becomes panel only, and its scores go.
 pub fn Report.remove_bidder(edit self, index: Size) {
   require index < @bidders.size
   spec gone = Reader.bidder((old @bidders)[index].id)
@@ -319,12 +337,20 @@ pub fn Report.remove_bidder(edit self, index: Size) {
     }
   }
 
+  // The others keep their own scores, and the award passes to nobody.
+  claim @bidders == (old @bidders)[..index] + (old @bidders)[index + 1..]
+  claim @sheet.tenders == (old @sheet.tenders)[..index] + (old @sheet.tenders)[index + 1..]
+  claim if @sheet.winner is some(now) {
+    old @sheet.winner is some(was) and @bidders[now] == (old @bidders)[was]
+  }
+
   id = @bidders[index].id
   @cells = @cells.map(cell => {
     if cell.audience == :bidder(id) { Cell { ..cell, audience: :panel } } else { cell }
   })
 
-  @bidders.retain(bidder => bidder.id != id)
+  @bidders.remove(index)
+  @sheet.remove_tender(index)
   drop_unlisted(edit @exceptions, @bidders)
 }
 
@@ -375,6 +401,7 @@ pub type Patch {
   span: Span,
   cells: List<Cell>,
   bidders: List<Bidder>?,
+  sheet: Sheet?,
   lost_exceptions: Set<Exposure>,
   new_exceptions: Exceptions,
   // The two versions, which only proofs keep.
@@ -384,6 +411,7 @@ pub type Patch {
   claim @span.end <= @source.cells.size
     and @source.cells[..@span.start] + @cells + @source.cells[@span.end..] == @target.cells
   claim (@bidders else @source.bidders) == @target.bidders
+  claim (@sheet else @source.sheet) == @target.sheet
   claim every exposure, reason in @new_exceptions { @target.exceptions.get(exposure) == reason }
   claim every exposure in @lost_exceptions { not @target.exceptions.has(exposure) }
   claim every now, _ in @target.exceptions {
@@ -400,11 +428,14 @@ pub type Patch {
     }
   }
 
-// True if the two have the same text, marks, bidders, terms and exceptions.
+// True if the two have the same text, marks, bidders, terms, sheet and exceptions.
 pub spec fn is_same_version(one: Report, other: Report) -> Bool {
-  one.cells == other.cells and one.bidders == other.bidders and every exposure: Exposure {
-    one.exceptions.get(exposure) == other.exceptions.get(exposure)
-  }
+  one.cells == other.cells
+    and one.bidders == other.bidders
+    and one.sheet == other.sheet
+    and every exposure: Exposure {
+      one.exceptions.get(exposure) == other.exceptions.get(exposure)
+    }
 }
 
 pub fn Report.patch_to(self, other: Report) -> Patch {
@@ -425,6 +456,7 @@ pub fn Report.patch_to(self, other: Report) -> Patch {
     span,
     cells: copy inserted,
     bidders: if other.bidders == @bidders { none } else { other.bidders },
+    sheet: if other.sheet == @sheet { none } else { other.sheet },
     lost_exceptions: Set.of(carried.keys().filter(exposure => not other.exceptions.has(exposure))),
     new_exceptions: Map.of_pairs(other.exceptions.filter_map((exposure, reason) => {
       if carried.get(exposure) == reason { none } else { (exposure, reason) }
@@ -479,5 +511,5 @@ pub fn Report.patched(self, patch: Patch) -> Report {
 
   prove every exposure, reason in exceptions { patch.target.exceptions.get(exposure) == reason }
   prove every exposure, _ in patch.target.exceptions { exceptions.has(exposure) }
-  Report { cells: text, bidders, exceptions, next_id: @next_id }
+  Report { cells: text, bidders, exceptions, sheet: patch.sheet else @sheet, next_id: @next_id }
 }

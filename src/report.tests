@@ -1,4 +1,4 @@
-import ./samples { acme, birch, markup_of, parse, sample }
+import ./samples { acme, birch, markup_of, parse, sample, scored }
 
 fn written(markup: Str, start: Size, end: Size, incoming: Str, choice: Audience? = none) -> Text {
   var report = sample(markup)
@@ -81,4 +81,19 @@ test "a term with another's letters is listed only if it has a form that the oth
   report.add_term(1, "Project & Oak")
   expect report.add_term(1, each("PROJECT&OAK", "Project-Oak")) fails :already_listed
   expect listed_for(report, birch) == ["Birch", "Project Oak", "Project & Oak"]
+}
+
+test "scores follow a renamed bidder, and go with a removed one" {
+  var report = scored()
+  report.rename_bidder(2, "Cypress")
+  report.remove_bidder(1)
+  expect report.bidders.map(bidder => bidder.name.text) == ["Acme", "Cypress"]
+  expect report.sheet.tenders.map(tender => tender.scores) == [[9, 25], [6, 30]]
+  expect report.sheet.winner == 0
+}
+
+test "removing the winner ends the award, and so does a new bidder with no scores" {
+  var report = scored()
+  if each(true, false) { report.remove_bidder(0) } else { _ = report.add_bidder("Delta") }
+  expect report.sheet.winner is none
 }

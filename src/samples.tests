@@ -86,3 +86,10 @@ pub fn awarded_sheet() -> Sheet {
   made.award(0)
   made
 }
+
+// Returns a report with this text and the awarded sheet, on bids from Acme, Birch and Cedar.
+pub fn scored(markup: Str = "Results\n[scores]\nEnd") -> Report {
+  var made = report_on([["Acme"], ["Birch"], ["Cedar"]], markup)
+  made.set_sheet(awarded_sheet())
+  made
+}
