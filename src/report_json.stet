@@ -7,12 +7,16 @@ import ./audience { Audience, BidderId, Reader }
 import ./cells { Cell, Span, marked, text_of, typing_audience }
 import ./exposure { Exposure }
 import ./report { Bidder, Refusal, Report, are_distinct, is_known, lists_each_once }
+import ./scores { Criterion, Score, Tender }
+import ./sheet { Sheet }
 
-// No field has a default, so a passage that has lost its audience can't be read as public.
+// No field has a default, so a passage that has lost its audience can't be read as public. A
+// report from before there were scores has no sheet.
 data SavedReport {
   bidders: List<SavedBidder>,
   passages: List<SavedPassage>,
   exceptions: List<SavedException>,
+  sheet: SavedSheet?,
 }
 
 data SavedBidder { name: Text, terms: List<Text> }
@@ -28,6 +32,10 @@ data SavedException {
   reader: SavedAudience,
   reason: Text,
 }
+
+// `tenders` are in the order of the bidders.
+data SavedSheet { criteria: List<Criterion>, tenders: List<SavedTender>, winner: Text? }
+data SavedTender { bidder: Text, scores: List<Score?>, is_excluded: Bool }
 
 SavedReport is Json { is_saved = true }
 
@@ -51,7 +59,25 @@ fn saved_report(report: Report) -> SavedReport {
     terms: bidder.terms.map(term => term.text),
   })
 
-  SavedReport { bidders, passages: saved_passages(report), exceptions: saved_exceptions(report) }
+  SavedReport {
+    bidders,
+    passages: saved_passages(report),
+    exceptions: saved_exceptions(report),
+    sheet: saved_sheet(report),
+  }
+}
+
+fn saved_sheet(report: Report) -> SavedSheet {
+  claim has_sheet(result, report.sheet, report.bidders)
+
+  tenders = List.filled_by(report.bidders.size, at => SavedTender {
+    bidder: report.bidders[at].name.text,
+    scores: report.sheet.tenders[at].scores,
+    is_excluded: report.sheet.tenders[at].is_excluded,
+  })
+
+  winner = report.sheet.winner.map(at => report.bidders[at].name.text)
+  SavedSheet { criteria: report.sheet.criteria, tenders, winner }
 }
 
 fn saved_passages(report: Report) -> List<SavedPassage> {
@@ -132,6 +158,7 @@ fn rebuild(saved: SavedReport) -> Report {
   }
 
   var report = with_bidders(saved.bidders)
+  if saved.sheet is some(sheet) { report.set_sheet(sheet_of(sheet, report.bidders)) }
   text = cells_of(report, saved.passages)
   prove typing_audience(report.cells, Span.at(0), none) is :public by {
     prove Reader.public.can_read(typing_audience(report.cells, Span.at(0), none))
@@ -201,6 +228,29 @@ fn add_bidder(edit report: Report, saved: SavedBidder) {
   }
 }
 
+fn sheet_of(saved: SavedSheet, bidders: [Bidder]) -> Sheet {
+  claim every original: Sheet {
+    if has_sheet(saved, original, bidders) and are_distinct(bidders) {
+      succeeds and result == original
+    }
+  }
+
+  names = bidders.map(bidder => bidder.name.text)
+  if saved.tenders.map(tender => tender.bidder) != names {
+    fail Invalid { why: "its sheet doesn't have its bidders, in their order" }
+  }
+
+  winner = if saved.winner is some(name) {
+    some(names.find(name) else fail Invalid { why: "{name} isn't one of its bidders" })
+  } else {
+    none
+  }
+
+  tenders = saved.tenders.map(each => Tender { scores: each.scores, is_excluded: each.is_excluded })
+  Sheet.of(saved.criteria, tenders, winner)
+    else fail Invalid { why: "its scores don't fit its criteria, or its award" }
+}
+
 fn cells_of(report: Report, passages: [SavedPassage]) -> List<Cell> {
   claim if succeeds { has_text(spelled_out(passages), result, report.bidders) }
   claim if every passage in passages { has_name(report.bidders, passage.audience) } { succeeds }
@@ -218,6 +268,7 @@ fn cells_of(report: Report, passages: [SavedPassage]) -> List<Cell> {
 fn add_exceptions(edit report: Report, saved: [SavedException]) {
   proved require report.exceptions.is_empty()
   claim report.cells == old report.cells and report.bidders == old report.bidders
+  claim report.sheet == old report.sheet
   claim if are_sound(saved, report.cells.size, report.bidders) {
     succeeds and has_exceptions(saved, report)
   }

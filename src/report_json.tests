@@ -1,6 +1,6 @@
 import ./flags { flags_of }
 import ./redact { copy_text }
-import ./samples { acme, birch, markup_of, sample }
+import ./samples { acme, birch, markup_of, sample, scored }
 
 const saved = `
   {"bidders": [{"name": "Acme", "terms": []}, {"name": "Birch", "terms": ["9"]}],
@@ -119,4 +119,56 @@ test "a passage stays with its bidder, though ids are given out afresh" {
   reopened = decode(encode(report))
   expect copy_text(reopened.cells, :bidder(reopened.bidders[0].id))
     == copy_text(report.cells, :bidder(birch))
+}
+
+test "a report from before there were scores opens with an empty sheet" {
+  sheet = decode(saved).sheet
+  expect sheet.criteria.is_empty() and sheet.winner is none
+  expect sheet.tenders == List.filled(2, Tender { scores: [], is_excluded: false })
+}
+
+const saved_with_sheet = `
+  {"bidders": [{"name": "Acme", "terms": []}, {"name": "Birch", "terms": []}],
+   "passages": [], "exceptions": [],
+   "sheet": {"criteria": [{"name": "Quality", "weight": 100, "top": 10}],
+             "tenders": [{"bidder": "Acme", "scores": [null], "is_excluded": true},
+                         {"bidder": "Birch", "scores": [7.5], "is_excluded": false}],
+             "winner": "Birch"}}
+  `
+
+test "a sheet is read with its blanks, its exclusions and its award" {
+  sheet = decode(saved_with_sheet).sheet
+  expect sheet.criteria == [Criterion { name: "Quality", weight: 100, top: 10 }]
+  expect sheet.tenders.map(each => (each.scores, each.is_excluded))
+    == [([none], true), ([7.5], false)]
+  expect sheet.winner == 1
+}
+
+test "a file whose sheet couldn't have been typed is refused" {
+  (right, wrong) = each(
+    ("Quality", `Two\nlines`),
+    ("100", "0"),
+    ("100", "90"),
+    ("[7.5]", "[10.5]"),
+    ("[7.5]", "[7.555]"),
+    ("[7.5]", "[-1]"),
+    ("[7.5]", "[null]"),
+    ("[null]", "[]"),
+    (`[null], "is_excluded": true`, `[8], "is_excluded": false`),
+    (`, "is_excluded": true`, ""),
+    (`"bidder": "Acme"`, `"bidder": "Birch"`),
+    (`"winner": "Birch"`, `"winner": "Acme"`),
+    (`"winner": "Birch"`, `"winner": "Cedar"`),
+  )
+
+  expect decode(saved_with_sheet.replace(right, wrong)) fails Invalid { .. }
+}
+
+test "scores and the award stay with their bidders, though ids are given out afresh" {
+  var report = scored()
+  report.remove_bidder(0)
+  var sheet = copy report.sheet
+  sheet.award(1)
+  report.set_sheet(sheet)
+  expect reopened(report).sheet == sheet
 }

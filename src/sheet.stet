@@ -34,6 +34,29 @@ pub spec fn may_win(criteria: [Criterion], tenders: [Tender], bidder: Int) -> Bo
 
 pub fn Sheet.new() -> Sheet { Sheet {} }
 
+// Returns none if a score doesn't fit its criterion, or the award would be refused.
+pub fn Sheet.of(criteria: [Criterion], tenders: [Tender], winner: Size?) -> Sheet? {
+  claim every sheet: Sheet {
+    if sheet.criteria == criteria and sheet.tenders == tenders and sheet.winner == winner {
+      result == sheet
+    }
+  }
+
+  for tender in tenders {
+    if tender.scores.size != criteria.size { return none }
+    for at, score in tender.scores {
+      if is_above(score, criteria[at]) { return none }
+    }
+  }
+
+  if winner is some(bidder)
+      and (bidder >= tenders.size or obstacle_to(criteria, tenders, bidder) is not none) {
+    return none
+  }
+
+  Sheet { criteria, tenders, winner }
+}
+
 pub fn Sheet.total(self, bidder: Size) -> Points { total(@criteria, @tenders[bidder].scores) }
 
 pub fn weight_of(criteria: [Criterion]) -> Int { criteria.sum(criterion => Int(criterion.weight)) }

@@ -25,6 +25,7 @@ pub fn reopened(report: Report) -> Report fails Invalid {
 
 spec fn is_same_report(one: Report, other: Report) -> Bool {
   are_same_bidders(one.bidders, other.bidders)
+    and one.sheet == other.sheet
     and one.cells.size == other.cells.size
     and (every i, cell in one.cells {
       cell.char == other.cells[i].char
@@ -70,6 +71,24 @@ spec fn describes(saved: SavedReport, report: Report) -> Bool {
     and has_text(spelled_out(saved.passages), report.cells, report.bidders)
     and (every passage in saved.passages { has_name(report.bidders, passage.audience) })
     and has_exceptions(saved.exceptions, report)
+    and saved.sheet is some(sheet)
+    and has_sheet(sheet, report.sheet, report.bidders)
+}
+
+spec fn has_sheet(saved: SavedSheet, sheet: Sheet, bidders: [Bidder]) -> Bool {
+  saved.criteria == sheet.criteria
+    and saved.tenders.size == sheet.tenders.size
+    and sheet.tenders.size == bidders.size
+    and (every i, tender in saved.tenders {
+      tender.bidder == bidders[i].name.text
+        and tender.scores == sheet.tenders[i].scores
+        and tender.is_excluded == sheet.tenders[i].is_excluded
+    })
+    and if sheet.winner is some(at) {
+      saved.winner is some(name) and name == bidders[at].name.text
+    } else {
+      saved.winner is none
+    }
 }
 
 spec fn has_bidders(saved: [SavedBidder], bidders: [Bidder]) -> Bool {
