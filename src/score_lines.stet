@@ -1,0 +1,115 @@
+// The `[scores]` lines of a reader's copy, and the text once a table has taken their place.
+import ./audience { Reader }
+import ./cells { Cell, Span }
+
+const marker: List<Char> = ['[', 's', 'c', 'o', 'r', 'e', 's', ']']
+
+// The report's `line` has become the filled text's `table`.
+pub data Slot { line: Span, table: Span }
+
+// The report's text with one reader's tables in it. Nothing has been blacked out yet.
+pub data Filled { cells: List<Cell>, slots: List<Slot> }
+
+// A hidden line break is part of a blackout, so it doesn't end a line of the copy.
+fn ends_line(cell: Cell, reader: Reader) -> Bool {
+  cell.char == '\n' and reader.can_read(cell.audience)
+}
+
+fn is_score_line(line: [Cell], reader: Reader) -> Bool {
+  claim result == reads_scores(line, reader)
+
+  line.count(cell => not cell.char.is_space()) == marker.size
+    and line.all(cell => reader.can_read(cell.audience))
+    and printed(line) == marker
+}
+
+fn printed(cells: [Cell]) -> List<Char> {
+  cells.filter(cell => not cell.char.is_space()).map(cell => cell.char)
+}
+
+pub fn has_score_line(cells: [Cell], reader: Reader) -> Bool {
+  claim result == shows_scores(cells, reader)
+
+  var start = 0
+  for at, cell in cells {
+    if not ends_line(cell, reader) { continue }
+    if is_score_line(cells[start..at], reader) { return true }
+    start = at + 1
+  }
+
+  is_score_line(cells[start..], reader)
+}
+
+pub fn fill(cells: [Cell], reader: Reader, table: [Cell]) -> Filled {
+  claim result.cells == with_tables(cells, reader, table)
+  claim result.slots.is_empty() == not shows_scores(cells, reader)
+
+  var filled = Filled { cells: [], slots: [] }, start = 0
+  filled.cells.reserve(cells.size)
+  for at, cell in cells {
+    if not ends_line(cell, reader) { continue }
+    filled.add_line(cells, Span { start, end: at }, reader, table)
+    filled.cells.push(cell)
+    start = at + 1
+  }
+
+  filled.add_line(cells, Span { start, end: cells.size }, reader, table)
+  filled
+}
+
+fn Filled.add_line(edit self, cells: [Cell], line: Span, reader: Reader, table: [Cell]) {
+  written = cells[line.start..line.end]
+  if not is_score_line(written, reader) { return @cells.extend(written) }
+  @slots.push(Slot { line, table: Span { start: @cells.size, end: @cells.size + table.size } })
+  @cells.extend(table)
+}
+
+// Returns where in the report a cell of the filled text came from. A table's came from its line.
+pub fn source_of(slots: [Slot], at: Size) -> Span {
+  passed = slots.partition_point(slot => slot.table.start <= at)
+  if passed == 0 { return Span { start: at, end: at + 1 } }
+  Slot { line, table } = slots[passed - 1]
+  if at < table.end { return line }
+  Span { start: line.end + at - table.end, end: line.end + at - table.end + 1 }
+}
+
+// True if a line would read just "[scores]" in this reader's copy.
+spec fn reads_scores(line: [Cell], reader: Reader) -> Bool {
+  (every cell in line { reader.can_read(cell.audience) })
+    and line.filter(cell => not cell.char.is_space()).map(cell => cell.char) == marker
+}
+
+spec fn is_break(cell: Cell, reader: Reader) -> Bool {
+  cell.char == '\n' and reader.can_read(cell.audience)
+}
+
+spec fn last_line(cells: [Cell], reader: Reader) -> [Cell] {
+  last = cells.last() else return []
+  if is_break(last, reader) { [] } else { last_line(cells[..cells.size - 1], reader) + [last] }
+}
+
+pub spec fn shows_scores(cells: [Cell], reader: Reader) -> Bool {
+  reads_scores(last_line(cells, reader), reader) or any at, cell in cells {
+    is_break(cell, reader) and reads_scores(last_line(cells[..at], reader), reader)
+  }
+}
+
+spec fn replaced(line: [Cell], reader: Reader, table: [Cell]) -> [Cell] {
+  if reads_scores(line, reader) { table } else { line }
+}
+
+// All the lines but the last, with the table in place of each that reads "[scores]".
+spec fn finished_lines(cells: [Cell], reader: Reader, table: [Cell]) -> [Cell] {
+  last = cells.last() else return []
+  before = cells[..cells.size - 1]
+  finished_lines(before, reader, table)
+    + if is_break(last, reader) {
+      replaced(last_line(before, reader), reader, table) + [last]
+    } else {
+      []
+    }
+}
+
+pub spec fn with_tables(cells: [Cell], reader: Reader, table: [Cell]) -> [Cell] {
+  finished_lines(cells, reader, table) + replaced(last_line(cells, reader), reader, table)
+}

@@ -1,0 +1,68 @@
+import ./cells { marked }
+import ./redact { bar, copy_text }
+import ./samples { birch, parse }
+
+const reader = Reader.bidder(birch)
+
+fn copy_of(markup: Str) -> Text {
+  copy_text(fill(parse(markup), reader, parse("A\nB")).cells, reader).replace(bar, "#")
+}
+
+test "a table takes the place of each line that reads just [scores], spaces aside" {
+  expect copy_of("[scores]") == "A\nB"
+  expect copy_of("a\n \t[scores] \n<1>[ scores ]</>\nb") == "a\nA\nB\nA\nB\nb"
+  written = each("See [scores] below", "[Scores]", "[scores][scores]", "[sco\nres]")
+  expect copy_of(written) == written
+}
+
+test "a line is judged as the reader's copy has it" {
+  expect copy_of("a\n<0>[scores]</>\nb") == "a\n#\nb"
+  expect copy_of("a<P>\n</>[scores]") == "a#[scores]"
+  expect copy_of("[scores]<P> </>\nb") == "[scores]#\nb"
+  expect copy_of("<P>a</>\n[scores]\n<P>b") == "#\nA\nB\n#"
+}
+
+table Scrap  | text: Str {
+  whole      | "[scores]"
+  own_line   | "\n[scores]\n"
+  head       | "[sco"
+  tail       | "res]"
+  space      | " "
+  line_break | "\n"
+  letter     | "x"
+}
+
+fn cells_of(scraps: [(Scrap, u8)]) -> List<Cell> {
+  scraps.first_items(12).flat_map(((scrap, n)) => {
+    marked(scrap.text, if n % 4 == 3 { :panel } else { :public })
+  })
+}
+
+test "filling a text is the same as replacing lines in its finished copy" (
+  scraps: List<(Scrap, u8)>,
+) {
+  cells = cells_of(scraps)
+  plain = copy_text(cells, reader)
+  expected = plain.split('\n').map(line => {
+    Text(if line.replace(" ", "") == "[scores]" { "A\nB" } else { line })
+  })
+
+  expect copy_text(fill(cells, reader, parse("A\nB")).cells, reader) == expected.join("\n")
+  expect has_score_line(cells, reader) == (expected.join("\n") != plain)
+}
+
+test "each cell of a filled text leads back to itself, or to its table's line" (
+  scraps: List<(Scrap, u8)>,
+) {
+  cells = cells_of(scraps)
+  filled = fill(cells, reader, parse("T".repeat(each(1, 20))))
+  var sources = List<Span>()
+  for at, cell in filled.cells {
+    source = source_of(filled.slots, at)
+    written = cells[source.start..source.end]
+    expect if cell.char == 'T' { printed(written) == marker } else { written == [cell] }
+    sources.push_unique(source)
+  }
+
+  expect sources.flat_map(source => copy cells[source.start..source.end]) == cells
+}
