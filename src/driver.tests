@@ -2,9 +2,9 @@
 import extra/term_ui as ui
 import extra/tui { Frame }
 import ./app { App }
+import ./copies { copy_for }
 import ./export { is_clear }
 import ./flags { open_count }
-import ./redact { copy_text }
 import ./report { Report }
 import ./samples { markup_of, sample }
 import ./view
@@ -62,7 +62,7 @@ pub fn Driver.markup(self) -> Text { markup_of(@app.editor.report.cells) }
 pub fn Driver.sent_to(self, index: Size) -> Text? {
   report = @app.editor.report
   bidder = report.bidders[index]
-  if is_clear(report, bidder) { copy_text(report.cells, :bidder(bidder.id)) } else { none }
+  if is_clear(report, bidder) { copy_for(report, :bidder(bidder.id)) } else { none }
 }
 
 // Returns the number of open flags for each bidder.

@@ -4,11 +4,11 @@ import io
 import sha256
 import unicode
 import ./audience { Reader }
+import ./copies { awaits_award, copy_for, filled_for, in_report }
 import ./exposure { Exposure }
 import ./flags {
   covers, covers_what_is_written, covers_written, exposures, is_match, seen_by, still_covers,
 }
-import ./redact { copy_text }
 import ./report { Bidder, Report }
 import ./terms { letters_of, seen_outlines }
 
@@ -18,29 +18,40 @@ const unfinished = ".unfinished"
 // The longest name that common file systems allow.
 const max_name_bytes = 255
 
-// Returns false while a bidder's copy shows another bidder's term without an exception.
+// Returns false while a bidder's copy waits for a winner, or shows another bidder's term without an
+// exception.
 pub fn is_clear(report: Report, bidder: Bidder) -> Bool {
   spec who = Reader.bidder(bidder.id)
-  spec allowed = Set.of(report.exceptions.keys())
-  spec whole = letters_of(report.cells)
+  spec text = filled_for(report, who)
+  spec whole = letters_of(text.cells)
   spec seen = seen_by(whole, who)
+
+  // The places in the copy that have an exception.
+  spec allowed = Set.of(exposures(report.bidders, whole, who)
+    .keys()
+    .filter(exposure => { report.exceptions.has(in_report(exposure, text.slots)) }))
+
   claim if result {
-    covers(allowed, report.bidders, whole, who) and covers(allowed, report.bidders, seen, who)
+    not awaits_award(report, who)
+      and covers(allowed, report.bidders, whole, who)
+      and covers(allowed, report.bidders, seen, who)
   } else {
-    any exposure: Exposure {
-      not report.exceptions.has(exposure)
+    awaits_award(report, who) or any exposure: Exposure {
+      not report.exceptions.has(in_report(exposure, text.slots))
         and (is_match(exposure, report.bidders, whole, who)
           or is_match(exposure, report.bidders, seen, who))
     }
   }
 
-  // The same rule in the report's own characters.
-  claim if result { covers_written(allowed, report.bidders, report.cells, who) }
+  // The same rule in the characters of the report and its tables.
+  claim if result { covers_written(allowed, report.bidders, text.cells, who) }
 
-  letters = letters_of(report.cells)
+  if awaits_award(report, :bidder(bidder.id)) { return false }
+  filled = filled_for(report, :bidder(bidder.id))
+  letters = letters_of(filled.cells)
   found = exposures(report.bidders, letters, :bidder(bidder.id))
-  excepted = Set.of(report.exceptions.keys())
-  if found.keys().first_where(exposure => not excepted.has(exposure)) is some(open) {
+  if found.keys().first_where(each => not report.exceptions.has(in_report(each, filled.slots)))
+      is some(open) {
     prove is_match(open, report.bidders, whole, who) or is_match(open, report.bidders, seen, who)
     return false
   }
@@ -48,11 +59,11 @@ pub fn is_clear(report: Report, bidder: Bidder) -> Bool {
   // All that either search found has an exception.
   proof still_covers(found, allowed, report.bidders, letters, who)
   proof still_covers(found, allowed, report.bidders, seen_by(letters, who), who)
-  proof seen_outlines(report.cells, 0, report.cells.size, who)
+  proof seen_outlines(filled.cells, 0, filled.cells.size, who)
   proof covers_what_is_written(
     allowed,
     report.bidders,
-    report.cells,
+    filled.cells,
     letters,
     seen_by(letters, who),
     who,
@@ -135,13 +146,13 @@ fn save_copy(report: Report, bidder: Bidder, folder: Path) {
   proved require is_clear(report, bidder)
   claim before io.save_new(path, contents, _) {
     path.bytes == file_of(bidder, folder).bytes
-      and contents == copy_text(report.cells, :bidder(bidder.id)).bytes
+      and contents == copy_for(report, :bidder(bidder.id)).bytes
   }
 
   claim if succeeds { io.save_new returned _ }
   claim never uses files except [io.save_new]
 
-  io.save_new(file_of(bidder, folder), copy_text(report.cells, :bidder(bidder.id)))
+  io.save_new(file_of(bidder, folder), copy_for(report, :bidder(bidder.id)))
 }
 
 fn file_of(bidder: Bidder, folder: Path) -> Path { "{folder}/{file_name(bidder)}" }

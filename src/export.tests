@@ -4,8 +4,8 @@ import tasks
 import ./audience { Audience }
 import ./cells { Cell, Span, marked }
 import ./flags { flags_of, open_count }
-import ./redact { bar }
-import ./samples { acme, birch, sample }
+import ./redact { bar, copy_text }
+import ./samples { acme, birch, sample, scored }
 
 with Fs, Disk, FileInfo, FileControl = FakeDisk.new(), Log = FakeLog.new()
 
@@ -184,3 +184,32 @@ test "no exported file spells a rival's term, however it's cut up and marked" (
 }
 
 expect shows_acme("x Ac{bar}me") and shows_acme("1,250 000.") and not shows_acme("xAcme 1,250")
+
+test "each bidder's file has its own table, or else says that it was excluded" {
+  var report = scored()
+  var sheet = copy report.sheet
+  sheet.set_excluded(2, true)
+  report.set_sheet(sheet)
+  expect export_copies(report, "out").held_back == []
+  expect io.read_text("out/export-1/Acme.txt").ends_with("100%    100     87.33\nEnd")
+  expect io.read_text("out/export-1/Birch.txt").ends_with("100%    100     75.67  87.33\nEnd")
+  expect io.read_text("out/export-1/Cedar.txt") == "Results\nYour tender was excluded.\nEnd"
+}
+
+test "with no winner, only the copies that would have a table are held back" {
+  var report = scored(each("<1>[scores]", "<1>[scores]</>\n<2>See [scores]"))
+  _ = report.add_bidder("Delta")
+  expect export_copies(report, "out").held_back == ["Birch"]
+}
+
+test "a rival's term holds a copy back if it's in the table, or runs into it or out of it" {
+  var report = scored()
+  report.add_term(0, each("87.33", "Quality", "Results: criterion", "87.33 (end)"))
+  expect export_copies(report, "out").held_back == ["Birch", "Cedar"]
+}
+
+test "a line that's been replaced can't hold a copy back" {
+  var report = scored()
+  report.add_term(0, each("Scores", "Results: scores"))
+  expect export_copies(report, "out").held_back == []
+}

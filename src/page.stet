@@ -58,12 +58,12 @@ pub fn draw_editor(edit frame: Frame, editor: Editor, top: Size, area: Area, has
 }
 
 // Returns the flags that touch the cells from `first` to `last`.
-pub fn flags_in(flags: [Flag], first: Size, last: Size) -> List<Flag> {
+fn flags_in(flags: [Flag], first: Size, last: Size) -> List<Flag> {
   flags.filter(flag => flag.span.start <= last and first < flag.span.end)
 }
 
 // A flagged term is underlined, and it's red too unless it has all its exceptions.
-pub fn flagged(style: Style, flags: [Flag], at: Size) -> Style {
+fn flagged(style: Style, flags: [Flag], at: Size) -> Style {
   here = flags_in(flags, at, at)
   if here.is_empty() { return style }
   Style { ..if here.any(flag => flag.is_open()) { alarm } else { style }, underline: true }

@@ -6,7 +6,7 @@ import ./flags { open_count }
 import ./labels { alarm, audience_style, muted, reader_name }
 import ./layout { row_near, rows_from }
 import ./menus { all_audiences }
-import ./page { Area, draw_glyph, flagged, flags_in }
+import ./page { Area, draw_glyph }
 import ./preview { Preview }
 import ./typing { rows_moved_by }
 import ./widgets { hints, reader_bar, show_notice, title_bar }
@@ -23,7 +23,7 @@ pub fn screen(edit app: App, shown: Preview) {
     last_top = row_near(shown.text, shown.text.size, area.width, 1 - area.height).start
     fitted = Preview { ..shown, top: min(shown.top, last_top) }
     ui.on_event(event => handle(edit app, fitted, event, area))
-    ui.canvas((edit frame) => draw(edit frame, app, fitted, area))
+    ui.canvas((edit frame) => draw(edit frame, fitted, area))
   })
 
   ui.separator()
@@ -80,20 +80,23 @@ fn switch_reader(edit app: App, shown: Preview, step: Int) {
 }
 
 // The text has none of the editor's colors, apart from the flags that are open for this reader.
-fn draw(edit frame: Frame, app: App, shown: Preview, area: Area) {
-  flags = app.editor.flags.filter(flag => flag.open.has(shown.reader))
+fn draw(edit frame: Frame, shown: Preview, area: Area) {
   for y, row in rows_from(shown.text, shown.top, area.width, area.height) {
     frame.put(area.margin - 2, y, "│", muted)
     sources = row.glyphs.filter_map(glyph => shown.sources[glyph.span.start])
     in_row = if sources.is_empty() {
       []
     } else {
-      flags_in(flags, sources[0], sources[sources.size - 1])
+      shown.flagged.filter(
+        span => span.start <= sources[sources.size - 1] and sources[0] < span.end
+      )
     }
 
     if not in_row.is_empty() { frame.put(area.margin - 2, y, "!", alarm) }
     for glyph in row.glyphs {
-      style = shown.sources[glyph.span.start].map(at => flagged(Style {}, in_row, at)) else Style {}
+      is_flagged = shown.sources[glyph.span.start] is some(at)
+        and in_row.any(span => span.start <= at < span.end)
+      style = if is_flagged { Style { ..alarm, underline: true } } else { Style {} }
       draw_glyph(edit frame, shown.text, glyph, area.margin, y, style)
     }
   }

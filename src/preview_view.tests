@@ -1,7 +1,7 @@
 import ./cells { Span, marked, text_of }
 import ./driver { Driver, down, end, escape, left, right }
 import ./redact { bar, copy_text }
-import ./samples { acme, sample }
+import ./samples { acme, sample, scored }
 
 test "the preview shows each reader only their own text" {
   var screen = Driver.new("Notes: <0>strong</>, <1>weak</>, <P>dispute</>.")
@@ -45,4 +45,23 @@ test "a preview's text is exactly the exported text" (parts: List<(Text, Bool)>)
   )
   expect text_of(Preview.new(report, :bidder(acme), 0).text)
     == copy_text(report.cells, :bidder(acme))
+}
+
+test "the preview has each reader's table, and marks the row that has a rival's term" {
+  var report = scored()
+  report.add_term(0, "87.33")
+  var screen = Driver.of(report)
+  screen.press("^R2")
+  expect screen.shows("│ Price      40%     30      23     25")
+  expect screen.shows("! Total      100%    100     75.67  87.33") and screen.shows("│ End")
+  screen.press(left)
+  expect screen.shows("│ Total      100%    100     87.33")
+  screen.press(left)
+  expect screen.shows("│ Total      100%    100     87.33  75.67  76.00")
+}
+
+test "the preview keeps its place below a table, though each reader's has another size" {
+  var screen = Driver.of(scored("[scores]\nmiddle\n{"-\n".repeat(20)}last"))
+  screen.press("^R1{down.repeat(4)}{right}")
+  expect screen.frame.text().lines()[3].ends_with("middle")
 }

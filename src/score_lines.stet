@@ -73,6 +73,12 @@ pub fn source_of(slots: [Slot], at: Size) -> Span {
   Span { start: line.end + at - table.end, end: line.end + at - table.end + 1 }
 }
 
+// Goes the other way. Any place in a replaced line leads to the start of its table.
+pub fn Filled.position_of(self, place: Size) -> Size {
+  slot = @slots.last_where(each => each.line.start <= place) else return place
+  if place < slot.line.end { slot.table.start } else { slot.table.end + place - slot.line.end }
+}
+
 // True if a line would read just "[scores]" in this reader's copy.
 spec fn reads_scores(line: [Cell], reader: Reader) -> Bool {
   (every cell in line { reader.can_read(cell.audience) })

@@ -61,6 +61,7 @@ test "each cell of a filled text leads back to itself, or to its table's line" (
     source = source_of(filled.slots, at)
     written = cells[source.start..source.end]
     expect if cell.char == 'T' { printed(written) == marker } else { written == [cell] }
+    expect source_of(filled.slots, filled.position_of(source.start)) == source
     sources.push_unique(source)
   }
 
