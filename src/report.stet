@@ -4,6 +4,8 @@ import ./audience { Audience, BidderId, Reader, stricter }
 import ./cells { Cell, Span, typing_audience }
 import ./exposure { Exceptions, Exposure, after_edit, becomes, is_untouched }
 import ./forms { repeats }
+import ./score_lines { has_marker }
+import ./score_table { table_for }
 import ./sheet { Sheet }
 import ./terms { Term, with_rest_of_word }
 
@@ -54,6 +56,13 @@ pub type Report {
   claim @sheet.tenders.size == @bidders.size
   // No other change alters a score or the award.
   claim every pub method except [set_sheet, add_bidder, remove_bidder] { @sheet == old @sheet }
+  // An exception at a `[scores]` line lasts only while its reader's table stays the same. Nothing
+  // is flagged for the panel.
+  claim every pub method except [allow, write] {
+    every exposure, _ in @exceptions {
+      exposure.reader is :panel or not is_outdated(exposure, old self, @sheet, @bidders)
+    }
+  }
 
 pub spec fn are_distinct(bidders: [Bidder]) -> Bool {
   every i, one in bidders {
@@ -107,8 +116,31 @@ pub fn Report.bidder(self, id: BidderId) -> read Bidder {
 pub fn Report.set_sheet(edit self, sheet: Sheet) {
   require sheet.tenders.size == @bidders.size
   claim @sheet == sheet and @cells == old @cells
+  claim every exposure, _ in old @exceptions {
+    @exceptions.has(exposure) or is_outdated(exposure, old self, @sheet, @bidders)
+  }
 
+  before = copy self
   @sheet = sheet
+  @drop_outdated(before)
+}
+
+// Ends the exceptions for each table that isn't as it was `before`.
+fn Report.drop_outdated(edit self, before: Report) {
+  claim @cells == old @cells and @bidders == old @bidders and @sheet == old @sheet
+  claim every exposure, reason in @exceptions { (old @exceptions).get(exposure) == reason }
+  claim every exposure, _ in old @exceptions {
+    @exceptions.has(exposure) == not is_outdated(exposure, before, @sheet, @bidders)
+  }
+
+  @exceptions.retain((exposure, _) => not is_outdated(exposure, before, @sheet, @bidders))
+}
+
+// An exception for a term in a table is kept at the table's line, so that's how it's recognized.
+fn is_outdated(exposure: Exposure, before: Report, sheet: Sheet, bidders: [Bidder]) -> Bool {
+  has_marker(before.cells[exposure.span.start..exposure.span.end])
+    and table_for(before.sheet, before.bidders, exposure.reader)
+      != table_for(sheet, bidders, exposure.reader)
 }
 
 // Puts typed or pasted text in place of `span`. The text keeps any restriction that it came with,
@@ -270,7 +302,11 @@ pub fn Report.withdraw(edit self, exposure: Exposure) {
 }
 
 pub fn Report.add_bidder(edit self, typed_name: Str) -> BidderId {
-  claim @cells == old @cells and identical(@exceptions, old @exceptions)
+  claim @cells == old @cells
+  claim every exposure, _ in old @exceptions {
+    @exceptions.has(exposure) or is_outdated(exposure, old self, @sheet, @bidders)
+  }
+
   claim if Term.of(typed_name) is some(name)
       and every other in old @bidders { other.name.key != name.key } {
     succeeds and @bidders == old @bidders + [Bidder { id: result, name, terms: [] }]
@@ -291,10 +327,12 @@ pub fn Report.add_bidder(edit self, typed_name: Str) -> BidderId {
 
   name = Term.of(typed_name) else fail Refusal.no_letters
   if @bidders.any(other => other.name.key == name.key) { fail Refusal.name_taken }
+  before = copy self
   id = BidderId(@next_id)
   @next_id += 1
   @bidders.push(Bidder { id, name, terms: [] })
   @sheet.add_tender()
+  @drop_outdated(before)
   id
 }
 
@@ -344,6 +382,7 @@ pub fn Report.remove_bidder(edit self, index: Size) {
     old @sheet.winner is some(was) and @bidders[now] == (old @bidders)[was]
   }
 
+  before = copy self
   id = @bidders[index].id
   @cells = @cells.map(cell => {
     if cell.audience == :bidder(id) { Cell { ..cell, audience: :panel } } else { cell }
@@ -352,6 +391,7 @@ pub fn Report.remove_bidder(edit self, index: Size) {
   @bidders.remove(index)
   @sheet.remove_tender(index)
   drop_unlisted(edit @exceptions, @bidders)
+  @drop_outdated(before)
 }
 
 pub fn Report.add_term(edit self, index: Size, typed: Str) {

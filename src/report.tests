@@ -1,3 +1,4 @@
+import ./scores
 import ./samples { acme, birch, markup_of, parse, sample, scored }
 
 fn written(markup: Str, start: Size, end: Size, incoming: Str, choice: Audience? = none) -> Text {
@@ -96,4 +97,42 @@ test "removing the winner ends the award, and so does a new bidder with no score
   var report = scored()
   if each(true, false) { report.remove_bidder(0) } else { _ = report.add_bidder("Delta") }
   expect report.sheet.winner is none
+}
+
+// Cedar's name is allowed for Acme and for Birch, both in the text and at the table's line.
+fn with_exceptions() -> Report {
+  var report = scored("Cedar\n[scores]")
+  for span in [Span { start: 0, end: 5 }, Span { start: 6, end: 14 }] {
+    for reader in [Reader.bidder(acme), :bidder(birch)] {
+      report.allow(Exposure { span, owner: report.bidders[2].id, term: "Cedar", reader }, "Agreed")
+    }
+  }
+
+  report
+}
+
+fn Report.score(edit self, bidder: Size, criterion: Size, score: Int) {
+  var sheet = copy @sheet
+  sheet.set_score(bidder, criterion, scores.read_score("{score}"))
+  @set_sheet(sheet)
+}
+
+fn allowed_at(report: Report, start: Size) -> List<Reader> {
+  report.exceptions.keys().filter(each => each.span.start == start).map(each => each.reader)
+}
+
+test "an exception at a table's line lapses for good when that reader's table changes" {
+  var report = with_exceptions()
+  report.score(2, 1, 29)
+  expect allowed_at(report, 6) == [:bidder(acme), :bidder(birch)]
+  for price in [24, 23] {
+    report.score(1, 1, price)
+    expect allowed_at(report, 6) == [:bidder(acme)] and allowed_at(report, 0).size == 2
+  }
+}
+
+test "an exception at a table's line lapses when a change of bidders ends the award" {
+  var report = with_exceptions()
+  if each(true, false) { report.remove_bidder(0) } else { _ = report.add_bidder("Delta") }
+  expect allowed_at(report, 6) == [] and allowed_at(report, 0).has(:bidder(birch))
 }

@@ -200,7 +200,8 @@ fn with_bidders(saved: [SavedBidder]) -> Report {
 
 fn add_bidder(edit report: Report, saved: SavedBidder) {
   spec before = old report.bidders
-  claim report.cells == old report.cells and identical(report.exceptions, old report.exceptions)
+  claim report.cells == old report.cells
+  claim if (old report.exceptions).is_empty() { report.exceptions.is_empty() }
   claim if succeeds {
     report.bidders.size == before.size + 1
       and every i, other in before { report.bidders[i] == other }

@@ -27,6 +27,12 @@ fn printed(cells: [Cell]) -> List<Char> {
   cells.filter(cell => not cell.char.is_space()).map(cell => cell.char)
 }
 
+// Returns whether these cells could take in a whole `[scores]` line.
+pub fn has_marker(cells: [Cell]) -> Bool {
+  chars = printed(cells)
+  any at in 0..chars.size { chars[at..].first_items(marker.size) == marker }
+}
+
 pub fn has_score_line(cells: [Cell], reader: Reader) -> Bool {
   claim result == shows_scores(cells, reader)
 
