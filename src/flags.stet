@@ -3,9 +3,11 @@ part proofs/coverage
 
 import ./audience { BidderId, Reader }
 import ./cells { Cell, Span }
-import ./exposure { Exposure }
+import ./copies { filled_for, in_report }
+import ./exposure { Exposure, is_untouched }
 import ./forms { other_forms, sums_of }
 import ./report { Bidder, Report }
+import ./score_lines { Filled, has_score_line }
 import ./terms {
   Letter, Term, is_written, letters_of, occurs, outline, outlines, seen_chars, sees_a_letter,
   spelling, written_term_occurs,
@@ -13,7 +15,20 @@ import ./terms {
 
 // One term at one place, as it's listed or in another form. `open` are the wrong readers who could
 // see it, and `allowed` are those for whom the author has made an exception.
-pub data Flag { span: Span, owner: BidderId, term: Text, open: List<Reader>, allowed: List<Reader> }
+pub data Flag {
+  span: Span,
+  owner: BidderId,
+  term: Text,
+  open: List<Reader>,
+  allowed: List<Reader>,
+  // A term in a table is flagged at the table's line, once for all its readers and mentions.
+  in_tables: List<Mention> = [],
+}
+
+// A term that's at least partly in a table. `span` is in that reader's filled text.
+pub data Mention { reader: Reader, span: Span, cells: List<Cell> }
+
+pub fn Flag.is_in_table(self) -> Bool { not @in_tables.is_empty() }
 
 pub fn Flag.is_open(self) -> Bool { not @open.is_empty() }
 
@@ -25,16 +40,31 @@ pub fn Flag.exposure(self, reader: Reader) -> Exposure {
 pub fn flags_of(report: Report) -> List<Flag> {
   letters = letters_of(report.cells)
   wanted = wanted_from(report.bidders)
+  has_tables = has_score_line(report.cells, :panel)
   var flags = Map<(Span, BidderId, Text), Flag>()
   for reader in [Reader.public] + report.bidders.map(bidder => Reader.bidder(bidder.id)) {
-    for exposure in exposures_of(wanted, letters, reader) {
+    // The readers who have no table can all be searched for in the same letters.
+    filled = if has_tables { filled_for(report, reader) } else { Filled { cells: [], slots: [] } }
+    all_found = if filled.slots.is_empty() {
+      exposures_of(wanted, letters, reader)
+    } else {
+      exposures_of(wanted, letters_of(filled.cells), reader)
+    }
+
+    for found in all_found {
+      exposure = in_report(found, filled.slots)
       Exposure { span, owner, term, .. } = exposure
       edit flag =
         flags.get_or_insert((span, owner, term), Flag { span, owner, term, open: [], allowed: [] })
       if report.exceptions.has(exposure) {
-        flag.allowed.push(reader)
+        flag.allowed.push_unique(reader)
       } else {
-        flag.open.push(reader)
+        flag.open.push_unique(reader)
+      }
+
+      if filled.slots.any(slot => not is_untouched(slot.table, found.span)) {
+        cells = filled.cells[found.span.start..found.span.end]
+        flag.in_tables.push(Mention { reader, span: found.span, cells })
       }
     }
   }
@@ -249,19 +279,28 @@ pub fn open_count(flags: [Flag], reader: Reader) -> Size {
 // Returns the places where these readers see what `chosen` flags. A term may be in any of its
 // forms, but a sum stands for itself alone, and not for its pence or for another sum in its term.
 pub fn places_like(report: Report, flags: [Flag], chosen: Flag, readers: [Reader]) -> List<Flag> {
-  sum = sum_at(report, chosen)
+  sums = sums_at(report, chosen, readers)
   flags.filter(other => {
     other.owner == chosen.owner
       and other.term == chosen.term
       and other.open.any(reader => readers.has(reader))
-      and (sum is none or sum_at(report, other) == sum)
+      and (sums.has(none) or sums_at(report, other, readers).all(sum => sums.has(sum)))
   })
 }
 
+// Has an item for each mention that the flag stands for.
+fn sums_at(report: Report, flag: Flag, readers: [Reader]) -> List<Term?> {
+  if not flag.is_in_table() {
+    return [sum_in(report.cells[flag.span.start..flag.span.end], flag)]
+  }
+
+  flag.in_tables.filter(each => readers.has(each.reader)).map(each => sum_in(each.cells, flag))
+}
+
 // Returns the sum that's flagged, unless it's there with the rest of its term.
-fn sum_at(report: Report, flag: Flag) -> Term? {
+fn sum_in(mention: [Cell], flag: Flag) -> Term? {
   term = Term.of(flag.term) else panic("a flag is for a listed term")
-  letters = letters_of(report.cells[flag.span.start..flag.span.end])
+  letters = letters_of(mention)
   spellings =
     ([Reader.panel] + flag.open).map(reader => seen_by(letters, reader).map(letter => letter.char))
   form = try ([term] + other_forms(term)).first_where(each => spellings.has(each.key))
@@ -278,6 +317,9 @@ pub fn granted_with(flags: [Flag], places: [Flag], readers: [Reader]) -> List<Ex
         and place.owner == exposure.owner
         and place.span.start <= exposure.span.start
         and exposure.span.end <= place.span.end
+        and any flag in flags {
+          exposure == flag.exposure(exposure.reader) and takes_in(place, flag, exposure.reader)
+        }
     }
   }
 
@@ -296,11 +338,21 @@ pub fn granted_with(flags: [Flag], places: [Flag], readers: [Reader]) -> List<Ex
     })
 
     for reader in readers {
-      if flag.open.has(reader) and around.any(place => place.open.has(reader)) {
+      if flag.open.has(reader)
+          and around.any(place => place.open.has(reader) and takes_in(place, flag, reader)) {
         granted.push(flag.exposure(reader))
       }
     }
   }
 
   granted
+}
+
+// All the terms in a table are flagged at the same line, so that alone doesn't put one inside
+// another.
+fn takes_in(place: Flag, flag: Flag, reader: Reader) -> Bool {
+  flag.in_tables.all(inner => {
+    inner.reader != reader
+      or place.in_tables.any(outer => outer.reader == reader and outer.span.encloses(inner.span))
+  })
 }

@@ -17,10 +17,11 @@ fn names(report: Report, readers: [Reader]) -> Text {
 pub fn describe(report: Report, flag: Flag) -> List<Run> {
   owner = report.bidder(flag.owner).name.text
   term = if flag.term == owner { "“{owner}”" } else { "“{flag.term}” ({owner})" }
+  place = if flag.is_in_table() { " in the table" } else { "" }
   if flag.is_open() {
     return [
       Run { text: " ! ", style: alarm },
-      Run { text: " {term} is shown to {names(report, flag.open)}" },
+      Run { text: " {term}{place} is shown to {names(report, flag.open)}" },
     ]
   }
 
@@ -29,7 +30,11 @@ pub fn describe(report: Report, flag: Flag) -> List<Run> {
     reasons.push_unique(report.exceptions[flag.exposure(reader)])
   }
 
-  [Run { text: " ✓  {term} is allowed for {names(report, flag.allowed)}: {reasons.join("; ")}" }]
+  [
+    Run {
+      text: " ✓  {term}{place} is allowed for {names(report, flag.allowed)}: {reasons.join("; ")}",
+    },
+  ]
 }
 
 // Moves to the next open flag or the previous one, and goes round at the end of the report.
@@ -50,6 +55,12 @@ const no_flag = "The cursor isn't on an open flag. Ctrl-N goes to the next one."
 
 pub fn hide_term(edit app: App) {
   flag = current_flag(app) else return app.warn(no_flag)
+  if flag.is_in_table() {
+    return app.warn(
+      "A term in the table can't be hidden. Change it in the score sheet, with Ctrl-L."
+    )
+  }
+
   app.editor.revise(
     changed => changed.restrict(flag.span, flag.open + flag.allowed, :bidder(flag.owner))
   )

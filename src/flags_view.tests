@@ -1,7 +1,8 @@
 import ./driver { Driver, delete, down, end, escape, right, select_right }
 import ./redact { bar }
 import ./report_json
-import ./samples { report_on }
+import ./scores { Criterion, Name }
+import ./samples { quality, report_on, scored }
 
 test "a flag is marked in the margin, counted against its reader and explained" {
   var screen = Driver.new("It bid £1,250,000.")
@@ -269,4 +270,75 @@ test "an exception for every place allows all of a term, or else just the sum th
   screen.press("{right}^O\tAgreed\r")
   expect screen.app.editor.flags.map(flag => not flag.is_open())
     == mentions.map(mention => chosen.is_whole or mention == chosen)
+}
+
+// Cedar lists these terms, and the first criterion has this name.
+fn with_criterion(name: Name, terms: [Str], markup: Str = "Results\n[scores]\nEnd") -> Driver {
+  var report = scored(markup), sheet = copy report.sheet
+  for term in terms { report.add_term(2, term) }
+
+  sheet.change_criterion(0, Criterion { ..quality, name })
+  report.set_sheet(sheet)
+  Driver.of(report)
+}
+
+fn Driver.open_terms(self) -> List<Text> {
+  @app.editor.flags.filter(flag => flag.is_open()).map(flag => flag.term)
+}
+
+test "a term in the table is one flag at its line, which takes an exception but can't be hidden" {
+  var screen = with_criterion(each("QuickSeal use", "QuickSeal, or quick-seal"), ["QuickSeal"])
+  expect screen.open_counts() == [1, 1, 0] and screen.shows("! [scores]")
+  screen.press("^N")
+  expect screen.shows("“QuickSeal” (Cedar) in the table is shown to Public, Acme, Birch")
+  screen.press("^D")
+  expect screen.shows("score sheet, with Ctrl-L") and screen.app.is_saved()
+  screen.press("^OAgreed\r")
+  expect screen.open_counts() == [0, 0, 0] and screen.reopened().sent_to(each(0..3)) is not none
+  screen.press("^Fw")
+  expect screen.open_counts() == [1, 1, 0] and screen.sent_to(1) is none
+}
+
+test "an exception in a table covers a shorter term only if it's nowhere else in that table" {
+  (name, left_open) = each<(Name, List<Text>)>(
+    ("Cedar Roofing", ["75.67"]),
+    ("Cedar Roofing or Cedar", ["Cedar", "75.67"]),
+  )
+
+  screen = with_criterion(name, ["Cedar Roofing", "75.67"])
+  flags = screen.app.editor.flags
+  chosen = flags.filter(flag => flag.term == "Cedar Roofing")
+  var report = copy screen.app.editor.report.value
+  for exposure in granted_with(flags, chosen, chosen[0].open) { report.allow(exposure, "Agreed") }
+
+  expect Driver.of(report).open_terms() == left_open
+}
+
+test "an exception for one table isn't for another, and follows its line through edits" {
+  var screen = with_criterion("Cedar", [], "[scores]\n[scores]")
+  screen.press("^OAgreed\rAbove\r{end}\rBetween")
+  expect screen.app.editor.flags.map(flag => flag.is_open()) == [false, true]
+  screen.press("^N^OAgreed\r")
+  expect screen.sent_to(1) is not none
+}
+
+test "a term that runs into the table counts as the table's" {
+  var screen = with_criterion("Quality", ["Results criterion"])
+  screen.press("^D")
+  expect screen.shows("can't be hidden") and screen.sent_to(1) is none
+  screen.press("^OAgreed\r")
+  expect screen.sent_to(1) is not none
+}
+
+test "an exception for a sum in every place treats a table as it does the text" {
+  (name, text, left_open) = each<(Name, Str, Size)>(
+    ("Under £90,000", "[scores]\n£90,000, £90,000.50", 1),
+    ("Under £90,000.50", "[scores]\n£90,000, £90,000.50", 0),
+    ("Under £90,000", "£90,000\n[scores]", 0),
+    ("£90,000 or £90,000.50", "£90,000\n[scores]", 1),
+  )
+
+  var screen = with_criterion(name, ["£90,000.50"], text)
+  screen.press("{right}^O\tAgreed\r")
+  expect screen.open_terms().size == left_open
 }
