@@ -26,6 +26,13 @@ pub fn awaits_award(report: Report, reader: Reader) -> Bool {
   table_for(report.sheet, report.bidders, reader) is none and has_score_line(report.cells, reader)
 }
 
+pub fn awaiting_award(report: Report) -> List<Reader> {
+  if not has_score_line(report.cells, :panel) { return [] }
+  report.bidders
+    .map(bidder => Reader.bidder(bidder.id))
+    .filter(reader => awaits_award(report, reader))
+}
+
 // Takes what was found in a filled text to its place in the report, where exceptions are kept.
 pub fn in_report(found: Exposure, slots: [Slot]) -> Exposure {
   if slots.is_empty() { return found }

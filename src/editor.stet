@@ -2,6 +2,7 @@
 // about keys or the screen.
 import ./audience { Audience, Reader, stricter }
 import ./cells { Cell, Span, marked, may_choose, strictest, typing_audience }
+import ./copies { awaiting_award }
 import ./flags { Flag, flags_of }
 import ./report { Patch, Report, is_known, is_same_version }
 
@@ -27,6 +28,8 @@ type EditKind = typing | deleting | other
 pub type Editor {
   pub readonly report: Frozen<Report>,
   pub readonly flags: Frozen<List<Flag>>,
+  // The bidders whose copies are held back until there's a winner.
+  pub readonly waiting: List<Reader>,
   pub readonly caret: Caret = Caret {},
   // Goes up with each change to the report.
   pub readonly revision: Int = 0,
@@ -36,7 +39,7 @@ pub type Editor {
   last_edit: EditKind = :other,
 }
   // The flags are never out of date.
-  claim @flags.value == flags_of(@report)
+  claim @flags.value == flags_of(@report) and @waiting == awaiting_award(@report)
   claim leads_away(@undo_steps, @report) and leads_away(@redo_steps, @report)
   // No change can pass for saved work.
   claim every method {
@@ -85,7 +88,12 @@ pub spec fn Editor.past(self) -> [Report] { @undo_steps.map(step => step.patch.t
 pub spec fn Editor.future(self) -> [Report] { @redo_steps.map(step => step.patch.target) }
 
 pub fn Editor.new(take opened: Report) -> Editor {
-  Editor { flags: Frozen.of(flags_of(opened)), report: Frozen.of(opened), clipboard: Frozen.of([]) }
+  Editor {
+    flags: Frozen.of(flags_of(opened)),
+    waiting: awaiting_award(opened),
+    report: Frozen.of(opened),
+    clipboard: Frozen.of([]),
+  }
 }
 
 pub fn Editor.selection(self) -> Span { Span.between(@caret.cursor, @caret.anchor) }
@@ -131,6 +139,7 @@ fn Editor.commit(edit self, take changed: Report, kind: EditKind = :other) {
   @redo_steps.clear()
   @last_edit = kind
   @flags = Frozen.of(flags_of(changed))
+  @waiting = awaiting_award(changed)
   @report = Frozen.of(changed)
   @revision += 1
 }
@@ -170,6 +179,7 @@ fn Editor.follow(edit self, is_undo: Bool) {
   @caret = step.caret
   @last_edit = :other
   @flags = Frozen.of(flags_of(other))
+  @waiting = awaiting_award(other)
   @report = Frozen.of(other)
   @revision += 1
 }

@@ -30,6 +30,11 @@ pub fn screen(edit app: App, shown: Preview) {
   count = open_count(app.editor.flags, shown.reader)
   if app.notice is some(notice) {
     show_notice(notice)
+  } else if app.editor.waiting.has(shown.reader) {
+    ui.text(
+      " Held back: its table needs a winner. Name one in the score sheet, with Ctrl-L. ",
+      style: alarm,
+    )
   } else if count == 0 {
     ui.label("No flags are open for this reader.")
   } else {

@@ -29,7 +29,8 @@ pub fn title_bar(app: App, caption: Str, name: Str, style: Style) {
   })
 }
 
-// Shows each bidder in its color, with the number of flags that hold its copy back.
+// Shows each bidder in its color, with the number of flags that hold its copy back, or else whether
+// it's waiting for a winner.
 pub fn reader_bar(editor: Editor) {
   if editor.report.bidders.is_empty() { return ui.label(" Press Ctrl-T to list the bidders.") }
   ui.styled_text(
@@ -38,10 +39,12 @@ pub fn reader_bar(editor: Editor) {
       [
         Run { text: " " },
         Run { text: " {bidder.name.text} ", style: audience_style(:bidder(bidder.id)) },
-        if count == 0 {
-          Run { text: " ✓ ", style: Style { color: :green } }
-        } else {
+        if count > 0 {
           Run { text: " {count}! ", style: alarm }
+        } else if editor.waiting.has(:bidder(bidder.id)) {
+          Run { text: " no winner ", style: alarm }
+        } else {
+          Run { text: " ✓ ", style: Style { color: :green } }
         },
       ]
     }),
