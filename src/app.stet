@@ -5,6 +5,7 @@ import ./flags { Flag }
 import ./list_change
 import ./preview { Preview }
 import ./report { Report }
+import ./sheet_change
 
 // What has the keyboard.
 pub type Mode =
@@ -26,9 +27,15 @@ pub type Entry = bidder | new_name(Size) | term(Size)
 
 pub type Request = save | save_and_quit | export
 
-// A message that's shown until the next key. News of a change to the list outlasts undo and redo,
-// since those keys are often pressed several times in a row.
-pub data Notice { text: Text, is_warning: Bool, outlasts_undo: Bool = false }
+// A message that's shown until the next key. News of a change to the list or the sheet outlasts
+// undo and redo, since those keys are often pressed several times in a row.
+pub data Notice {
+  text: Text,
+  is_warning: Bool,
+  outlasts_undo: Bool = false,
+  // The part that's about the list, which news of the sheet mustn't clear.
+  list_news: Text? = none,
+}
 
 pub data App {
   title: Text,
@@ -55,22 +62,33 @@ pub fn App.tell(edit self, text: Str) { @notice = Notice { text, is_warning: fal
 
 pub fn App.warn(edit self, text: Str) { @notice = Notice { text, is_warning: true } }
 
+// Makes a change that may end the award, and says so if it does.
+pub fn App.revise<E>(edit self, change: fn(edit Report) fails E) {
+  before = @editor.report
+  @editor.revise(change)
+  if sheet_change.ended_award(before, @editor.report) is some(ended) { @warn(ended) }
+}
+
 pub fn App.undo(edit self) {
   before = @editor.report
   @editor.undo()
-  @tell_list_change(before)
+  @tell_unseen_change(before)
 }
 
 pub fn App.redo(edit self) {
   before = @editor.report
   @editor.redo()
-  @tell_list_change(before)
+  @tell_unseen_change(before)
 }
 
-// The list isn't on the screen, so nothing else would show that it has changed.
-fn App.tell_list_change(edit self, before: Report) {
-  text = list_change.describe(before.bidders, @editor.report.bidders) else return
-  @notice = Notice { text, is_warning: false, outlasts_undo: true }
+// Neither the list nor the sheet is on the screen, so nothing else would show that it has changed.
+fn App.tell_unseen_change(edit self, before: Report) {
+  of_list = list_change.describe(before.bidders, @editor.report.bidders)
+  of_sheet = sheet_change.describe(before, @editor.report)
+  if of_list is none and of_sheet is none { return }
+  list_news = of_list else @notice?.list_news
+  text = [list_news, of_sheet].filter_map(news => news).join(" ")
+  @notice = Notice { text, is_warning: false, outlasts_undo: true, list_news }
 }
 
 pub fn App.jump_to(edit self, at: Size) {

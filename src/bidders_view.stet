@@ -75,10 +75,11 @@ pub fn removal_dialog(edit app: App, bidder: Size) {
     ui.text(
       "Its passages will become panel only, and its names and figures will no longer be flagged."
     )
+    if not app.editor.report.sheet.criteria.is_empty() { ui.text("Its scores will go with it.") }
     hints([("y", "Remove"), ("Esc", "Keep")])
     if ui.is_pressed(:escape) { app.mode = :bidders }
     if ui.is_pressed(:char('y')) {
-      app.editor.revise(changed => changed.remove_bidder(bidder))
+      app.revise(changed => changed.remove_bidder(bidder))
       app.mode = :bidders
     }
   })
@@ -103,7 +104,7 @@ pub fn entry_dialog(edit app: App, entry: Entry) {
 // If the entry is refused, its dialog stays open so that it can be put right.
 fn submit(edit app: App, entry: Entry) {
   typed = app.draft
-  app.editor.revise(changed => match entry {
+  app.revise(changed => match entry {
     :bidder => _ = changed.add_bidder(typed)
     :new_name(bidder) => changed.rename_bidder(bidder, typed)
     :term(bidder) => add_terms(edit changed, bidder, typed)

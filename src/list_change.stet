@@ -43,4 +43,4 @@ fn extras(bidders: [Bidder], others: [Bidder], state: Str) -> List<Text> {
   sentences
 }
 
-fn quoted(text: Str) -> Text { unicode.truncate(text, max_quoted_columns) }
+pub fn quoted(text: Str) -> Text { unicode.truncate(text, max_quoted_columns) }
