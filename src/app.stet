@@ -21,6 +21,7 @@ pub type Mode =
   | choosing_reader
   | previewing(Preview)
   | excepting(Flag, everywhere: Bool)
+  | sheet
 
 // What's being typed into the list of bidders. The number is a bidder's position.
 pub type Entry = bidder | new_name(Size) | term(Size)
@@ -52,6 +53,8 @@ pub data App {
   // The selected row and the typed text of whichever dialog is open.
   selected: Size = 0,
   draft: Text = "",
+  // The bidder who's selected in the score sheet.
+  column: Size = 0,
 }
 
 pub fn App.new(title: Str, take opened: Report) -> App { App { title, editor: Editor.new(opened) } }

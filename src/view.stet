@@ -11,6 +11,7 @@ import ./layout { scrolled_to }
 import ./menus
 import ./page { Area, draw_editor }
 import ./preview_view
+import ./sheet_view
 import ./typing
 import ./widgets { hints, reader_bar, show_notice, title_bar }
 
@@ -41,9 +42,9 @@ pub fn show(edit app: App) {
   ui.intercept_keys(event => before_any_key(edit app, event))
   ui.on_event(event => run_general_command(edit app, event))
   if app.mode is :previewing(shown) { return preview_view.screen(edit app, shown) }
-  editor_screen(edit app)
+  if app.mode is :sheet { sheet_view.screen(edit app) } else { editor_screen(edit app) }
   match app.mode {
-    :editing | :previewing(_) => {}
+    :editing | :previewing(_) | :sheet => {}
     :choosing_reader => menus.reader_menu(edit app)
     :quitting => quit_dialog(edit app)
     :flags => flags_view.list_dialog(edit app)
@@ -100,11 +101,12 @@ fn editor_screen(edit app: App) {
   hints(if is_on_flag { flag_keys[..] } else { editor_keys[..] })
 }
 
-// These work in a preview too. Returns false if the event isn't one of them.
+// These work in a preview and in the sheet too. Returns false if the event isn't one of them.
 fn run_general_command(edit app: App, event: Event) -> Bool {
   match event {
     :key(:char('e'), :ctrl) => app.open(:exporting)
     :key(:char('g'), :ctrl) | :key(:function(1), _) => app.open(:help)
+    :key(:char('l'), :ctrl) => sheet_view.open(edit app)
     :key(:char('s'), :ctrl) => app.request = :save
     :key(:char('q'), :ctrl) => if app.is_saved() { ui.quit() } else { app.open(:quitting) }
     else => return false
