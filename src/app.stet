@@ -22,9 +22,14 @@ pub type Mode =
   | previewing(Preview)
   | excepting(Flag, everywhere: Bool)
   | sheet
+  | scoring
+  | describing(criterion: Size?)
 
 // What's being typed into the list of bidders. The number is a bidder's position.
 pub type Entry = bidder | new_name(Size) | term(Size)
+
+// What's been typed for a criterion.
+pub data CriterionDraft { name: Text = "", weight: Text = "", top: Text = "" }
 
 pub type Request = save | save_and_quit | export
 
@@ -55,6 +60,7 @@ pub data App {
   draft: Text = "",
   // The bidder who's selected in the score sheet.
   column: Size = 0,
+  criterion: CriterionDraft = CriterionDraft {},
 }
 
 pub fn App.new(title: Str, take opened: Report) -> App { App { title, editor: Editor.new(opened) } }

@@ -6,6 +6,7 @@ import ./labels { audience_style, muted }
 import ./report { Report }
 import ./scores { Criterion, score_text }
 import ./sheet { weight_of }
+import ./sheet_edits
 import ./widgets { hints, reader_bar, show_notice, title_bar }
 
 const figure_width = 6
@@ -52,7 +53,13 @@ pub fn screen(edit app: App) {
   ui.separator()
   caption(app)
   if app.notice is some(notice) { show_notice(notice) } else { ui.label("") }
-  hints([("←→↑↓", "Move"), ("Esc", "Close")])
+  hints([
+    ("Enter", "Score"),
+    ("x", "Exclude or put back"),
+    ("w", "Name the winner"),
+    ("Esc", "Close"),
+  ])
+  hints([("a", "Add a criterion"), ("c", "Change it"), ("d", "Remove it")])
 }
 
 fn grid(edit app: App, columns: Columns) {
@@ -64,7 +71,7 @@ fn grid(edit app: App, columns: Columns) {
   })
 
   if sheet.criteria.is_empty() {
-    ui.text(" There are no criteria yet.", style: muted)
+    ui.text(" There are no criteria yet. Press a to add one.", style: muted)
   } else {
     app.selected = ui.list("criteria", sheet.criteria.size, app.selected, height: :fit, index => {
       Criterion { name, weight, top } = sheet.criteria[index]
@@ -131,7 +138,7 @@ fn handle(edit app: App, event: Event) -> Bool {
     :escape => app.mode = :editing
     :left => app.column = max(app.column - 1, 0)
     :right => if app.column + 1 < app.editor.report.bidders.size { app.column += 1 }
-    else => return false
+    else => return sheet_edits.handle(edit app, key)
   }
 
   true

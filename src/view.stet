@@ -11,6 +11,7 @@ import ./layout { scrolled_to }
 import ./menus
 import ./page { Area, draw_editor }
 import ./preview_view
+import ./sheet_edits
 import ./sheet_view
 import ./typing
 import ./widgets { hints, reader_bar, show_notice, title_bar }
@@ -42,10 +43,17 @@ pub fn show(edit app: App) {
   ui.intercept_keys(event => before_any_key(edit app, event))
   ui.on_event(event => run_general_command(edit app, event))
   if app.mode is :previewing(shown) { return preview_view.screen(edit app, shown) }
-  if app.mode is :sheet { sheet_view.screen(edit app) } else { editor_screen(edit app) }
+  if app.mode is :sheet | :scoring | :describing(_) {
+    sheet_view.screen(edit app)
+  } else {
+    editor_screen(edit app)
+  }
+
   match app.mode {
     :editing | :previewing(_) | :sheet => {}
     :choosing_reader => menus.reader_menu(edit app)
+    :scoring => sheet_edits.score_dialog(edit app)
+    :describing(criterion) => sheet_edits.criterion_dialog(edit app, criterion)
     :quitting => quit_dialog(edit app)
     :flags => flags_view.list_dialog(edit app)
     :excepting(flag, everywhere) => flags_view.exception_dialog(edit app, flag, everywhere)

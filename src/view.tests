@@ -75,10 +75,11 @@ test "the help lists the keys" {
 
 // Every key that does something, and a few sequences that reach deeper than single keys would.
 fn any_keys() -> List<Text> {
-  "ACDEFGKNOPQRTVWXYZ".char_list().map(letter => "^{letter}")
-    + "btrdywop12\r\t\x7f".char_list().map(key => "{key}")
+  "ACDEFGKLNOPQRTVWXYZ".char_list().map(letter => "^{letter}")
+    + "abctrdywxop12\r\t\x7f".char_list().map(key => "{key}")
     + [up, down, left, right, end, delete, escape, select_word, "\x1b[5~", "\x1b[6~"]
     + [" Acme ", "評e\u{301}", "^Tdy", "^TbCedar\r", "^N^Owhy\r"]
+    + ["\r[scores]\r", "^LaAcme\r100\r10\r", "^L5\r{right}5\rw"]
 }
 
 test "no keys make the view panic, on a screen of any size" (choices: List<u8>, size: (u8, u8)) {
