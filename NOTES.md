@@ -1,6 +1,9 @@
 # Notes
 
 ## Open questions about the spec
+- **Is each score its own change?** We say yes. So in the ticket's case 2, typing Cedar's 8.25 before
+  its 0.05 puts it ahead for a moment, at 89.50, and ends the award as in case 4. Typing the 0.05
+  first keeps the award. Either way, the files are the same once Acme is the winner.
 - **Do spaces inside `[scores]` count?** We take "spaces aside" to mean all white space, so
   `[ scores ]` gets the table too. `[Scores]` doesn't.
 - **Is a term that's in a table twice one flag or two?** We say one, since both are flagged at the
