@@ -21,12 +21,49 @@ The example has three slips. The bar at the top counts the flags that hold back 
 4. Ctrl-R and then 2 shows the report as Birch will get it. Left and Right change the reader.
 5. Ctrl-E and then Enter writes three files in `copies/export-1`.
 
+## The score sheet
+Ctrl-L opens the sheet, with a row for each criterion and a column for each bidder. Put `[scores]` on
+a line by itself in the report, and each loser's copy has its own scores there, beside the winner's:
+
+    Criterion    Weight  Out of  Yours  Winner
+    Menus        45%     10      7.5    9
+    Food safety  20%     5       3      4.5
+    Price        35%     30      27.48  26.58
+    Total        100%    100     77.81  89.51
+
+The winner gets just its own, and an excluded bidder gets "Your tender was excluded." The public's
+preview has no scores, and the panel's has those of each bidder that isn't excluded. To try it:
+
+    tmp/main examples/school-meals.json
+
+1. Ctrl-E shows three copies held back, since there's no winner. Escape goes back.
+2. Ctrl-L and then `w` names Aster the winner.
+3. Escape, Ctrl-R and then 2 shows Bramley's copy, with the table above.
+
+| Key in the sheet | What it does |
+|-|-|
+| Arrows | Choose a score. Its bidder and its criterion are named below the sheet |
+| A number, or Enter | Type the score, or edit it. It's from 0 to the top score, with two decimals at most |
+| Delete | Make the score blank |
+| `a`, `c`, `d` | Add a criterion, change it or remove it. Its weight and top score are from 1 to 100 |
+| `x` | Exclude the bidder, or put it back |
+| `w` | Name the bidder as the winner |
+| Escape | Go back to the editor, where Ctrl-Z undoes each change |
+
+A total is the sum of score ÷ top score × weight, rounded to two decimals, halves up. An award needs
+weights that add up to 100, every score of each bidder that isn't excluded, and the highest total or
+a share of it. It ends as soon as a change would have it refused, and then has to be made again.
+
+A rival's term in a table is flagged at the `[scores]` line, and the preview shows where it is.
+Change it in the sheet, or make an exception, which lasts until that reader's table changes.
+
 ## Keys
 | Key | What it does |
 |-|-|
 | Shift-arrows, Ctrl-W, Ctrl-A | Select text, the paragraph or everything |
 | Ctrl-K | Mark the selection, or what you type next: `o` public (open), `p` panel only, `1`–`9` a bidder |
 | Ctrl-T | List the bidders, with their names and figures. A pasted list gives a term for each line or cell |
+| Ctrl-L | Open the score sheet |
 | Ctrl-N, Ctrl-P | Go to the next flag, or the previous one |
 | Ctrl-D, Ctrl-O | Hide the flagged term, or make an exception for it |
 | Ctrl-F | List all flags and exceptions, and withdraw exceptions |
@@ -104,4 +141,5 @@ Some things are checked as the program runs, and a failure abandons that key: th
 inside the text, that a mark is for a listed bidder, and that a new exception is for a listed term.
 
 The whole report is searched after each edit. With ten bidders and over a hundred pages, as in
-test/large.py, that takes about 50 ms a key.
+test/large.py, that takes about 50 ms a key. With twelve who each have a table, as in
+test/large_sheet.py, it takes about 90.

@@ -291,6 +291,7 @@ test "a term in the table is one flag at its line, which takes an exception but 
   expect screen.open_counts() == [1, 1, 0] and screen.shows("! [scores]")
   screen.press("^N")
   expect screen.shows("“QuickSeal” (Cedar) in the table is shown to Public, Acme, Birch")
+  expect screen.shows("^L Score sheet") and not screen.shows("Hide it")
   screen.press("^D")
   expect screen.shows("score sheet, with Ctrl-L") and screen.app.is_saved()
   screen.press("^OAgreed\r")

@@ -8,6 +8,8 @@ const keys: List<(Text, Text)> = [
   ("^W  ^A", "Select the paragraph, or everything"),
   ("^K", "Mark the selection, or what you type next"),
   ("^T", "List the bidders, with their names and figures"),
+  ("^L", "Open the score sheet, and name the winner"),
+  ("[scores]", "On a line by itself, becomes each reader's table"),
   ("^N  ^P", "Go to the next flag, or the previous one"),
   ("^D", "Hide the flagged term from the wrong readers"),
   ("^O", "Make an exception for the flagged term"),

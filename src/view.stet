@@ -35,6 +35,9 @@ const flag_keys: List<(Str, Str)> = [
   ("^G", "Help"),
 ]
 
+// A term in a table can't be hidden, so the sheet takes the place of that key.
+const table_flag_keys: List<(Str, Str)> = [("^L", "Score sheet")] + flag_keys[1..]
+
 // A flag can have many readers and long reasons. The list of flags has room for more of them.
 const max_flag_rows = 3
 
@@ -105,8 +108,11 @@ fn editor_screen(edit app: App) {
 
   ui.separator()
   status_line(app)
-  is_on_flag = app.mode is :editing and (flags_view.current_flag(app)?.is_open() else false)
-  hints(if is_on_flag { flag_keys[..] } else { editor_keys[..] })
+  if app.mode is :editing and flags_view.current_flag(app) is some(flag) and flag.is_open() {
+    hints(if flag.is_in_table() { table_flag_keys[..] } else { flag_keys[..] })
+  } else {
+    hints(editor_keys)
+  }
 }
 
 // These work in a preview and in the sheet too. Returns false if the event isn't one of them.

@@ -70,7 +70,8 @@ test "the export dialog shows what holds each copy back" {
 test "the help lists the keys" {
   var screen = Driver.new("", (80, 24))
   screen.press("^G")
-  expect screen.shows("Make an exception")
+  expect screen.shows("Make an exception") and screen.shows("score sheet")
+  expect screen.shows("[scores]") and screen.shows("Esc Close")
 }
 
 // Every key that does something, and a few sequences that reach deeper than single keys would.

@@ -1,0 +1,54 @@
+#!/usr/bin/env python3
+"""Goes through both example reports as README.md does, in the built program."""
+import pathlib
+import shutil
+
+from terminal import Terminal, ctrl
+
+examples = pathlib.Path(__file__).parent.parent / "examples"
+
+
+def copies(folder):
+    return {path.stem: path.read_text("utf-8") for path in pathlib.Path(folder, "export-1").iterdir()}
+
+
+editor = Terminal(shutil.copy(examples / "library-roof.json", "."), "--copies", "roof")
+editor.press(ctrl("L"), "There are no criteria yet.")
+editor.press(f"{ctrl('C')}{ctrl('N')}{ctrl('O')}Winner\r{(ctrl('N') + ctrl('D')) * 2}{ctrl('E')}\r", "Exported 3 copies")
+editor.press(ctrl("S"), "Saved.")
+editor.quit()
+assert copies("roof")["Birch-Sons"] == """\
+Evaluation of tenders for the library roof
+
+Three tenders were scored, 60% on quality and 40% on price. The panel recommends Acme Roofing, at £████████.
+
+Feedback
+
+████████
+
+Your tender scored 71. Your price of £1,410,500 was the highest, and you offered nothing like ████████ to shorten the work.
+
+████████
+
+The standstill period ends ten days after this report is sent.
+"""
+
+meals = shutil.copy(examples / "school-meals.json", ".")
+editor = Terminal(meals)
+editor.press(ctrl("E"), "held back: no winner is named")
+editor.press(f"{ctrl('C')}{ctrl('L')}w", "Aster is the winner.")
+editor.press(ctrl("S"), "Saved.")
+editor.quit()
+
+editor = Terminal(meals, "--copies", "meals")
+editor.press(f"{ctrl('E')}\r", "Exported 4 copies")
+editor.quit()
+sent = copies("meals")
+assert """
+Criterion    Weight  Out of  Yours  Winner
+Menus        45%     10      7.5    9
+Food safety  20%     5       3      4.5
+Price        35%     30      27.48  26.58
+Total        100%    100     77.81  89.51
+""" in sent["Bramley"], sent
+assert "Winner" not in sent["Aster"] and "\n\nYour tender was excluded.\n\n" in sent["Damson"], sent
