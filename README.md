@@ -84,29 +84,44 @@ as "£1.25m", "BTs", or "Limited" for "Ltd", have to be listed too.
 These hold whenever the operation finishes. It isn't proved that the program never panics.
 
 - **Hidden text leaves no trace.** Swap a passage that's hidden from a bidder for any other hidden
-  passage, of any length, and that bidder's copy is the same, byte for byte.
+  passage, of any length, and that bidder's copy is the same, byte for byte, with a table or
+  without.
+- **Nor do another loser's scores.** Change the scores or the exclusion of anyone but a bidder and
+  the winner, and while the award stands, that bidder's copy is the same, byte for byte. That
+  renaming or removing a loser leaves it the same is only tested, and so are a table's layout and
+  which column has whose scores.
+- **A winner always has the highest total,** or shares it, among bidders that aren't excluded. It
+  isn't excluded itself, the weights add up to 100, and no needed score is blank. An award is
+  refused only if one of those fails, and a change to the sheet ends it just when one does, or when
+  the winner is removed. No other change to a sheet names a winner, and the other bidders keep their
+  scores when one is added or removed. With no winner, a copy that would have a table isn't written.
+- **A total is the exact sum,** rounded once to two decimals, halves up. No score is above its top
+  score. Reading what you type in the sheet, and putting it in the right place, are only tested.
 - **Nothing readable is lost.** White space aside, a copy has exactly the characters that the reader
-  may read, in order, with blackouts among them. The preview has the same text. Drawing it on the
-  screen is only tested.
+  may read, in order, with blackouts among them, and with their table in place of each line that
+  reads just `[scores]` for them. The preview has the same text. Drawing it on the screen is only
+  tested.
 - **Each copy goes in its own bidder's file,** and an export's folder appears only once every clear
   copy is in it. Making a file's name from the bidder's name is only tested, and so is that no two
   bidders get the same one. If they did, the export would fail and overwrite nothing.
 - **No copy is written while it shows another bidder's term without an exception** for that term,
-  that place and that reader. This goes from the report's own characters, for a term that starts a
-  word, in any case and with any spacing or punctuation. A figure or a short name has to end a word
-  too. It includes a term that's partly hidden, or that has hidden text in its middle. A term's
-  other forms need that reader to have an exception too, for any of the same firm's terms at a
-  place that takes them in. Nothing but such a match holds a copy back. Working out the other forms
-  is only tested, and so is that a term's own sum isn't a second flag. Beyond ASCII, which
-  characters are letters and what each is compared as are only tested, as is which words divide
-  without a space, as in "AcmeLtd".
+  that place and that reader. This goes from the characters of the report and of that reader's
+  tables, for a term that starts a word, in any case and with any spacing or punctuation. A figure
+  or a short name has to end a word too. It includes a term that's partly hidden, or that has hidden
+  text in its middle. A term's other forms need that reader to have an exception too, for any of the
+  same firm's terms at a place that takes them in. Nothing but such a match, or the lack of a
+  winner, holds a copy back. In a copy that has a table, tracing a match back to its place in the
+  report is only tested. Working out the other forms is only tested, and so is that a term's own sum
+  isn't a second flag. Beyond ASCII, which characters are letters and what each is compared as are
+  only tested, as is which words divide without a space, as in "AcmeLtd".
 - **An exception stays on its own words, for its own reader.** It moves with them through any edit.
   It lapses if the flagged characters are edited, if its reader could then see more or less of them,
   or if its term or its reader is removed. Where a name runs on into a longer word, the rest of that
-  word counts as flagged characters. Finding where that word ends is only tested. Only granting an
-  exception makes one, though undo and redo bring back those that a version had. A reader is
-  granted only the same firm's terms inside the chosen places that are open for that reader. Which
-  places and readers the dialog chooses is only tested.
+  word counts as flagged characters. Finding where that word ends is only tested. One at a
+  `[scores]` line lapses if its reader's table changes, though telling which those are is only
+  tested. Only granting an exception makes one, though undo and redo bring back those that a version
+  had. A reader is granted only the same firm's terms inside the chosen places that are open for
+  that reader. Which places and readers the dialog chooses is only tested.
 - **Typing inherits a restriction.** Unless you choose a mark first, new text is hidden from anyone
   who can't read what it replaces, the character on either side, or what you've just deleted, even
   if that text's bidder has since been removed. Whatever you choose, text between two restricted
@@ -116,17 +131,17 @@ These hold whenever the operation finishes. It isn't proved that the program nev
   Cut, copied and pasted text never loses a restriction that it had when it was copied. Marking
   changes only the selection. Hiding a term widens no mark, and leaves alone what its readers can't
   see. That Ctrl-D hides the flag at the cursor, from that flag's readers, is only tested.
-- **Undo and redo give back an earlier version exactly,** with its marks, bidders and exceptions.
-  How many keys make one step, and putting back the cursor and who you were typing for, are only
-  tested.
+- **Undo and redo give back an earlier version exactly,** with its marks, bidders, sheet and
+  exceptions. How many keys make one step, and putting back the cursor and who you were typing for,
+  are only tested.
 - **Changing the bidders reveals nothing.** A new bidder can read only public text, removing one
   changes nothing in what any other reader may read, and a renamed one keeps all its terms, apart
   from any that its new name repeats. Telling which those are is only tested.
 - **A term stays listed** through typing, deleting, pasting, marking and exceptions. Removing one
   term removes no other. That an undo or a redo names what it changes in the list is only tested.
-- **A saved report reopens as the same report,** with the same text, marks, bidders, terms and
-  exceptions. This is about the text that's written to the file. That the disk gives it back is only
-  tested.
+- **A saved report reopens as the same report,** with the same text, marks, bidders, terms,
+  exceptions, sheet and award. This is about the text that's written to the file. That the disk
+  gives it back is only tested.
 - **A save replaces only a file that it found as this run had read or written it,** and a save that
   fails doesn't count as one. Noticing a change that's made during the save is only tested.
 
@@ -138,7 +153,8 @@ earlier exports and rescues alone. Saving and exporting are tested on a failing 
 cut, and with two runs at once.
 
 Some things are checked as the program runs, and a failure abandons that key: that an edit lies
-inside the text, that a mark is for a listed bidder, and that a new exception is for a listed term.
+inside the text, that a mark is for a listed bidder, that a new exception is for a listed term, and
+that a sheet has a column for each bidder.
 
 The whole report is searched after each edit. With ten bidders and over a hundred pages, as in
 test/large.py, that takes about 50 ms a key. With twelve who each have a table, as in

@@ -1,15 +1,21 @@
 // A reader's copy as a whole: the report's text with that reader's table, and then its blackouts.
 import ./audience { Reader }
-import ./cells { Span, marked }
+import ./cells { Cell, Span, marked }
 import ./exposure { Exposure }
-import ./redact { copy_text }
+import ./redact { copy_text, is_hidden }
 import ./report { Report }
-import ./score_lines { Filled, Slot, fill, has_score_line, source_of }
+import ./score_lines {
+  Filled, Slot, fill, filling_keeps_hidden, has_score_line, shows_scores, source_of,
+}
 import ./score_table { table_for }
 
 // The search, the preview and the export all start from this. While a reader has no table, their
 // `[scores]` lines stay as they're written.
 pub fn filled_for(report: Report, reader: Reader) -> Filled {
+  claim if not shows_scores(report.cells, reader) {
+    result.cells == report.cells and result.slots.is_empty()
+  }
+
   if table_for(report.sheet, report.bidders, reader) is some(table) {
     fill(report.cells, reader, marked(table, reader.own_audience()))
   } else {
@@ -23,6 +29,13 @@ pub fn copy_for(report: Report, reader: Reader) -> Text {
 
 // Returns whether this reader's copy would have a table, but for the lack of a winner.
 pub fn awaits_award(report: Report, reader: Reader) -> Bool {
+  claim result
+    == (report.sheet.winner is none
+      and shows_scores(report.cells, reader)
+      and any at, bidder in report.bidders {
+        reader == :bidder(bidder.id) and not report.sheet.tenders[at].is_excluded
+      })
+
   table_for(report.sheet, report.bidders, reader) is none and has_score_line(report.cells, reader)
 }
 
@@ -35,8 +48,50 @@ pub fn awaiting_award(report: Report) -> List<Reader> {
 
 // Takes what was found in a filled text to its place in the report, where exceptions are kept.
 pub fn in_report(found: Exposure, slots: [Slot]) -> Exposure {
+  claim result == Exposure { ..found, span: result.span }
+  claim if slots.is_empty() { result == found }
+
   if slots.is_empty() { return found }
   first = source_of(slots, found.span.start)
   last = source_of(slots, found.span.end - 1)
   Exposure { ..found, span: Span { start: first.start, end: last.end } }
+}
+
+// The rest of this file says what a copy with a table can and can't reveal.
+
+// Change any other loser's scores, or exclude it, and while the award stands the copy is the same.
+// So it says nothing of those scores, nor of its reader's rank among them.
+pub proof fn other_losers_leave_no_trace(one: Report, other: Report, bidder: Size) {
+  require one.cells == other.cells and one.bidders == other.bidders and bidder < one.bidders.size
+  require one.sheet.criteria == other.sheet.criteria and one.sheet.winner == other.sheet.winner
+  require every at, tender in one.sheet.tenders {
+    (at != bidder and one.sheet.winner != at) or other.sheet.tenders[at] == tender
+  }
+
+  spec reader = Reader.bidder(one.bidders[bidder].id)
+  claim copy_for(one, reader) == copy_for(other, reader)
+}
+
+// Swap a hidden passage for any other, and the copy is the same, tables and all.
+pub proof fn hidden_text_leaves_no_trace(
+  first: Report,
+  second: Report,
+  reader: Reader,
+  before: [Cell],
+  one: [Cell],
+  other: [Cell],
+  after: [Cell],
+) {
+  require first.cells == before + one + after and second.cells == before + other + after
+  require first.bidders == second.bidders and first.sheet == second.sheet
+  require is_hidden(one, reader) and is_hidden(other, reader)
+  claim if copy_for(first, reader) returns sent {
+    if copy_for(second, reader) returns also_sent { sent == also_sent }
+  }
+
+  if table_for(first.sheet, first.bidders, reader) is some(table) {
+    filling_keeps_hidden(before, one, other, after, reader, marked(table, reader.own_audience()))
+  } else {
+    redact.hidden_text_leaves_no_trace(first.cells, second.cells, reader, before, one, other, after)
+  }
 }

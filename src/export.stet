@@ -6,10 +6,9 @@ import unicode
 import ./audience { Reader }
 import ./copies { awaits_award, copy_for, filled_for, in_report }
 import ./exposure { Exposure }
-import ./flags {
-  covers, covers_what_is_written, covers_written, exposures, is_match, seen_by, still_covers,
-}
+import ./flags { covers, covers_what_is_written, covers_written, exposures, is_match, seen_by }
 import ./report { Bidder, Report }
+import ./score_lines { Filled }
 import ./terms { letters_of, seen_outlines }
 
 // Copies are written here first, so that an export that's cut short can't pass for a whole one.
@@ -22,34 +21,34 @@ const max_name_bytes = 255
 // exception.
 pub fn is_clear(report: Report, bidder: Bidder) -> Bool {
   spec who = Reader.bidder(bidder.id)
-  spec text = filled_for(report, who)
-  spec whole = letters_of(text.cells)
+  claim if result { not awaits_award(report, who) }
+  claim awaits_award(report, who) or result == shows_no_term(report, filled_for(report, who), who)
+
+  reader = Reader.bidder(bidder.id)
+  not awaits_award(report, reader) and shows_no_term(report, filled_for(report, reader), reader)
+}
+
+fn shows_no_term(report: Report, filled: Filled, who: Reader) -> Bool {
+  spec whole = letters_of(filled.cells)
   spec seen = seen_by(whole, who)
-
-  // The places in the copy that have an exception.
-  spec allowed = Set.of(exposures(report.bidders, whole, who)
-    .keys()
-    .filter(exposure => { report.exceptions.has(in_report(exposure, text.slots)) }))
-
   claim if result {
-    not awaits_award(report, who)
-      and covers(allowed, report.bidders, whole, who)
-      and covers(allowed, report.bidders, seen, who)
+    any allowed: Set<Exposure> {
+      (every exposure in allowed { report.exceptions.has(in_report(exposure, filled.slots)) })
+        and covers(allowed, report.bidders, whole, who)
+        and covers(allowed, report.bidders, seen, who)
+        // The same rule in the characters of the report and its tables.
+        and covers_written(allowed, report.bidders, filled.cells, who)
+    }
   } else {
-    awaits_award(report, who) or any exposure: Exposure {
-      not report.exceptions.has(in_report(exposure, text.slots))
+    any exposure: Exposure {
+      not report.exceptions.has(in_report(exposure, filled.slots))
         and (is_match(exposure, report.bidders, whole, who)
           or is_match(exposure, report.bidders, seen, who))
     }
   }
 
-  // The same rule in the characters of the report and its tables.
-  claim if result { covers_written(allowed, report.bidders, text.cells, who) }
-
-  if awaits_award(report, :bidder(bidder.id)) { return false }
-  filled = filled_for(report, :bidder(bidder.id))
   letters = letters_of(filled.cells)
-  found = exposures(report.bidders, letters, :bidder(bidder.id))
+  found = exposures(report.bidders, letters, who)
   if found.keys().first_where(each => not report.exceptions.has(in_report(each, filled.slots)))
       is some(open) {
     prove is_match(open, report.bidders, whole, who) or is_match(open, report.bidders, seen, who)
@@ -57,11 +56,10 @@ pub fn is_clear(report: Report, bidder: Bidder) -> Bool {
   }
 
   // All that either search found has an exception.
-  proof still_covers(found, allowed, report.bidders, letters, who)
-  proof still_covers(found, allowed, report.bidders, seen_by(letters, who), who)
+  prove every exposure in found { report.exceptions.has(in_report(exposure, filled.slots)) }
   proof seen_outlines(filled.cells, 0, filled.cells.size, who)
   proof covers_what_is_written(
-    allowed,
+    found,
     report.bidders,
     filled.cells,
     letters,

@@ -25,7 +25,9 @@ pub data Preview {
 pub fn Preview.new(report: Report, reader: Reader, place: Size) -> Preview {
   // It has the very text that this reader's file would have.
   claim result.reader == reader
-  claim result.text.value.map(cell => cell.char) == copy_for(report, reader).chars.remaining()
+  claim if copy_for(report, reader) returns sent {
+    result.text.value.map(cell => cell.char) == sent.chars.remaining()
+  }
 
   filled = filled_for(report, reader)
   redacted = redact(filled.cells, reader)

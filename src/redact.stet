@@ -86,13 +86,13 @@ pub spec fn drawn(pieces: [Piece]) -> [Char] {
   drawn(pieces[..pieces.size - 1]) + chars_of(last)
 }
 
-spec fn redacted(cells: [Cell], reader: Reader) -> [Piece] {
+pub spec fn redacted(cells: [Cell], reader: Reader) -> [Piece] {
   last = cells.last() else return []
   before = redacted(cells[..cells.size - 1], reader)
   if reader.can_read(last.audience) { before + [:shown(last.char)] } else { closed(before) }
 }
 
-spec fn closed(pieces: [Piece]) -> [Piece] {
+pub spec fn closed(pieces: [Piece]) -> [Piece] {
   claim ends_in_blackout(result)
 
   if ends_in_blackout(trimmed(pieces)) { trimmed(pieces) } else { pieces + [:blackout] }
@@ -108,7 +108,7 @@ spec fn trimmed(pieces: [Piece]) -> [Piece] {
 
 spec fn ends_in_blackout(pieces: [Piece]) -> Bool { pieces.last() is some(:blackout) }
 
-spec fn is_hidden(passage: [Cell], reader: Reader) -> Bool {
+pub spec fn is_hidden(passage: [Cell], reader: Reader) -> Bool {
   passage.size > 0 and every cell in passage { not reader.can_read(cell.audience) }
 }
 
@@ -133,14 +133,14 @@ pub proof fn hidden_text_leaves_no_trace(
   same_from_here(before + one, before + other, after, reader)
 }
 
-proof fn hiding_closes(before: [Cell], passage: [Cell], reader: Reader) {
+pub proof fn hiding_closes(before: [Cell], passage: [Cell], reader: Reader) {
   require is_hidden(passage, reader)
   claim redacted(before + passage, reader) == closed(redacted(before, reader))
 
   if passage.size > 1 { hiding_closes(before, passage[..passage.size - 1], reader) }
 }
 
-proof fn same_from_here(first: [Cell], second: [Cell], after: [Cell], reader: Reader) {
+pub proof fn same_from_here(first: [Cell], second: [Cell], after: [Cell], reader: Reader) {
   require redacted(first, reader) == redacted(second, reader)
   claim redacted(first + after, reader) == redacted(second + after, reader)
 

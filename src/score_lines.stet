@@ -1,6 +1,9 @@
 // The `[scores]` lines of a reader's copy, and the text once a table has taken their place.
+part proofs/filling
+
 import ./audience { Reader }
 import ./cells { Cell, Span }
+import ./redact { hiding_closes, is_hidden, redacted, same_from_here }
 
 const marker: List<Char> = ['[', 's', 'c', 'o', 'r', 'e', 's', ']']
 
@@ -36,23 +39,32 @@ pub fn has_marker(cells: [Cell]) -> Bool {
 pub fn has_score_line(cells: [Cell], reader: Reader) -> Bool {
   claim result == shows_scores(cells, reader)
 
-  var start = 0
+  var start = 0, is_found = false
   for at, cell in cells {
+    invariant 0 <= start <= at and last_line(cells[..at], reader) == cells[start..at]
+    invariant is_found == has_finished_scores(cells[..at], reader)
+
     if not ends_line(cell, reader) { continue }
-    if is_score_line(cells[start..at], reader) { return true }
+    if is_score_line(cells[start..at], reader) { is_found = true }
     start = at + 1
   }
 
-  is_score_line(cells[start..], reader)
+  is_found or is_score_line(cells[start..], reader)
 }
 
 pub fn fill(cells: [Cell], reader: Reader, table: [Cell]) -> Filled {
   claim result.cells == with_tables(cells, reader, table)
   claim result.slots.is_empty() == not shows_scores(cells, reader)
+  claim if result.slots.is_empty() { result.cells == cells }
 
   var filled = Filled { cells: [], slots: [] }, start = 0
   filled.cells.reserve(cells.size)
   for at, cell in cells {
+    invariant 0 <= start <= at and last_line(cells[..at], reader) == cells[start..at]
+    invariant filled.cells == finished_lines(cells[..at], reader, table)
+    invariant filled.slots.is_empty() == not has_finished_scores(cells[..at], reader)
+    invariant if filled.slots.is_empty() { filled.cells == cells[..start] }
+
     if not ends_line(cell, reader) { continue }
     filled.add_line(cells, Span { start, end: at }, reader, table)
     filled.cells.push(cell)
@@ -64,6 +76,10 @@ pub fn fill(cells: [Cell], reader: Reader, table: [Cell]) -> Filled {
 }
 
 fn Filled.add_line(edit self, cells: [Cell], line: Span, reader: Reader, table: [Cell]) {
+  claim @cells == old @cells + replaced(cells[line.start..line.end], reader, table)
+  claim @slots.size
+    == old @slots.size + if reads_scores(cells[line.start..line.end], reader) { 1 } else { 0 }
+
   written = cells[line.start..line.end]
   if not is_score_line(written, reader) { return @cells.extend(written) }
   @slots.push(Slot { line, table: Span { start: @cells.size, end: @cells.size + table.size } })
@@ -101,9 +117,14 @@ spec fn last_line(cells: [Cell], reader: Reader) -> [Cell] {
 }
 
 pub spec fn shows_scores(cells: [Cell], reader: Reader) -> Bool {
-  reads_scores(last_line(cells, reader), reader) or any at, cell in cells {
-    is_break(cell, reader) and reads_scores(last_line(cells[..at], reader), reader)
-  }
+  has_finished_scores(cells, reader) or reads_scores(last_line(cells, reader), reader)
+}
+
+spec fn has_finished_scores(cells: [Cell], reader: Reader) -> Bool {
+  last = cells.last() else return false
+  before = cells[..cells.size - 1]
+  has_finished_scores(before, reader)
+    or (is_break(last, reader) and reads_scores(last_line(before, reader), reader))
 }
 
 spec fn replaced(line: [Cell], reader: Reader, table: [Cell]) -> [Cell] {

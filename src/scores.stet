@@ -72,8 +72,16 @@ pub fn score_text(score: Score?) -> Text {
 pub fn total(criteria: [Criterion], scores: [Score?]) -> Points {
   require scores.size == criteria.size
 
+  // It's the nearest hundredth to the exact sum, and a half goes up.
+  spec exact = exact_total(criteria, scores, criteria.size)
+  claim (2 * result.units - 1) * exact.denominator <= 2 * exact.hundredths
+    and 2 * exact.hundredths < (2 * result.units + 1) * exact.denominator
+
   var hundredths = Integer.from_int(0), denominator = Integer.from_int(1)
   for at, criterion in criteria {
+    invariant hundredths.value() == exact_total(criteria, scores, at).hundredths
+    invariant denominator.value() == exact_total(criteria, scores, at).denominator
+
     score = scores[at] else continue
     share = denominator.mul_int(score.units * criterion.weight)
     hundredths = hundredths.mul_int(criterion.top).add(share)
@@ -82,4 +90,24 @@ pub fn total(criteria: [Criterion], scores: [Score?]) -> Points {
 
   rounded = hundredths.div_rounded(denominator, :half_up) else panic("no top score is 0")
   Points.units(rounded.to_int() else panic("no criterion adds more than 10,000 points"))
+}
+
+spec data Fraction { hundredths: Int, denominator: Int }
+
+// The sum over the first `count` criteria.
+spec fn exact_total(criteria: [Criterion], scores: [Score?], count: Int) -> Fraction {
+  decreases count
+  claim result.hundredths >= 0 and result.denominator > 0
+
+  if not 0 < count <= min(criteria.size, scores.size) {
+    return Fraction { hundredths: 0, denominator: 1 }
+  }
+
+  sum = exact_total(criteria, scores, count - 1)
+  score = scores[count - 1] else return sum
+  criterion = criteria[count - 1]
+  Fraction {
+    hundredths: sum.hundredths * criterion.top + sum.denominator * (score.units * criterion.weight),
+    denominator: sum.denominator * criterion.top,
+  }
 }

@@ -12,8 +12,11 @@ pub type Sheet {
   claim every tender in @tenders { fits(tender, @criteria) }
   // An award never outlasts the scores that it was made on.
   claim if @winner is some(winner) { may_win(@criteria, @tenders, winner) }
-  // Nothing but an award names a winner.
-  claim every pub method except [award, remove_tender] { @winner is none or @winner == old @winner }
+  // Nothing but an award names a winner, and no change ends one that would still be accepted.
+  claim every pub method except [award, remove_tender] {
+    @winner
+      == if old @winner is some(was) and may_win(@criteria, @tenders, was) { was } else { none }
+  }
 
 pub spec fn fits(tender: Tender, criteria: [Criterion]) -> Bool {
   tender.scores.size == criteria.size and every i, score in tender.scores {
@@ -63,6 +66,7 @@ pub fn weight_of(criteria: [Criterion]) -> Int { criteria.sum(criterion => Int(c
 
 pub fn obstacle_to(criteria: [Criterion], tenders: [Tender], bidder: Size) -> Obstacle? {
   require bidder < tenders.size
+  require tenders.all(tender => tender.scores.size == criteria.size)
   claim (result is none) == may_win(criteria, tenders, bidder)
 
   if tenders[bidder].is_excluded { return :excluded }
@@ -93,6 +97,7 @@ pub fn Sheet.award(edit self, bidder: Size) {
 
 // Every change ends with this, since it may leave a winner who'd now be refused.
 fn still_winning(criteria: [Criterion], tenders: [Tender], winner: Size?) -> Size? {
+  proved require every tender in tenders { fits(tender, criteria) }
   claim result == if winner is some(at) and may_win(criteria, tenders, at) { winner } else { none }
 
   bidder = try winner

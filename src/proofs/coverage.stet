@@ -86,17 +86,6 @@ spec fn is_match_for(
     and any at in 0..letters.size { place_of(wanted.form, letters, at, reader) == exposure.span }
 }
 
-pub proof fn still_covers(
-  found: Set<Exposure>,
-  more: Set<Exposure>,
-  bidders: [Bidder],
-  letters: [Letter],
-  reader: Reader,
-) {
-  require covers(found, bidders, letters, reader), every exposure in found { more.has(exposure) }
-  claim covers(more, bidders, letters, reader)
-}
-
 // True if `found` has each place where a rival's term is written and the reader sees any letter of
 // it. It may be written in the whole text, or in just what the reader sees.
 pub spec fn covers_written(
