@@ -38,7 +38,7 @@ test "a pasted name stays on one line, or is refused" {
   screen.press("a{pasted("Social\nvalue\n")}\r5\r5\r")
   expect screen.sheet().criteria[2].name == "Social value"
   screen.press("a{pasted("a\u{2028}b")}\r5\r5\r")
-  expect screen.sheet().criteria.all(criterion => not criterion.name.contains("\u{2028}"))
+  expect screen.shows("needs a name, on one line") and screen.sheet().criteria.size == 3
 }
 
 test "a score is made blank by Delete, or by an empty entry" {
