@@ -13,12 +13,18 @@ pub proof fn filling_keeps_hidden(
   claim redacted(with_tables(before + one + after, reader, table), reader)
     == redacted(with_tables(before + other + after, reader, table), reader)
 
-  // Either passage just carries on the line that it's in, and ends it in the same blackout.
-  spec so_far = finished_lines(before, reader, table) + last_line(before, reader)
+  // Either passage just carries on the line that it's in.
   hidden_text_ends_no_line(before, one, reader, table)
   hidden_text_ends_no_line(before, other, reader, table)
+
+  // The first leaves the copy ending in a blackout.
+  spec so_far = finished_lines(before, reader, table) + last_line(before, reader)
   hiding_closes(so_far, one, reader)
+
+  // The second leaves it ending in the same one.
   hiding_closes(so_far, other, reader)
+
+  // The rest then reads the same.
   alike_from_here(before + one, before + other, after, reader, table)
   alike_once_filled(before + one + after, before + other + after, reader, table)
 }
