@@ -229,8 +229,13 @@ test "after any keys, a copy has only its own scores and those of a winner who's
 test "any scores for one loser leave the other copies the same, while the award stands" (
   quality: u16,
   price: u16,
+  is_near_top: Bool,
 ) {
-  typed = [Int(quality) % 1001, Int(price) % 3001].map(n => "{n / 100}.{(n % 100).zero_pad(2)}\r")
+  typed = [(quality, 1000), (price, 3000)].map(((drawn, top)) => {
+    n = if is_near_top { top - Int(drawn) % (top + 1) } else { Int(drawn) % (top + 1) }
+    "{n / 100}.{(n % 100).zero_pad(2)}\r"
+  })
+
   screen = after("{cedar}{down}0\r{up}{typed[0]}{down}{typed[1]}")
   if screen.app.editor.report.sheet.winner is not none {
     expect screen.sent()[..2] == [for_acme, for_birch]
