@@ -54,16 +54,15 @@ spec fn is_same_mark(one: Audience, ones: [Bidder], other: Audience, others: [Bi
 spec fn exceptions_are_in(one: Report, other: Report) -> Bool {
   every exposure, reason in one.exceptions {
     any twin, given in other.exceptions {
-      (twin.span, twin.term, given) == (exposure.span, exposure.term, reason)
-        and is_same_mark(:bidder(exposure.owner), one.bidders, :bidder(twin.owner), other.bidders)
-        and is_same_mark(
-          exposure.reader.own_audience(),
-          one.bidders,
-          twin.reader.own_audience(),
-          other.bidders,
-        )
+      given == reason and are_twins(exposure, one.bidders, twin, other.bidders)
     }
   }
+}
+
+spec fn are_twins(one: Exposure, ones: [Bidder], other: Exposure, others: [Bidder]) -> Bool {
+  (other.span, other.term) == (one.span, one.term)
+    and is_same_mark(:bidder(one.owner), ones, :bidder(other.owner), others)
+    and is_same_mark(one.reader.own_audience(), ones, other.reader.own_audience(), others)
 }
 
 spec fn describes(saved: SavedReport, report: Report) -> Bool {
@@ -182,6 +181,42 @@ spec fn are_sound(saved: [SavedException], text_size: Int, bidders: [Bidder]) ->
 proof fn describes_one_report(saved: SavedReport, one: Report, other: Report) {
   require describes(saved, one) and describes(saved, other)
   claim is_same_report(one, other)
+
+  // The search is quicker with one direction at a time.
+  has_same_exceptions(saved, one, other)
+  has_same_exceptions(saved, other, one)
+}
+
+proof fn has_same_exceptions(saved: SavedReport, one: Report, other: Report) {
+  require has_bidders(saved.bidders, one.bidders) and has_bidders(saved.bidders, other.bidders)
+  require has_exceptions(saved.exceptions, one) and has_exceptions(saved.exceptions, other)
+  claim exceptions_are_in(one, other)
+
+  // Two exceptions that are saved alike are the same, apart from their ids.
+  prove every each in saved.exceptions {
+    every exposure, _ in one.exceptions {
+      every twin, _ in other.exceptions {
+        if is_for(each, exposure, one.bidders) and is_for(each, twin, other.bidders) {
+          are_twins(exposure, one.bidders, twin, other.bidders)
+        }
+      }
+    }
+  } by {
+    saved_alike(saved.bidders, each, exposure, one, twin, other)
+  }
+}
+
+proof fn saved_alike(
+  bidders: [SavedBidder],
+  saved: SavedException,
+  exposure: Exposure,
+  one: Report,
+  twin: Exposure,
+  other: Report,
+) {
+  require has_bidders(bidders, one.bidders) and has_bidders(bidders, other.bidders)
+  require is_for(saved, exposure, one.bidders) and is_for(saved, twin, other.bidders)
+  claim are_twins(exposure, one.bidders, twin, other.bidders)
 }
 
 proof fn exceptions_are_sound(saved: SavedReport, original: Report, rebuilt: Report) {
