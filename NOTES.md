@@ -1,13 +1,11 @@
 # Notes
 
 ## Open questions about the spec
-- **Is each score its own change?** We say yes. So in the ticket's case 2, typing Cedar's 8.25 before
-  its 0.05 puts it ahead for a moment, at 89.50, and ends the award as in case 4. Typing the 0.05
-  first keeps the award. Either way, the files are the same once Acme is the winner.
-- **Do spaces inside `[scores]` count?** We take "spaces aside" to mean all white space, so
-  `[ scores ]` gets the table too. `[Scores]` doesn't.
-- **Is a term that's in a table twice one flag or two?** We say one, since both are flagged at the
-  same line. So its exception allows that term, in any of its forms, anywhere in that table.
+- **May a copy's paragraph numbers differ from the editor's?** We say they must, where one blackout
+  hides several paragraphs. With the editor's numbers, "2. ████████" followed by "6. End" would tell
+  the reader that four are hidden, against rule 2. So each copy counts its own lines, and that one
+  goes on with "3. End". Look up a bidder's number in that bidder's preview, or in the file that it
+  was sent, and not in the editor.
 
 ## Rules that must always hold
 1. A bidder's copy has nothing of the text that's hidden from that bidder.
@@ -15,7 +13,7 @@
 3. A bidder gets every word that's public or marked for that bidder, just as the preview showed it.
 4. What I type inside a restricted passage is restricted too.
 5. No copy goes out showing another bidder's listed term, in any of its forms, unless I made an
-   exception for it.
+   exception for it. A paragraph's number is never a term, nor part of one.
 6. No hidden text reaches a new reader unless I mark it so: not by moving it, by saving and
    reopening, or by changing the list of bidders.
 7. Saving or exporting never destroys somebody's work.
@@ -24,6 +22,10 @@
 10. No bidder sees another's scores unless I named that one the winner, and it still has the highest
     total.
 11. Every rule about a copy's text holds for a copy with a table in it.
+12. With numbering off, a copy has no numbers. Numbering only adds them, and changes nothing else.
+13. Turning numbering on or off changes nothing in the report's text, marks or exceptions, nor in
+    its flags or which copies are held back.
+14. A bidder's copy has the numbers that its preview showed.
 
 ## Other rules that a user would notice
 - Every blackout is the same eight blocks. Hidden passages with only white space between them share
@@ -103,16 +105,29 @@
 - An award's refusal gives one reason: that the bidder is excluded, or else the weights, or else the
   first blank score, or else a bidder with a higher total. A new award replaces the last.
 - Excluding the winner ends the award, and putting it back doesn't restore it.
+- Each score is its own change. So one that puts a loser ahead ends the award, even if the next
+  would put it behind again.
 - An entry that leaves the sheet as it was isn't a change, and leaves nothing to undo.
 - An undo or a redo that changes the sheet or the award says so on the message line, after any news
   of the list of bidders, which it doesn't clear.
 - A `[scores]` line counts for a reader only if they can read all of it, and the line breaks on both
   sides. The table takes the place of the line's spaces too. There may be several such lines.
+- White space inside the brackets is ignored too, so `[ scores ]` gets the table. `[Scores]` doesn't.
 - With no winner, a bidder's preview shows the `[scores]` line as it's written, and the bar at the
   top says "no winner" for each copy that this holds back. The public and the panel have their
   tables with or without one.
 - A term that runs from a table into the text beside it is flagged too, and counts as the table's.
   The word "scores" isn't searched in a line that's replaced.
+- A term that's in one table twice is one flag. Its exception allows that term, in any of its forms,
+  anywhere in that table.
 - An exception for a term in a table covers the same firm's shorter terms only if each place where
   that table has them is inside the flagged one. Once it has lapsed, putting the table back as it
   was doesn't restore it, though an undo does.
+- A copy's paragraphs are its own lines, as its reader sees them. A hidden line break ends none, and
+  a line with a blackout has a number even if all that it hides is white space. The editor's numbers
+  are the panel's.
+- White space is Unicode's, so a line of no-break spaces has no number. One with a zero-width
+  character, which the editor shows as "·", has one.
+- A `[scores]` line that's still waiting for a winner is numbered like any other line.
+- Ctrl-B works in the editor, and not in a preview, the sheet or a dialog. It leaves the cursor, the
+  selection and who you're typing for as they were.
