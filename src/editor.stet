@@ -45,9 +45,12 @@ pub type Editor {
   claim every method {
     @revision > old @revision or (@revision == old @revision and identical(@report, old @report))
   }
-  // Typing, deleting, pasting and marking never change which terms are listed, or the sheet.
+  // Typing, deleting, pasting and marking never change which terms are listed, the sheet or the
+  // numbering.
   claim every pub method except [revise, undo, redo] {
-    @report.bidders == old @report.bidders and @report.sheet == old @report.sheet
+    @report.bidders == old @report.bidders
+      and @report.sheet == old @report.sheet
+      and @report.is_numbered == old @report.is_numbered
   }
   // Only moving the cursor, choosing a mark or undoing lifts a restriction that was chosen, or that
   // of what was deleted.

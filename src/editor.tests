@@ -122,6 +122,7 @@ type Action =
   | mark(u8)
   | allow(u8)
   | remove_bidder
+  | switch_numbering
   | undo
   | redo
 
@@ -146,6 +147,7 @@ fn Editor.perform(edit self, action: Action) {
       }
     }
     :remove_bidder => if @report.bidders.size > 1 { @revise(changed => changed.remove_bidder(1)) }
+    :switch_numbering => @revise(changed => changed.set_numbered(not changed.is_numbered))
     :undo => @undo()
     :redo => @redo()
   }

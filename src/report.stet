@@ -27,6 +27,8 @@ pub type Report {
   pub readonly bidders: List<Bidder> = [],
   pub readonly exceptions: Exceptions = Map(),
   pub readonly sheet: Sheet = Sheet.new(),
+  // Whether paragraphs are shown with numbers, which are never part of the text.
+  pub readonly is_numbered: Bool = false,
   next_id: u32 = 0,
 }
   // No mark is left over from a bidder who's gone, for a later bidder to inherit.
@@ -63,6 +65,8 @@ pub type Report {
       exposure.reader is :panel or not is_outdated(exposure, old self, @sheet, @bidders)
     }
   }
+  // No other change turns numbering on or off.
+  claim every pub method except [set_numbered] { @is_numbered == old @is_numbered }
 
 pub spec fn are_distinct(bidders: [Bidder]) -> Bool {
   every i, one in bidders {
@@ -111,6 +115,12 @@ pub fn is_known(bidders: [Bidder], audience: Audience) -> Bool {
 
 pub fn Report.bidder(self, id: BidderId) -> read Bidder {
   @bidders.first_where(bidder => bidder.id == id) else panic("an id in use is a bidder's")
+}
+
+pub fn Report.set_numbered(edit self, is_numbered: Bool) {
+  claim identical(self, Report { ..old self, is_numbered })
+
+  @is_numbered = is_numbered
 }
 
 pub fn Report.set_sheet(edit self, sheet: Sheet) {
@@ -442,6 +452,7 @@ pub type Patch {
   cells: List<Cell>,
   bidders: List<Bidder>?,
   sheet: Sheet?,
+  is_numbered: Bool,
   lost_exceptions: Set<Exposure>,
   new_exceptions: Exceptions,
   // The two versions, which only proofs keep.
@@ -452,6 +463,7 @@ pub type Patch {
     and @source.cells[..@span.start] + @cells + @source.cells[@span.end..] == @target.cells
   claim (@bidders else @source.bidders) == @target.bidders
   claim (@sheet else @source.sheet) == @target.sheet
+  claim @is_numbered == @target.is_numbered
   claim every exposure, reason in @new_exceptions { @target.exceptions.get(exposure) == reason }
   claim every exposure in @lost_exceptions { not @target.exceptions.has(exposure) }
   claim every now, _ in @target.exceptions {
@@ -468,11 +480,12 @@ pub type Patch {
     }
   }
 
-// True if the two have the same text, marks, bidders, terms, sheet and exceptions.
+// True if the two have the same text, marks, bidders, terms, sheet, numbering and exceptions.
 pub spec fn is_same_version(one: Report, other: Report) -> Bool {
   one.cells == other.cells
     and one.bidders == other.bidders
     and one.sheet == other.sheet
+    and one.is_numbered == other.is_numbered
     and every exposure: Exposure {
       one.exceptions.get(exposure) == other.exceptions.get(exposure)
     }
@@ -497,6 +510,7 @@ pub fn Report.patch_to(self, other: Report) -> Patch {
     cells: copy inserted,
     bidders: if other.bidders == @bidders { none } else { other.bidders },
     sheet: if other.sheet == @sheet { none } else { other.sheet },
+    is_numbered: other.is_numbered,
     lost_exceptions: Set.of(carried.keys().filter(exposure => not other.exceptions.has(exposure))),
     new_exceptions: Map.of_pairs(other.exceptions.filter_map((exposure, reason) => {
       if carried.get(exposure) == reason { none } else { (exposure, reason) }
@@ -551,5 +565,12 @@ pub fn Report.patched(self, patch: Patch) -> Report {
 
   prove every exposure, reason in exceptions { patch.target.exceptions.get(exposure) == reason }
   prove every exposure, _ in patch.target.exceptions { exceptions.has(exposure) }
-  Report { cells: text, bidders, exceptions, sheet: patch.sheet else @sheet, next_id: @next_id }
+  Report {
+    cells: text,
+    bidders,
+    exceptions,
+    sheet: patch.sheet else @sheet,
+    is_numbered: patch.is_numbered,
+    next_id: @next_id,
+  }
 }

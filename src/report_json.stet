@@ -10,13 +10,14 @@ import ./report { Bidder, Refusal, Report, are_distinct, is_known, lists_each_on
 import ./scores { Criterion, Score, Tender }
 import ./sheet { Sheet }
 
-// No field has a default, so a passage that has lost its audience can't be read as public. A
-// report from before there were scores has no sheet.
+// A passage that has lost its audience mustn't be read as public, so a field may be missing only if
+// older reports lack it, as they do the sheet and the numbering.
 data SavedReport {
   bidders: List<SavedBidder>,
   passages: List<SavedPassage>,
   exceptions: List<SavedException>,
   sheet: SavedSheet?,
+  is_numbered: Bool = false,
 }
 
 data SavedBidder { name: Text, terms: List<Text> }
@@ -64,6 +65,7 @@ fn saved_report(report: Report) -> SavedReport {
     passages: saved_passages(report),
     exceptions: saved_exceptions(report),
     sheet: saved_sheet(report),
+    is_numbered: report.is_numbered,
   }
 }
 
@@ -158,6 +160,7 @@ fn rebuild(saved: SavedReport) -> Report {
   }
 
   var report = with_bidders(saved.bidders)
+  report.set_numbered(saved.is_numbered)
   if saved.sheet is some(sheet) { report.set_sheet(sheet_of(sheet, report.bidders)) }
   text = cells_of(report, saved.passages)
   prove typing_audience(report.cells, Span.at(0), none) is :public by {
@@ -269,7 +272,7 @@ fn cells_of(report: Report, passages: [SavedPassage]) -> List<Cell> {
 fn add_exceptions(edit report: Report, saved: [SavedException]) {
   proved require report.exceptions.is_empty()
   claim report.cells == old report.cells and report.bidders == old report.bidders
-  claim report.sheet == old report.sheet
+  claim report.sheet == old report.sheet and report.is_numbered == old report.is_numbered
   claim if are_sound(saved, report.cells.size, report.bidders) {
     succeeds and has_exceptions(saved, report)
   }

@@ -28,6 +28,7 @@ test "a file that's wrong anywhere is refused" {
     (`"term": "Acme"`, `"term": "9"`),
     (`"Won"`, `""`),
     (`"reason"`, `"expires": 1, "reason"`),
+    (`"exceptions"`, `"is_numbered": "yes", "exceptions"`),
     ("]}", ""),
   )
 
@@ -171,4 +172,11 @@ test "scores and the award stay with their bidders, though ids are given out afr
   sheet.award(1)
   report.set_sheet(sheet)
   expect reopened(report).sheet == sheet
+}
+
+test "numbering is off in a new report and in an older one, and is saved either way" {
+  var report = decode(each(saved, saved_with_sheet))
+  expect not report.is_numbered and not Report.new().is_numbered
+  report.set_numbered(each(false, true))
+  expect reopened(report) == report
 }

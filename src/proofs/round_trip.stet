@@ -26,6 +26,7 @@ pub fn reopened(report: Report) -> Report fails Invalid {
 spec fn is_same_report(one: Report, other: Report) -> Bool {
   are_same_bidders(one.bidders, other.bidders)
     and one.sheet == other.sheet
+    and one.is_numbered == other.is_numbered
     and one.cells.size == other.cells.size
     and (every i, cell in one.cells {
       cell.char == other.cells[i].char
@@ -70,6 +71,7 @@ spec fn describes(saved: SavedReport, report: Report) -> Bool {
     and has_text(spelled_out(saved.passages), report.cells, report.bidders)
     and (every passage in saved.passages { has_name(report.bidders, passage.audience) })
     and has_exceptions(saved.exceptions, report)
+    and saved.is_numbered == report.is_numbered
     and saved.sheet is some(sheet)
     and has_sheet(sheet, report.sheet, report.bidders)
 }
