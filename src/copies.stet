@@ -1,8 +1,10 @@
-// A reader's copy as a whole: the report's text with that reader's table, and then its blackouts.
+// A reader's copy as a whole: the report's text with that reader's table, then its blackouts, and
+// then any numbers.
 import ./audience { Reader }
 import ./cells { Cell, Span, marked }
 import ./exposure { Exposure }
-import ./redact { copy_text, is_hidden }
+import ./numbering { labeled, labels_for }
+import ./redact { Piece, copy_text, is_hidden, redact }
 import ./report { Report }
 import ./score_lines {
   Filled, Slot, fill, filling_keeps_hidden, has_score_line, shows_scores, source_of,
@@ -24,7 +26,15 @@ pub fn filled_for(report: Report, reader: Reader) -> Filled {
 }
 
 pub fn copy_for(report: Report, reader: Reader) -> Text {
-  copy_text(filled_for(report, reader).cells, reader)
+  pieces = redact(filled_for(report, reader).cells, reader).pieces
+  redact.text_of(with_numbers(pieces, report, reader))
+}
+
+// Numbers the `pieces` of this reader's copy, if numbering is on. The search never sees the result.
+pub fn with_numbers(take pieces: List<Piece>, report: Report, reader: Reader) -> List<Piece> {
+  if not report.is_numbered { return pieces }
+  table = table_for(report.sheet, report.bidders, reader)
+  labeled(pieces, labels_for(copy_text(report.cells, reader), table))
 }
 
 // Returns whether this reader's copy would have a table, but for the lack of a winner.
@@ -64,6 +74,7 @@ pub fn in_report(found: Exposure, slots: [Slot]) -> Exposure {
 pub proof fn other_losers_leave_no_trace(one: Report, other: Report, bidder: Size) {
   require one.cells == other.cells and one.bidders == other.bidders and bidder < one.bidders.size
   require one.sheet.criteria == other.sheet.criteria and one.sheet.winner == other.sheet.winner
+  require one.is_numbered == other.is_numbered
   require every at, tender in one.sheet.tenders {
     (at != bidder and one.sheet.winner != at) or other.sheet.tenders[at] == tender
   }
@@ -72,7 +83,7 @@ pub proof fn other_losers_leave_no_trace(one: Report, other: Report, bidder: Siz
   claim copy_for(one, reader) == copy_for(other, reader)
 }
 
-// Swap a hidden passage for any other, and the copy is the same, tables and all.
+// Swap a hidden passage for any other, and the copy is the same, tables, numbers and all.
 pub proof fn hidden_text_leaves_no_trace(
   first: Report,
   second: Report,
@@ -84,6 +95,7 @@ pub proof fn hidden_text_leaves_no_trace(
 ) {
   require first.cells == before + one + after and second.cells == before + other + after
   require first.bidders == second.bidders and first.sheet == second.sheet
+  require first.is_numbered == second.is_numbered
   require is_hidden(one, reader) and is_hidden(other, reader)
   claim if copy_for(first, reader) returns sent {
     if copy_for(second, reader) returns also_sent { sent == also_sent }

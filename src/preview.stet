@@ -1,15 +1,15 @@
 // A reader's copy, laid out to be read on the screen.
 import ./audience { Reader }
 import ./cells { Cell, Span, marked }
-import ./copies { copy_for, filled_for, in_report }
+import ./copies { copy_for, filled_for, in_report, with_numbers }
 import ./flags { exposures }
 import ./redact { drawn, redact }
 import ./report { Report }
 import ./score_lines { Filled, Slot, source_of }
 import ./terms { letters_of }
 
-// `sources` has the position in the filled text of each cell of `text`, or none for a blackout's.
-// `slots` lead from there to the report.
+// `sources` has the position in the filled text of each cell of `text`, or none for a blackout's
+// or a number's. `slots` lead from there to the report.
 pub data Preview {
   reader: Reader,
   text: Frozen<List<Cell>>,
@@ -31,15 +31,18 @@ pub fn Preview.new(report: Report, reader: Reader, place: Size) -> Preview {
 
   filled = filled_for(report, reader)
   redacted = redact(filled.cells, reader)
+  pieces = with_numbers(redacted.pieces, report, reader)
   wanted = filled.position_of(place)
-  var text = List<Cell>(), sources = List<Size?>(), top = 0
-  for at, piece in redacted.pieces {
-    invariant text.map(cell => cell.char) == drawn(redacted.pieces[..at])
+  var text = List<Cell>(), sources = List<Size?>(), top = 0, next = 0
+  for at, piece in pieces {
+    invariant text.map(cell => cell.char) == drawn(pieces[..at])
 
-    source = redacted.sources[at]
-    if source <= wanted { top = text.size }
+    // A number goes with the piece after it, so that the screen never opens between the two.
+    source = redacted.sources[next]
+    if piece is not :label(_) { next += 1 }
+    if source <= wanted and (at == 0 or pieces[at - 1] is not :label(_)) { top = text.size }
     text.append(marked(piece.text(), :public))
-    sources.grow_to(text.size, if piece is :blackout { none } else { source })
+    sources.grow_to(text.size, if piece is :shown(_) { source } else { none })
   }
 
   Preview {

@@ -65,3 +65,21 @@ test "the preview keeps its place below a table, though each reader's has anothe
   screen.press("^R1{down.repeat(4)}{right}")
   expect screen.frame.text().lines()[3].ends_with("middle")
 }
+
+test "a numbered preview opens at a table's number, and keeps its place for the next reader" {
+  var report = scored("[scores]\nmiddle\n[scores]\n{"-\n".repeat(20)}last")
+  report.set_numbered(true)
+  (rows, first_row) = each((0, "│ 1."), (5, "│ 2. middle"), (6, "│ 3."))
+  var screen = Driver.of(report)
+  screen.press("^R1{down.repeat(rows)}{right}")
+  expect screen.shows("Reading as: Birch") and screen.frame.text().lines()[3].trim() == first_row
+}
+
+test "a numbered preview underlines a flagged term, and not its number" {
+  var report = sample("Results\nAcme won")
+  report.set_numbered(true)
+  var screen = Driver.of(report)
+  screen.press("^R2")
+  expect screen.shows("│ 1. Results") and screen.shows("! 2. Acme won")
+  expect screen.frame.runs()[4].filter(run => run.style.underline).map(run => run.text) == ["Acme"]
+}

@@ -5,8 +5,9 @@ import ./cells { Cell }
 // Stands in for hidden text of any length. It has no letters, so it can't spell a listed term.
 pub const bar = "████████"
 
-// A blackout holds nothing, so nothing of what it hides can be drawn from it.
-pub type Piece = shown(Char) | blackout
+// A blackout holds nothing, so nothing of what it hides can be drawn from it. A `label` is a
+// character of a paragraph's number, which is added once the text has been blacked out.
+pub type Piece = shown(Char) | blackout | label(Char)
 
 // `sources` has the position in the report of each piece, so that a preview can keep its place.
 pub data Redacted { pieces: List<Piece>, sources: List<Size> }
@@ -54,7 +55,7 @@ pub fn Piece.text(self) -> Text {
   claim result.chars.remaining() == chars_of(self)
 
   match self {
-    :shown(char) => "{char}"
+    :shown(char) | :label(char) => "{char}"
     :blackout => bar
   }
 }
@@ -68,7 +69,7 @@ pub fn text_of(pieces: [Piece]) -> Text {
   text
 }
 
-// The whole of a reader's copy.
+// The whole of a reader's copy, without numbers.
 pub fn copy_text(cells: [Cell], reader: Reader) -> Text {
   claim result.chars.remaining() == drawn(redacted(cells, reader))
 
@@ -78,7 +79,10 @@ pub fn copy_text(cells: [Cell], reader: Reader) -> Text {
 // The rest of this file says what a copy can and can't reveal.
 
 spec fn chars_of(piece: Piece) -> [Char] {
-  if piece is :shown(char) { [char] } else { bar.chars.remaining() }
+  match piece {
+    :shown(char) | :label(char) => [char]
+    :blackout => bar.chars.remaining()
+  }
 }
 
 pub spec fn drawn(pieces: [Piece]) -> [Char] {

@@ -1,0 +1,143 @@
+import ./audience { Audience, Reader }
+import ./cells { Span, text_of }
+import ./copies { copy_for }
+import ./preview { Preview }
+import ./redact { bar }
+import ./report { Report }
+import ./samples { acme, birch, report_on, scored, sheet_of }
+import ./score_table { table_for }
+import ./scores { Criterion }
+
+const six_lines = "Results\n\nTwo tenders came in.\n  Both were valid.\n   \nEnd"
+const six_numbered = "1. Results\n\n2. Two tenders came in.\n3.   Both were valid.\n   \n4. End"
+
+fn numbered(markup: Str) -> Report {
+  var made = report_on([["Acme"], ["Birch"]], markup)
+  made.set_numbered(true)
+  made
+}
+
+// Returns this reader's copy, having checked that it's as previewed.
+fn read_by(report: Report, reader: Reader) -> Text {
+  sent = copy_for(report, reader)
+  expect text_of(Preview.new(report, reader, 0).text) == sent
+  sent
+}
+
+fn any_reader() -> Reader { each(Reader.public, :panel, :bidder(acme), :bidder(birch)) }
+
+test "each line that isn't blank begins with its number, before any indent" {
+  (text, expected) = each(
+    (six_lines, six_numbered),
+    ("", ""),
+    ("\n\ta\n", "\n1. \ta\n"),
+    ("\u{a0}\t\u{3000}\n\u{200b}", "\u{a0}\t\u{3000}\n1. \u{200b}"),
+    ("1. a\r\n\r\nb", "1. 1. a\r\n\r\n2. b"),
+  )
+
+  expect read_by(numbered(text), any_reader()) == expected
+}
+
+test "numbers aren't padded, and a long line has just one" {
+  lines = read_by(numbered("Word\n".repeat(120)), any_reader()).lines().map(line => Text(line))
+  expect [lines[8], lines[9], lines[119]] == ["9. Word", "10. Word", "120. Word"]
+  expect read_by(numbered("x".repeat(300)), :bidder(acme)) == "1. {"x".repeat(300)}"
+}
+
+test "a blacked-out paragraph is numbered like any other" {
+  sentence = "Two tenders came in."
+  for_birch = numbered(six_lines.replace(sentence, "<1>{sentence}</>"))
+  expect read_by(for_birch, :bidder(birch)) == six_numbered
+  expect read_by(for_birch, :bidder(acme)) == six_numbered.replace(sentence, bar)
+
+  for_panel = numbered(six_lines.replace("Two", "<P>Two</>"))
+  expect read_by(for_panel, :bidder(each(acme, birch))) == six_numbered.replace("Two", bar)
+}
+
+test "the numbers don't tell how many paragraphs a blackout hides, or whether it hides any" {
+  hidden = each("a", "a\nb\n\nc", "a</>\n<P>b</>\n\n<1>c", " ", "\n", "[scores]")
+  report = numbered("Results\n<1>{hidden}</>\nEnd")
+  expect read_by(report, :bidder(acme)) == "1. Results\n2. {bar}\n3. End"
+}
+
+test "a hidden line break ends a paragraph only for those who can see it" {
+  report = numbered("a<1>\n</>b\nc")
+  expect read_by(report, :bidder(acme)) == "1. a{bar}b\n2. c"
+  expect read_by(report, :bidder(birch)) == "1. a\n2. b\n3. c"
+}
+
+test "a table is one paragraph, with its number on a line above it" {
+  var report = numbered("Results\n[scores]\nEnd")
+  var sheet = sheet_of([Criterion { name: "Quality", weight: 100, top: 10 }], [[9], [7.5]])
+  report.set_sheet(sheet)
+  expect read_by(report, :bidder(birch)) == "1. Results\n2. [scores]\n3. End"
+
+  sheet.award(0)
+  report.set_sheet(sheet)
+  expect read_by(report, :bidder(birch)) == """
+    1. Results
+    2.
+    Criterion  Weight  Out of  Yours  Winner
+    Quality    100%    10      7.5    9
+    Total      100%    100     75.00  90.00
+    3. End
+    """
+
+  sheet.set_excluded(1, true)
+  report.set_sheet(sheet)
+  expect read_by(report, :bidder(birch)) == "1. Results\n2. Your tender was excluded.\n3. End"
+}
+
+// A slow model, from the ticket's words. It puts "@" for the table in the copy without numbers, and
+// then goes down that copy's lines.
+fn modeled(plain: Str, table: Str) -> Text {
+  var lines = List<Text>(), count = 0
+  for line in plain.replace(table, "@").split('\n') {
+    if line.chars.all(char => char is ' ' | '\t' | '\u{a0}') {
+      lines.push(line)
+    } else {
+      count += 1
+      is_table = line == "@" and table.starts_with("Criterion")
+      lines.push(if is_table { "{count}.\n@" } else { "{count}. {line}" })
+    }
+  }
+
+  lines.join("\n").replace("@", table)
+}
+
+const scraps: List<Str> = [
+  "\n",
+  "\n",
+  "\n",
+  " ",
+  "\t",
+  "\u{a0}",
+  "a",
+  "é 7.",
+  "[scores]",
+  "\n[ scores ]\n",
+]
+
+test "any copy is numbered by its own lines, whatever is hidden and wherever its tables are" (
+  parts: List<(u8, u8)>,
+  is_birch_excluded: Bool,
+) {
+  audiences: List<Audience> = [:public, :public, :public, :panel, :bidder(acme), :bidder(birch)]
+  var plain = scored("")
+  plain.write(
+    Span.at(0),
+    parts.flat_map(((scrap, mark)) => {
+      marked(scraps[scrap % scraps.size], audiences[mark % audiences.size])
+    }),
+  )
+
+  var sheet = copy plain.sheet
+  sheet.set_excluded(1, is_birch_excluded)
+  plain.set_sheet(sheet)
+  var report = copy plain
+  report.set_numbered(true)
+  for reader in [Reader.public, :panel, :bidder(acme), :bidder(birch)] {
+    table = table_for(sheet, report.bidders, reader) else panic("Acme is the winner")
+    expect read_by(report, reader) == modeled(copy_for(plain, reader), table)
+  }
+}
