@@ -14,6 +14,7 @@ const keys: List<(Text, Text)> = [
   ("^D", "Hide the flagged term from the wrong readers"),
   ("^O", "Make an exception for the flagged term"),
   ("^F", "List all flags and exceptions"),
+  ("^B", "Turn paragraph numbers on or off"),
   ("^R", "Read the report as any reader"),
   ("^E", "Export a copy for each bidder"),
   ("^X  ^C  ^V", "Cut, copy and paste, keeping the marks"),

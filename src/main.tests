@@ -32,10 +32,10 @@ test "a report is typed and saved, and the terminal is put back" {
   expect saved() == "Hello"
 }
 
-test "a change of marks, bidders or exceptions, or an undo, counts as unsaved work" {
+test "a change of marks, bidders, exceptions or numbering, or an undo, counts as unsaved work" {
   put_report("Acme")
   type_after(1s, "x^S")
-  type_after(2s, each("^A^Kp", "^TbCedar\r^C", "^N^OWinner\r", "^Z"))
+  type_after(2s, each("^A^Kp", "^TbCedar\r^C", "^N^OWinner\r", "^B", "^Z"))
   Signals.after(3s, :term)
   _ = main()
   expect Fs.files["rescued/report-1.json"] != Fs.files["report.json"]

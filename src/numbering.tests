@@ -1,9 +1,11 @@
 import ./audience { Audience, Reader }
 import ./cells { Span, text_of }
 import ./copies { copy_for }
+import ./driver { Driver, down, end, escape, select_word }
 import ./preview { Preview }
 import ./redact { bar }
 import ./report { Report }
+import ./report_json
 import ./samples { acme, birch, report_on, scored, sheet_of }
 import ./score_table { table_for }
 import ./scores { Criterion }
@@ -140,4 +142,71 @@ test "any copy is numbered by its own lines, whatever is hidden and wherever its
     table = table_for(sheet, report.bidders, reader) else panic("Acme is the winner")
     expect read_by(report, reader) == modeled(copy_for(plain, reader), table)
   }
+}
+
+// Returns the editor on a screen of 80 by 24, with numbering on.
+fn editing(markup: Str) -> Driver { Driver.of(numbered(markup), (80, 24)) }
+
+test "Ctrl-B switches a reopened report's numbering, says so, and is one undo each time" {
+  var screen = Driver.of(report_json.reopened(numbered(six_lines)))
+  expect screen.sent_to(each(0, 1)) == six_numbered and screen.app.is_saved()
+  screen.press("^B")
+  expect screen.sent_to(0) == six_lines and screen.shows("Numbering is off.")
+  expect screen.shows("not saved")
+  screen.press("^B")
+  expect screen.sent_to(0) == six_numbered and screen.shows("Numbering is on.")
+  screen.press("^Z")
+  expect screen.sent_to(0) == six_lines and not screen.shows("Numbering is on.")
+  screen.press("^Z")
+  expect screen.sent_to(0) == six_numbered
+  screen.press("^Y")
+  expect screen.sent_to(0) == six_lines
+}
+
+test "a switch is undone apart from the letters on either side of it" {
+  var screen = editing("")
+  screen.press("a^Bb^Z")
+  expect screen.sent_to(0) == "a"
+  screen.press("^Z")
+  expect screen.sent_to(0) == "1. a"
+}
+
+test "a switch keeps the selection, and who typing is for" {
+  var screen = editing("<0>1")
+  screen.press(each(select_word, "{end}\x7f", "^Kp"))
+  caret = copy screen.app.editor.caret
+  screen.press("^B")
+  expect screen.app.editor.caret == caret
+}
+
+test "Ctrl-B does nothing outside the editor, so a preview can't be out of date" {
+  var screen = editing(six_lines)
+  screen.press("{each("^R1", "^R", "^L", "^E", "^Tb")}^B")
+  expect screen.app.editor.report.is_numbered and screen.app.is_saved()
+}
+
+test "a number neither makes a flag nor breaks one up, and an exception lasts through a switch" {
+  var screen = editing(six_lines)
+  screen.press("^Tt£4\r{escape}")
+  expect screen.app.editor.flags.is_empty() and screen.sent_to(1) == six_numbered
+  screen.press("^TtQuick Seal\r{escape}{down.repeat(6)}\rQuick\rSeal")
+  for _ in 0..2 {
+    expect screen.open_counts() == [0, 1] and screen.sent_to(1) is none
+    screen.press("^B")
+  }
+
+  screen.press("^N^OAgreed\r^B")
+  expect screen.sent_to(1) == "{six_lines}\nQuick\nSeal"
+  screen.press("^B")
+  expect screen.sent_to(1) == "{six_numbered}\n5. Quick\n6. Seal"
+}
+
+test "an exception for a term in a table lasts through a switch" {
+  var screen = Driver.of(scored())
+  screen.press("^Tt87.33\r{escape}^N^OAgreed\r")
+  before = copy screen.app.editor.report.value
+  screen.press("^B")
+  expect screen.sent_to(1) is some(sent) and sent.contains("2.\nCriterion")
+  screen.press("^B")
+  expect before.exceptions.size > 0 and screen.app.editor.report.value == before
 }

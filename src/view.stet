@@ -141,10 +141,22 @@ fn run_editor_command(edit app: App, event: Event) -> Bool {
     'o' => flags_view.open_exception_dialog(edit app)
     'f' => app.open(:flags)
     'r' => app.open(:choosing_reader)
+    'b' => switch_numbering(edit app)
     else => return false
   }
 
   true
+}
+
+fn switch_numbering(edit app: App) {
+  app.revise(changed => changed.set_numbered(not changed.is_numbered))
+  app.tell(
+    if app.editor.report.is_numbered {
+      "Numbering is on. A bidder's numbers can differ: look them up with Ctrl-R."
+    } else {
+      "Numbering is off."
+    }
+  )
 }
 
 fn status_line(app: App) {

@@ -72,11 +72,12 @@ test "the help lists the keys" {
   screen.press("^G")
   expect screen.shows("Make an exception") and screen.shows("score sheet")
   expect screen.shows("[scores]") and screen.shows("Esc Close")
+  expect screen.shows("paragraph numbers") and screen.shows("Save, and quit")
 }
 
 // Every key that does something, and a few sequences that reach deeper than single keys would.
 fn any_keys() -> List<Text> {
-  "ACDEFGKLNOPQRTVWXYZ".char_list().map(letter => "^{letter}")
+  "ABCDEFGKLNOPQRTVWXYZ".char_list().map(letter => "^{letter}")
     + "abctrdywxop12\r\t\x7f".char_list().map(key => "{key}")
     + [up, down, left, right, end, delete, escape, select_word, "\x1b[5~", "\x1b[6~"]
     + [" Acme ", "評e\u{301}", "^Tdy", "^TbCedar\r", "^N^Owhy\r"]
@@ -97,7 +98,7 @@ test "no keys make the view panic, on a screen of any size" (choices: List<u8>, 
 const unmarking_keys: List<Str> = [
   "^A", "^W", "^X", "^C", "^V", "^Z", "^Y", "^N^D", "x", "\r", "\x7f", "\x1b[3~", "\x1b[C",
   "\x1b[D", "\x1b[1;2C", "\x1b[1;2D", "\x1b[1;6D", "\x1b[200~pasted\x1b[201~", "\x1b[27u^Ko^C",
-  "\x1b[27u^K2^C", "^Tdy^C", "^TbCedar\r^C", "^TbAcme\r^C", "^Tr Ltd\r^C",
+  "\x1b[27u^K2^C", "^Tdy^C", "^TbCedar\r^C", "^TbAcme\r^C", "^Tr Ltd\r^C", "^B",
 ]
 
 test "no keys show hidden text to a new reader, short of marking it" (choices: List<u8>) {
