@@ -7,6 +7,17 @@ fn lines_of(text: [Cell]) -> List<[Cell]> { text.split_where(cell => cell.char =
 
 fn is_paragraph(line: [Cell]) -> Bool { line.any(cell => not cell.char.is_space()) }
 
+// Returns where each paragraph starts. The first is number 1.
+pub fn paragraph_starts(text: [Cell]) -> List<Size> {
+  var starts = List<Size>(), start = 0
+  for line in lines_of(text) {
+    if is_paragraph(line) { starts.push(start) }
+    start += line.size + 1
+  }
+
+  starts
+}
+
 // Returns what goes in front of each line of a copy, once `table` is in place of its `[scores]`
 // lines. `seen` is already blacked out, so no number can tell how many paragraphs are hidden.
 pub fn labels_for(seen: Str, table: Text?) -> List<Text> {

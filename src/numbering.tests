@@ -1,7 +1,8 @@
 import ./audience { Audience, Reader }
 import ./cells { Span, text_of }
 import ./copies { copy_for }
-import ./driver { Driver, down, end, escape, select_word }
+import ./driver { Driver, down, end, escape, select_word, up }
+import ./layout { paragraph_at }
 import ./preview { Preview }
 import ./redact { bar }
 import ./report { Report }
@@ -142,6 +143,17 @@ test "any copy is numbered by its own lines, whatever is hidden and wherever its
     table = table_for(sheet, report.bidders, reader) else panic("Acme is the winner")
     expect read_by(report, reader) == modeled(copy_for(plain, reader), table)
   }
+
+  // The editor numbers the same paragraphs as the panel's copy.
+  starts = paragraph_starts(report.cells)
+  for_panel = copy_for(report, :panel).lines()
+  expect for_panel.count(line => line.size > 0 and line[0].is_digit()) == starts.size
+  for index, start in starts {
+    line = paragraph_at(report.cells, start)
+    written = text_of(report.cells[line.start..line.end])
+    expect line.start == start
+    expect for_panel.any(sent => sent == "{index + 1}. {written}" or sent == "{index + 1}.")
+  }
 }
 
 // Returns the editor on a screen of 80 by 24, with numbering on.
@@ -209,4 +221,51 @@ test "an exception for a term in a table lasts through a switch" {
   expect screen.sent_to(1) is some(sent) and sent.contains("2.\nCriterion")
   screen.press("^B")
   expect before.exceptions.size > 0 and screen.app.editor.report.value == before
+}
+
+fn Driver.rows(self, count: Size) -> List<Text> {
+  @frame.text().lines()[3..3 + count].map(row => Text(row))
+}
+
+test "the editor has each number in the margin, beside its paragraph's label and its flag" {
+  var screen = editing(six_lines.replace("End", "<P>End</>\nAcme"))
+  expect screen.rows(7) == [
+    "           1 │ Results",
+    "             │",
+    "           2 │ Two tenders came in.",
+    "           3 │   Both were valid.",
+    "             │",
+    "Panel only 4 │ End",
+    "           5 ! Acme",
+  ]
+
+  screen.press("^B")
+  expect screen.rows(1) == ["           │ Results"]
+}
+
+test "the editor's numbers keep up with typing, and can't be selected, copied or deleted" {
+  var screen = editing(six_lines)
+  screen.press("{end}\r")
+  expect screen.shows("4 │ End")
+  screen.press("S")
+  expect screen.shows("2 │ S") and screen.shows("5 │ End") and screen.frame.cursor == (16, 4)
+  screen.press("{down.repeat(5)}^W^C{escape}{up.repeat(5)}{end}^V")
+  expect screen.sent_to(0) is some(sent) and sent.starts_with("1. Results\n2. SEnd\n\n3. Two")
+  screen.press("^A^X^V")
+  expect screen.markup() == six_lines.replace("Results", "Results\nSEnd")
+}
+
+test "the margin has room for the highest number, even on a narrow screen" {
+  (columns, indent) = each((80, 11), (30, 0))
+  var screen = Driver.of(numbered("Word\n".repeat(120)), (columns, 24))
+  expect screen.rows(10)[8..].map(row => Text(row[indent..])) == ["  9 │ Word", " 10 │ Word"]
+  screen.press(down.repeat(120))
+  expect screen.frame.text().lines().any(row => row == "{" ".repeat(indent)}120 │ Word")
+}
+
+test "a paragraph that wraps has one number in the editor, and loses none of its text" {
+  screen = editing("{"x".repeat(300)}\nEnd")
+  rows = screen.rows(6)
+  expect rows.map(row => Text(row[11..12])) == ["1", " ", " ", " ", " ", "2"]
+  expect rows.sum(row => row.count("x")) == 300
 }

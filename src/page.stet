@@ -1,4 +1,4 @@
-// Draws the report's text, with a margin that says who each row is for.
+// Draws the report's text, with a margin that says who each row is for, and has any numbers.
 import unicode
 import extra/tui { Frame, Style }
 import ./audience { Audience }
@@ -14,21 +14,37 @@ const label_width = 10
 const max_text_width = 100
 
 // The text has `width` columns, and starts at the column `margin`.
-pub data Area { margin: Size, width: Size, height: Size }
+pub data Area { margin: Size, width: Size, height: Size, has_labels: Bool }
 
 // A narrow terminal has no room for labels. One column is kept for the cursor at a row's end.
-pub fn Area.of(columns: Size, rows: Size) -> Area {
-  margin = if columns < 40 { 2 } else { label_width + 3 }
-  Area { margin, width: (columns - margin - 1).clamp(1, max_text_width), height: max(rows, 1) }
+pub fn Area.of(columns: Size, rows: Size, last_number: Size = 0) -> Area {
+  has_labels = columns >= 40
+  number_width = if last_number == 0 { 0 } else { "{last_number} ".size }
+  margin = (if has_labels { label_width + 3 } else { 2 }) + number_width
+  width = (columns - margin - 1).clamp(1, max_text_width)
+  Area { margin, width, height: max(rows, 1), has_labels }
 }
 
-pub fn draw_editor(edit frame: Frame, editor: Editor, top: Size, area: Area, has_cursor: Bool) {
+// `numbered` has the start of each paragraph that's to have a number.
+pub fn draw_editor(
+  edit frame: Frame,
+  editor: Editor,
+  numbered: [Size],
+  top: Size,
+  area: Area,
+  has_cursor: Bool,
+) {
   text = editor.report.cells
   selection = editor.selection()
   cursor = editor.caret.cursor
   for y, row in rows_from(text, top, area.width, area.height) {
     flags = flags_in(editor.flags, row.start, row.end)
     draw_margin(edit frame, editor, row, y, area)
+    if numbered.find(row.start) is some(index) {
+      number = "{index + 1} "
+      frame.put(area.margin - 2 - number.size, y, number, Style {})
+    }
+
     if flags.any(flag => flag.is_open()) { frame.put(area.margin - 2, y, "!", alarm) }
     for glyph in row.glyphs {
       at = glyph.span.start
@@ -92,7 +108,7 @@ pub fn draw_glyph(
 
 fn draw_margin(edit frame: Frame, editor: Editor, row: Row, y: Int, area: Area) {
   frame.put(area.margin - 2, y, "│", muted)
-  if area.margin < label_width { return }
+  if not area.has_labels { return }
   var restrictions = List<Audience>()
   for cell in editor.report.cells[row.start..min(row.end + 1, editor.report.cells.size)] {
     if cell.audience is not :public { restrictions.push_unique(cell.audience) }

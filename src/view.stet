@@ -9,6 +9,7 @@ import ./help
 import ./labels { audience_name, audience_style }
 import ./layout { scrolled_to }
 import ./menus
+import ./numbering { paragraph_starts }
 import ./page { Area, draw_editor }
 import ./preview_view
 import ./sheet_edits
@@ -94,7 +95,13 @@ fn editor_screen(edit app: App) {
   reader_bar(app.editor)
   ui.separator()
   ui.with_size((columns, rows) => {
-    area = Area.of(columns, rows)
+    numbered = if app.editor.report.is_numbered {
+      paragraph_starts(app.editor.report.cells)
+    } else {
+      []
+    }
+
+    area = Area.of(columns, rows, numbered.size)
     ui.on_event(
       event => run_editor_command(edit app, event) or typing.handle(edit app, event, area)
     )
@@ -102,7 +109,14 @@ fn editor_screen(edit app: App) {
       app.editor.report.cells, app.top, app.editor.caret.cursor, area.width, area.height,
     )
     ui.canvas(
-      (edit frame) => draw_editor(edit frame, app.editor, app.top, area, app.mode is :editing)
+      (edit frame) => draw_editor(
+        edit frame,
+        app.editor,
+        numbered,
+        app.top,
+        area,
+        app.mode is :editing,
+      )
     )
   })
 
