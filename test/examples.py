@@ -15,7 +15,7 @@ def copies(folder):
 editor = Terminal(shutil.copy(examples / "library-roof.json", "."), "--copies", "roof")
 editor.press(ctrl("L"), "There are no criteria yet.")
 editor.press(f"{ctrl('C')}{ctrl('N')}{ctrl('O')}Winner\r{(ctrl('N') + ctrl('D')) * 2}{ctrl('E')}\r", "Exported 3 copies")
-editor.press(ctrl("S"), "Saved.")
+editor.press(f"{ctrl('B')}{ctrl('S')}", "Saved.")
 editor.quit()
 assert copies("roof")["Birch-Sons"] == """\
 Evaluation of tenders for the library roof
@@ -32,6 +32,12 @@ Your tender scored 71. Your price of £1,410,500 was the highest, and you offere
 
 The standstill period ends ten days after this report is sent.
 """
+
+editor = Terminal("library-roof.json", "--copies", "numbered")
+editor.press(f"{ctrl('E')}\r", "Exported 3 copies")
+editor.quit()
+paragraphs = copies("roof")["Birch-Sons"].split("\n\n")
+assert copies("numbered")["Birch-Sons"] == "\n\n".join(f"{n}. {each}" for n, each in enumerate(paragraphs, 1))
 
 meals = shutil.copy(examples / "school-meals.json", ".")
 editor = Terminal(meals)

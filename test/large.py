@@ -26,6 +26,12 @@ for job, keys, expected in [
     ("a preview", ctrl("C") + ctrl("R") + "1", "Other readers"),
     ("a save", ctrl("C") + ctrl("S"), "Saved."),
     ("an export", ctrl("E") + "\r", "Exported 10 copies"),
+    ("numbering", ctrl("B"), "Numbering is on."),
+    ("100 keys with numbers", "Feedback. " * 10 + ctrl("G"), "Keys"),
+    ("the last number", ctrl("C") + "\x1b[1;5F", "601"),
+    ("a numbered preview", ctrl("R") + "1", "Other readers"),
+    ("a numbered save", ctrl("C") + ctrl("S"), "Saved."),
+    ("a numbered export", ctrl("E") + "\r", "export-2"),
 ]:
     start = time.monotonic()
     editor.press(keys, expected)
@@ -37,3 +43,6 @@ for name in firms:
         passage["text"] if passage["audience"] in ("public", {"bidder": name}) else "████████" for passage in passages
     )
     assert pathlib.Path(f"copies/export-1/{name}.txt").read_text("utf-8") == expected, name
+    paragraphs = ("Feedback. " * 10 + expected).split("\n\n")
+    numbered = "\n\n".join(f"{n}. {paragraph}" for n, paragraph in enumerate(paragraphs, 1))
+    assert pathlib.Path(f"copies/export-2/{name}.txt").read_text("utf-8") == numbered, name

@@ -35,6 +35,9 @@ for job, keys, expected in [
     ("a preview", ctrl("C") + ctrl("R") + "2", "Other readers"),
     ("a save", ctrl("C") + ctrl("S"), "Saved."),
     ("an export", ctrl("E") + "\r", "Exported 12 copies"),
+    ("a numbered preview", ctrl("B") + ctrl("R") + "2", "Other readers"),
+    ("a numbered save", ctrl("C") + ctrl("S"), "Saved."),
+    ("a numbered export", ctrl("E") + "\r", "export-2"),
 ]:
     start = time.monotonic()
     editor.press(keys, expected)
@@ -59,3 +62,6 @@ for name in firms:
     table = "\n".join("  ".join(row).rstrip() for row in zip(*padded))
     expected = f"{'Feedback. ' * 4}\n{table}{prose}\n{table}"
     assert pathlib.Path(f"copies/export-1/{name}.txt").read_text("utf-8") == expected, name
+    middle = "".join(f"\n\n{n}. {paragraph}" for n, paragraph in enumerate(prose.split("\n\n")[1:], 3))
+    numbered = f"1. {'Feedback. ' * 4}\n2.\n{table}{middle}\n603.\n{table}"
+    assert pathlib.Path(f"copies/export-2/{name}.txt").read_text("utf-8") == numbered, name
