@@ -3,8 +3,8 @@
 import ./audience { Reader }
 import ./cells { Cell, Span, marked }
 import ./exposure { Exposure }
-import ./numbering { labeled, labels_for }
-import ./redact { Piece, copy_text, is_hidden, redact }
+import ./numbering { labeled, labels_for, unlabeled }
+import ./redact { Piece, copy_text, drawn, is_hidden, redact, redacted }
 import ./report { Report }
 import ./score_lines {
   Filled, Slot, fill, filling_keeps_hidden, has_score_line, shows_scores, source_of,
@@ -26,6 +26,14 @@ pub fn filled_for(report: Report, reader: Reader) -> Filled {
 }
 
 pub fn copy_for(report: Report, reader: Reader) -> Text {
+  spec plain = redacted(filled_for(report, reader).cells, reader)
+
+  // With numbering off, it's just the blacked-out text. With it on, only labels are added.
+  claim if not report.is_numbered { result.chars.remaining() == drawn(plain) }
+  claim any sent: List<Piece> {
+    result.chars.remaining() == drawn(sent) and unlabeled(sent) == plain
+  }
+
   pieces = redact(filled_for(report, reader).cells, reader).pieces
   redact.text_of(with_numbers(pieces, report, reader))
 }
@@ -103,7 +111,8 @@ pub proof fn hidden_text_leaves_no_trace(
 
   if table_for(first.sheet, first.bidders, reader) is some(table) {
     filling_keeps_hidden(before, one, other, after, reader, marked(table, reader.own_audience()))
-  } else {
-    redact.hidden_text_leaves_no_trace(first.cells, second.cells, reader, before, one, other, after)
   }
+
+  // The numbers come from the text without its tables, and so does a copy that has none.
+  redact.hidden_text_leaves_no_trace(first.cells, second.cells, reader, before, one, other, after)
 }

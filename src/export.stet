@@ -6,7 +6,9 @@ import unicode
 import ./audience { Reader }
 import ./copies { awaits_award, copy_for, filled_for, in_report }
 import ./exposure { Exposure }
-import ./flags { covers, covers_what_is_written, covers_written, exposures, is_match, seen_by }
+import ./flags {
+  covers, covers_what_is_written, covers_written, exposures, flags_of, is_match, seen_by,
+}
 import ./report { Bidder, Report }
 import ./score_lines { Filled }
 import ./terms { letters_of, seen_outlines }
@@ -67,6 +69,14 @@ fn shows_no_term(report: Report, filled: Filled, who: Reader) -> Bool {
     who,
   )
   true
+}
+
+// Numbering makes no difference to the flags, or to which copies are held back.
+pub proof fn numbering_holds_nothing_back(one: Report, other: Report, bidder: Bidder) {
+  require one.cells == other.cells and one.bidders == other.bidders and one.sheet == other.sheet
+  require identical(one.exceptions, other.exceptions) and one.bidders.has(bidder)
+  claim is_clear(one, bidder) == is_clear(other, bidder)
+  claim flags_of(one) == flags_of(other)
 }
 
 // A copy is named after its bidder alone. A number could give away a ranking. The name keeps all

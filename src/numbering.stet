@@ -45,8 +45,12 @@ pub fn labels_for(seen: Str, table: Text?) -> List<Text> {
 
 // Puts each label in front of its line.
 pub fn labeled(pieces: [Piece], labels: [Text]) -> List<Piece> {
+  claim unlabeled(result) == unlabeled(pieces)
+
   var all = List<Piece>(), line = 0
   for at, piece in pieces {
+    invariant unlabeled(all) == unlabeled(pieces[..at])
+
     if at == 0 or pieces[at - 1] is :shown('\n') {
       all.append(labels[line].char_list().map(char => Piece.label(char)))
       line += 1
@@ -57,3 +61,5 @@ pub fn labeled(pieces: [Piece], labels: [Text]) -> List<Piece> {
 
   all
 }
+
+pub spec fn unlabeled(pieces: [Piece]) -> [Piece] { pieces.filter(piece => piece is not :label(_)) }

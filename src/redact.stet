@@ -91,6 +91,8 @@ pub spec fn drawn(pieces: [Piece]) -> [Char] {
 }
 
 pub spec fn redacted(cells: [Cell], reader: Reader) -> [Piece] {
+  claim every piece in result { piece is not :label(_) }
+
   last = cells.last() else return []
   before = redacted(cells[..cells.size - 1], reader)
   if reader.can_read(last.audience) { before + [:shown(last.char)] } else { closed(before) }
@@ -129,6 +131,7 @@ pub proof fn hidden_text_leaves_no_trace(
 ) {
   require first == before + one + after and second == before + other + after
   require is_hidden(one, reader) and is_hidden(other, reader)
+  claim redacted(first, reader) == redacted(second, reader)
   claim copy_text(first, reader) == copy_text(second, reader)
 
   // Either passage leaves the copy ending in the same blackout, and the rest then reads the same.
