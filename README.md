@@ -57,6 +57,22 @@ a share of it. It ends as soon as a change would have it refused, and then has t
 A rival's term in a table is flagged at the `[scores]` line, and the preview shows where it is.
 Change it in the sheet, or make an exception, which lasts until that reader's table changes.
 
+## Paragraph numbers
+Ctrl-B turns numbering on or off, so that a bidder can cite a paragraph. It's saved with the report.
+Each line that isn't blank gets a number, in the editor's margin and at the start of the line in
+every preview and copy. A table is one paragraph, with its number on a line above it. The numbers
+aren't text, so they can't be edited, and are never flagged.
+
+**Look up a bidder's number in that bidder's preview** (Ctrl-R), or in the file that it was sent if
+you've edited the report since. Each copy counts its own lines, and a blackout is on one line
+however many paragraphs it hides. Otherwise, a gap in the numbers would tell how many:
+
+    The editor and Acme's copy    Birch's copy
+    1. Results                    1. Results
+    2. Your price was low.        2. ████████
+    3. Your method was sound.     3. End
+    4. End
+
 ## Keys
 | Key | What it does |
 |-|-|
@@ -67,6 +83,7 @@ Change it in the sheet, or make an exception, which lasts until that reader's ta
 | Ctrl-N, Ctrl-P | Go to the next flag, or the previous one |
 | Ctrl-D, Ctrl-O | Hide the flagged term, or make an exception for it |
 | Ctrl-F | List all flags and exceptions, and withdraw exceptions |
+| Ctrl-B | Turn paragraph numbers on or off |
 | Ctrl-R | Read the report as the public, the panel or a bidder |
 | Ctrl-E | Export |
 | Ctrl-X, Ctrl-C, Ctrl-V | Cut, copy and paste, keeping the marks |
@@ -85,7 +102,7 @@ These hold whenever the operation finishes. It isn't proved that the program nev
 
 - **Hidden text leaves no trace.** Swap a passage that's hidden from a bidder for any other hidden
   passage, of any length, and that bidder's copy is the same, byte for byte, with a table or
-  without.
+  without, and with numbering on or off.
 - **Nor do another loser's scores.** Change the scores or the exclusion of anyone but a bidder and
   the winner, and while the award stands, that bidder's copy is the same, byte for byte. That
   renaming or removing a loser leaves it the same is only tested, and so are a table's layout and
@@ -97,10 +114,13 @@ These hold whenever the operation finishes. It isn't proved that the program nev
   scores when one is added or removed. With no winner, a copy that would have a table isn't written.
 - **A total is the exact sum,** rounded once to two decimals, halves up. No score is above its top
   score. Reading what you type in the sheet, and putting it in the right place, are only tested.
-- **Nothing readable is lost.** White space aside, a copy has exactly the characters that the reader
-  may read, in order, with blackouts among them, and with their table in place of each line that
-  reads just `[scores]` for them. The preview has the same text. Drawing it on the screen is only
-  tested.
+- **Nothing readable is lost.** White space and paragraph numbers aside, a copy has exactly the
+  characters that the reader may read, in order, with blackouts among them, and with their table in
+  place of each line that reads just `[scores]` for them. The preview has the same text, with the
+  same numbers. Drawing it on the screen is only tested.
+- **Numbering only adds to a copy,** and adds nothing while it's off. Switching it changes nothing
+  else in the report, and the flags and the copies that are held back are the same either way. What
+  it adds, and where, is only tested, as are the editor's numbers.
 - **Each copy goes in its own bidder's file,** and an export's folder appears only once every clear
   copy is in it. Making a file's name from the bidder's name is only tested, and so is that no two
   bidders get the same one. If they did, the export would fail and overwrite nothing.
@@ -131,17 +151,17 @@ These hold whenever the operation finishes. It isn't proved that the program nev
   Cut, copied and pasted text never loses a restriction that it had when it was copied. Marking
   changes only the selection. Hiding a term widens no mark, and leaves alone what its readers can't
   see. That Ctrl-D hides the flag at the cursor, from that flag's readers, is only tested.
-- **Undo and redo give back an earlier version exactly,** with its marks, bidders, sheet and
-  exceptions. How many keys make one step, and putting back the cursor and who you were typing for,
-  are only tested.
+- **Undo and redo give back an earlier version exactly,** with its marks, bidders, sheet,
+  numbering and exceptions. How many keys make one step, and putting back the cursor and who you
+  were typing for, are only tested.
 - **Changing the bidders reveals nothing.** A new bidder can read only public text, removing one
   changes nothing in what any other reader may read, and a renamed one keeps all its terms, apart
   from any that its new name repeats. Telling which those are is only tested.
 - **A term stays listed** through typing, deleting, pasting, marking and exceptions. Removing one
   term removes no other. That an undo or a redo names what it changes in the list is only tested.
 - **A saved report reopens as the same report,** with the same text, marks, bidders, terms,
-  exceptions, sheet and award. This is about the text that's written to the file. That the disk
-  gives it back is only tested.
+  exceptions, sheet, award and numbering. This is about the text that's written to the file. That
+  the disk gives it back is only tested.
 - **A save replaces only a file that it found as this run had read or written it,** and a save that
   fails doesn't count as one. Noticing a change that's made during the save is only tested.
 
