@@ -98,79 +98,92 @@ it, without its currency or its pence. So "GBP 90,000.50" is flagged in "£90,00
 as "£1.25m", "BTs", or "Limited" for "Ltd", have to be listed too.
 
 ## What's proved
-These hold whenever the operation finishes. It isn't proved that the program never panics.
+These hold whenever the operation finishes. It isn't proved that the program never panics. The gaps
+that several rules share are under "What's only tested".
 
-- **Hidden text leaves no trace.** Swap a passage that's hidden from a bidder for any other hidden
-  passage, of any length, and that bidder's copy is the same, byte for byte, with a table or
-  without, and with numbering on or off.
-- **Nor do another loser's scores.** Change the scores or the exclusion of anyone but a bidder and
-  the winner, and while the award stands, that bidder's copy is the same, byte for byte. That
-  renaming or removing a loser leaves it the same is only tested, and so are a table's layout and
-  which column has whose scores.
-- **A winner always has the highest total,** or shares it, among bidders that aren't excluded. It
-  isn't excluded itself, the weights add up to 100, and no needed score is blank. An award is
-  refused only if one of those fails, and a change to the sheet ends it just when one does, or when
-  the winner is removed. No other change to a sheet names a winner, and the other bidders keep their
-  scores when one is added or removed. With no winner, a copy that would have a table isn't written.
-- **A total is the exact sum,** rounded once to two decimals, halves up. No score is above its top
-  score. Reading what you type in the sheet, and putting it in the right place, are only tested.
+### Copies
+- **Hidden text leaves only a blackout.** Swap a passage that's hidden from a bidder for any other
+  hidden passage, of any length, and that bidder's copy is the same, byte for byte. That holds with
+  tables and paragraph numbers too.
+- **A copy has nothing of another loser's scores.** Change that loser's scores, or exclude it, and
+  while the award stands, the copy is the same, byte for byte. Renaming or removing it is only
+  tested.
 - **Nothing readable is lost.** White space and paragraph numbers aside, a copy has exactly the
-  characters that the reader may read, in order, with blackouts among them, and with their table in
-  place of each line that reads just `[scores]` for them. The preview has the same text, with the
-  same numbers. Drawing it on the screen is only tested.
+  characters that its reader may read, in order, with blackouts among them. For a copy with a
+  `[scores]` line, that's only tested.
+- **A preview has the same text as the copy,** with the same tables and numbers.
 - **Numbering only adds to a copy,** and adds nothing while it's off. Switching it changes nothing
-  else in the report, and the flags and the copies that are held back are the same either way. What
-  it adds, and where, is only tested, as are the editor's numbers.
-- **Each copy goes in its own bidder's file,** and an export's folder appears only once every clear
-  copy is in it. Making a file's name from the bidder's name is only tested, and so is that no two
-  bidders get the same one. If they did, the export would fail and overwrite nothing.
-- **No copy is written while it shows another bidder's term without an exception** for that term,
-  that place and that reader. This goes from the characters of the report and of that reader's
-  tables, for a term that starts a word, in any case and with any spacing or punctuation. A figure
-  or a short name has to end a word too. It includes a term that's partly hidden, or that has hidden
-  text in its middle. A term's other forms need that reader to have an exception too, for any of the
-  same firm's terms at a place that takes them in. Nothing but such a match, or the lack of a
-  winner, holds a copy back. In a copy that has a table, tracing a match back to its place in the
-  report is only tested. Working out the other forms is only tested, and so is that a term's own sum
-  isn't a second flag. Beyond ASCII, which characters are letters and what each is compared as are
-  only tested, as is which words divide without a space, as in "AcmeLtd".
-- **An exception stays on its own words, for its own reader.** It moves with them through any edit.
-  It lapses if the flagged characters are edited, if its reader could then see more or less of them,
-  or if its term or its reader is removed. Where a name runs on into a longer word, the rest of that
-  word counts as flagged characters. Finding where that word ends is only tested. One at a
-  `[scores]` line lapses if its reader's table changes, though telling which those are is only
-  tested. Only granting an exception makes one, though undo and redo bring back those that a version
-  had. A reader is granted only the same firm's terms inside the chosen places that are open for
-  that reader. Which places and readers the dialog chooses is only tested.
-- **Typing inherits a restriction.** Unless you choose a mark first, new text is hidden from anyone
-  who can't read what it replaces, the character on either side, or what you've just deleted, even
-  if that text's bidder has since been removed. Whatever you choose, text between two restricted
-  characters reaches nobody who can read neither. Nor does typed text reach anyone outside the mark
-  that you chose, until you move the cursor, choose again, undo or redo.
-- **Editing reveals nothing.** Typing, deleting and pasting leave the marks on all other text alone.
-  Cut, copied and pasted text never loses a restriction that it had when it was copied. Marking
-  changes only the selection. Hiding a term widens no mark, and leaves alone what its readers can't
-  see. That Ctrl-D hides the flag at the cursor, from that flag's readers, is only tested.
-- **Undo and redo give back an earlier version exactly,** with its marks, bidders, sheet,
-  numbering and exceptions. How many keys make one step, and putting back the cursor and who you
-  were typing for, are only tested.
-- **Changing the bidders reveals nothing.** A new bidder can read only public text, removing one
-  changes nothing in what any other reader may read, and a renamed one keeps all its terms, apart
-  from any that its new name repeats. Telling which those are is only tested.
+  else in the report, nor the flags, nor which copies are held back. What it adds, and where, is
+  only tested.
+- **Each copy goes in its own bidder's file.** An export's folder appears only once it has every
+  copy that isn't held back. Choosing a different file name for each bidder is only tested. If two
+  were the same, the export would fail and overwrite nothing.
+
+### Terms and exceptions
+- **No copy is written while it shows another bidder's term,** unless there's an exception for that
+  term, that place and that reader. The term may be in a table, be partly hidden, or have hidden
+  text in its middle. Case, spacing and punctuation don't matter, but it has to start a word. A
+  figure, or a name of under four letters, has to end one too.
+- **The same goes for a term's other forms,** except that one inside another of that firm's terms
+  can share its exception. Working out the other forms is only tested.
+- **Nothing else holds a copy back,** apart from a table that's waiting for a winner.
+- **An exception stays on its own words, for its own reader,** as the text around them is edited. It
+  ends if those words are edited, if its reader could see more or less of them, or if its term or
+  its reader is removed. For "Acme" in "Acmeroofing", those words include the "roofing". Typing more
+  letters straight after them doesn't end it. An exception at a `[scores]` line ends if its reader's
+  table changes.
+- **Only you make an exception,** though undo and redo can bring one back. It covers only that
+  firm's terms, inside the places that you chose, for readers who were flagged there.
 - **A term stays listed** through typing, deleting, pasting, marking and exceptions. Removing one
-  term removes no other. That an undo or a redo names what it changes in the list is only tested.
-- **A saved report reopens as the same report,** with the same text, marks, bidders, terms,
-  exceptions, sheet, award and numbering. This is about the text that's written to the file. That
-  the disk gives it back is only tested.
-- **A save replaces only a file that it found as this run had read or written it,** and a save that
-  fails doesn't count as one. Noticing a change that's made during the save is only tested.
+  term removes no other. A renamed bidder keeps its terms, apart from any that its new name repeats.
+
+### Scores
+- **A total is the exact sum,** rounded once to two decimals, halves up. No score is above its top
+  score.
+- **A winner always has the highest rounded total,** or shares it, among bidders that aren't
+  excluded. It isn't excluded itself, the weights add up to 100, and none of those bidders has a
+  blank score. An award is refused only if one of these fails. It ends just when one does, or when
+  the winner is removed. No other change to the sheet names a winner.
+- **With no winner, a copy that would have a table isn't written.**
+- **The other bidders keep their scores** when one is added or removed.
+
+### Editing and saving
+- **Typing inherits a restriction.** Unless you choose a mark first, typed text is hidden from
+  anyone who can't read what it replaces, the character on either side, or what you've just deleted
+  there. Ctrl-V doesn't take on the mark of what you've just deleted.
+- **Typing stays within the mark that you choose.** It reaches nobody outside that mark, until you
+  move the cursor, choose again, undo or redo. Whatever you choose, text between two restricted
+  characters reaches nobody who can read neither.
+- **Editing reveals nothing.** Typing, deleting and pasting leave the marks on all other text alone.
+  What Ctrl-V pastes keeps any restriction that it had when you cut or copied it. Marking changes
+  only the selection. Hiding a term shows it to nobody new, and leaves alone what the flag's readers
+  can't see.
+- **Changing the bidders reveals nothing.** A new bidder can read only public text, and removing one
+  doesn't change what any other reader may read.
+- **Undo and redo give back an earlier version exactly,** with its text, marks, bidders, terms,
+  exceptions, sheet, award and numbering.
+- **A saved report reopens with all of those the same,** if the disk gives back what was written.
+- **A save doesn't overwrite someone else's.** It goes ahead only if the file is missing, or is as
+  this run read or wrote it. A save that fails doesn't count as one. Noticing a change that's made
+  during the save is only tested.
 
 ## What's only tested
-Which edit each key leads to, and everything that's drawn. The flags are proved to be worked out
-afresh after every change, but that they agree with what the export decides is only tested. So are
-splitting a pasted list into terms, refusing a damaged file, rescuing unsaved work, and leaving
-earlier exports and rescues alone. Saving and exporting are tested on a failing disk, with a power
-cut, and with two runs at once.
+- **Keys and the screen.** Which edit each key leads to, including the flag and the readers that
+  Ctrl-D and Ctrl-O act on. Everything that's drawn, including previews, the editor's numbers and
+  messages. How many keys make one undo, and where it leaves the cursor and who you're typing for.
+- **The flags that you see.** They're proved to be worked out afresh after every change, but not to
+  agree with what the export decides.
+- **Tables.** Putting the reader's table in place of each `[scores]` line, its layout, and which
+  column has whose scores. Tracing a term in a copy with a table back to its place in the report,
+  and telling which exceptions are at a `[scores]` line.
+- **Words.** Which characters beyond ASCII are letters, and what each is compared as. Where a word
+  ends without a space, as in "AcmeLtd", and how far a name runs on. Whether one term repeats
+  another, and that a term's own sum isn't a second flag.
+- **Entries.** Reading what you type in the sheet and putting it in the right place, and splitting a
+  pasted list into terms.
+- **Files.** Refusing a damaged file, rescuing unsaved work, and leaving earlier exports and rescues
+  alone. Saving and exporting are tested on a failing disk, with a power cut, and with two runs at
+  once.
 
 Some things are checked as the program runs, and a failure abandons that key: that an edit lies
 inside the text, that a mark is for a listed bidder, that a new exception is for a listed term, and
