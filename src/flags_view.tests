@@ -2,7 +2,7 @@ import ./driver { Driver, delete, down, end, escape, right, select_right }
 import ./redact { bar }
 import ./report_json
 import ./scores { Criterion, Name }
-import ./samples { quality, report_on, scored }
+import ./samples { quality, report_on, scored, sheet_of }
 
 test "a flag is marked in the margin, counted against its reader and explained" {
   var screen = Driver.new("It bid £1,250,000.")
@@ -342,4 +342,54 @@ test "an exception for a sum in every place treats a table as it does the text" 
   var screen = with_criterion(name, ["£90,000.50"], text)
   screen.press("{right}^O\tAgreed\r")
   expect screen.open_terms().size == left_open
+}
+
+test "an exception goes to the one of a table's two flags that was chosen" {
+  var report = report_on([["Acme", "QuickSeal"], ["Birch", "£7,500"], ["Cedar"]], "[scores]")
+  var sheet =
+    sheet_of([Criterion { name: "Use of QuickSeal", weight: 100, top: 10 }], [[9], [7], [7.5]])
+  sheet.award(0)
+  report.set_sheet(sheet)
+  var screen = Driver.of(report)
+  screen.press("^F{down}\r^OA false alarm\r")
+  expect screen.app.editor.report.exceptions.keys().map(each => (each.term, each.reader))
+    == [("£7,500", :bidder(report.bidders[2].id))]
+  expect screen.open_counts() == [0, 1, 1] and screen.open_terms() == ["QuickSeal"]
+  expect screen.sent_to(each(1, 2)) is none
+}
+
+fn name_in_product() -> Driver {
+  Driver.of(report_on([["Acme", "Acme QuickSeal"], ["Birch"]], "We chose Acme QuickSeal."))
+}
+
+test "Ctrl-N stops at each flag at one place, the longest first" {
+  var screen = name_in_product()
+  for described in ["“Acme QuickSeal” (Acme) is", "“Acme” is", "“Acme QuickSeal” (Acme) is"] {
+    screen.press("^N")
+    expect screen.shows(described)
+  }
+
+  screen.press("^OAgreed\r")
+  expect screen.sent_to(1) == "We chose Acme QuickSeal."
+}
+
+test "a name that begins a longer term is allowed or hidden by itself" {
+  var screen = name_in_product()
+  (deed, markup) =
+    each(("^OAgreed\r", "We chose Acme QuickSeal."), ("^D", "We chose <0>Acme</> QuickSeal."))
+  screen.press("{each("^N^N", "^P", "^F\r")}{deed}")
+  expect screen.markup() == markup and screen.open_terms() == ["Acme QuickSeal"]
+  expect screen.open_counts() == [0, 1] and screen.sent_to(1) is none
+}
+
+test "from a preview, a term that two firms list can be allowed for that reader" {
+  term = "Dorset Scaffolding"
+  var screen = Driver.of(
+    report_on([["Acme", "{term}"], ["Birch", "{term}"], ["Cedar"]], "We met {term}."),
+    (80, 24),
+  )
+  screen.press("^R1^N")
+  expect screen.shows("(Birch) is shown to Public, Acme, Cedar")
+  screen.press("^O{down}{down}Its own supplier\r")
+  expect screen.sent_to(0) == "We met {term}." and screen.sent_to(each(1, 2)) is none
 }
