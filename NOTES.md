@@ -26,6 +26,7 @@
 13. Turning numbering on or off changes nothing in the report's text, marks or exceptions, nor in
     its flags or which copies are held back.
 14. A bidder's copy has the numbers that its preview showed.
+15. An exception is only ever for the flag that I chose, and what that takes in.
 
 ## Other rules that a user would notice
 - Every blackout is the same eight blocks. Hidden passages with only white space between them share
@@ -83,6 +84,9 @@
   again ends the exception.
 - Hiding a term hides it from readers who have an exception too. It leaves alone any passage in its
   middle that the flag's readers can't see.
+- Until a flag is gone to, the one that's described is the one that the cursor is on or just after:
+  an open one first, and then the longest. If that starts at the cursor, Ctrl-N and Ctrl-P go on from
+  it. In a table, the longest flag is the one that takes up most of the table.
 - The line that explains a flag is cut after three rows. Ctrl-F shows more.
 - A removed bidder's passages become panel only, its terms are no longer flagged, and its scores go.
   The dialog warns of that.

@@ -90,6 +90,11 @@ however many paragraphs it hides. Otherwise, a gap in the numbers would tell how
 | Ctrl-Z, Ctrl-Y | Undo and redo |
 | Ctrl-S, Ctrl-Q, Ctrl-G | Save, quit and help |
 
+Several flags can start at one place. The one that you go to, by Ctrl-F, Ctrl-N or Ctrl-P, is the one
+that's described and that Ctrl-D and Ctrl-O act on, until you move the cursor or change the report.
+Ctrl-N stops at each open one, longest first. From a preview, it goes to one that's open for that
+reader.
+
 **Send only the exported files.** The report's own file has everything in it. The editor finds only
 the terms that you list, so read each preview for anything that gives a firm away in other words.
 

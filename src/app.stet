@@ -100,8 +100,9 @@ fn App.tell_unseen_change(edit self, before: Report) {
   @notice = Notice { text, is_warning: false, outlasts_undo: true, list_news }
 }
 
-pub fn App.jump_to(edit self, at: Size) {
-  @editor.move_to(at)
+pub fn App.jump_to_flag(edit self, index: Size) {
+  @editor.move_to(@editor.flags[index].span.start)
+  @editor.choose_flag(index)
   @goal_column = none
   @mode = :editing
 }

@@ -3,7 +3,7 @@
 import ./audience { Audience, Reader, stricter }
 import ./cells { Cell, Span, marked, may_choose, strictest, typing_audience }
 import ./copies { awaiting_award }
-import ./flags { Flag, flags_of }
+import ./flags { Flag, flag_at, flags_of }
 import ./report { Patch, Report, is_known, is_same_version }
 
 // `anchor` is the other end of the selection. `choice` and `deleted` last until the cursor is
@@ -31,6 +31,8 @@ pub type Editor {
   // The bidders whose copies are held back until there's a winner.
   pub readonly waiting: List<Reader>,
   pub readonly caret: Caret = Caret {},
+  // The index of the flag that the author has gone to. Several can start at the cursor.
+  pub readonly chosen_flag: Size? = none,
   // Goes up with each change to the report.
   pub readonly revision: Int = 0,
   clipboard: Frozen<List<Cell>>,
@@ -40,6 +42,14 @@ pub type Editor {
 }
   // The flags are never out of date.
   claim @flags.value == flags_of(@report) and @waiting == awaiting_award(@report)
+  // A flag stays chosen until the cursor is moved or the report changes, and no longer.
+  claim if @chosen_flag is some(at) { at < @flags.size and @flags[at].span.start == @caret.cursor }
+  claim every pub method except [choose_flag] {
+    @chosen_flag is none or (@chosen_flag == old @chosen_flag and @revision == old @revision)
+  }
+  claim every pub method except [choose_flag, move_to, select] {
+    @chosen_flag == old @chosen_flag or @revision > old @revision
+  }
   claim leads_away(@undo_steps, @report) and leads_away(@redo_steps, @report)
   // No change can pass for saved work.
   claim every method {
@@ -108,8 +118,10 @@ pub fn Editor.move_to(edit self, at: Size, extends: Bool = false) {
   require at <= @report.cells.size
   claim identical(@report, old @report) and @caret.cursor == at
   claim if at == old @caret.cursor and @caret.anchor == old @caret.anchor { @caret == old @caret }
+  claim if at == old @caret.cursor { @chosen_flag == old @chosen_flag }
 
   anchor = if extends { @caret.anchor } else { at }
+  if at != @caret.cursor { @chosen_flag = none }
   if at != @caret.cursor or anchor != @caret.anchor { @caret = Caret { cursor: at, anchor } }
   @last_edit = :other
 }
@@ -117,6 +129,21 @@ pub fn Editor.move_to(edit self, at: Size, extends: Bool = false) {
 pub fn Editor.select(edit self, span: Span) {
   @move_to(span.start)
   @move_to(span.end, extends: true)
+}
+
+// Picks one of the flags that start at the cursor.
+pub fn Editor.choose_flag(edit self, index: Size) {
+  require index < @flags.size and @flags[index].span.start == @caret.cursor
+  claim @current_flag() == index
+
+  @chosen_flag = index
+}
+
+// Returns the index of the flag that's described, and that hiding and exceptions act on.
+pub fn Editor.current_flag(self) -> Size? {
+  claim @chosen_flag is none or result == @chosen_flag
+
+  @chosen_flag else flag_at(@flags, @caret.cursor)
 }
 
 // Makes an edit that can be undone. Call it before moving the caret.
@@ -141,6 +168,7 @@ fn Editor.commit(edit self, take changed: Report, kind: EditKind = :other) {
   @undo_steps.push(Frozen.of(step))
   @redo_steps.clear()
   @last_edit = kind
+  @chosen_flag = none
   @flags = Frozen.of(flags_of(changed))
   @waiting = awaiting_award(changed)
   @report = Frozen.of(changed)
@@ -181,6 +209,7 @@ fn Editor.follow(edit self, is_undo: Bool) {
   if is_undo { @redo_steps.push(way_back) } else { @undo_steps.push(way_back) }
   @caret = step.caret
   @last_edit = :other
+  @chosen_flag = none
   @flags = Frozen.of(flags_of(other))
   @waiting = awaiting_award(other)
   @report = Frozen.of(other)

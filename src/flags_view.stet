@@ -3,12 +3,12 @@ import extra/term_ui as ui
 import extra/tui { Run, Style }
 import ./app { App }
 import ./audience { Reader }
-import ./flags { Flag, flag_at, granted_with, places_like }
+import ./flags { Flag, granted_with, in_turn, places_like }
 import ./labels { alarm, muted, reader_name }
 import ./report { Report }
 import ./widgets { hints }
 
-pub fn current_flag(app: App) -> Flag? { flag_at(app.editor.flags, app.editor.caret.cursor) }
+pub fn current_flag(app: App) -> Flag? { app.editor.flags[try app.editor.current_flag()] }
 
 fn names(report: Report, readers: [Reader]) -> Text {
   readers.map(reader => reader_name(report, reader)).join(", ")
@@ -39,16 +39,17 @@ pub fn describe(report: Report, flag: Flag) -> List<Run> {
 
 // Moves to the next open flag or the previous one, and goes round at the end of the report.
 pub fn go_to_flag(edit app: App, is_forward: Bool) {
+  all = app.editor.flags
   cursor = app.editor.caret.cursor
-  starts = app.editor.flags.filter(flag => flag.is_open()).map(flag => flag.span.start)
-  if starts.is_empty() { return app.tell("No flags are open.") }
-  app.jump_to(
-    if is_forward {
-      starts.first_where(start => start > cursor) else starts[0]
-    } else {
-      starts.last_where(start => start < cursor) else starts[starts.size - 1]
-    }
-  )
+  order = in_turn(all)
+
+  // Of the flags that start at the cursor, the current one is where the author has got to.
+  here = order.find_where(at => app.editor.current_flag() == at and all[at].span.start == cursor)
+  passed = here else order.count(at => all[at].span.start < cursor)
+  next = if is_forward and here is not none { passed + 1 } else { passed }
+  open = (order[next..] + order[..next]).filter(at => all[at].is_open())
+  if open.is_empty() { return app.tell("No flags are open.") }
+  app.jump_to_flag(if is_forward { open[0] } else { open[open.size - 1] })
 }
 
 const no_flag = "The cursor isn't on an open flag. Ctrl-N goes to the next one."
@@ -156,7 +157,7 @@ pub fn list_dialog(edit app: App) {
     hints([("Enter", "Go there"), ("w", "Withdraw its exceptions"), ("Esc", "Close")])
     if ui.is_pressed(:escape) { app.mode = :editing }
     flag = all.get(app.selected) else return
-    if ui.is_pressed(:enter) { app.jump_to(flag.span.start) }
+    if ui.is_pressed(:enter) { app.jump_to_flag(app.selected) }
     if not flag.allowed.is_empty() and ui.is_pressed(:char('w')) {
       app.editor.revise(
         changed => for reader in flag.allowed { changed.withdraw(flag.exposure(reader)) }

@@ -2,7 +2,7 @@
 import extra/term_ui as ui
 import extra/tui { Event, Frame, Style }
 import ./app { App }
-import ./flags { open_count }
+import ./flags { in_turn, open_count }
 import ./labels { alarm, audience_style, muted, reader_name }
 import ./layout { row_near, rows_from }
 import ./menus { all_audiences }
@@ -68,8 +68,9 @@ fn handle(edit app: App, shown: Preview, event: Event, area: Area) -> Bool {
     (:left, _) | (:tab, :shift) => switch_reader(edit app, shown, -1)
     (:escape, _) | (:char('r'), :ctrl) => app.mode = :editing
     (:char('n'), :ctrl) => {
-      flag = app.editor.flags.first_where(each => each.open.has(shown.reader)) else return true
-      app.jump_to(flag.span.start)
+      all = app.editor.flags
+      first = in_turn(all).first_where(at => all[at].open.has(shown.reader)) else return true
+      app.jump_to_flag(first)
     }
     else => return false
   }
