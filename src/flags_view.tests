@@ -502,3 +502,33 @@ test "a flag stays chosen only until the cursor moves or the report changes" {
   screen.press("^N^N{each("{right}{left}", "{select_right}{left}", "^B", "^B^Z")}{escape}")
   expect screen.described().term == "Acme QuickSeal"
 }
+
+// Acme lists `term`, which is allowed where it's flagged in `text`. The cursor is after the "£".
+fn budget(term: Text, text: Str) -> Driver {
+  var screen = Driver.of(report_on([["Acme", term], ["Birch"]], text))
+  screen.press("^N^OA false alarm\r")
+  if each(false, true) { screen = screen.reopened() }
+  screen.press("\x1b[H{right.repeat(8)}")
+  expect screen.sent_to(1) == text
+  screen
+}
+
+test "an exception for a figure in a longer number lapses when the rest of the number changes" {
+  (term, text, keys) = each<(Text, Text, Text)>(
+    ("£250,000", "Budget £1,250,000 net", "{select_right.repeat(2)}{delete}"),
+    ("£250,000", "Budget £1,250,000 net", "{select_right.repeat(2)}^Kp"),
+    ("£950", "Budget £950,000", "{end}{"\x7f".repeat(4)}"),
+  )
+
+  var screen = budget(term, text)
+  screen.press(keys)
+  expect screen.sent_to(1) is none and screen.reopened().sent_to(1) is none
+  screen.press("^Z")
+  expect screen.sent_to(1) == text
+}
+
+test "an exception for a figure in a longer number outlasts a full stop after it" {
+  var screen = budget("£250,000", "Budget £1,250,000 net")
+  screen.press("{end}{"\x7f".repeat(4)}.")
+  expect screen.sent_to(1) == "Budget £1,250,000."
+}
