@@ -336,3 +336,71 @@ test "an exception for a short name or a figure outlasts a slip just after it" {
   report.write(Span { start: end, end: end + 1 }, [])
   expect is_clear(report, report.bidder(birch))
 }
+
+// What may come before and after the figure "950". `rest` is the part that's in the same number.
+table Lead | text: Str | rest: Str {
+  sign     | "£"       | ""
+  millions | "£"       | "1,"
+  decimal  | ""        | "20.1,"
+  list     | "1, "     | ""
+  word     | "a,"      | ""
+  hidden   | ""        | "<P>1,</>"
+  own      | "£"       | "<1>1</>"
+  arabic   | ""        | "١,"
+}
+
+table Trail | rest: Str   | text: Str {
+  closed    | ""          | ""
+  thousands | ",000"      | " net"
+  pence     | ",000.50"   | "."
+  sentence  | ""          | ". 5"
+  doubled   | ".5"        | "..5"
+  hidden    | "<P>0</>,0" | "k"
+}
+
+// A slow model, from the ticket's words. Returns where the numbers are in a text.
+fn numbers_in(text: [Cell]) -> List<Span> {
+  is_digit = [false] + text.map(cell => cell.char is '0'..='9' | '١') + [false]
+  var numbers = List<Span>()
+  for at, cell in text {
+    if not (is_digit[at + 1] or (cell.char is ',' | '.' and is_digit[at] and is_digit[at + 2])) {
+      continue
+    }
+
+    start = if numbers.last()?.end == at { numbers.pop()?.start else at } else { at }
+    numbers.push(Span { start, end: at + 1 })
+  }
+
+  numbers
+}
+
+test "an exception for a figure lasts just while its whole number is as it was" {
+  (lead, trail) = (each(Lead.all), each(Trail.all))
+  report = allowing("£950", "{lead.text}{lead.rest}950{trail.rest}{trail.text}")
+  start = 2 + parse(lead.text).size
+  number = Span { start, end: start + parse("{lead.rest}950{trail.rest}").size }
+  expect numbers_in(report.cells).has(number)
+  for to in 0..=report.cells.size {
+    for from in 0..=to {
+      span = Span { start: from, end: to }
+      is_outside = to <= number.start or number.end <= from
+      var marked = copy report
+      marked.mark(span, :bidder(acme))
+      expect marked.exceptions.is_empty() == not (is_outside or span.is_empty())
+
+      for typed in ["", " ", ".", "2,", ",2"] {
+        var edited = copy report
+        edited.write(span, parse(typed))
+
+        // A digit that's run into a figure on its own leaves nothing to flag. That's tested above.
+        if is_outside and number.end == start + 3 and flags_of(edited).is_empty() { continue }
+        shift = if to <= number.start { typed.size - (to - from) } else { 0 }
+        is_as_it_was = is_outside and numbers_in(edited.cells).any(now => {
+          now.start == number.start + shift and now.end == number.end + shift
+        })
+
+        expect edited.exceptions.is_empty() == not is_as_it_was
+      }
+    }
+  }
+}
