@@ -26,7 +26,8 @@
 13. Turning numbering on or off changes nothing in the report's text, marks or exceptions, nor in
     its flags or which copies are held back.
 14. A bidder's copy has the numbers that its preview showed.
-15. An exception is only ever for the flag that I chose, and what that takes in.
+15. An exception is only ever for the flag that I chose, and what that takes in. It ends when the
+    number around its figure is edited or marked differently.
 
 ## Other rules that a user would notice
 - Every blackout is the same eight blocks. Hidden passages with only white space between them share
@@ -82,6 +83,10 @@
 - Where a name runs on into a longer word, the rest of that word counts as its exception's text.
   It's judged as it stands before each edit, so typing "s" after an allowed "Acme" and deleting it
   again ends the exception.
+- Where a flagged figure is part of a longer number, the rest of that number counts as its
+  exception's text, however it's marked. A comma or a point between two digits doesn't end a number,
+  but a space does. An edit that makes the number longer ends the exception too. A stray digit
+  against a figure that stood alone doesn't, since "£950" isn't flagged in "£9500".
 - Hiding a term hides it from readers who have an exception too. It leaves alone any passage in its
   middle that the flag's readers can't see.
 - Until a flag is gone to, the one that's described is the one that the cursor is on or just after:

@@ -135,7 +135,8 @@ that several rules share are under "What's only tested".
 - **An exception stays on its own words, for its own reader,** as the text around them is edited. It
   ends if those words are edited, if its reader could see more or less of them, or if its term or
   its reader is removed. For "Acme" in "Acmeroofing", those words include the "roofing". Typing more
-  letters straight after them doesn't end it. An exception at a `[scores]` line ends if its reader's
+  letters straight after them doesn't end it. For "£250,000" in "£1,250,000", they include the "1,",
+  and making that number longer does end it. An exception at a `[scores]` line ends if its reader's
   table changes.
 - **Only you make an exception,** though undo and redo can bring one back. It covers only that
   firm's terms, inside the places that you chose, for readers who were flagged there.

@@ -7,7 +7,7 @@ import ./forms { repeats }
 import ./score_lines { has_marker }
 import ./score_table { table_for }
 import ./sheet { Sheet }
-import ./terms { Term, with_rest_of_word }
+import ./terms { Term, excepted_text, number_around }
 
 // `terms` are the firm's other names, and its confidential figures.
 pub data Bidder { id: BidderId, name: Term, terms: List<Term> }
@@ -42,10 +42,10 @@ pub type Report {
   claim every exposure, _ in @exceptions { is_possible(exposure, @cells.size, @bidders) }
   // No other change makes an exception, moves one, or changes what its reader sees there.
   claim every pub method except [allow, write] { keeps_exceptions_in_place(old self, self) }
-  // Nor does one hide the rest of the word that an exception's name runs on into.
+  // Nor does one hide the rest of the word or the number that an exception's term is part of.
   claim every pub method except [allow, write] {
     every exposure, _ in @exceptions {
-      if with_rest_of_word(old @cells, exposure.span) returns word {
+      if excepted_text(old @cells, exposure.span) returns word {
         every i in word.start..word.end { looks_same(exposure.reader, (old @cells)[i], @cells[i]) }
       }
     }
@@ -200,30 +200,44 @@ pub fn Report.write(edit self, span: Span, incoming: [Cell], choice: Audience? =
   }
 
   // An exception stays on its own words, for its own reader, unless the edit reaches into them.
-  // They include the rest of a word that its name runs on into.
+  // They include the rest of its word or its number, and the edit mustn't add to that number.
   claim every now, reason in @exceptions {
     any was, given in old @exceptions {
       becomes(was, now, span, incoming.size)
         and given == reason
         and @cells[now.span.start..now.span.end] == before[was.span.start..was.span.end]
-        and is_untouched(with_rest_of_word(before, was.span), span)
+        and is_untouched(excepted_text(before, was.span), span)
+        and is_untouched(number_around(@cells, now.span), Span { start: span.start, end })
     }
   }
 
   claim every was, _ in old @exceptions {
     every now: Exposure {
       if becomes(was, now, span, incoming.size)
-          and is_untouched(with_rest_of_word(before, was.span), span) {
+          and is_untouched(excepted_text(before, was.span), span)
+          and is_untouched(number_around(@cells, now.span), Span { start: span.start, end }) {
         @exceptions.has(now)
       }
     }
   }
 
-  @exceptions.retain((exposure, _) => is_untouched(with_rest_of_word(@cells, exposure.span), span))
+  @exceptions.retain((exposure, _) => is_untouched(excepted_text(@cells, exposure.span), span))
   place = typing_audience(@cells, span, choice)
   written = incoming.map(cell => Cell { ..cell, audience: stricter(cell.audience, place) })
   @cells.replace_range(span.start, span.end, written)
   @exceptions = after_edit(@exceptions, span, incoming.size)
+  prove every was, _ in old @exceptions {
+    every now: Exposure {
+      if becomes(was, now, span, incoming.size)
+          and is_untouched(excepted_text(before, was.span), span) {
+        @exceptions.has(now)
+      }
+    }
+  }
+
+  // Text that's written at the edge of a number, or deleted there, may have made it longer.
+  added = Span { start: span.start, end: span.start + incoming.size }
+  @exceptions.retain((exposure, _) => is_untouched(number_around(@cells, exposure.span), added))
 }
 
 // Gives all of `span` this audience, whether that's wider or narrower than before.
@@ -267,14 +281,14 @@ fn Report.drop_exceptions(edit self, span: Span, new_mark: fn(Audience) -> Audie
   proved require span.end <= @cells.size
   claim @cells == old @cells and @bidders == old @bidders
   claim every exposure, reason in @exceptions {
-    (old @exceptions).get(exposure) == reason
-      and every i in exposure.span.start..with_rest_of_word(@cells, exposure.span).end {
-        if span.start <= i < span.end { new_mark(@cells[i].audience) == @cells[i].audience }
-      }
+    place = excepted_text(@cells, exposure.span)
+    (old @exceptions).get(exposure) == reason and every i in place.start..place.end {
+      if span.start <= i < span.end { new_mark(@cells[i].audience) == @cells[i].audience }
+    }
   }
 
   @exceptions.retain((exposure, _) => {
-    keeps_marks(@cells, span, with_rest_of_word(@cells, exposure.span), new_mark)
+    keeps_marks(@cells, span, excepted_text(@cells, exposure.span), new_mark)
   })
 }
 

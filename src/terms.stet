@@ -87,6 +87,83 @@ pub fn with_rest_of_word(text: [Cell], span: Span) -> Span {
   Span { start: span.start, end }
 }
 
+// Where `span` begins or ends inside a number, returns it with the rest of that number, however
+// that's marked.
+pub fn with_rest_of_number(text: [Cell], span: Span) -> Span {
+  require span.start < span.end <= text.size
+  claim result.encloses(span) and result.end <= text.size
+
+  // It takes in only that number, and all of it.
+  claim every at in result.start..result.end {
+    span.start <= at < span.end or is_in_number(text, at)
+  }
+
+  claim if is_digit_at(text, span.start) {
+    not is_in_number(text, result.start - 1)
+  } else {
+    result.start == span.start
+  }
+
+  claim if is_digit_at(text, span.end - 1) {
+    not is_in_number(text, result.end)
+  } else {
+    result.end == span.end
+  }
+
+  var start = span.start, end = span.end
+  if is_digit_at(text, start) {
+    while is_in_number(text, start - 1) { start -= 1 }
+  }
+
+  if is_digit_at(text, end - 1) {
+    while is_in_number(text, end) { end += 1 }
+  }
+
+  Span { start, end }
+}
+
+// A comma or a point between two digits doesn't end a number.
+fn is_in_number(text: [Cell], at: Int) -> Bool {
+  cell = text.get(at) else return false
+  is_digit_at(text, at)
+    or (cell.char is ',' | '.' and is_digit_at(text, at - 1) and is_digit_at(text, at + 1))
+}
+
+fn is_digit_at(text: [Cell], at: Int) -> Bool {
+  text.get(at) is some(cell) and kind_of(cell.char) is :digit
+}
+
+// Returns the figure in `span` with the number that it's flagged in. It isn't flagged in a plain
+// run of digits, as "950" isn't in "9500", so a stray digit beside it is no such number.
+pub fn number_around(text: [Cell], span: Span) -> Span {
+  require span.start < span.end <= text.size
+  spec whole = with_rest_of_number(text, span)
+  claim result == whole
+    or (result == span and every at in whole.start..whole.end {
+      span.start <= at < span.end or is_digit_at(text, at)
+    })
+
+  number = with_rest_of_number(text, span)
+  is_plain_run = are_digits_for(text[number.start..span.start], text[span.start].audience)
+    and are_digits_for(text[span.end..number.end], text[span.end - 1].audience)
+  if is_plain_run { span } else { number }
+}
+
+fn are_digits_for(cells: [Cell], audience: Audience) -> Bool {
+  cells.all(cell => kind_of(cell.char) is :digit and cell.audience == audience)
+}
+
+// Returns all the text that an exception at `span` is for, with the rest of its word or its number.
+pub fn excepted_text(text: [Cell], span: Span) -> Span {
+  require span.start < span.end <= text.size
+  claim result.encloses(number_around(text, span))
+    and result.encloses(with_rest_of_word(text, span))
+  claim result.encloses(span) and result.end <= text.size
+
+  number = number_around(text, span)
+  Span { start: number.start, end: max(number.end, with_rest_of_word(text, span).end) }
+}
+
 pub spec fn occurs(term: Term, letters: [Letter], at: Int) -> Bool {
   end = at + term.key.size
   0 <= at
