@@ -532,3 +532,25 @@ test "an exception for a figure in a longer number outlasts a full stop after it
   screen.press("{end}{"\x7f".repeat(4)}.")
   expect screen.sent_to(1) == "Budget £1,250,000."
 }
+
+test "hiding a term hides the rest of its word or its number" {
+  text = "See acmeroofing.com for £90,000.50 or £90,000."
+  var screen = Driver.of(report_on([["Acme", "GBP 90,000"], ["Birch"]], text))
+  for _ in 0..3 {
+    screen.press("^N^D")
+    expect screen.shows("Hidden from all but the panel and Acme.")
+  }
+
+  expect screen.sent_to(1) == "See {bar}.com for £{bar} or £{bar}." and screen.sent_to(0) == text
+
+  screen = Driver.of(report_on([["Acme", "£250,000"], ["Birch"]], "Budget £1,250,000 net"))
+  screen.press("^N^D")
+  expect screen.sent_to(1) == "Budget £{bar} net"
+}
+
+test "hiding a term in another firm's passage doesn't say that its own firm can read it" {
+  var screen = Driver.of(report_on([["Smith"], ["Smithson Ltd"]], "<1>Smithson Ltd scored well."))
+  screen.press("^D")
+  expect screen.shows("Hidden from all but the panel.")
+  expect screen.sent_to(1) == "{bar} Ltd scored well." and screen.sent_to(0) == bar
+}
