@@ -554,3 +554,45 @@ test "hiding a term in another firm's passage doesn't say that its own firm can 
   expect screen.shows("Hidden from all but the panel.")
   expect screen.sent_to(1) == "{bar} Ltd scored well." and screen.sent_to(0) == bar
 }
+
+// A flagged term, and the text on each side of it. Ctrl-D should hide `lead` and `trail` too.
+table Setting | ahead: Str | lead: Str | term: Str | trail: Str  | behind: Str {
+  alone       | "a "       | ""        | "Acme"    | ""          | " b"
+  address     | "x@"       | ""        | "acme"    | "roofing"   | ".com"
+  capitals    | "("        | "myé"     | "Acme"    | "Ltd2"      | ")"
+  accents     | ""         | ""        | "Acme"    | "te\u{301}" | "-x"
+  possessive  | "1,"       | ""        | "Acme"    | ""          | "'s"
+  code        | "in "      | "GBP"     | "90,000"  | "pa"        | ",5"
+  pence       | "£"        | ""        | "90,000"  | ".50"       | "."
+  millions    | "2, "      | "1,2."    | "90,000"  | ",000"      | ". 5"
+  no_further  | "GBP"      | "1,"      | "90,000"  | ".50"       | "pa"
+}
+
+test "hiding a term takes what runs on from it from its flag's readers, and tells who has it" (
+  setting: Setting,
+  marks: [Mark; 5],
+) {
+  parts: List<Str> = [setting.ahead, setting.lead, setting.term, setting.trail, setting.behind]
+  markup = List.filled_by(parts.size, at => marks[at].tag + parts[at]).join("")
+  report = report_on([["Acme", "GBP 90,000"], ["Birch"]], markup)
+  flag = flags.flags_of(report).first() else return
+  var screen = Driver.of(report)
+  screen.press("^N^D")
+
+  from = setting.ahead.char_count()
+  to = report.cells.size - setting.behind.char_count()
+  owner = Reader.bidder(flag.owner)
+  var can_owner_read = true
+  for at, now in screen.app.editor.report.cells {
+    was = report.cells[at]
+    if from <= at < to and flag.open.any(reader => reader.can_read(was.audience)) {
+      expect now.audience is :panel or now.audience == owner.own_audience()
+      expect owner.can_read(now.audience) == owner.can_read(was.audience)
+      if not owner.can_read(now.audience) { can_owner_read = false }
+    } else {
+      expect now == was
+    }
+  }
+
+  expect screen.shows("all but the panel{if can_owner_read { " and Acme" } else { "" }}.")
+}
