@@ -28,6 +28,7 @@
 14. A bidder's copy has the numbers that its preview showed.
 15. An exception is only ever for the flag that I chose, and what that takes in. It ends when the
     number around its figure is edited or marked differently.
+16. Ctrl-D shows nothing to a new reader.
 
 ## Other rules that a user would notice
 - Every blackout is the same eight blocks. Hidden passages with only white space between them share
@@ -89,6 +90,9 @@
   against a figure that stood alone doesn't, since "£950" isn't flagged in "£9500".
 - Hiding a term hides it from readers who have an exception too. It leaves alone any passage in its
   middle that the flag's readers can't see.
+- What runs on from a term is hidden with it whatever its mark, if one of the flag's readers can see
+  it. In a script with no spaces, that's everything up to the next punctuation.
+- Ctrl-D's message names the term's firm only if that firm can read all that was just hidden.
 - Until a flag is gone to, the one that's described is the one that the cursor is on or just after:
   an open one first, and then the longest. If that starts at the cursor, Ctrl-N and Ctrl-P go on from
   it. In a table, the longest flag is the one that takes up most of the table.

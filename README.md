@@ -95,6 +95,11 @@ that's described and that Ctrl-D and Ctrl-O act on, until you move the cursor or
 Ctrl-N stops at each open one, longest first. From a preview, it goes to one that's open for that
 reader.
 
+Ctrl-D hides the flagged text, the letters and digits that run on from either end of it, and the rest
+of its number. A comma or a point between two digits doesn't end a number. **It goes no further,** so
+"acmeroofing.com" becomes "████████.com", "£90,000.50" becomes "£████████", and "Acme-Roofing"
+becomes "████████-Roofing". Read what's left beside the blackout.
+
 **Send only the exported files.** The report's own file has everything in it. The editor finds only
 the terms that you list, so read each preview for anything that gives a firm away in other words.
 
@@ -183,8 +188,8 @@ that several rules share are under "What's only tested".
   column has whose scores. Tracing a term in a copy with a table back to its place in the report,
   and telling which exceptions are at a `[scores]` line.
 - **Words.** Which characters beyond ASCII are letters, and what each is compared as. Where a word
-  ends without a space, as in "AcmeLtd", and how far a name runs on. Whether one term repeats
-  another, and that a term's own sum isn't a second flag.
+  ends without a space, as in "AcmeLtd", how far a name runs on, and how far Ctrl-D reaches.
+  Whether one term repeats another, and that a term's own sum isn't a second flag.
 - **Entries.** Reading what you type in the sheet and putting it in the right place, and splitting a
   pasted list into terms.
 - **Files.** Refusing a damaged file, rescuing unsaved work, and leaving earlier exports and rescues

@@ -6,6 +6,7 @@ import ./audience { Reader }
 import ./flags { Flag, granted_with, in_turn, places_like }
 import ./labels { alarm, muted, reader_name }
 import ./report { Report }
+import ./terms { with_run_on }
 import ./widgets { hints }
 
 pub fn current_flag(app: App) -> Flag? { app.editor.flags[try app.editor.current_flag()] }
@@ -62,10 +63,17 @@ pub fn hide_term(edit app: App) {
     )
   }
 
-  app.editor.revise(
-    changed => changed.restrict(flag.span, flag.open + flag.allowed, :bidder(flag.owner))
-  )
-  app.tell("Hidden from all but the panel and {app.editor.report.bidder(flag.owner).name.text}.")
+  before = app.editor.report
+  span = with_run_on(before.cells, flag.span)
+  readers = flag.open + flag.allowed
+  app.editor.revise(changed => changed.restrict(span, readers, :bidder(flag.owner)))
+
+  // What was in another bidder's passage is now for the panel alone.
+  can_owner_read = before.cells[span.start..span.end]
+    .filter(cell => readers.any(reader => reader.can_read(cell.audience)))
+    .all(cell => Reader.bidder(flag.owner).can_read(cell.audience))
+  firm = if can_owner_read { " and {before.bidder(flag.owner).name.text}" } else { "" }
+  app.tell("Hidden from all but the panel{firm}.")
 }
 
 pub fn open_exception_dialog(edit app: App) {

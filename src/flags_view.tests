@@ -556,16 +556,17 @@ test "hiding a term in another firm's passage doesn't say that its own firm can 
 }
 
 // A flagged term, and the text on each side of it. Ctrl-D should hide `lead` and `trail` too.
-table Setting | ahead: Str | lead: Str | term: Str | trail: Str  | behind: Str {
-  alone       | "a "       | ""        | "Acme"    | ""          | " b"
-  address     | "x@"       | ""        | "acme"    | "roofing"   | ".com"
-  capitals    | "("        | "myé"     | "Acme"    | "Ltd2"      | ")"
-  accents     | ""         | ""        | "Acme"    | "te\u{301}" | "-x"
-  possessive  | "1,"       | ""        | "Acme"    | ""          | "'s"
-  code        | "in "      | "GBP"     | "90,000"  | "pa"        | ",5"
-  pence       | "£"        | ""        | "90,000"  | ".50"       | "."
-  millions    | "2, "      | "1,2."    | "90,000"  | ",000"      | ". 5"
-  no_further  | "GBP"      | "1,"      | "90,000"  | ".50"       | "pa"
+table Setting | ahead: Str  | lead: Str | term: Str | trail: Str  | behind: Str {
+  alone       | "a "        | ""        | "Acme"    | ""          | " b"
+  address     | "x@"        | ""        | "acme"    | "roofing"   | ".com"
+  capitals    | "("         | "myé"     | "Acme"    | "Ltd2"      | ")"
+  accents     | ""          | ""        | "Acme"    | "te\u{301}" | "-x"
+  symbol      | "✔\u{fe0f}" | ""        | "Acme"    | ""          | ""
+  possessive  | "1,"        | ""        | "Acme"    | ""          | "'s"
+  code        | "in "       | "GBP"     | "90,000"  | "pa"        | ",5"
+  pence       | "£"         | ""        | "90,000"  | ".50"       | "."
+  millions    | "2, "       | "1,2."    | "90,000"  | ",000"      | ". 5"
+  no_further  | "GBP"       | "1,"      | "90,000"  | ".50"       | "pa"
 }
 
 test "hiding a term takes what runs on from it from its flag's readers, and tells who has it" (
@@ -574,7 +575,7 @@ test "hiding a term takes what runs on from it from its flag's readers, and tell
 ) {
   parts: List<Str> = [setting.ahead, setting.lead, setting.term, setting.trail, setting.behind]
   markup = List.filled_by(parts.size, at => marks[at].tag + parts[at]).join("")
-  report = report_on([["Acme", "GBP 90,000"], ["Birch"]], markup)
+  report = report_on([["Acme", "£90,000"], ["Birch"]], markup)
   flag = flags.flags_of(report).first() else return
   var screen = Driver.of(report)
   screen.press("^N^D")

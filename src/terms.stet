@@ -164,6 +164,22 @@ pub fn excepted_text(text: [Cell], span: Span) -> Span {
   Span { start: number.start, end: max(number.end, with_rest_of_word(text, span).end) }
 }
 
+// Returns what has to be hidden with the term in `span`: the letters and digits that run on from
+// either end, whatever their case or their marks, and the rest of its number.
+pub fn with_run_on(text: [Cell], span: Span) -> Span {
+  require span.start < span.end <= text.size
+
+  var start = span.start, end = span.end
+  while start > 0 and kind_of(text[start - 1].char) is not :separator { start -= 1 }
+  while end < text.size and kind_of(text[end].char) is not :separator { end += 1 }
+
+  // An accent goes with the character before it.
+  while start < span.start and kind_of(text[start].char) is :accent { start += 1 }
+
+  number = with_rest_of_number(text, span)
+  Span { start: min(start, number.start), end: max(end, number.end) }
+}
+
 pub spec fn occurs(term: Term, letters: [Letter], at: Int) -> Bool {
   end = at + term.key.size
   0 <= at
