@@ -1,5 +1,6 @@
 import ./audience { Audience }
-import ./samples { acme, birch }
+import ./redact { bar }
+import ./samples { acme, birch, report_on }
 import ./driver { Driver, delete, down, end, escape, left, right, select_word, up }
 
 test "the margin says who each row is for" {
@@ -135,4 +136,39 @@ test "undoing a figure doesn't undo the mark that was chosen for it" {
   var screen = Driver.new("")
   screen.press("Price £^K112^Z13")
   expect screen.markup() == "Price £<0>13</>"
+}
+
+// Cuts one of five lines, with its break, and pastes it once the cursor has gone from the top by
+// these keys.
+fn after_moving(line: Size, keys: Str) -> Driver {
+  firms: List<List<Text>> = [["Acme"], ["Birch"], ["Cedar"]]
+  var screen = Driver.of(report_on(firms, "Results\n<0>Low.\n<1>Weak.\n<2>Late.\n</>End\n"))
+  screen.press("{down.repeat(line)}\x1b[1;2B^X\x1b[1;5H{keys}^V")
+  screen
+}
+
+// Returns the warning on the message line, if there is one.
+fn Driver.warning(self) -> Text? {
+  notice = try @app.notice
+  expect notice.is_warning and @shows(notice.text)
+  notice.text
+}
+
+test "a bidder's feedback is still its own when it's moved beside or between the others'" {
+  screen = after_moving(2, down)
+  expect screen.warning() is none and screen.sent_to(1) == "Results\nWeak.\n{bar}End\n"
+
+  between = after_moving(3, down.repeat(2))
+  expect between.markup() == "Results\n<0>Low.\n<2>Late.\n<1>Weak.\n</>End\n"
+  expect between.warning() is none
+}
+
+test "a paste that loses readers says so, and names its new mark" {
+  inside = after_moving(2, "{down}{right}")
+  expect inside.markup() == "Results\n<0>L<P>Weak.\n<0>ow.\n<2>Late.\n</>End\n"
+  expect inside.warning() is some(text) and text.contains("Panel only")
+
+  beside = after_moving(4, down)
+  expect beside.markup() == "Results\n<0>End\nLow.\n<1>Weak.\n<2>Late.\n</>"
+  expect beside.warning() is some(text) and text.contains("Acme")
 }
