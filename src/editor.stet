@@ -373,6 +373,7 @@ pub fn Editor.cut(edit self) {
 
 // The text keeps its marks. Any for a bidder who has since been removed become panel only.
 pub fn Editor.paste(edit self) {
+  spec before = old @report.cells
   spec span = (old self).selection()
   claim @clipboard == old @clipboard
   claim if @clipboard.is_empty() {
@@ -381,13 +382,25 @@ pub fn Editor.paste(edit self) {
     replaces(old @report.cells, @report.cells, span, @clipboard.size)
       and every i, copied in @clipboard.value {
         pasted = @report.cells[span.start + i]
-        pasted.char == copied.char
-          and is_within(pasted.audience, copied.audience)
-          and is_within(
-            pasted.audience,
-            typing_audience(old @report.cells, span, old @caret.choice),
-          )
+        pasted.char == copied.char and is_within(pasted.audience, copied.audience)
       }
+  }
+
+  // A bidder's text is still that bidder's, unless it's put inside another passage, over a selection
+  // or under a chosen mark. Any other text is also restricted as typing there would be.
+  claim every i, copied in @clipboard.value {
+    @report.cells[span.start + i].audience == if not is_known(@report.bidders, copied.audience) {
+      :panel
+    } else if copied.audience is :bidder(_)
+        and span.is_empty()
+        and old @caret.choice is none
+        and not (0 < span.start < before.size
+          and before[span.start].audience is not :public
+          and before[span.start - 1].audience == before[span.start].audience) {
+      copied.audience
+    } else {
+      stricter(copied.audience, typing_audience(before, span, old @caret.choice))
+    }
   }
 
   if @clipboard.is_empty() { return }

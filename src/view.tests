@@ -1,4 +1,5 @@
-import ./audience { Audience }
+import ./audience { Audience, Reader }
+import ./cells { Span }
 import ./redact { bar }
 import ./samples { acme, birch, report_on }
 import ./driver { Driver, delete, down, end, escape, left, right, select_word, up }
@@ -171,4 +172,42 @@ test "a paste that loses readers says so, and names its new mark" {
   beside = after_moving(4, down)
   expect beside.markup() == "Results\n<0>End\nLow.\n<1>Weak.\n<2>Late.\n</>"
   expect beside.warning() is some(text) and text.contains("Acme")
+}
+
+// Each of these comes between copying and pasting.
+const keys_before_pasting: List<Str> = [
+  "", "", "", "\x1b[1;2C", "\x7f", "^Ko", "^Kp", "^K1", "^Tdy^C",
+]
+
+test "any paste warns just when some of it has lost a reader, and names each new mark" (
+  marks: [u8; 5],
+  copied: (u8, u8),
+  place: u8,
+  keys: u8,
+) {
+  tags: List<Str> = ["</>", "<P>", "<0>", "<1>"]
+  var screen = Driver.new(marks.map(n => "{tags[n % tags.size]}x").join(""))
+  from = copied.0 % 5
+  screen.app.editor.select(Span { start: from, end: from + 1 + copied.1 % (5 - from) })
+  clipboard = copy screen.app.editor.selected()
+  screen.press("^C\x1b[1;5H{right.repeat(place % 6)}")
+  screen.press(keys_before_pasting[keys % keys_before_pasting.size])
+  start = screen.app.editor.selection().start
+  screen.press("^V")
+
+  report = screen.app.editor.report
+  var new_marks = List<Audience>()
+  for at, was in clipboard {
+    now = report.cells[start + at].audience
+    for reader in [Reader.public, :bidder(acme), :bidder(birch)] {
+      expect reader.can_read(was.audience) or not reader.can_read(now)
+      if reader.can_read(was.audience) and not reader.can_read(now) { new_marks.push(now) }
+    }
+  }
+
+  for mark in menus.all_audiences(report) {
+    expect (screen.warning() else "").contains(audience_name(report, mark)) == new_marks.has(mark)
+  }
+
+  expect (screen.warning() is none) == new_marks.is_empty()
 }
