@@ -422,7 +422,7 @@ fn Driver.described(self) -> Flag {
 }
 
 // None of these moves the cursor or changes the report.
-const idle_keys: List<Str> = ["", "\x1b[27u", "^G^C", "^R1^C", "^Kp", "^Z", "^O^C", "^O\r^C^C"]
+const idle_keys: List<Str> = ["", "\x1b[27u", "^G^C", "^R1^C", "^Kp", "^Z", "^O^C"]
 
 test "any flag that's picked from the list is the one that's described, allowed and hidden" (
   words: List<u8>,
@@ -435,7 +435,11 @@ test "any flag that's picked from the list is the one that's described, allowed 
   all = copy screen.app.editor.flags.value
   if all.is_empty() { return }
   chosen = all[pick % all.size]
-  screen.press("^F{down.repeat(pick % all.size)}\r{idle_keys[idle % idle_keys.size]}{escape}")
+  screen.press("^F{down.repeat(pick % all.size)}\r{idle_keys[idle % idle_keys.size]}")
+
+  // Nor does an exception that's refused for having no reason.
+  if chosen.is_open() and idle % 2 == 0 { screen.press("^O\r^C") }
+  screen.press(escape)
   expect screen.described() == chosen
 
   var allowing = Driver.of(before)
