@@ -29,6 +29,7 @@
 15. An exception is only ever for the flag that I chose, and what that takes in. It ends when the
     number around its figure is edited or marked differently.
 16. Ctrl-D shows nothing to a new reader.
+17. What Ctrl-V pastes gains no reader, and loses none without my being told.
 
 ## Other rules that a user would notice
 - Every blackout is the same eight blocks. Hidden passages with only white space between them share
@@ -44,6 +45,9 @@
   and line breaks.
 - The clipboard doesn't follow a later mark: text that's copied while it's public is pasted as
   public. Nor does Ctrl-V take on the mark of what was just deleted, as typing does.
+- Ctrl-V marks each character on its own. So if a bidder's paragraph is cut with a public line break,
+  the paragraph may stay that bidder's while the break is restricted, with a warning. There's one too
+  for text whose bidder has since been removed, which is pasted as panel only.
 - A bidder's name is always one of its terms, and a former name stays listed after a rename.
 - Two firms' names can't differ only in case, accents, spacing or punctuation, and a file that has
   both is refused. That goes for "й" and "и", and for the vowel signs of Indian scripts.

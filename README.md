@@ -100,6 +100,12 @@ of its number. A comma or a point between two digits doesn't end a number. **It 
 "acmeroofing.com" becomes "████████.com", "£90,000.50" becomes "£████████", and "Acme-Roofing"
 becomes "████████-Roofing". Read what's left beside the blackout.
 
+Ctrl-V keeps one bidder's text for that bidder, even between two other bidders' passages, unless the
+characters on both sides have the same restricted mark, something is selected, or you've chosen a
+mark. Then, like any other pasted text, it also takes on the restriction that typing there would
+get. Whenever some of it is left with fewer readers, the message line warns you and names its new
+mark.
+
 **Send only the exported files.** The report's own file has everything in it. The editor finds only
 the terms that you list, so read each preview for anything that gives a firm away in other words.
 
@@ -163,8 +169,10 @@ that several rules share are under "What's only tested".
   anyone who can't read what it replaces, the character on either side, or what you've just deleted
   there. Ctrl-V doesn't take on the mark of what you've just deleted.
 - **Typing stays within the mark that you choose.** It reaches nobody outside that mark, until you
-  move the cursor, choose again, undo or redo. Whatever you choose, text between two restricted
-  characters reaches nobody who can read neither.
+  move the cursor, choose again, undo or redo. Whatever you choose, text that's typed between two
+  restricted characters reaches nobody who can read neither.
+- **Ctrl-V keeps a bidder's text for that bidder,** where the rule under "Keys" says so. Any new mark
+  that loses pasted text a reader is passed on for the warning. Showing that is only tested.
 - **Editing reveals nothing.** Typing, deleting and pasting leave the marks on all other text alone.
   What Ctrl-V pastes keeps any restriction that it had when you cut or copied it. Marking changes
   only the selection. Hiding a term shows it to nobody new, and leaves alone what the flag's readers

@@ -69,3 +69,12 @@ pub fn typing_audience(cells: [Cell], span: Span, choice: Audience?) -> Audience
   around = cells[max(span.start - 1, 0)..min(span.end + 1, cells.size)]
   stricter(choice else :public, strictest(around))
 }
+
+// Returns whether text with this mark keeps it when it's pasted at `span`. A bidder's text does,
+// unless it's put inside a restricted passage, over a selection or under a chosen mark.
+pub fn is_pasted_as_marked(cells: [Cell], span: Span, choice: Audience?, mark: Audience) -> Bool {
+  is_inside = 0 < span.start < cells.size
+    and cells[span.start].audience is not :public
+    and cells[span.start - 1].audience == cells[span.start].audience
+  mark is :bidder(_) and span.is_empty() and choice is none and not is_inside
+}

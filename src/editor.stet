@@ -1,7 +1,7 @@
 // A report that's being edited: the cursor, the selection, the clipboard and undo. It knows nothing
 // about keys or the screen.
 import ./audience { Audience, Reader, stricter }
-import ./cells { Cell, Span, marked, may_choose, strictest, typing_audience }
+import ./cells { Cell, Span, is_pasted_as_marked, marked, may_choose, strictest, typing_audience }
 import ./copies { awaiting_award }
 import ./flags { Flag, flag_at, flags_of }
 import ./report { Patch, Report, is_known, is_same_version }
@@ -234,14 +234,17 @@ pub fn Editor.revise<E>(edit self, change: fn(edit Report) fails E) {
   if not is_known(@report.bidders, @caret.deleted) { @caret.deleted = :panel }
 }
 
-fn Editor.write(edit self, span: Span, incoming: [Cell], kind: EditKind) {
+fn Editor.write(edit self, span: Span, incoming: [Cell], kind: EditKind, is_pasted: Bool = false) {
   spec before = old @report.cells
+  spec choice = old @caret.choice
   claim replaces(before, @report.cells, span, incoming.size)
   claim every i, cell in incoming {
-    @report.cells[span.start + i] == Cell {
-      ..cell,
-      audience: stricter(cell.audience, typing_audience(before, span, old @caret.choice)),
-    }
+    @report.cells[span.start + i]
+      == if is_pasted and is_pasted_as_marked(before, span, choice, cell.audience) {
+        cell
+      } else {
+        Cell { ..cell, audience: stricter(cell.audience, typing_audience(before, span, choice)) }
+      }
   }
 
   claim @clipboard == old @clipboard
@@ -252,7 +255,7 @@ fn Editor.write(edit self, span: Span, incoming: [Cell], kind: EditKind) {
   }
 
   var changed = copy @report.value
-  changed.write(span, incoming, @caret.choice)
+  changed.write(span, incoming, @caret.choice, is_pasted)
   @commit(changed, kind)
   @caret.cursor = span.start + incoming.size
   @caret.anchor = @caret.cursor
@@ -372,7 +375,8 @@ pub fn Editor.cut(edit self) {
 }
 
 // The text keeps its marks. Any for a bidder who has since been removed become panel only.
-pub fn Editor.paste(edit self) {
+// Returns the new marks of whatever has lost a reader.
+pub fn Editor.paste(edit self) -> List<Audience> {
   spec before = old @report.cells
   spec span = (old self).selection()
   claim @clipboard == old @clipboard
@@ -386,29 +390,51 @@ pub fn Editor.paste(edit self) {
       }
   }
 
-  // A bidder's text is still that bidder's, unless it's put inside another passage, over a selection
-  // or under a chosen mark. Any other text is also restricted as typing there would be.
+  // A bidder's text is still that bidder's, unless it's put inside another passage, over a
+  // selection or under a chosen mark. Any other text is also restricted as typing there would be.
+  spec is_plain_paste = span.is_empty()
+    and old @caret.choice is none
+    and not (0 < span.start < before.size
+      and before[span.start].audience is not :public
+      and before[span.start - 1].audience == before[span.start].audience)
   claim every i, copied in @clipboard.value {
-    @report.cells[span.start + i].audience == if not is_known(@report.bidders, copied.audience) {
-      :panel
-    } else if copied.audience is :bidder(_)
-        and span.is_empty()
-        and old @caret.choice is none
-        and not (0 < span.start < before.size
-          and before[span.start].audience is not :public
-          and before[span.start - 1].audience == before[span.start].audience) {
-      copied.audience
-    } else {
-      stricter(copied.audience, typing_audience(before, span, old @caret.choice))
+    @report.cells[span.start + i].audience
+      == if not is_known(@report.bidders, copied.audience) {
+        :panel
+      } else if copied.audience is :bidder(_) and is_plain_paste {
+        copied.audience
+      } else {
+        stricter(copied.audience, typing_audience(before, span, old @caret.choice))
+      }
+  }
+
+  // Nothing loses a reader without its new mark being returned, and no other mark is.
+  claim every i, copied in @clipboard.value {
+    now = @report.cells[span.start + i].audience
+    now == copied.audience or result.has(now)
+  }
+
+  claim every mark in result {
+    any i, copied in @clipboard.value {
+      mark == @report.cells[span.start + i].audience and mark != copied.audience
     }
   }
 
-  if @clipboard.is_empty() { return }
+  if @clipboard.is_empty() { return [] }
   incoming = @clipboard.map(cell => {
     if is_known(@report.bidders, cell.audience) { cell } else { Cell { ..cell, audience: :panel } }
   })
 
-  @write(@selection(), incoming, :other)
+  start = @selection().start
+  @write(@selection(), incoming, :other, is_pasted: true)
+
+  var new_marks = List<Audience>()
+  for at, copied in @clipboard.value {
+    now = @report.cells[start + at].audience
+    if now != copied.audience { new_marks.push_unique(now) }
+  }
+
+  new_marks
 }
 
 // Marks the selection, or if there's none, what's typed next. Returns false, and does neither, if

@@ -56,7 +56,7 @@ test "text that's cut and pasted keeps its marks, even if their bidder has gone"
   editor.cut()
   editor.revise(changed => changed.remove_bidder(1))
   editor.move_to(1)
-  editor.paste()
+  expect editor.paste() == [:panel]
   expect editor.markup() == "d<0>a<P>b</>c"
 }
 
@@ -108,7 +108,7 @@ test "text that was copied for an undone bidder doesn't go to the next one" {
   editor.copy_selection()
   for _ in 0..2 { editor.undo() }
   editor.revise(changed => _ = changed.add_bidder("Delta"))
-  editor.paste()
+  expect editor.paste() == [:panel]
   expect editor.markup() == "<P>a</>"
 }
 
@@ -134,7 +134,7 @@ fn Editor.perform(edit self, action: Action) {
     :type_name => @type_text(" Acme ")
     :backspace => @delete(max(@caret.cursor - 1, 0))
     :cut => @cut()
-    :paste => @paste()
+    :paste => _ = @paste()
     :mark(n) => {
       audiences =
         [Audience.public, :panel] + @report.bidders.map(bidder => Audience.bidder(bidder.id))

@@ -1,7 +1,7 @@
 // The report, and every way in which it can change.
 import unicode
 import ./audience { Audience, BidderId, Reader, stricter }
-import ./cells { Cell, Span, typing_audience }
+import ./cells { Cell, Span, is_pasted_as_marked, typing_audience }
 import ./exposure { Exceptions, Exposure, after_edit, becomes, is_untouched }
 import ./forms { repeats }
 import ./score_lines { has_marker }
@@ -154,10 +154,16 @@ fn is_outdated(exposure: Exposure, before: Report, sheet: Sheet, bidders: [Bidde
 }
 
 // Puts typed or pasted text in place of `span`. The text keeps any restriction that it came with,
-// and takes on that of its new place. `choice` is what the author has asked to type for, if
-// anything.
+// and takes on that of its new place, unless it's a bidder's text that `is_pasted` where it can
+// stay so. `choice` is what the author has asked to type for, if anything.
 // allow(slow-guard): it goes through `incoming` anyway
-pub fn Report.write(edit self, span: Span, incoming: [Cell], choice: Audience? = none) {
+pub fn Report.write(
+  edit self,
+  span: Span,
+  incoming: [Cell],
+  choice: Audience? = none,
+  is_pasted: Bool = false,
+) {
   require span.end <= @cells.size
   require incoming.all(cell => is_known(@bidders, cell.audience))
   require if choice is some(chosen) { is_known(@bidders, chosen) }
@@ -169,18 +175,24 @@ pub fn Report.write(edit self, span: Span, incoming: [Cell], choice: Audience? =
   claim @cells[..span.start] == before[..span.start] and @cells[end..] == before[span.end..]
   claim every i, cell in incoming {
     @cells[span.start + i]
-      == Cell { ..cell, audience: stricter(cell.audience, typing_audience(before, span, choice)) }
+      == if is_pasted and is_pasted_as_marked(before, span, choice, cell.audience) {
+        cell
+      } else {
+        Cell { ..cell, audience: stricter(cell.audience, typing_audience(before, span, choice)) }
+      }
   }
 
   // With no choice, it's read by just those who could read it, what it replaces and its neighbors.
+  // A bidder's pasted text may have that bidder too.
   claim if choice is none {
     every reader: Reader {
       every i in 0..incoming.size {
-        reader.can_read(@cells[span.start + i].audience)
-          == (reader.can_read(incoming[i].audience)
-            and every j in max(span.start - 1, 0)..min(span.end + 1, before.size) {
-              reader.can_read(before[j].audience)
-            })
+        (is_pasted and reader is :bidder(id) and incoming[i].audience == :bidder(id))
+          or reader.can_read(@cells[span.start + i].audience)
+            == (reader.can_read(incoming[i].audience)
+              and every j in max(span.start - 1, 0)..min(span.end + 1, before.size) {
+                reader.can_read(before[j].audience)
+              })
       }
     }
   }
@@ -193,7 +205,11 @@ pub fn Report.write(edit self, span: Span, incoming: [Cell], choice: Audience? =
           and if 0 < span.start and span.end < before.size {
             left = before[span.start - 1].audience
             right = before[span.end].audience
-            left is :public or right is :public or reader.can_read(left) or reader.can_read(right)
+            left is :public
+              or right is :public
+              or reader.can_read(left)
+              or reader.can_read(right)
+              or (is_pasted and left != right and incoming[i].audience is :bidder(_))
           }
       }
     }
@@ -223,7 +239,11 @@ pub fn Report.write(edit self, span: Span, incoming: [Cell], choice: Audience? =
 
   @exceptions.retain((exposure, _) => is_untouched(excepted_text(@cells, exposure.span), span))
   place = typing_audience(@cells, span, choice)
-  written = incoming.map(cell => Cell { ..cell, audience: stricter(cell.audience, place) })
+  written = incoming.map(cell => {
+    if is_pasted and is_pasted_as_marked(@cells, span, choice, cell.audience) { return cell }
+    Cell { ..cell, audience: stricter(cell.audience, place) }
+  })
+
   @cells.replace_range(span.start, span.end, written)
   @exceptions = after_edit(@exceptions, span, incoming.size)
   prove every was, _ in old @exceptions {

@@ -2,6 +2,7 @@
 import extra/tui { Event, Key, Mods }
 import ./app { App }
 import ./cells { Span }
+import ./labels { audience_name }
 import ./layout { glyph_after, glyph_before, paragraph_at, row_near, word_after, word_before }
 import ./page { Area }
 
@@ -28,7 +29,7 @@ pub fn handle(edit app: App, event: Event, area: Area) -> Bool {
     :key(:char('z'), :ctrl) => app.undo()
     :key(:char('y'), :ctrl) => app.redo()
     :key(:char('x'), :ctrl) => editor.cut()
-    :key(:char('v'), :ctrl) => editor.paste()
+    :key(:char('v'), :ctrl) => paste(edit app)
     :key(:char('c'), :ctrl) => {
       editor.copy_selection()
       app.tell(
@@ -47,6 +48,13 @@ pub fn handle(edit app: App, event: Event, area: Area) -> Bool {
   }
 
   true
+}
+
+fn paste(edit app: App) {
+  new_marks = app.editor.paste()
+  if new_marks.is_empty() { return }
+  names = new_marks.map(mark => audience_name(app.editor.report, mark)).join(", ")
+  app.warn("Some pasted text has fewer readers than it had. It's now marked: {names}.")
 }
 
 pub fn rows_moved_by(key: Key, area: Area) -> Int? {

@@ -164,6 +164,12 @@ test "a bidder's feedback is still its own when it's moved beside or between the
   expect between.warning() is none
 }
 
+test "a figure that's typed again where a bidder's was erased isn't marked as a paste would be" {
+  var screen = Driver.new("<0>a<1>1<P>b")
+  screen.press("{right}{delete}{each("2", driver.pasted("2"))}")
+  expect screen.markup() == "<0>a<P>2b</>"
+}
+
 test "a paste that loses readers says so, and names its new mark" {
   inside = after_moving(2, "{down}{right}")
   expect inside.markup() == "Results\n<0>L<P>Weak.\n<0>ow.\n<2>Late.\n</>End\n"
