@@ -152,6 +152,14 @@ test "the [scores] line is marked like any other text" {
   expect Driver.of(scored("See [scores] below")).sent()[1] == "See [scores] below"
 }
 
+test "a [scores] line that's typed straight after one bidder's feedback gives the others a table" {
+  var screen = Driver.of(scored(""))
+  screen.press("^K1Low.\r^Ko[scores]\rEnd")
+  expect screen.sent()[..2]
+    == [for_acme.replace("Results", "Low."), for_birch.replace("Results", bar)]
+  expect Driver.of(scored("See [scores]<0> below")).sent()[1] == "See [scores]{bar}"
+}
+
 test "a rival's term in the table needs an exception, which lapses when that table changes" {
   var screen = after("^T{down}{down}tQuickSeal\r{escape}^Lc^UQuickSeal use\r{escape}")
   expect screen.held_back() == [true, true, false]

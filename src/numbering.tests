@@ -91,6 +91,29 @@ test "a table is one paragraph, with its number on a line above it" {
   expect read_by(report, :bidder(birch)) == "1. Results\n2. Your tender was excluded.\n3. End"
 }
 
+test "a table beside a blackout has lines of its own, whatever the blackout hides" {
+  (above, below) = (each("Low.\n", "Low"), each("\nSound.", "Sound"))
+  var report = numbered("Results\n<0>{above}</>[scores]<0>{below}</>\nEnd")
+  var sheet = sheet_of([Criterion { name: "Quality", weight: 100, top: 10 }], [[9], [7.5]])
+  report.set_sheet(sheet)
+  waiting = Driver.of(report)
+  expect waiting.sent_to(1) is none and waiting.shows("Birch  no winner")
+
+  sheet.award(0)
+  report.set_sheet(sheet)
+  expect Driver.of(report).sent_to(1) == read_by(report, :bidder(birch))
+  expect read_by(report, :bidder(birch)) == """
+    1. Results
+    2. {bar}
+    3.
+    Criterion  Weight  Out of  Yours  Winner
+    Quality    100%    10      7.5    9
+    Total      100%    100     75.00  90.00
+    4. {bar}
+    5. End
+    """
+}
+
 // A slow model, from the ticket's words. It puts "@" for the table in the copy without numbers, and
 // then goes down that copy's lines.
 fn modeled(plain: Str, table: Str) -> Text {
