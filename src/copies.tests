@@ -4,7 +4,7 @@ import ./driver { Driver, down, escape, left, right, up }
 import ./preview { Preview }
 import ./redact { bar }
 import ./report_json
-import ./samples { scored }
+import ./samples { scored, with_table }
 
 const for_acme = """
   Results
@@ -173,6 +173,32 @@ test "a rival's term in the table needs an exception, which lapses when that tab
   screen.press("{escape}^Z")
   expect screen.held_back() == [false, false, false]
   expect after("^Tt87.33\r").held_back() == [false, true, true]
+}
+
+const neighbors: List<Str> = ["", "\n", "x", "<1>x</>", "<0>x</>", "<0>\n</>", " <P>x</> "]
+
+test "whatever is beside a table, it waits for a winner and is searched like any other" {
+  set_time_limit(120s)
+  var report = scored("{each(neighbors)}[scores]{each(neighbors)}")
+  reader = Reader.bidder(report.bidders[1].id)
+  plain = copy_text(report.cells, reader)
+  expected = with_table(plain, for_birch.trim_prefix("Results\n").trim_suffix("\nEnd"))
+  expect Driver.of(report).sent()[1] == expected
+
+  // A rival's term in the table holds the copy back, and so does the lack of a winner.
+  has_table = expected != plain
+  var screen = Driver.of(report)
+  screen.press("^Tt87.33\r^C")
+  expect screen.held_back()[1] == has_table
+  while screen.open_counts()[1] > 0 { screen.press("^R2^N^OAgreed\r") }
+
+  expect screen.sent()[1] == expected
+  screen.press("{birch}{down}24\r")
+  expect screen.held_back()[1] == has_table
+
+  _ = report.add_bidder("Delta")
+  expect Driver.of(report).held_back()[1] == has_table
+  expect text_of(Preview.new(report, reader, 0).text) == plain
 }
 
 // Each of these starts and ends in the editor. Those for a bidder are pressed in its column.

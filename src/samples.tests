@@ -2,6 +2,7 @@
 // the bidder whose id is 0.
 import ./audience { Audience, BidderId }
 import ./cells { Cell, marked }
+import ./redact { bar }
 import ./report { Report }
 import ./scores { Criterion, Score }
 import ./sheet { Sheet }
@@ -92,4 +93,20 @@ pub fn scored(markup: Str = "Results\n[scores]\nEnd") -> Report {
   var made = report_on([["Acme"], ["Birch"], ["Cedar"]], markup)
   made.set_sheet(awarded_sheet())
   made
+}
+
+// A slow model, from the ticket's words. Puts a table into a finished copy, which knows nothing of
+// what its blackouts hide.
+pub fn with_table(copy_text: Str, table: Str) -> Text {
+  lines = copy_text.split('\n').map(line => {
+    parts = line.split_text(bar).list()
+    List
+      .filled_by(parts.size, at => {
+        if parts[at].replace(" ", "") != "[scores]" { return Text(parts[at]) }
+        "{if at > 0 { "\n" } else { "" }}{table}{if at < parts.size - 1 { "\n" } else { "" }}"
+      })
+      .join(bar)
+  })
+
+  lines.join("\n")
 }

@@ -1,6 +1,6 @@
 import ./cells { marked }
 import ./redact { bar, copy_text }
-import ./samples { birch, parse }
+import ./samples { birch, parse, with_table }
 
 const reader = Reader.bidder(birch)
 
@@ -17,8 +17,10 @@ test "a table takes the place of each line that reads just [scores], spaces asid
 
 test "a line is judged as the reader's copy has it" {
   expect copy_of("a\n<0>[scores]</>\nb") == "a\n#\nb"
-  expect copy_of("a<P>\n</>[scores]") == "a#[scores]"
-  expect copy_of("[scores]<P> </>\nb") == "[scores]#\nb"
+  expect copy_of("a<P>\n</>[scores]") == "a#\nA\nB"
+  expect copy_of("[scores]<P> </>\nb") == "A\nB\n#\nb"
+  expect copy_of("<P>a</> [scores] <P>b</>[scores]") == "#\nA\nB\n#\nA\nB"
+  expect copy_of("{bar}[scores]\n[sco<P>x</>res]") == "#[scores]\n[sco#res]"
   expect copy_of("<P>a</>\n[scores]\n<P>b") == "#\nA\nB\n#"
 }
 
@@ -43,12 +45,9 @@ test "filling a text is the same as replacing lines in its finished copy" (
 ) {
   cells = cells_of(scraps)
   plain = copy_text(cells, reader)
-  expected = plain.split('\n').map(line => {
-    Text(if line.replace(" ", "") == "[scores]" { "A\nB" } else { line })
-  })
-
-  expect copy_text(fill(cells, reader, parse("A\nB")).cells, reader) == expected.join("\n")
-  expect has_score_line(cells, reader) == (expected.join("\n") != plain)
+  expected = with_table(plain, "A\nB")
+  expect copy_text(fill(cells, reader, parse("A\nB")).cells, reader) == expected
+  expect has_score_line(cells, reader) == (expected != plain)
 }
 
 test "each cell of a filled text leads back to itself, or to its table's line" (
