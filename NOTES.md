@@ -30,6 +30,7 @@
     number around its figure is edited or marked differently.
 16. Ctrl-D shows nothing to a new reader.
 17. What Ctrl-V pastes gains no reader, and loses none without my being told.
+18. A bidder's copy is the same whatever its blackouts hide, line breaks included.
 
 ## Other rules that a user would notice
 - Every blackout is the same eight blocks. Hidden passages with only white space between them share
@@ -127,8 +128,9 @@
 - An entry that leaves the sheet as it was isn't a change, and leaves nothing to undo.
 - An undo or a redo that changes the sheet or the award says so on the message line, after any news
   of the list of bidders, which it doesn't clear.
-- A `[scores]` line counts for a reader only if they can read all of it, and the line breaks on both
-  sides. The table takes the place of the line's spaces too. There may be several such lines.
+- `[scores]` counts as a line for a reader if they can read all of it, and on each side only white
+  space separates it from a line break, a blackout or an end of the text. The table takes the place
+  of that white space too. There may be several such lines. Blocks that are typed aren't a blackout.
 - White space inside the brackets is ignored too, so `[ scores ]` gets the table. `[Scores]` doesn't.
 - With no winner, a bidder's preview shows the `[scores]` line as it's written, and the bar at the
   top says "no winner" for each copy that this holds back. The public and the panel have their
@@ -145,6 +147,7 @@
   are the panel's.
 - White space is Unicode's, so a line of no-break spaces has no number. One with a zero-width
   character, which the editor shows as "·", has one.
-- A `[scores]` line that's still waiting for a winner is numbered like any other line.
+- A `[scores]` line that's still waiting for a winner is numbered like any other text, and gets no
+  line breaks of its own.
 - Ctrl-B works in the editor, and not in a preview, the sheet or a dialog. It leaves the cursor, the
   selection and who you're typing for as they were.

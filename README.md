@@ -31,6 +31,9 @@ a line by itself in the report, and each loser's copy has its own scores there, 
     Price        35%     30      27.48  26.58
     Total        100%    100     77.81  89.51
 
+A blackout sets `[scores]` apart as a line break does, whatever it hides, and the copy gets a line
+break between the two. So a reader has a table even if the break beside it is in another's feedback.
+
 The winner gets just its own, and an excluded bidder gets "Your tender was excluded." The public's
 preview has no scores, and the panel's has those of each bidder that isn't excluded. To try it:
 

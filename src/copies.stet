@@ -4,10 +4,10 @@ import ./audience { Reader }
 import ./cells { Cell, Span, marked }
 import ./exposure { Exposure }
 import ./numbering { labeled, labels_for, unlabeled }
-import ./redact { Piece, copy_text, drawn, is_hidden, redact, redacted }
+import ./redact { Piece, drawn, is_hidden, redact, redacted }
 import ./report { Report }
 import ./score_lines {
-  Filled, Slot, fill, filling_keeps_hidden, has_score_line, shows_scores, source_of,
+  Filled, Slot, fill, filling_keeps_hidden, has_marker, has_score_line, shows_scores, source_of,
 }
 import ./score_table { table_for }
 
@@ -42,7 +42,7 @@ pub fn copy_for(report: Report, reader: Reader) -> Text {
 pub fn with_numbers(take pieces: List<Piece>, report: Report, reader: Reader) -> List<Piece> {
   if not report.is_numbered { return pieces }
   table = table_for(report.sheet, report.bidders, reader)
-  labeled(pieces, labels_for(copy_text(report.cells, reader), table))
+  labeled(pieces, labels_for(redact(report.cells, reader).pieces, table))
 }
 
 // Returns whether this reader's copy would have a table, but for the lack of a winner.
@@ -58,7 +58,7 @@ pub fn awaits_award(report: Report, reader: Reader) -> Bool {
 }
 
 pub fn awaiting_award(report: Report) -> List<Reader> {
-  if not has_score_line(report.cells, :panel) { return [] }
+  if not has_marker(report.cells) { return [] }
   report.bidders
     .map(bidder => Reader.bidder(bidder.id))
     .filter(reader => awaits_award(report, reader))

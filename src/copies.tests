@@ -2,7 +2,7 @@
 import ./cells { text_of }
 import ./driver { Driver, down, escape, left, right, up }
 import ./preview { Preview }
-import ./redact { bar }
+import ./redact { bar, copy_text }
 import ./report_json
 import ./samples { scored, with_table }
 

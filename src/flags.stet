@@ -7,7 +7,7 @@ import ./copies { filled_for, in_report }
 import ./exposure { Exposure, is_untouched }
 import ./forms { other_forms, sums_of }
 import ./report { Bidder, Report }
-import ./score_lines { Filled, has_score_line }
+import ./score_lines { Filled, has_marker }
 import ./terms {
   Letter, Term, is_written, letters_of, occurs, outline, outlines, seen_chars, sees_a_letter,
   spelling, written_term_occurs,
@@ -40,11 +40,16 @@ pub fn Flag.exposure(self, reader: Reader) -> Exposure {
 pub fn flags_of(report: Report) -> List<Flag> {
   letters = letters_of(report.cells)
   wanted = wanted_from(report.bidders)
-  has_tables = has_score_line(report.cells, :panel)
+  may_have_tables = has_marker(report.cells)
   var flags = Map<(Span, BidderId, Text), Flag>()
   for reader in [Reader.public] + report.bidders.map(bidder => Reader.bidder(bidder.id)) {
     // The readers who have no table can all be searched for in the same letters.
-    filled = if has_tables { filled_for(report, reader) } else { Filled { cells: [], slots: [] } }
+    filled = if may_have_tables {
+      filled_for(report, reader)
+    } else {
+      Filled { cells: [], slots: [] }
+    }
+
     all_found = if filled.slots.is_empty() {
       exposures_of(wanted, letters, reader)
     } else {

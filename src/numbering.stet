@@ -1,7 +1,9 @@
 // Paragraph numbers. They're worked out whenever the text is shown, and are never part of it.
 import ./cells { Cell, marked }
 import ./redact { Piece }
-import ./score_lines { has_score_line }
+import ./score_lines { fill, has_score_line }
+
+const blackout = Cell { char: '█', audience: :panel }
 
 fn lines_of(text: [Cell]) -> List<[Cell]> { text.split_where(cell => cell.char == '\n') }
 
@@ -20,8 +22,16 @@ pub fn paragraph_starts(text: [Cell]) -> List<Size> {
 
 // Returns what goes in front of each line of a copy, once `table` is in place of its `[scores]`
 // lines. `seen` is already blacked out, so no number can tell how many paragraphs are hidden.
-pub fn labels_for(seen: Str, table: Text?) -> List<Text> {
-  text = marked(seen, :public)
+pub fn labels_for(seen: [Piece], table: Text?) -> List<Text> {
+  var text = seen.map(piece => {
+    if piece is :shown(char) { Cell { char, audience: :public } } else { blackout }
+  })
+
+  // A table beside a blackout starts or ends a line. Its marker stands in for it here.
+  if table is not none {
+    text = fill(text, :public, marked("[scores]", :public)).cells
+  }
+
   var labels = List<Text>(), number = 0
   for line in lines_of(text) {
     if not is_paragraph(line) {

@@ -75,6 +75,14 @@ test "a numbered preview opens at a table's number, and keeps its place for the 
   expect screen.shows("Reading as: Birch") and screen.frame.text().lines()[3].trim() == first_row
 }
 
+test "a preview keeps its place at a table that has a blackout on each side" {
+  var report = scored("<0>Low.\n</>[scores]<0>\nSound.</>\n{"-\n".repeat(20)}last")
+  report.set_numbered(true)
+  var screen = Driver.of(report)
+  screen.press("^R1{down}{right}")
+  expect screen.frame.text().lines()[3].trim() == "│ 2." and screen.shows("│ 3. {bar}")
+}
+
 test "a numbered preview underlines a flagged term, and not its number" {
   var report = sample("Results\nAcme won")
   report.set_numbered(true)

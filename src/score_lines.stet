@@ -1,4 +1,5 @@
-// The `[scores]` lines of a reader's copy, and the text once a table has taken their place.
+// The `[scores]` lines of a reader's copy, and the text once a table has taken their place. Here a
+// line runs between line breaks, blackouts and the ends of the text.
 part proofs/filling
 
 import ./audience { Reader }
@@ -7,33 +8,41 @@ import ./redact { hiding_closes, is_hidden, redacted, same_from_here }
 
 const marker: List<Char> = ['[', 's', 'c', 'o', 'r', 'e', 's', ']']
 
-// The report's `line` has become the filled text's `table`.
+// The report's `line` has become the filled text's `table`, with any line breaks that were added.
 pub data Slot { line: Span, table: Span }
 
 // The report's text with one reader's tables in it. Nothing has been blacked out yet.
 pub data Filled { cells: List<Cell>, slots: List<Slot> }
 
-// A hidden line break is part of a blackout, so it doesn't end a line of the copy.
+// Any hidden character ends a line, so that a table can't tell which blackouts hide a line break.
 fn ends_line(cell: Cell, reader: Reader) -> Bool {
-  cell.char == '\n' and reader.can_read(cell.audience)
+  cell.char == '\n' or not reader.can_read(cell.audience)
 }
 
-fn is_score_line(line: [Cell], reader: Reader) -> Bool {
-  claim result == reads_scores(line, reader)
+fn is_score_line(line: [Cell]) -> Bool {
+  claim result == reads_scores(line)
 
-  line.count(cell => not cell.char.is_space()) == marker.size
-    and line.all(cell => reader.can_read(cell.audience))
-    and printed(line) == marker
+  line.count(cell => not cell.char.is_space()) == marker.size and printed(line) == marker
 }
 
 fn printed(cells: [Cell]) -> List<Char> {
   cells.filter(cell => not cell.char.is_space()).map(cell => cell.char)
 }
 
-// Returns whether these cells could take in a whole `[scores]` line.
+// Returns whether these cells could take in a whole `[scores]` line, for any reader. It's asked of
+// the whole report after every key, so it copies nothing.
 pub fn has_marker(cells: [Cell]) -> Bool {
-  chars = printed(cells)
-  any at in 0..chars.size { chars[at..].first_items(marker.size) == marker }
+  var matched = 0
+  for cell in cells {
+    if cell.char == marker[0] {
+      matched = 1
+    } else if matched > 0 and not cell.char.is_space() {
+      matched = if cell.char == marker[matched] { matched + 1 } else { 0 }
+      if matched == marker.size { return true }
+    }
+  }
+
+  false
 }
 
 pub fn has_score_line(cells: [Cell], reader: Reader) -> Bool {
@@ -45,11 +54,11 @@ pub fn has_score_line(cells: [Cell], reader: Reader) -> Bool {
     invariant is_found == has_finished_scores(cells[..at], reader)
 
     if not ends_line(cell, reader) { continue }
-    if is_score_line(cells[start..at], reader) { is_found = true }
+    if is_score_line(cells[start..at]) { is_found = true }
     start = at + 1
   }
 
-  is_found or is_score_line(cells[start..], reader)
+  is_found or is_score_line(cells[start..])
 }
 
 pub fn fill(cells: [Cell], reader: Reader, table: [Cell]) -> Filled {
@@ -76,14 +85,26 @@ pub fn fill(cells: [Cell], reader: Reader, table: [Cell]) -> Filled {
 }
 
 fn Filled.add_line(edit self, cells: [Cell], line: Span, reader: Reader, table: [Cell]) {
-  claim @cells == old @cells + replaced(cells[line.start..line.end], reader, table)
+  claim @cells
+    == with_line(old @cells, cells[line.start..line.end], cells.get(line.end), reader, table)
   claim @slots.size
-    == old @slots.size + if reads_scores(cells[line.start..line.end], reader) { 1 } else { 0 }
+    == old @slots.size + if reads_scores(cells[line.start..line.end]) { 1 } else { 0 }
 
   written = cells[line.start..line.end]
-  if not is_score_line(written, reader) { return @cells.extend(written) }
-  @slots.push(Slot { line, table: Span { start: @cells.size, end: @cells.size + table.size } })
+  if not is_score_line(written) { return @cells.extend(written) }
+
+  start = @cells.size
+  line_break = Cell { char: '\n', audience: reader.own_audience() }
+  if @cells.last() is some(before) and not reader.can_read(before.audience) {
+    @cells.push(line_break)
+  }
+
   @cells.extend(table)
+  if cells.get(line.end) is some(after) and not reader.can_read(after.audience) {
+    @cells.push(line_break)
+  }
+
+  @slots.push(Slot { line, table: Span { start, end: @cells.size } })
 }
 
 // Returns where in the report a cell of the filled text came from. A table's came from its line.
@@ -98,17 +119,18 @@ pub fn source_of(slots: [Slot], at: Size) -> Span {
 // Goes the other way. Any place in a replaced line leads to the start of its table.
 pub fn Filled.position_of(self, place: Size) -> Size {
   slot = @slots.last_where(each => each.line.start <= place) else return place
-  if place < slot.line.end { slot.table.start } else { slot.table.end + place - slot.line.end }
+  if place >= slot.line.end { return slot.table.end + place - slot.line.end }
+
+  // A line break that was added above the table is on its blackout's row.
+  if @cells[slot.table.start].char == '\n' { slot.table.start + 1 } else { slot.table.start }
 }
 
-// True if a line would read just "[scores]" in this reader's copy.
-spec fn reads_scores(line: [Cell], reader: Reader) -> Bool {
-  (every cell in line { reader.can_read(cell.audience) })
-    and line.filter(cell => not cell.char.is_space()).map(cell => cell.char) == marker
+spec fn reads_scores(line: [Cell]) -> Bool {
+  line.filter(cell => not cell.char.is_space()).map(cell => cell.char) == marker
 }
 
 spec fn is_break(cell: Cell, reader: Reader) -> Bool {
-  cell.char == '\n' and reader.can_read(cell.audience)
+  cell.char == '\n' or not reader.can_read(cell.audience)
 }
 
 spec fn last_line(cells: [Cell], reader: Reader) -> [Cell] {
@@ -117,32 +139,49 @@ spec fn last_line(cells: [Cell], reader: Reader) -> [Cell] {
 }
 
 pub spec fn shows_scores(cells: [Cell], reader: Reader) -> Bool {
-  has_finished_scores(cells, reader) or reads_scores(last_line(cells, reader), reader)
+  has_finished_scores(cells, reader) or reads_scores(last_line(cells, reader))
 }
 
 spec fn has_finished_scores(cells: [Cell], reader: Reader) -> Bool {
   last = cells.last() else return false
   before = cells[..cells.size - 1]
   has_finished_scores(before, reader)
-    or (is_break(last, reader) and reads_scores(last_line(before, reader), reader))
+    or (is_break(last, reader) and reads_scores(last_line(before, reader)))
 }
 
-spec fn replaced(line: [Cell], reader: Reader, table: [Cell]) -> [Cell] {
-  if reads_scores(line, reader) { table } else { line }
+// What goes between a table and the cell beside it.
+spec fn gap(neighbor: Cell?, reader: Reader) -> [Cell] {
+  if neighbor is some(cell) and not reader.can_read(cell.audience) {
+    [Cell { char: '\n', audience: reader.own_audience() }]
+  } else {
+    []
+  }
+}
+
+// The text `above` and one more line, or the table in its place. `next` is what ends that line.
+spec fn with_line(
+  above: [Cell],
+  line: [Cell],
+  next: Cell?,
+  reader: Reader,
+  table: [Cell],
+) -> [Cell] {
+  above
+    + if reads_scores(line) { gap(above.last(), reader) + table + gap(next, reader) } else { line }
 }
 
 // All the lines but the last, with the table in place of each that reads "[scores]".
 spec fn finished_lines(cells: [Cell], reader: Reader, table: [Cell]) -> [Cell] {
   last = cells.last() else return []
   before = cells[..cells.size - 1]
-  finished_lines(before, reader, table)
-    + if is_break(last, reader) {
-      replaced(last_line(before, reader), reader, table) + [last]
-    } else {
-      []
-    }
+  above = finished_lines(before, reader, table)
+  if is_break(last, reader) {
+    with_line(above, last_line(before, reader), last, reader, table) + [last]
+  } else {
+    above
+  }
 }
 
 pub spec fn with_tables(cells: [Cell], reader: Reader, table: [Cell]) -> [Cell] {
-  finished_lines(cells, reader, table) + replaced(last_line(cells, reader), reader, table)
+  with_line(finished_lines(cells, reader, table), last_line(cells, reader), none, reader, table)
 }

@@ -48,6 +48,7 @@ test "filling a text is the same as replacing lines in its finished copy" (
   expected = with_table(plain, "A\nB")
   expect copy_text(fill(cells, reader, parse("A\nB")).cells, reader) == expected
   expect has_score_line(cells, reader) == (expected != plain)
+  expect has_marker(cells) == printed(cells).map(char => "{char}").join("").contains("[scores]")
 }
 
 test "each cell of a filled text leads back to itself, or to its table's line" (
@@ -59,7 +60,8 @@ test "each cell of a filled text leads back to itself, or to its table's line" (
   for at, cell in filled.cells {
     source = source_of(filled.slots, at)
     written = cells[source.start..source.end]
-    expect if cell.char == 'T' { printed(written) == marker } else { written == [cell] }
+    is_added = cell.char == 'T' or (cell.char == '\n' and cell.audience == reader.own_audience())
+    expect if is_added { printed(written) == marker } else { written == [cell] }
     expect source_of(filled.slots, filled.position_of(source.start)) == source
     sources.push_unique(source)
   }

@@ -13,12 +13,18 @@ pub proof fn filling_keeps_hidden(
   claim redacted(with_tables(before + one + after, reader, table), reader)
     == redacted(with_tables(before + other + after, reader, table), reader)
 
-  // Either passage just carries on the line that it's in.
-  hidden_text_ends_no_line(before, one, reader, table)
-  hidden_text_ends_no_line(before, other, reader, table)
+  // Either passage ends the line before it in the same way.
+  hidden_text_ends_line(before, one, reader, table)
+  hidden_text_ends_line(before, other, reader, table)
 
   // The first leaves the copy ending in a blackout.
-  spec so_far = finished_lines(before, reader, table) + last_line(before, reader)
+  spec so_far = with_line(
+    finished_lines(before, reader, table),
+    last_line(before, reader),
+    one[0],
+    reader,
+    table,
+  )
   hiding_closes(so_far, one, reader)
 
   // The second leaves it ending in the same one.
@@ -26,48 +32,53 @@ pub proof fn filling_keeps_hidden(
 
   // The rest then reads the same.
   alike_from_here(before + one, before + other, after, reader, table)
-  alike_once_filled(before + one + after, before + other + after, reader, table)
-}
-
-spec fn is_readable(line: [Cell], reader: Reader) -> Bool {
-  every cell in line { reader.can_read(cell.audience) }
+  alike_once_filled(before + one + after, before + other + after, none, reader, table)
 }
 
 // True if the two read the same so far, and their last lines would be replaced in the same way.
 spec fn are_alike(first: [Cell], second: [Cell], reader: Reader, table: [Cell]) -> Bool {
-  one = last_line(first, reader)
-  other = last_line(second, reader)
   above_one = finished_lines(first, reader, table)
   above_other = finished_lines(second, reader, table)
-  redacted(above_one + one, reader) == redacted(above_other + other, reader)
-    and ((not is_readable(one, reader) and not is_readable(other, reader))
-      or (one == other and redacted(above_one, reader) == redacted(above_other, reader)))
+  redacted(above_one, reader) == redacted(above_other, reader)
+    and gap(above_one.last(), reader) == gap(above_other.last(), reader)
+    and last_line(first, reader) == last_line(second, reader)
 }
 
-proof fn hidden_text_ends_no_line(before: [Cell], passage: [Cell], reader: Reader, table: [Cell]) {
+proof fn hidden_text_ends_line(before: [Cell], passage: [Cell], reader: Reader, table: [Cell]) {
   require is_hidden(passage, reader)
-  claim last_line(before + passage, reader) == last_line(before, reader) + passage
-  claim finished_lines(before + passage, reader, table) == finished_lines(before, reader, table)
-  claim not is_readable(last_line(before + passage, reader), reader)
+
+  spec above = finished_lines(before, reader, table)
+  claim last_line(before + passage, reader).size == 0
+  claim finished_lines(before + passage, reader, table)
+    == with_line(above, last_line(before, reader), passage[0], reader, table) + passage
 
   if passage.size > 1 {
-    hidden_text_ends_no_line(before, passage[..passage.size - 1], reader, table)
+    hidden_text_ends_line(before, passage[..passage.size - 1], reader, table)
   }
 }
 
-proof fn alike_once_filled(first: [Cell], second: [Cell], reader: Reader, table: [Cell]) {
+proof fn alike_once_filled(
+  first: [Cell],
+  second: [Cell],
+  next: Cell?,
+  reader: Reader,
+  table: [Cell],
+) {
   require are_alike(first, second, reader, table)
-  claim redacted(with_tables(first, reader, table), reader)
-    == redacted(with_tables(second, reader, table), reader)
 
-  if reads_scores(last_line(first, reader), reader) {
-    same_from_here(
-      finished_lines(first, reader, table),
-      finished_lines(second, reader, table),
-      table,
-      reader,
-    )
+  spec above_one = finished_lines(first, reader, table)
+  spec above_other = finished_lines(second, reader, table)
+  spec line = last_line(first, reader)
+  claim redacted(with_line(above_one, line, next, reader, table), reader)
+    == redacted(with_line(above_other, line, next, reader, table), reader)
+
+  spec added = if reads_scores(line) {
+    gap(above_one.last(), reader) + table + gap(next, reader)
+  } else {
+    line
   }
+
+  same_from_here(above_one, above_other, added, reader)
 }
 
 proof fn alike_after_cell(
@@ -81,17 +92,11 @@ proof fn alike_after_cell(
   claim are_alike(first + [cell], second + [cell], reader, table)
 
   if is_break(cell, reader) {
-    alike_once_filled(first, second, reader, table)
+    spec line = last_line(first, reader)
+    alike_once_filled(first, second, cell, reader, table)
     same_from_here(
-      with_tables(first, reader, table),
-      with_tables(second, reader, table),
-      [cell],
-      reader,
-    )
-  } else {
-    same_from_here(
-      finished_lines(first, reader, table) + last_line(first, reader),
-      finished_lines(second, reader, table) + last_line(second, reader),
+      with_line(finished_lines(first, reader, table), line, cell, reader, table),
+      with_line(finished_lines(second, reader, table), line, cell, reader, table),
       [cell],
       reader,
     )
