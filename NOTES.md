@@ -1,11 +1,7 @@
 # Notes
 
 ## Open questions about the spec
-- **May a copy's paragraph numbers differ from the editor's?** We say they must, where one blackout
-  hides several paragraphs. With the editor's numbers, "2. ████████" followed by "6. End" would tell
-  the reader that four are hidden, against rule 2. So each copy counts its own lines, and that one
-  goes on with "3. End". Look up a bidder's number in that bidder's preview, or in the file that it
-  was sent, and not in the editor.
+None.
 
 ## Rules that must always hold
 1. A bidder's copy has nothing of the text that's hidden from that bidder.
@@ -144,7 +140,7 @@
   was doesn't restore it, though an undo does.
 - A copy's paragraphs are its own lines, as its reader sees them. A hidden line break ends none, and
   a line with a blackout has a number even if all that it hides is white space. The editor's numbers
-  are the panel's.
+  are the panel's, so a copy's may differ from them.
 - White space is Unicode's, so a line of no-break spaces has no number. One with a zero-width
   character, which the editor shows as "·", has one.
 - A `[scores]` line that's still waiting for a winner is numbered like any other text, and gets no
