@@ -91,16 +91,7 @@ proof fn alike_after_cell(
   require are_alike(first, second, reader, table)
   claim are_alike(first + [cell], second + [cell], reader, table)
 
-  if is_break(cell, reader) {
-    spec line = last_line(first, reader)
-    alike_once_filled(first, second, cell, reader, table)
-    same_from_here(
-      with_line(finished_lines(first, reader, table), line, cell, reader, table),
-      with_line(finished_lines(second, reader, table), line, cell, reader, table),
-      [cell],
-      reader,
-    )
-  }
+  if is_break(cell, reader) { alike_once_filled(first, second, cell, reader, table) }
 }
 
 proof fn alike_from_here(
