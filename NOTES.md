@@ -42,9 +42,9 @@ None.
   and line breaks.
 - The clipboard doesn't follow a later mark: text that's copied while it's public is pasted as
   public. Nor does Ctrl-V take on the mark of what was just deleted, as typing does.
-- Ctrl-V marks each character on its own. So if a bidder's paragraph is cut with a public line break,
-  the paragraph may stay that bidder's while the break is restricted, with a warning. There's one too
-  for text whose bidder has since been removed, which is pasted as panel only.
+- Ctrl-V marks each character on its own. So if a bidder's paragraph is cut with a public line
+  break, the paragraph may stay that bidder's while the break is restricted, with a warning. There's
+  one too for text whose bidder has since been removed, which is pasted as panel only.
 - A bidder's name is always one of its terms, and a former name stays listed after a rename.
 - Two firms' names can't differ only in case, accents, spacing or punctuation, and a file that has
   both is refused. That goes for "й" and "и", and for the vowel signs of Indian scripts.
@@ -95,8 +95,8 @@ None.
   it. In a script with no spaces, that's everything up to the next punctuation.
 - Ctrl-D's message names the term's firm only if that firm can read all that was just hidden.
 - Until a flag is gone to, the one that's described is the one that the cursor is on or just after:
-  an open one first, and then the longest. If that starts at the cursor, Ctrl-N and Ctrl-P go on from
-  it. In a table, the longest flag is the one that takes up most of the table.
+  an open one first, and then the longest. If that starts at the cursor, Ctrl-N and Ctrl-P go on
+  from it. A table's flags are visited by the length of what's flagged in it, longest first.
 - The line that explains a flag is cut after three rows. Ctrl-F shows more.
 - A removed bidder's passages become panel only, its terms are no longer flagged, and its scores go.
   The dialog warns of that.

@@ -93,15 +93,15 @@ however many paragraphs it hides. Otherwise, a gap in the numbers would tell how
 | Ctrl-Z, Ctrl-Y | Undo and redo |
 | Ctrl-S, Ctrl-Q, Ctrl-G | Save, quit and help |
 
-Several flags can start at one place. The one that you go to, by Ctrl-F, Ctrl-N or Ctrl-P, is the one
-that's described and that Ctrl-D and Ctrl-O act on, until you move the cursor or change the report.
-Ctrl-N stops at each open one, longest first. From a preview, it goes to one that's open for that
-reader.
+Several flags can start at one place. The one that you go to, by Ctrl-F, Ctrl-N or Ctrl-P, is the
+one that's described and that Ctrl-D and Ctrl-O act on, until you move the cursor or change the
+report. Ctrl-N stops at each open one, longest first. From a preview, it goes to one that's open for
+that reader.
 
-Ctrl-D hides the flagged text, the letters and digits that run on from either end of it, and the rest
-of its number. A comma or a point between two digits doesn't end a number. **It goes no further,** so
-"acmeroofing.com" becomes "████████.com", "£90,000.50" becomes "£████████", and "Acme-Roofing"
-becomes "████████-Roofing". Read what's left beside the blackout.
+Ctrl-D hides the flagged text, the letters and digits that run on from either end of it, and the
+rest of its number. A comma or a point between two digits doesn't end a number. **It goes no
+further,** so "acmeroofing.com" becomes "████████.com", "£90,000.50" becomes "£████████", and
+"Acme-Roofing" becomes "████████-Roofing". Read what's left beside the blackout.
 
 Ctrl-V keeps one bidder's text for that bidder, even between two other bidders' passages, unless the
 characters on both sides have the same restricted mark, something is selected, or you've chosen a
