@@ -54,7 +54,7 @@ fn paste(edit app: App) {
   new_marks = app.editor.paste()
   if new_marks.is_empty() { return }
   names = new_marks.map(mark => audience_name(app.editor.report, mark)).join(", ")
-  app.warn("Some pasted text has fewer readers than it had. It's now marked: {names}.")
+  app.warn("Some pasted text lost readers, and is now marked: {names}.")
 }
 
 pub fn rows_moved_by(key: Key, area: Area) -> Int? {

@@ -180,6 +180,13 @@ test "a paste that loses readers says so, and names its new mark" {
   expect beside.warning() is some(text) and text.contains("Acme")
 }
 
+test "a paste's warning has both new marks on one row, and wraps on a narrow screen" {
+  (columns, shown) = each((80, "is now marked: Birch, Panel only."), (30, "Panel only."))
+  var screen = Driver.new("a<0>b<1>cd", (columns, 16))
+  screen.press("\x1b[1;2C\x1b[1;2C^C{end}{left}^V")
+  expect screen.markup() == "a<0>b<1>ca<P>b<1>d</>" and screen.shows(shown)
+}
+
 // Each of these comes between copying and pasting.
 const keys_before_pasting: List<Str> = [
   "", "", "", "\x1b[1;2C", "\x7f", "^Ko", "^Kp", "^K1", "^Tdy^C",
