@@ -109,11 +109,11 @@ table Deed     | keys: Str {
   redo         | "^Y"
   type_word    | "a "
   add_term     | "^Tt£90,000\r^C"
-  paste_terms  | "^Tt\x1b[200~Seal\t12.5%\x1b[201~\r^C"
+  paste_terms  | "^Tt{pasted("Seal\t12.5%")}\r^C"
   add_bidder   | "^TbCedar\r^C"
-  rename       | "^Tr\x15Apex\r^C"
-  rename_back  | "^Tr\x15Acme\r^C"
-  remove       | "^T\x1b[Bdy^C"
+  rename       | "^Tr^UApex\r^C"
+  rename_back  | "^Tr^UAcme\r^C"
+  remove       | "^T{down}dy^C"
   remove_first | "^Tdy^C"
 }
 
@@ -159,11 +159,7 @@ test "an undo names a bidder, a rename or several terms" {
       "Acme Ltd is renamed Acme. Acme Ltd is no longer listed.",
       "Acme is renamed Acme Ltd. Acme Ltd is listed again.",
     ),
-    (
-      "t\x1b[200~A\tB\x1b[201~\r",
-      "2 terms are no longer listed: A; B",
-      "2 terms are listed again: A; B",
-    ),
+    ("t{pasted("A\tB")}\r", "2 terms are no longer listed: A; B", "2 terms are listed again: A; B"),
   )
 
   var screen = Driver.new("")

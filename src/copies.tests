@@ -1,6 +1,6 @@
 // The score sheet from end to end: keys go in, and each bidder's copy comes out.
 import ./cells { text_of }
-import ./driver { Driver, down, escape, left, right, up }
+import ./driver { Driver, backspace, down, escape, left, right, up }
 import ./preview { Preview }
 import ./redact { bar, copy_text }
 import ./report_json
@@ -33,10 +33,10 @@ const for_cedar = """
   End
   """
 
-// Each of these opens the sheet at that bidder's Quality.
-const acme = "^L"
-const birch = "^L{right}"
-const cedar = "^L{right}{right}"
+// These are the keys that open the sheet at that bidder's Quality.
+const sheet_at_acme = "^L"
+const sheet_at_birch = "^L{right}"
+const sheet_at_cedar = "^L{right}{right}"
 
 fn after(keys: Str) -> Driver {
   var screen = Driver.of(scored(), (80, 24))
@@ -67,38 +67,38 @@ test "each bidder gets its own scores, and each loser the winner's too" {
 }
 
 test "nothing that's done to one loser changes another bidder's copy" {
-  rescore = "{cedar}{down}0.05\r{up}8.25\r"
+  rescore = "{sheet_at_cedar}{down}0.05\r{up}8.25\r"
   expect after(rescore).shows("49.57")
-  keys = each(rescore, "^T{down}{down}r Ltd\r", "^T{down}{down}dy", "{cedar}x")
+  keys = each(rescore, "^T{down}{down}r Ltd\r", "^T{down}{down}dy", "{sheet_at_cedar}x")
   expect after(keys).sent()[..2] == [for_acme, for_birch]
 }
 
 test "a score that puts a loser ahead ends the award, though its next score would put it behind" {
-  var screen = after("{cedar}8.25\r{down}0.05\r")
+  var screen = after("{sheet_at_cedar}8.25\r{down}0.05\r")
   expect screen.held_back() == [true, true, true]
-  screen.press("{acme}w")
+  screen.press("{sheet_at_acme}w")
   expect screen.sent()[..2] == [for_acme, for_birch]
 }
 
 test "an excluded bidder is told just that, even with a blank score or no winner" {
-  screen = after("{cedar}x{each("", "\x7f", "{left}{left}\x7f")}")
+  screen = after("{sheet_at_cedar}x{each("", backspace, "{left}{left}{backspace}")}")
   expect screen.sent()[2] == "Results\nYour tender was excluded.\nEnd"
 }
 
 test "an award may go to either of two totals that round the same" {
-  var screen = after("{acme}c\t^U50\t^U100\r80.01\r{right}80.02\r{right}80\r")
+  var screen = after("{sheet_at_acme}c\t^U50\t^U100\r80.01\r{right}80.02\r{right}80\r")
   screen.press("{down}c\t^U50\t^U100\r70\r{left}70\r{left}70\r")
   expect screen.shows("75.01     75.01     75.00") and screen.held_back() == [true, true, true]
-  screen.press("{cedar}w")
+  screen.press("{sheet_at_cedar}w")
   expect screen.shows("Cedar can't be the winner. Acme has a higher total.")
-  screen.press("{acme}w")
+  screen.press("{sheet_at_acme}w")
   expect screen.app.editor.report.sheet.winner == 0
-  screen.press("{birch}w")
+  screen.press("{sheet_at_birch}w")
   expect screen.app.editor.report.sheet.winner == 1
 }
 
 test "a higher total ends the award, and only undoing it brings that back" {
-  var screen = after("{cedar}8\r")
+  var screen = after("{sheet_at_cedar}8\r")
   expect screen.shows("88.00") and screen.shows("The award to Acme has ended.")
   expect screen.held_back() == [true, true, true]
   screen.press("6\r")
@@ -126,17 +126,17 @@ test "a wrong score, weight or top score is refused with its reason" {
     ("c\t\t^U8\r", "below a score that's already given"),
   )
 
-  screen = after("{birch}{keys}")
+  screen = after("{sheet_at_birch}{keys}")
   expect screen.shows(reason) and screen.app.is_saved() and screen.sent()[1] == for_birch
 }
 
 test "an award is refused for weights that don't add up, or a blank score" {
   (keys, reason) = each(
     ("c\t^U30\r", "The weights add up to 90, not 100."),
-    ("\x7f", "Birch has no score for Price."),
+    (backspace, "Birch has no score for Price."),
   )
 
-  var screen = after("{birch}{down}{keys}")
+  var screen = after("{sheet_at_birch}{down}{keys}")
   expect screen.shows("The award to Acme has ended.")
   screen.press("{left}{up}w")
   expect screen.shows("Acme can't be the winner. {reason}")
@@ -146,7 +146,7 @@ test "the [scores] line is marked like any other text" {
   var screen = after("{down}^W^K2")
   blacked_out = "Results\n{bar}\nEnd"
   expect screen.sent() == [blacked_out, for_birch, blacked_out]
-  screen.press("{cedar}8\r^E")
+  screen.press("{sheet_at_cedar}8\r^E")
   expect screen.sent() == [blacked_out, none, blacked_out]
   expect screen.shows("no scores, for: Acme, Cedar")
   expect Driver.of(scored("See [scores] below")).sent()[1] == "See [scores] below"
@@ -168,7 +168,7 @@ test "a rival's term in the table needs an exception, which lapses when that tab
   expect screen.app.editor.caret.cursor == 8 and screen.app.editor.revision == revision
   screen.press("^OAgreed\r")
   expect screen.held_back() == [false, false, false]
-  screen.press("{birch}{down}24\r")
+  screen.press("{sheet_at_birch}{down}24\r")
   expect screen.held_back() == [false, true, false]
   screen.press("{escape}^Z")
   expect screen.held_back() == [false, false, false]
@@ -193,7 +193,7 @@ test "whatever is beside a table, it waits for a winner and is searched like any
   while screen.open_counts()[1] > 0 { screen.press("^R2^N^OAgreed\r") }
 
   expect screen.sent()[1] == expected
-  screen.press("{birch}{down}24\r")
+  screen.press("{sheet_at_birch}{down}24\r")
   expect screen.held_back()[1] == has_table
 
   _ = report.add_bidder("Delta")
@@ -207,13 +207,13 @@ table Deed   | keys: Str {
   middling   | "7.5\r"
   high       | "9\r"
   top        | "10\r"
-  blank      | "\x7f"
+  blank      | backspace
   exclude    | "x"
   award      | "w"
-  reweigh    | "c\t\x1560\r"
-  name_rival | "c\x15Cedar\r"
+  reweigh    | "c\t^U60\r"
+  name_rival | "c^UCedar\r"
   add_bidder | "^C^TbDelta\r"
-  remove     | "^C^T\x1b[Bdy"
+  remove     | "^C^T{down}dy"
   list_total | "^C^Tt87.33\r"
   allow      | "^C^N^OAgreed\r"
   mark       | "^C^W^K2"
@@ -270,7 +270,7 @@ test "any scores for one loser leave the other copies the same, while the award 
     "{n / 100}.{(n % 100).zero_pad(2)}\r"
   })
 
-  screen = after("{cedar}{down}0\r{up}{typed[0]}{down}{typed[1]}")
+  screen = after("{sheet_at_cedar}{down}0\r{up}{typed[0]}{down}{typed[1]}")
   if screen.app.editor.report.sheet.winner is not none {
     expect screen.sent()[..2] == [for_acme, for_birch]
   } else {

@@ -9,15 +9,25 @@ import ./report { Report }
 import ./samples { markup_of, sample }
 import ./view
 
+// What a terminal sends for each key. Enter is "\r", and `keys` has those with Ctrl and a letter.
 pub const up = "\x1b[A"
 pub const down = "\x1b[B"
 pub const right = "\x1b[C"
 pub const left = "\x1b[D"
+pub const home = "\x1b[H"
 pub const end = "\x1b[F"
+pub const page_up = "\x1b[5~"
+pub const page_down = "\x1b[6~"
+pub const text_start = "\x1b[1;5H"
+pub const text_end = "\x1b[1;5F"
+pub const select_down = "\x1b[1;2B"
+pub const select_right = "\x1b[1;2C"
+pub const select_left = "\x1b[1;2D"
+pub const select_word = "\x1b[1;6C"
+pub const select_word_left = "\x1b[1;6D"
+pub const backspace = "\x7f"
 pub const delete = "\x1b[3~"
 pub const escape = "\x1b[27u"
-pub const select_right = "\x1b[1;2C"
-pub const select_word = "\x1b[1;6C"
 
 // Returns the bytes for these keys, in which ^K stands for Ctrl-K.
 pub fn keys(written: Str) -> Text {

@@ -1,4 +1,6 @@
-import ./driver { Driver, delete, down, end, escape, left, right, select_right }
+import ./driver {
+  Driver, backspace, delete, down, end, escape, home, left, pasted, right, select_right, text_end,
+}
 import ./redact { bar }
 import ./report_json
 import ./scores { Criterion, Name }
@@ -106,9 +108,7 @@ test "hiding any flag hides its term from its readers, and leaves other words al
 
 test "a long reason doesn't push the report off the screen" {
   var screen = Driver.new("Acme won the tender.", (80, 24))
-  screen.press(
-    "^O\x1b[200~{"The winner has to be named in the award notice. ".repeat(35)}\x1b[201~\r"
-  )
+  screen.press("^O{pasted("The winner has to be named in the award notice. ".repeat(35))}\r")
   expect screen.shows("is allowed for") and screen.shows("won the tender")
 }
 
@@ -123,7 +123,7 @@ test "a flag leaves room for the report and the keys, however much there is to s
   for n in 0..bidders { screen.press("^TbBuilding Contractor {n} Limited\r{escape}") }
 
   expect screen.shows("is shown to") and screen.shows("won the tender") and screen.shows("Help")
-  screen.press("^O\x1b[200~{"because ".repeat(words)}\x1b[201~\r")
+  screen.press("^O{pasted("because ".repeat(words))}\r")
   expect screen.shows("is allowed for") and screen.shows("won the tender") and screen.shows("Help")
 }
 
@@ -208,7 +208,7 @@ test "an exception for a name in a longer word lapses when the rest of the word 
 
 test "an exception for a name in a longer word outlasts a change to the next word" {
   var screen = capital_costs()
-  screen.press("{end}{"\x7f".repeat(5)}works")
+  screen.press("{end}{backspace.repeat(5)}works")
   expect screen.sent_to(1) == "Capital works"
 }
 
@@ -422,7 +422,7 @@ fn Driver.described(self) -> Flag {
 }
 
 // None of these moves the cursor or changes the report.
-const idle_keys: List<Str> = ["", "\x1b[27u", "^G^C", "^R1^C", "^Kp", "^Z", "^O^C"]
+const idle_keys: List<Str> = ["", escape, "^G^C", "^R1^C", "^Kp", "^Z", "^O^C"]
 
 test "any flag that's picked from the list is the one that's described, allowed and hidden" (
   words: List<u8>,
@@ -467,7 +467,7 @@ test "Ctrl-N goes round every open flag once, longest first at a place, and Ctrl
   var screen = crowded(words, allowed), visited = List<Flag>()
   open = screen.app.editor.flags.filter(flag => flag.is_open())
   if open.is_empty() { return }
-  screen.press("\x1b[1;5F")
+  screen.press(text_end)
   for _ in open {
     screen.press("^N")
     visited.push(screen.described())
@@ -512,7 +512,7 @@ fn budget(term: Text, text: Str) -> Driver {
   var screen = Driver.of(report_on([["Acme", term], ["Birch"]], text))
   screen.press("^N^OA false alarm\r")
   if each(false, true) { screen = screen.reopened() }
-  screen.press("\x1b[H{right.repeat(8)}")
+  screen.press("{home}{right.repeat(8)}")
   expect screen.sent_to(1) == text
   screen
 }
@@ -521,7 +521,7 @@ test "an exception for a figure in a longer number lapses when the rest of the n
   (term, text, keys) = each<(Text, Text, Text)>(
     ("£250,000", "Budget £1,250,000 net", "{select_right.repeat(2)}{delete}"),
     ("£250,000", "Budget £1,250,000 net", "{select_right.repeat(2)}^Kp"),
-    ("£950", "Budget £950,000", "{end}{"\x7f".repeat(4)}"),
+    ("£950", "Budget £950,000", "{end}{backspace.repeat(4)}"),
   )
 
   var screen = budget(term, text)
@@ -533,7 +533,7 @@ test "an exception for a figure in a longer number lapses when the rest of the n
 
 test "an exception for a figure in a longer number outlasts a full stop after it" {
   var screen = budget("£250,000", "Budget £1,250,000 net")
-  screen.press("{end}{"\x7f".repeat(4)}.")
+  screen.press("{end}{backspace.repeat(4)}.")
   expect screen.sent_to(1) == "Budget £1,250,000."
 }
 

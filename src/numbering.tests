@@ -1,7 +1,7 @@
 import ./audience { Audience, Reader }
 import ./cells { Span, text_of }
 import ./copies { copy_for }
-import ./driver { Driver, down, end, escape, select_word, up }
+import ./driver { Driver, backspace, down, end, escape, select_word, up }
 import ./layout { paragraph_at }
 import ./preview { Preview }
 import ./redact { bar }
@@ -208,7 +208,7 @@ test "a switch is undone apart from the letters on either side of it" {
 
 test "a switch keeps the selection, and who typing is for" {
   var screen = editing("<0>1")
-  screen.press(each(select_word, "{end}\x7f", "^Kp"))
+  screen.press(each(select_word, "{end}{backspace}", "^Kp"))
   caret = copy screen.app.editor.caret
   screen.press("^B")
   expect screen.app.editor.caret == caret

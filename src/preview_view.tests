@@ -1,5 +1,5 @@
 import ./cells { Span, marked, text_of }
-import ./driver { Driver, down, end, escape, left, right }
+import ./driver { Driver, backspace, down, end, escape, left, right }
 import ./redact { bar, copy_text }
 import ./samples { acme, sample, scored }
 
@@ -17,7 +17,7 @@ test "the preview shows each reader only their own text" {
 
 test "nothing can be edited in a preview" {
   var screen = Driver.new("text")
-  screen.press("^R1x\r\x7f^V^K{escape}")
+  screen.press("^R1x\r{backspace}^V^K{escape}")
   expect screen.markup() == "text" and screen.app.mode is :editing
 }
 

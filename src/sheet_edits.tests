@@ -1,4 +1,4 @@
-import ./driver { Driver, delete, down, escape, left, pasted, right, up }
+import ./driver { Driver, backspace, delete, down, escape, home, left, pasted, right, up }
 import ./samples { awarded_sheet, report_on, scored, sheet_of }
 
 fn Driver.sheet(self) -> Sheet { @app.editor.report.sheet }
@@ -43,7 +43,7 @@ test "a pasted name stays on one line, or is refused" {
 
 test "a score is made blank by Delete, or by an empty entry" {
   var screen = on_sheet()
-  screen.press(each(delete, "\x7f", "\r^U\r"))
+  screen.press(each(delete, backspace, "\r^U\r"))
   expect screen.sheet().tenders[0].scores == [none, 25] and screen.shows("[]")
 }
 
@@ -90,6 +90,6 @@ test "with 12 bidders and 30 criteria on 80 by 24, every score can be seen and c
     }
 
     expect screen.shows(screen.sheet().total(bidder).text())
-    screen.press("{right}\x1b[H")
+    screen.press("{right}{home}")
   }
 }

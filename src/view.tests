@@ -2,7 +2,10 @@ import ./audience { Audience, Reader }
 import ./cells { Span }
 import ./redact { bar }
 import ./samples { acme, birch, report_on }
-import ./driver { Driver, delete, down, end, escape, left, right, select_word, up }
+import ./driver {
+  Driver, backspace, delete, down, end, escape, left, page_down, page_up, pasted, right,
+  select_down, select_left, select_right, select_word, select_word_left, text_start, up,
+}
 
 test "the margin says who each row is for" {
   screen = Driver.new("Open\n<0>Good</>\n<P>Close</>\n<0>a<1>b")
@@ -24,7 +27,7 @@ test "the status line says who typing is for, and typing inherits that" {
 
 test "a key that moves nothing doesn't make the next text public" {
   var screen = Driver.new("<0>1")
-  screen.press("{end}\x7f{each("", "^Kp")}")
+  screen.press("{end}{backspace}{each("", "^Kp")}")
   audience = screen.app.editor.next_audience()
   screen.press("{each(end, left, right, up, down, escape, "^W", "^A")}2")
   expect audience is not :public and screen.app.editor.report.cells[0].audience == audience
@@ -32,7 +35,7 @@ test "a key that moves nothing doesn't make the next text public" {
 
 test "text can be selected, cut, pasted and deleted" {
   var screen = Driver.new("<P>one</> two three")
-  screen.press("{select_word}^X{delete}{end}\x7f^V")
+  screen.press("{select_word}^X{delete}{end}{backspace}^V")
   expect screen.markup() == "two thre<P>one</>"
 }
 
@@ -80,8 +83,8 @@ test "the help lists the keys" {
 // Every key that does something, and a few sequences that reach deeper than single keys would.
 fn any_keys() -> List<Text> {
   "ABCDEFGKLNOPQRTVWXYZ".char_list().map(letter => "^{letter}")
-    + "abctrdywxop12\r\t\x7f".char_list().map(key => "{key}")
-    + [up, down, left, right, end, delete, escape, select_word, "\x1b[5~", "\x1b[6~"]
+    + "abctrdywxop12\r\t".char_list().map(key => "{key}")
+    + [backspace, up, down, left, right, end, delete, escape, select_word, page_up, page_down]
     + [" Acme ", "評e\u{301}", "^Tdy", "^TbCedar\r", "^N^Owhy\r"]
     + ["\r[scores]\r", "^LaAcme\r100\r10\r", "^L5\r{right}5\rw"]
 }
@@ -97,11 +100,9 @@ test "no keys make the view panic, on a screen of any size" (choices: List<u8>, 
 
 // Moves, edits and changes of bidders, but no marking of selected text. A choice for what's typed
 // next isn't that.
-const unmarking_keys: List<Str> = [
-  "^A", "^W", "^X", "^C", "^V", "^Z", "^Y", "^N^D", "x", "\r", "\x7f", "\x1b[3~", "\x1b[C",
-  "\x1b[D", "\x1b[1;2C", "\x1b[1;2D", "\x1b[1;6D", "\x1b[200~pasted\x1b[201~", "\x1b[27u^Ko^C",
-  "\x1b[27u^K2^C", "^Tdy^C", "^TbCedar\r^C", "^TbAcme\r^C", "^Tr Ltd\r^C", "^B",
-]
+const unmarking_keys: List<Text> = ["^A", "^W", "^X", "^C", "^V", "^Z", "^Y", "^N^D", "x", "\r"]
+  + [backspace, delete, right, left, select_right, select_left, select_word_left, pasted("pasted")]
+  + ["{escape}^Ko^C", "{escape}^K2^C", "^Tdy^C", "^TbCedar\r^C", "^TbAcme\r^C", "^Tr Ltd\r^C", "^B"]
 
 test "no keys show hidden text to a new reader, short of marking it" (choices: List<u8>) {
   // No key types these letters, so each is known wherever it turns up.
@@ -119,13 +120,13 @@ test "no keys show hidden text to a new reader, short of marking it" (choices: L
 
 test "the clipboard keys copy a passage with its mark, and a terminal's paste inherits one" {
   var screen = Driver.new("<0>one</> two")
-  screen.press("{select_word}^C{end}^V{left}\x1b[200~x\x1b[201~")
+  screen.press("{select_word}^C{end}^V{left}{pasted("x")}")
   expect screen.markup() == "<0>one</> two<0>onxe</>"
 }
 
 test "a mark that's been chosen isn't lost by deleting a stray space" {
   var screen = Driver.new("")
-  screen.press("Price:  ^K1\x7f12")
+  screen.press("Price:  ^K1{backspace}12")
   expect screen.markup() == "Price: <0>12</>"
 
   screen = Driver.new("<1>a</> <1>b")
@@ -144,7 +145,7 @@ test "undoing a figure doesn't undo the mark that was chosen for it" {
 fn after_moving(line: Size, keys: Str) -> Driver {
   firms: List<List<Text>> = [["Acme"], ["Birch"], ["Cedar"]]
   var screen = Driver.of(report_on(firms, "Results\n<0>Low.\n<1>Weak.\n<2>Late.\n</>End\n"))
-  screen.press("{down.repeat(line)}\x1b[1;2B^X\x1b[1;5H{keys}^V")
+  screen.press("{down.repeat(line)}{select_down}^X{text_start}{keys}^V")
   screen
 }
 
@@ -166,7 +167,7 @@ test "a bidder's feedback is still its own when it's moved beside or between the
 
 test "a figure that's typed again where a bidder's was erased isn't marked as a paste would be" {
   var screen = Driver.new("<0>a<1>1<P>b")
-  screen.press("{right}{delete}{each("2", driver.pasted("2"))}")
+  screen.press("{right}{delete}{each("2", pasted("2"))}")
   expect screen.markup() == "<0>a<P>2b</>"
 }
 
@@ -183,13 +184,21 @@ test "a paste that loses readers says so, and names its new mark" {
 test "a paste's warning has both new marks on one row, and wraps on a narrow screen" {
   (columns, shown) = each((80, "is now marked: Birch, Panel only."), (30, "Panel only."))
   var screen = Driver.new("a<0>b<1>cd", (columns, 16))
-  screen.press("\x1b[1;2C\x1b[1;2C^C{end}{left}^V")
+  screen.press("{select_right}{select_right}^C{end}{left}^V")
   expect screen.markup() == "a<0>b<1>ca<P>b<1>d</>" and screen.shows(shown)
 }
 
 // Each of these comes between copying and pasting.
 const keys_before_pasting: List<Str> = [
-  "", "", "", "\x1b[1;2C", "\x7f", "^Ko", "^Kp", "^K1", "^Tdy^C",
+  "",
+  "",
+  "",
+  select_right,
+  backspace,
+  "^Ko",
+  "^Kp",
+  "^K1",
+  "^Tdy^C",
 ]
 
 test "any paste warns just when some of it has lost a reader, and names each new mark" (
@@ -203,7 +212,7 @@ test "any paste warns just when some of it has lost a reader, and names each new
   from = copied.0 % 5
   screen.app.editor.select(Span { start: from, end: from + 1 + copied.1 % (5 - from) })
   clipboard = copy screen.app.editor.selected()
-  screen.press("^C\x1b[1;5H{right.repeat(place % 6)}")
+  screen.press("^C{text_start}{right.repeat(place % 6)}")
   screen.press(keys_before_pasting[keys % keys_before_pasting.size])
   start = screen.app.editor.selection().start
   screen.press("^V")
