@@ -222,7 +222,8 @@ table Deed   | keys: Str {
   redo       | "^C^Y"
 }
 
-// Works from the ticket's words, for a sheet of Quality out of 10 and Price out of 30.
+// A slow model of a total, which is the sum of score ÷ top score × weight, with halves rounded up.
+// It's for a sheet of Quality out of 10 and Price out of 30.
 fn hundredths(report: Report, bidder: Size) -> Int {
   var thirtieths = 0
   for at, criterion in report.sheet.criteria {

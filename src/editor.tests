@@ -1,4 +1,4 @@
-import ./samples { acme, birch, markup_of, sample, scored }
+import ./samples { acme, audience_at, birch, markup_of, sample, scored }
 import ./terms
 
 fn editing(markup: Str, start: Size, end: Size) -> Editor {
@@ -135,11 +135,7 @@ fn Editor.perform(edit self, action: Action) {
     :backspace => @delete(max(@caret.cursor - 1, 0))
     :cut => @cut()
     :paste => _ = @paste()
-    :mark(n) => {
-      audiences =
-        [Audience.public, :panel] + @report.bidders.map(bidder => Audience.bidder(bidder.id))
-      _ = @mark(audiences[n % audiences.size])
-    }
+    :mark(n) => _ = @mark(audience_at(@report, n))
     :allow(n) => if not @flags.is_empty() {
       flag = copy @flags[n % @flags.size]
       if flag.open.last() is some(reader) {

@@ -1,11 +1,10 @@
 import sim
 import system { FakeDisk, FakeLog }
 import tasks
-import ./audience { Audience }
 import ./cells { Cell, Span, marked }
 import ./flags { flags_of, open_count }
 import ./redact { bar, copy_text }
-import ./samples { acme, birch, sample, scored }
+import ./samples { Mark, acme, birch, edit_sheet, sample, scored }
 
 with Fs, Disk, FileInfo, FileControl = FakeDisk.new(), Log = FakeLog.new()
 
@@ -121,13 +120,6 @@ table Word | text: Str {
   space    | " "
 }
 
-table Mark | audience: Audience {
-  public   | :public
-  panel    | :panel
-  own      | :bidder(birch)
-  rival    | :bidder(acme)
-}
-
 test "the text that's cleared for Birch never has a term of Acme's" (words: List<(Word, Mark)>) {
   var report = sample("")
   text = words.flat_map(((word, mark)) => {
@@ -187,9 +179,7 @@ expect shows_acme("x Ac{bar}me") and shows_acme("1,250 000.") and not shows_acme
 
 test "each bidder's file has its own table, or else says that it was excluded" {
   var report = scored()
-  var sheet = copy report.sheet
-  sheet.set_excluded(2, true)
-  report.set_sheet(sheet)
+  edit_sheet(edit report, sheet => sheet.set_excluded(2, true))
   expect export_copies(report, "out").held_back == []
   expect io.read_text("out/export-1/Acme.txt").ends_with("100%    100     87.33\nEnd")
   expect io.read_text("out/export-1/Birch.txt").ends_with("100%    100     75.67  87.33\nEnd")

@@ -358,7 +358,8 @@ table Trail | rest: Str   | text: Str {
   hidden    | "<P>0</>,0" | "k"
 }
 
-// A slow model, from the ticket's words. Returns where the numbers are in a text.
+// A slow model of where the numbers are in a text. A number is a run of digits, with any comma or
+// point that's between two of them.
 fn numbers_in(text: [Cell]) -> List<Span> {
   is_digit = [false] + text.map(cell => cell.char is '0'..='9' | '١') + [false]
   var numbers = List<Span>()

@@ -4,7 +4,7 @@ import ./driver {
 import ./redact { bar }
 import ./report_json
 import ./scores { Criterion, Name }
-import ./samples { quality, report_on, scored, sheet_of }
+import ./samples { Mark, edit_sheet, quality, report_on, scored, sheet_of }
 
 test "a flag is marked in the margin, counted against its reader and explained" {
   var screen = Driver.new("It bid £1,250,000.")
@@ -80,13 +80,6 @@ table Word | text: Str {
   tail     | "250,000 "
   name     | "Acme "
   feedback | "zz "
-}
-
-table Mark | tag: Str {
-  public   | "</>"
-  panel    | "<P>"
-  owner    | "<0>"
-  rival    | "<1>"
 }
 
 test "hiding any flag hides its term from its readers, and leaves other words alone" (
@@ -274,11 +267,10 @@ test "an exception for every place allows all of a term, or else just the sum th
 
 // Cedar lists these terms, and the first criterion has this name.
 fn with_criterion(name: Name, terms: [Str], markup: Str = "Results\n[scores]\nEnd") -> Driver {
-  var report = scored(markup), sheet = copy report.sheet
+  var report = scored(markup)
   for term in terms { report.add_term(2, term) }
 
-  sheet.change_criterion(0, Criterion { ..quality, name })
-  report.set_sheet(sheet)
+  edit_sheet(edit report, sheet => sheet.change_criterion(0, Criterion { ..quality, name }))
   Driver.of(report)
 }
 
@@ -346,10 +338,9 @@ test "an exception for a sum in every place treats a table as it does the text" 
 
 test "an exception goes to the one of a table's two flags that was chosen" {
   var report = report_on([["Acme", "QuickSeal"], ["Birch", "£7,500"], ["Cedar"]], "[scores]")
-  var sheet =
-    sheet_of([Criterion { name: "Use of QuickSeal", weight: 100, top: 10 }], [[9], [7], [7.5]])
-  sheet.award(0)
-  report.set_sheet(sheet)
+  criterion = Criterion { name: "Use of QuickSeal", weight: 100, top: 10 }
+  report.set_sheet(sheet_of([criterion], [[9], [7], [7.5]]))
+  edit_sheet(edit report, sheet => sheet.award(0))
   var screen = Driver.of(report)
   screen.press("^F{down}\r^OA false alarm\r")
   expect screen.app.editor.report.exceptions.keys().map(each => (each.term, each.reader))

@@ -1,4 +1,4 @@
-import ./audience { Audience, Reader }
+import ./audience { Reader }
 import ./cells { Span, text_of }
 import ./copies { copy_for }
 import ./driver { Driver, backspace, down, end, escape, select_word, up }
@@ -7,7 +7,7 @@ import ./preview { Preview }
 import ./redact { bar }
 import ./report { Report }
 import ./report_json
-import ./samples { acme, birch, report_on, scored, sheet_of }
+import ./samples { Mark, acme, birch, edit_sheet, report_on, scored, sheet_of }
 import ./score_table { table_for }
 import ./scores { Criterion }
 
@@ -69,14 +69,18 @@ test "a hidden line break ends a paragraph only for those who can see it" {
   expect read_by(report, :bidder(birch)) == "1. a\n2. b\n3. c"
 }
 
+// The one criterion is Quality. Acme scores 9 and Birch 7.5, and there's no winner yet.
+fn unawarded(markup: Str) -> Report {
+  var made = numbered(markup)
+  made.set_sheet(sheet_of([Criterion { name: "Quality", weight: 100, top: 10 }], [[9], [7.5]]))
+  made
+}
+
 test "a table is one paragraph, with its number on a line above it" {
-  var report = numbered("Results\n[scores]\nEnd")
-  var sheet = sheet_of([Criterion { name: "Quality", weight: 100, top: 10 }], [[9], [7.5]])
-  report.set_sheet(sheet)
+  var report = unawarded("Results\n[scores]\nEnd")
   expect read_by(report, :bidder(birch)) == "1. Results\n2. [scores]\n3. End"
 
-  sheet.award(0)
-  report.set_sheet(sheet)
+  edit_sheet(edit report, sheet => sheet.award(0))
   expect read_by(report, :bidder(birch)) == """
     1. Results
     2.
@@ -86,21 +90,17 @@ test "a table is one paragraph, with its number on a line above it" {
     3. End
     """
 
-  sheet.set_excluded(1, true)
-  report.set_sheet(sheet)
+  edit_sheet(edit report, sheet => sheet.set_excluded(1, true))
   expect read_by(report, :bidder(birch)) == "1. Results\n2. Your tender was excluded.\n3. End"
 }
 
 test "a table beside a blackout has lines of its own, whatever the blackout hides" {
   (above, below) = (each("Low.\n", "Low"), each("\nSound.", "Sound"))
-  var report = numbered("Results\n<0>{above}</>[scores]<0>{below}</>\nEnd")
-  var sheet = sheet_of([Criterion { name: "Quality", weight: 100, top: 10 }], [[9], [7.5]])
-  report.set_sheet(sheet)
+  var report = unawarded("Results\n<0>{above}</>[scores]<0>{below}</>\nEnd")
   waiting = Driver.of(report)
   expect waiting.sent_to(1) is none and waiting.shows("Birch  no winner")
 
-  sheet.award(0)
-  report.set_sheet(sheet)
+  edit_sheet(edit report, sheet => sheet.award(0))
   expect Driver.of(report).sent_to(1) == read_by(report, :bidder(birch))
   expect read_by(report, :bidder(birch)) == """
     1. Results
@@ -114,8 +114,8 @@ test "a table beside a blackout has lines of its own, whatever the blackout hide
     """
 }
 
-// A slow model, from the ticket's words. It puts "@" for the table in the copy without numbers, and
-// then goes down that copy's lines.
+// A slow model, which numbers each line that isn't blank, and a table on a line above it. It puts
+// "@" for the table in the copy without numbers, and then goes down that copy's lines.
 fn modeled(plain: Str, table: Str) -> Text {
   var lines = List<Text>(), count = 0
   for line in plain.replace(table, "@").split('\n') {
@@ -148,22 +148,20 @@ test "any copy is numbered by its own lines, whatever is hidden and wherever its
   parts: List<(u8, u8)>,
   is_birch_excluded: Bool,
 ) {
-  audiences: List<Audience> = [:public, :public, :public, :panel, :bidder(acme), :bidder(birch)]
+  half_public: List<Mark> = [:public, :public, :public, :panel, :for_acme, :for_birch]
   var plain = scored("")
   plain.write(
     Span.at(0),
     parts.flat_map(((scrap, mark)) => {
-      marked(scraps[scrap % scraps.size], audiences[mark % audiences.size])
+      marked(scraps[scrap % scraps.size], half_public[mark % half_public.size].audience)
     }),
   )
 
-  var sheet = copy plain.sheet
-  sheet.set_excluded(1, is_birch_excluded)
-  plain.set_sheet(sheet)
+  edit_sheet(edit plain, sheet => sheet.set_excluded(1, is_birch_excluded))
   var report = copy plain
   report.set_numbered(true)
   for reader in [Reader.public, :panel, :bidder(acme), :bidder(birch)] {
-    table = table_for(sheet, report.bidders, reader) else panic("Acme is the winner")
+    table = table_for(report.sheet, report.bidders, reader) else panic("Acme is the winner")
     expect read_by(report, reader) == modeled(copy_for(plain, reader), table)
   }
 

@@ -1,5 +1,5 @@
-import ./scores
-import ./samples { acme, birch, markup_of, parse, sample, scored }
+import ./scores { Score }
+import ./samples { acme, birch, edit_sheet, markup_of, parse, sample, scored }
 
 fn written(markup: Str, start: Size, end: Size, incoming: Str, choice: Audience? = none) -> Text {
   var report = sample(markup)
@@ -111,22 +111,16 @@ fn with_exceptions() -> Report {
   report
 }
 
-fn Report.score(edit self, bidder: Size, criterion: Size, score: Int) {
-  var sheet = copy @sheet
-  sheet.set_score(bidder, criterion, scores.read_score("{score}"))
-  @set_sheet(sheet)
-}
-
 fn allowed_at(report: Report, start: Size) -> List<Reader> {
   report.exceptions.keys().filter(each => each.span.start == start).map(each => each.reader)
 }
 
 test "an exception at a table's line lapses for good when that reader's table changes" {
   var report = with_exceptions()
-  report.score(2, 1, 29)
+  edit_sheet(edit report, sheet => sheet.set_score(2, 1, 29))
   expect allowed_at(report, 6) == [:bidder(acme), :bidder(birch)]
-  for price in [24, 23] {
-    report.score(1, 1, price)
+  for price in [Score(24), 23] {
+    edit_sheet(edit report, sheet => sheet.set_score(1, 1, price))
     expect allowed_at(report, 6) == [:bidder(acme)] and allowed_at(report, 0).size == 2
   }
 }

@@ -1,6 +1,6 @@
 import ./flags { flags_of }
 import ./redact { copy_text }
-import ./samples { acme, birch, markup_of, sample, scored }
+import ./samples { Mark, audience_at, birch, edit_sheet, markup_of, sample, scored }
 
 const saved = `
   {"bidders": [{"name": "Acme", "terms": []}, {"name": "Birch", "terms": ["9"]}],
@@ -43,11 +43,6 @@ type Change =
   | write(u8, Text, audience: u8)
   | mention(u8, audience: u8)
   | allow(u8, Text)
-
-fn audience_at(report: Report, n: u8) -> Audience {
-  audiences = [Audience.public, :panel] + report.bidders.map(bidder => Audience.bidder(bidder.id))
-  audiences[n % audiences.size]
-}
 
 // A change that's refused leaves the report as it was.
 fn apply(edit report: Report, change: Change) {
@@ -107,10 +102,9 @@ test "an exception stays with its owner and its reader, though ids are given out
   expect_same_for_each_bidder(report, reopened(report))
 }
 
-test "any text keeps its marks through a save" (parts: List<(Text, u8)>) {
-  audiences: List<Audience> = [:public, :panel, :bidder(acme), :bidder(birch)]
+test "any text keeps its marks through a save" (parts: List<(Text, Mark)>) {
   var report = sample("")
-  report.write(Span.at(0), parts.flat_map(((text, n)) => marked(text, audiences[n % 4])))
+  report.write(Span.at(0), parts.flat_map(((text, mark)) => marked(text, mark.audience)))
   expect decode(encode(report)) == report
 }
 
@@ -168,10 +162,8 @@ test "a file whose sheet couldn't have been typed is refused" {
 test "scores and the award stay with their bidders, though ids are given out afresh" {
   var report = scored()
   report.remove_bidder(0)
-  var sheet = copy report.sheet
-  sheet.award(1)
-  report.set_sheet(sheet)
-  expect reopened(report).sheet == sheet
+  edit_sheet(edit report, sheet => sheet.award(1))
+  expect reopened(report).sheet == report.sheet and report.sheet.winner == 1
 }
 
 test "numbering is off in a new report and in an older one, and is saved either way" {

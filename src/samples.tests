@@ -10,6 +10,20 @@ import ./sheet { Sheet }
 pub const acme = BidderId(0)
 pub const birch = BidderId(1)
 
+// A mark for a test to draw, and its tag in markup.
+pub table Mark | audience: Audience | tag: Str {
+  public       | :public            | "</>"
+  panel        | :panel             | "<P>"
+  for_acme     | :bidder(acme)      | "<0>"
+  for_birch    | :bidder(birch)     | "<1>"
+}
+
+// Picks a mark by a drawn number, for a test in which bidders come and go.
+pub fn audience_at(report: Report, n: u8) -> Audience {
+  audiences = [Audience.public, :panel] + report.bidders.map(bidder => Audience.bidder(bidder.id))
+  audiences[n % audiences.size]
+}
+
 pub fn parse(markup: Str) -> List<Cell> {
   var parsed = List<Cell>()
   for part in markup.split('<') {
@@ -78,6 +92,12 @@ pub fn sheet_of(criteria: [Criterion], rows: [List<Score?>]) -> Sheet {
   made
 }
 
+pub fn edit_sheet<E>(edit report: Report, change: fn(edit Sheet) fails E) {
+  var sheet = copy report.sheet
+  change(edit sheet)
+  report.set_sheet(sheet)
+}
+
 pub const quality = Criterion { name: "Quality", weight: 60, top: 10 }
 pub const price = Criterion { name: "Price", weight: 40, top: 30 }
 
@@ -95,8 +115,8 @@ pub fn scored(markup: Str = "Results\n[scores]\nEnd") -> Report {
   made
 }
 
-// A slow model, from the ticket's words. Puts a table into a finished copy, which knows nothing of
-// what its blackouts hide.
+// A slow model, which puts a table in place of each `[scores]` that has only spaces between it and
+// a line break, a blackout or an end. It's given a finished copy, so it can't know what's hidden.
 pub fn with_table(copy_text: Str, table: Str) -> Text {
   lines = copy_text.split('\n').map(line => {
     parts = line.split_text(bar).list()

@@ -1,5 +1,5 @@
 import ./driver { Driver, down, escape }
-import ./samples { scored }
+import ./samples { edit_sheet, scored }
 
 test "a change of bidders that ends the award says so, and so do its undo and its redo" {
   (pressed, message) = each(
@@ -25,9 +25,8 @@ test "removing a loser warns of its scores, and leaves the award alone" {
 }
 
 test "undoing a score says so, and doesn't clear the news of a term that has been unlisted" {
-  var screen = Driver.of(scored()), sheet = copy scored().sheet
-  sheet.set_score(1, 1, 24)
-  screen.app.revise(changed => changed.set_sheet(sheet))
+  var screen = Driver.of(scored())
+  screen.app.revise(changed => edit_sheet(edit changed, sheet => sheet.set_score(1, 1, 24)))
   screen.press("^TtSeal\r{escape}^Z^Z")
   expect screen.shows("Seal is no longer listed. Birch's score for Price is 23 again.")
 }

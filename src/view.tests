@@ -1,7 +1,7 @@
 import ./audience { Audience, Reader }
 import ./cells { Span }
 import ./redact { bar }
-import ./samples { acme, birch, report_on }
+import ./samples { Mark, acme, birch, report_on }
 import ./driver {
   Driver, backspace, delete, down, end, escape, left, page_down, page_up, pasted, right,
   select_down, select_left, select_right, select_word, select_word_left, text_start, up,
@@ -202,13 +202,12 @@ const keys_before_pasting: List<Str> = [
 ]
 
 test "any paste warns just when some of it has lost a reader, and names each new mark" (
-  marks: [u8; 5],
+  marks: [Mark; 5],
   copied: (u8, u8),
   place: u8,
   keys: u8,
 ) {
-  tags: List<Str> = ["</>", "<P>", "<0>", "<1>"]
-  var screen = Driver.new(marks.map(n => "{tags[n % tags.size]}x").join(""))
+  var screen = Driver.new(marks.map(mark => "{mark.tag}x").join(""))
   from = copied.0 % 5
   screen.app.editor.select(Span { start: from, end: from + 1 + copied.1 % (5 - from) })
   clipboard = copy screen.app.editor.selected()
