@@ -3,9 +3,8 @@
 import json
 import pathlib
 import random
-import time
 
-from terminal import Terminal, ctrl
+from terminal import TEXT_END, Terminal, ctrl
 
 random.seed(1)
 words = "the panel found that method statement price quality programme was sound but thin on risk".split()
@@ -21,21 +20,18 @@ for n in range(600):
 pathlib.Path("report.json").write_text(json.dumps({"bidders": bidders, "passages": passages, "exceptions": []}))
 
 editor = Terminal("report.json")
-for job, keys, expected in [
+editor.time_jobs([
     ("100 keys", "Feedback. " * 10 + ctrl("G"), "Keys"),
     ("a preview", ctrl("C") + ctrl("R") + "1", "Other readers"),
     ("a save", ctrl("C") + ctrl("S"), "Saved."),
     ("an export", ctrl("E") + "\r", "Exported 10 copies"),
     ("numbering", ctrl("B"), "Numbering is on."),
     ("100 keys with numbers", "Feedback. " * 10 + ctrl("G"), "Keys"),
-    ("the last number", ctrl("C") + "\x1b[1;5F", "601"),
+    ("the last number", ctrl("C") + TEXT_END, "601"),
     ("a numbered preview", ctrl("R") + "1", "Other readers"),
     ("a numbered save", ctrl("C") + ctrl("S"), "Saved."),
     ("a numbered export", ctrl("E") + "\r", "export-2"),
-]:
-    start = time.monotonic()
-    editor.press(keys, expected)
-    print(f"{job}: {time.monotonic() - start:.2f} s")
+])
 editor.quit()
 
 for name in firms:

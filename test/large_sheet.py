@@ -5,7 +5,6 @@ import json
 import math
 import pathlib
 import random
-import time
 from fractions import Fraction
 
 from terminal import Terminal, ctrl
@@ -28,7 +27,7 @@ pathlib.Path("sheet.json").write_text(json.dumps({
 }))
 
 editor = Terminal("sheet.json")
-for job, keys, expected in [
+editor.time_jobs([
     ("20 keys with no winner", "Feedback. " * 2 + ctrl("G"), "Keys"),
     ("10 scores and an award", ctrl("C") + ctrl("L") + "0\r1\r" * 5 + "w", "Acme is the winner."),
     ("20 keys with the tables", ctrl("C") + "Feedback. " * 2 + ctrl("G"), "Keys"),
@@ -38,10 +37,7 @@ for job, keys, expected in [
     ("a numbered preview", ctrl("B") + ctrl("R") + "2", "Other readers"),
     ("a numbered save", ctrl("C") + ctrl("S"), "Saved."),
     ("a numbered export", ctrl("E") + "\r", "export-2"),
-]:
-    start = time.monotonic()
-    editor.press(keys, expected)
-    print(f"{job}: {time.monotonic() - start:.2f} s")
+])
 editor.quit()
 hundredths["Acme"][0] = 100
 

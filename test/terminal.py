@@ -9,9 +9,15 @@ import subprocess
 import termios
 import time
 
+TEXT_END = "\x1b[1;5F"
+
 
 def ctrl(letter):
     return chr(ord(letter) - 64)
+
+
+def pasted(text):
+    return f"\x1b[200~{text}\x1b[201~"
 
 
 class Terminal:
@@ -42,6 +48,13 @@ class Terminal:
             else:
                 # Only cells that changed are sent, which can split the text. This has them all sent.
                 self.program.send_signal(signal.SIGWINCH)
+
+    def time_jobs(self, jobs):
+        """Prints how long each job takes. A job is its name, its keys and the text that ends it."""
+        for name, keys, expected in jobs:
+            start = time.monotonic()
+            self.press(keys, expected)
+            print(f"{name}: {time.monotonic() - start:.2f} s")
 
     def quit(self):
         os.write(self.keyboard, ctrl("Q").encode())
