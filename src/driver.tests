@@ -6,6 +6,7 @@ import ./copies { copy_for }
 import ./export { is_clear }
 import ./flags { open_count }
 import ./report { Report }
+import ./report_json
 import ./samples { markup_of, sample }
 import ./view
 
@@ -63,6 +64,8 @@ pub fn Driver.press(edit self, written: Str) {
   @session.send_keys(keys(written))
   @frame = @session.render((edit provider) => with ui.View = edit provider { view.show(edit @app) })
 }
+
+pub fn Driver.reopened(self) -> Driver { Driver.of(report_json.reopened(@app.editor.report)) }
 
 pub fn Driver.shows(self, text: Str) -> Bool { @frame.text().contains(text) }
 

@@ -1,6 +1,4 @@
-import ./driver {
-  Driver, backspace, delete, down, end, escape, home, left, pasted, right, select_right, text_end,
-}
+import ./driver { Driver, down, end, escape, left, pasted, right, select_right, text_end }
 import ./redact { bar }
 import ./report_json
 import ./scores { Criterion, Name }
@@ -22,45 +20,10 @@ test "the flags are visited in turn, in either direction" {
   }
 }
 
-test "an exception needs a reason, is shown, and can be withdrawn" {
-  var screen = Driver.new("Acme won. Acme")
-  screen.press("^O\r")
-  expect screen.shows("needs a reason") and screen.app.editor.report.exceptions.is_empty()
-  screen.press("Winner\r")
-  expect screen.shows("is allowed for Public, Birch: Winner") and screen.shows("Birch  1!")
-  screen.press("^Fw{escape}")
-  expect screen.shows("Birch  2!")
-}
-
-test "an exception for every place is for the chosen reader, and not for later text" {
-  var screen = Driver.new("Acme won. Acme.")
-  screen.press("^O{down}{down}\t")
-  expect screen.shows("2 places")
-  screen.press("Winner\r")
-  expect screen.shows("Birch  ✓") and screen.shows("is shown to Public")
-  screen.press("{end} Acme")
-  expect screen.shows("Birch  1!")
-}
-
 test "the list of flags leads to each" {
   var screen = Driver.new("Acme, Birch")
   screen.press("^F{down}\r")
   expect screen.app.editor.caret.cursor == 6 and screen.app.mode is :editing
-}
-
-test "an exception for a long name covers the firm's short name inside it, and no other firm's" {
-  var screen = Driver.new("Acme Birch Roofing won. Acme")
-  screen.press("^TtAcme Birch Roofing\r{escape}^OWinner\r")
-  expect screen.app.editor.flags.map(flag => (flag.term, flag.is_open()))
-    == [("Acme", false), ("Acme Birch Roofing", false), ("Birch", true), ("Acme", true)]
-}
-
-test "an exception for every place doesn't let out a figure that's written inside one of them" {
-  var screen = Driver.new("Apex Roofing won. Apex <1>(at £1,250,000) </>Roofing")
-  screen.press("^TtApex Roofing\r{escape}^O\tWinner\r")
-  expect screen.app.editor.flags.filter(flag => flag.is_open()).map(flag => flag.term)
-    == ["£1,250,000"]
-  expect screen.shows("Birch  1!")
 }
 
 test "a long reason doesn't push the report off the screen" {
@@ -123,16 +86,6 @@ test "a file from before sums were flagged keeps its exception, and gets the new
     == [0, 1]
 }
 
-test "a sum's flag takes an exception, which is saved, and both go with their term" {
-  var screen = Driver.of(report_on([["Acme", "GBP 90,000"], ["Cedar"]], "£90,000"))
-  screen.press("^N")
-  expect screen.shows("“GBP 90,000” (Acme) is shown to Public, Cedar")
-  screen.press("^OAgreed\r")
-  expect screen.reopened().sent_to(1) == "£90,000"
-  screen.press("^T{down}d")
-  expect screen.app.editor.flags.is_empty() and screen.app.editor.report.exceptions.is_empty()
-}
-
 test "a name is flagged with & for and, or with and for &" {
   firms: List<List<Text>> = [["Birch & Sons"], ["Hale and Webb"], ["Cedar"]]
   var screen = Driver.of(report_on(firms, "Birch and Sons beat Hale & Webb."))
@@ -141,68 +94,6 @@ test "a name is flagged with & for and, or with and for &" {
   expect screen.sent_to(2) == "{bar} beat {bar}."
   expect screen.sent_to(0) == "Birch and Sons beat {bar}."
   expect Driver.of(report_on(firms, "Birch Sons")).open_counts() == [0, 1, 1]
-}
-
-fn Driver.reopened(self) -> Driver { Driver.of(report_json.reopened(@app.editor.report)) }
-
-// "Capita" is allowed as part of an ordinary word, and the cursor is before the "l".
-fn capital_costs() -> Driver {
-  var screen = Driver.of(report_on([["Capita"], ["Cedar"]], "Capital costs"))
-  screen.press("^OAn ordinary word\r")
-  if each(false, true) { screen = screen.reopened() }
-  screen.press(right.repeat(6))
-  expect screen.sent_to(1) == "Capital costs"
-  screen
-}
-
-test "an exception for a name in a longer word lapses when the rest of the word changes" {
-  var screen = capital_costs()
-  screen.press(each(delete, " ", "{select_right}^Kp"))
-  expect screen.sent_to(1) is none and screen.reopened().sent_to(1) is none
-  screen.press("^Z")
-  expect screen.sent_to(1) == "Capital costs"
-}
-
-test "an exception for a name in a longer word outlasts a change to the next word" {
-  var screen = capital_costs()
-  screen.press("{end}{backspace.repeat(5)}works")
-  expect screen.sent_to(1) == "Capital works"
-}
-
-test "an exception outlasts typing in front of its word" {
-  var screen = Driver.of(report_on([["Acme"], ["Cedar"]], "Acme won."))
-  screen.press("^OWinner\r")
-  for char in "Only ".chars { screen.press("{char}") }
-  expect screen.sent_to(1) == "Only Acme won."
-}
-
-test "an exception for a sum in every place doesn't let out the term's other sum, or its pence" {
-  text = "£90,000, £95,000, £90,000.50 (was £95,000) and £90,<P>or so </>000"
-  var screen = Driver.of(report_on([["Acme", "£90,000.50 (was £95,000)"], ["Cedar"]], text))
-  screen.press("^N^O\t")
-  expect screen.shows("2 places")
-  screen.press("Agreed\r")
-  expect screen.app.editor.flags.map(flag => flag.is_open()) == [false, true, true, false]
-}
-
-table Mention   | text: Str                 | is_whole: Bool {
-  listed        | "£90,000 & £95,000"       | true
-  partly_hidden | "£90,000<P> & £95,000</>" | true
-  joined        | "£90,000 and £95,000"     | true
-  first         | "£90,000"                 | false
-  second        | "£95,000"                 | false
-}
-
-test "an exception for every place allows all of a term, or else just the sum that was chosen" (
-  chosen: Mention,
-  others: List<Mention>,
-) {
-  mentions = [chosen] + others.first_items(6)
-  text = mentions.map(mention => mention.text).join(" or ")
-  var screen = Driver.of(report_on([["Acme", "£90,000 & £95,000"], ["Cedar"]], text))
-  screen.press("{right}^O\tAgreed\r")
-  expect screen.app.editor.flags.map(flag => not flag.is_open())
-    == mentions.map(mention => chosen.is_whole or mention == chosen)
 }
 
 // Cedar lists these terms, and the first criterion has this name.
@@ -436,34 +327,4 @@ test "a flag stays chosen only until the cursor moves or the report changes" {
   var screen = name_in_product()
   screen.press("^N^N{each("{right}{left}", "{select_right}{left}", "^B", "^B^Z")}{escape}")
   expect screen.described().term == "Acme QuickSeal"
-}
-
-// Acme lists `term`, which is allowed where it's flagged in `text`. The cursor is after the "£".
-fn budget(term: Text, text: Str) -> Driver {
-  var screen = Driver.of(report_on([["Acme", term], ["Birch"]], text))
-  screen.press("^N^OA false alarm\r")
-  if each(false, true) { screen = screen.reopened() }
-  screen.press("{home}{right.repeat(8)}")
-  expect screen.sent_to(1) == text
-  screen
-}
-
-test "an exception for a figure in a longer number lapses when the rest of the number changes" {
-  (term, text, keys) = each<(Text, Text, Text)>(
-    ("£250,000", "Budget £1,250,000 net", "{select_right.repeat(2)}{delete}"),
-    ("£250,000", "Budget £1,250,000 net", "{select_right.repeat(2)}^Kp"),
-    ("£950", "Budget £950,000", "{end}{backspace.repeat(4)}"),
-  )
-
-  var screen = budget(term, text)
-  screen.press(keys)
-  expect screen.sent_to(1) is none and screen.reopened().sent_to(1) is none
-  screen.press("^Z")
-  expect screen.sent_to(1) == text
-}
-
-test "an exception for a figure in a longer number outlasts a full stop after it" {
-  var screen = budget("£250,000", "Budget £1,250,000 net")
-  screen.press("{end}{backspace.repeat(4)}.")
-  expect screen.sent_to(1) == "Budget £1,250,000."
 }
