@@ -82,3 +82,7 @@ pub fn Driver.sent_to(self, index: Size) -> Text? {
 pub fn Driver.open_counts(self) -> List<Size> {
   @app.editor.report.bidders.map(bidder => open_count(@app.editor.flags, :bidder(bidder.id)))
 }
+
+pub fn Driver.open_terms(self) -> List<Text> {
+  @app.editor.flags.filter(flag => flag.is_open()).map(flag => flag.term)
+}

@@ -4,7 +4,7 @@ import ./audience { Audience, BidderId }
 import ./cells { Cell, marked }
 import ./redact { bar }
 import ./report { Report }
-import ./scores { Criterion, Score }
+import ./scores { Criterion, Name, Score }
 import ./sheet { Sheet }
 
 pub const acme = BidderId(0)
@@ -113,6 +113,15 @@ pub fn scored(markup: Str = "Results\n[scores]\nEnd") -> Report {
   var made = report_on([["Acme"], ["Birch"], ["Cedar"]], markup)
   made.set_sheet(awarded_sheet())
   made
+}
+
+// The same, where the first criterion has this name and Cedar lists these terms.
+pub fn with_criterion(name: Name, terms: [Str], markup: Str = "Results\n[scores]\nEnd") -> Report {
+  var report = scored(markup)
+  for term in terms { report.add_term(2, term) }
+
+  edit_sheet(edit report, sheet => sheet.change_criterion(0, Criterion { ..quality, name }))
+  report
 }
 
 // A slow model, which puts a table in place of each `[scores]` that has only spaces between it and
