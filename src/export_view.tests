@@ -1,6 +1,14 @@
 import ./driver { Driver, escape }
 import ./samples { scored }
 
+test "the export dialog shows what holds each copy back" {
+  var screen = Driver.new("Acme and Birch and Birch")
+  screen.press("^E\r")
+  expect screen.shows("held back by 2 flags") and screen.app.request is none
+  screen.press("{escape}^OWinner\r^E")
+  expect screen.shows("ready, with 1 exception") and screen.shows("Export 1 copy")
+}
+
 fn without_winner(markup: Str) -> Driver {
   var report = scored(markup)
   report.remove_bidder(0)
