@@ -66,54 +66,16 @@ test "each bidder gets its own scores, and each loser the winner's too" {
   expect after("^Ro").frame.text().lines().any(line => line.ends_with("Weight  Out of"))
 }
 
-test "nothing that's done to one loser changes another bidder's copy" {
-  rescore = "{sheet_at_cedar}{down}0.05\r{up}8.25\r"
-  expect after(rescore).shows("49.57")
-  keys = each(rescore, "^T{down}{down}r Ltd\r", "^T{down}{down}dy", "{sheet_at_cedar}x")
-  expect after(keys).sent()[..2] == [for_acme, for_birch]
-}
-
-test "a score that puts a loser ahead ends the award, though its next score would put it behind" {
-  var screen = after("{sheet_at_cedar}8.25\r{down}0.05\r")
-  expect screen.held_back() == [true, true, true]
-  screen.press("{sheet_at_acme}w")
-  expect screen.sent()[..2] == [for_acme, for_birch]
-}
-
 test "an excluded bidder is told just that, even with a blank score or no winner" {
   screen = after("{sheet_at_cedar}x{each("", backspace, "{left}{left}{backspace}")}")
   expect screen.sent()[2] == "Results\nYour tender was excluded.\nEnd"
 }
 
-test "an award may go to either of two totals that round the same" {
-  var screen = after("{sheet_at_acme}c\t^U50\t^U100\r80.01\r{right}80.02\r{right}80\r")
-  screen.press("{down}c\t^U50\t^U100\r70\r{left}70\r{left}70\r")
-  expect screen.shows("75.01     75.01     75.00") and screen.held_back() == [true, true, true]
-  screen.press("{sheet_at_cedar}w")
-  expect screen.shows("Cedar can't be the winner. Acme has a higher total.")
-  screen.press("{sheet_at_acme}w")
-  expect screen.app.editor.report.sheet.winner == 0
-  screen.press("{sheet_at_birch}w")
-  expect screen.app.editor.report.sheet.winner == 1
-}
-
-test "a higher total ends the award, and only undoing it brings that back" {
-  var screen = after("{sheet_at_cedar}8\r")
-  expect screen.shows("88.00") and screen.shows("The award to Acme has ended.")
-  expect screen.held_back() == [true, true, true]
-  screen.press("6\r")
-  expect screen.held_back() == [true, true, true]
-  screen.press("{escape}^Z^Z")
-  expect screen.sent() == [for_acme, for_birch, for_cedar]
-}
-
-test "with the winner removed, or a bidder added, the copies wait for a new award" {
-  expect after("^TbDelta\r").held_back() == [true, true, true, true]
-  var screen = after("^Tdy{escape}")
-  expect screen.held_back() == [true, true]
-  screen.press("^L{right}w")
-  expect screen.sent()[0]
-    == for_birch.replace(" 9\n", " 6\n").replace(" 25\n", " 30\n").replace("87.33", "76.00")
+test "nothing that's done to one loser changes another bidder's copy" {
+  rescore = "{sheet_at_cedar}{down}0.05\r{up}8.25\r"
+  expect after(rescore).shows("49.57")
+  keys = each(rescore, "^T{down}{down}r Ltd\r", "^T{down}{down}dy", "{sheet_at_cedar}x")
+  expect after(keys).sent()[..2] == [for_acme, for_birch]
 }
 
 test "a wrong score, weight or top score is refused with its reason" {
@@ -140,6 +102,44 @@ test "an award is refused for weights that don't add up, or a blank score" {
   expect screen.shows("The award to Acme has ended.")
   screen.press("{left}{up}w")
   expect screen.shows("Acme can't be the winner. {reason}")
+}
+
+test "an award may go to either of two totals that round the same" {
+  var screen = after("{sheet_at_acme}c\t^U50\t^U100\r80.01\r{right}80.02\r{right}80\r")
+  screen.press("{down}c\t^U50\t^U100\r70\r{left}70\r{left}70\r")
+  expect screen.shows("75.01     75.01     75.00") and screen.held_back() == [true, true, true]
+  screen.press("{sheet_at_cedar}w")
+  expect screen.shows("Cedar can't be the winner. Acme has a higher total.")
+  screen.press("{sheet_at_acme}w")
+  expect screen.app.editor.report.sheet.winner == 0
+  screen.press("{sheet_at_birch}w")
+  expect screen.app.editor.report.sheet.winner == 1
+}
+
+test "a higher total ends the award, and only undoing it brings that back" {
+  var screen = after("{sheet_at_cedar}8\r")
+  expect screen.shows("88.00") and screen.shows("The award to Acme has ended.")
+  expect screen.held_back() == [true, true, true]
+  screen.press("6\r")
+  expect screen.held_back() == [true, true, true]
+  screen.press("{escape}^Z^Z")
+  expect screen.sent() == [for_acme, for_birch, for_cedar]
+}
+
+test "a score that puts a loser ahead ends the award, though its next score would put it behind" {
+  var screen = after("{sheet_at_cedar}8.25\r{down}0.05\r")
+  expect screen.held_back() == [true, true, true]
+  screen.press("{sheet_at_acme}w")
+  expect screen.sent()[..2] == [for_acme, for_birch]
+}
+
+test "with the winner removed, or a bidder added, the copies wait for a new award" {
+  expect after("^TbDelta\r").held_back() == [true, true, true, true]
+  var screen = after("^Tdy{escape}")
+  expect screen.held_back() == [true, true]
+  screen.press("^L{right}w")
+  expect screen.sent()[0]
+    == for_birch.replace(" 9\n", " 6\n").replace(" 25\n", " 30\n").replace("87.33", "76.00")
 }
 
 test "the [scores] line is marked like any other text" {

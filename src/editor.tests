@@ -9,6 +9,12 @@ fn editing(markup: Str, start: Size, end: Size) -> Editor {
 
 fn Editor.markup(self) -> Text { markup_of(@report.cells) }
 
+test "a terminal's paste keeps its lines, and loses its control characters" {
+  var editor = editing("", 0, 0)
+  editor.type_text("a\r\nb\rc\x1b\td")
+  expect editor.markup() == "a\nb\nc\td"
+}
+
 test "a figure that's erased and typed again is still restricted" {
   var editor = editing("£<0>12</>.", 3, 3)
   for toward in [2, 1, 0] { editor.delete(toward) }
@@ -51,15 +57,6 @@ test "a wider audience can't be chosen inside a restricted passage" {
   expect editor.next_audience() == :bidder(acme)
 }
 
-test "text that's cut and pasted keeps its marks, even if their bidder has gone" {
-  var editor = editing("<0>a<1>b</>cd", 0, 3)
-  editor.cut()
-  editor.revise(changed => changed.remove_bidder(1))
-  editor.move_to(1)
-  expect editor.paste() == [:panel]
-  expect editor.markup() == "d<0>a<P>b</>c"
-}
-
 test "typing for a bidder who's then removed goes on for the panel" {
   var editor = editing("", 0, 0)
   expect editor.mark(:bidder(birch))
@@ -68,10 +65,13 @@ test "typing for a bidder who's then removed goes on for the panel" {
   expect editor.markup() == "<P>a</>"
 }
 
-test "a terminal's paste keeps its lines, and loses its control characters" {
-  var editor = editing("", 0, 0)
-  editor.type_text("a\r\nb\rc\x1b\td")
-  expect editor.markup() == "a\nb\nc\td"
+test "text that's cut and pasted keeps its marks, even if their bidder has gone" {
+  var editor = editing("<0>a<1>b</>cd", 0, 3)
+  editor.cut()
+  editor.revise(changed => changed.remove_bidder(1))
+  editor.move_to(1)
+  expect editor.paste() == [:panel]
+  expect editor.markup() == "d<0>a<P>b</>c"
 }
 
 test "the flags follow each change" {
@@ -110,6 +110,16 @@ test "text that was copied for an undone bidder doesn't go to the next one" {
   editor.revise(changed => _ = changed.add_bidder("Delta"))
   expect editor.paste() == [:panel]
   expect editor.markup() == "<P>a</>"
+}
+
+test "undo brings back a removed winner with its scores and its award" {
+  var editor = Editor.new(scored())
+  editor.revise(changed => changed.remove_bidder(0))
+  removed = copy editor.report.value
+  editor.undo()
+  expect editor.report.value == scored()
+  editor.redo()
+  expect editor.report.value == removed
 }
 
 type Action =
@@ -184,14 +194,4 @@ test "after any edits, typing that's undone and done again is for the same reade
     retyping.undo()
     expect retyping.next_audience() == editor.next_audience()
   }
-}
-
-test "undo brings back a removed winner with its scores and its award" {
-  var editor = Editor.new(scored())
-  editor.revise(changed => changed.remove_bidder(0))
-  removed = copy editor.report.value
-  editor.undo()
-  expect editor.report.value == scored()
-  editor.redo()
-  expect editor.report.value == removed
 }

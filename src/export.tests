@@ -22,6 +22,15 @@ test "each bidder gets a file with only its own text" {
   expect io.read_text("out/export-1/Birch.txt") == "Feedback. {bar} Next: Birch was late.\n"
 }
 
+test "each bidder's file has its own table, or else says that it was excluded" {
+  var report = scored()
+  edit_sheet(edit report, sheet => sheet.set_excluded(2, true))
+  expect export_copies(report, "out").held_back == []
+  expect io.read_text("out/export-1/Acme.txt").ends_with("100%    100     87.33\nEnd")
+  expect io.read_text("out/export-1/Birch.txt").ends_with("100%    100     75.67  87.33\nEnd")
+  expect io.read_text("out/export-1/Cedar.txt") == "Results\nYour tender was excluded.\nEnd"
+}
+
 test "a copy is held back until its flag has an exception" {
   var report = sample("Acme won.")
   expect export_copies(report, "out").held_back == ["Birch"]
@@ -34,6 +43,90 @@ test "a copy is held back until its flag has an exception" {
 
 test "nothing is written if every copy is held back" {
   expect export_copies(sample("Acme and Birch"), "out").folder is none and not io.exists("out")
+}
+
+test "with no winner, only the copies that would have a table are held back" {
+  var report = scored(each("<1>[scores]", "<1>[scores]</>\n<2>See [scores]"))
+  _ = report.add_bidder("Delta")
+  expect export_copies(report, "out").held_back == ["Birch"]
+}
+
+test "a rival's term holds a copy back if it's in the table, or runs into it or out of it" {
+  var report = scored()
+  report.add_term(0, each("87.33", "Quality", "Results: criterion", "87.33 (end)"))
+  expect export_copies(report, "out").held_back == ["Birch", "Cedar"]
+}
+
+test "a line that's been replaced can't hold a copy back" {
+  var report = scored()
+  report.add_term(0, each("Scores", "Results: scores"))
+  expect export_copies(report, "out").held_back == []
+}
+
+table Word | text: Str {
+  name     | "Acme"
+  figure   | "£1,250,000"
+  head     | "£1,"
+  tail     | "250,000"
+  other    | "score"
+  space    | " "
+}
+
+test "the text that's cleared for Birch never has a term of Acme's" (words: List<(Word, Mark)>) {
+  var report = sample("")
+  text = words.flat_map(((word, mark)) => {
+    marked(if word is :head { word.text } else { "{word.text} " }, mark.audience)
+  })
+
+  report.write(Span.at(0), text)
+  has_term =
+    ["Acme", "1,250,000"].any(term => copy_text(report.cells, :bidder(birch)).contains(term))
+  is_cleared = is_clear(report, report.bidder(birch))
+  expect not (has_term and is_cleared)
+
+  // The editor's flags tell the author the same as the export does.
+  expect is_cleared != flags_of(report).any(flag => flag.open.has(:bidder(birch)))
+}
+
+table Scrap | text: Str {
+  head      | "Ac"
+  tail      | "me"
+  capitals  | "ME"
+  million   | "1,25"
+  rest      | "0 000"
+  letter    | "x"
+  space     | " "
+  point     | "."
+}
+
+// Reads a copy as a person would, with none of the program's own search.
+fn shows_acme(sent: Str) -> Bool {
+  words = unicode
+    .split_where(sent.lower_ascii(), char => char is not 'a'..='z' | '0'..='9')
+    .filter(word => not word.is_empty())
+  any start in 0..words.size {
+    any end in start..words.size {
+      joined = words[start..end + 1].join("")
+      joined.starts_with("acme") or joined == "1250000"
+    }
+  }
+}
+
+expect shows_acme("x Ac{bar}me") and shows_acme("1,250 000.") and not shows_acme("xAcme 1,250")
+
+test "no exported file spells a rival's term, however it's cut up and marked" (
+  scraps: List<(Scrap, Mark)>,
+) {
+  var report = sample("")
+  report.write(
+    Span.at(0),
+    scraps.first_items(30).flat_map(((scrap, mark)) => marked(scrap.text, mark.audience)),
+  )
+  if export_copies(report, "out").exported.has("Birch") {
+    expect not shows_acme(io.read_text("out/export-1/Birch.txt"))
+  } else {
+    expect open_count(flags_of(report), :bidder(birch)) > 0
+  }
 }
 
 test "a bidder's name can't choose where its file goes" {
@@ -109,97 +202,4 @@ test "an export that fails or crashes leaves a whole folder or none" {
       expect Fs.files["{folder}/{file_name(bidder)}"] == copy_text(report.cells, :bidder(bidder.id))
     }
   }
-}
-
-table Word | text: Str {
-  name     | "Acme"
-  figure   | "£1,250,000"
-  head     | "£1,"
-  tail     | "250,000"
-  other    | "score"
-  space    | " "
-}
-
-test "the text that's cleared for Birch never has a term of Acme's" (words: List<(Word, Mark)>) {
-  var report = sample("")
-  text = words.flat_map(((word, mark)) => {
-    marked(if word is :head { word.text } else { "{word.text} " }, mark.audience)
-  })
-
-  report.write(Span.at(0), text)
-  has_term =
-    ["Acme", "1,250,000"].any(term => copy_text(report.cells, :bidder(birch)).contains(term))
-  is_cleared = is_clear(report, report.bidder(birch))
-  expect not (has_term and is_cleared)
-
-  // The editor's flags tell the author the same as the export does.
-  expect is_cleared != flags_of(report).any(flag => flag.open.has(:bidder(birch)))
-}
-
-table Scrap | text: Str {
-  head      | "Ac"
-  tail      | "me"
-  capitals  | "ME"
-  million   | "1,25"
-  rest      | "0 000"
-  letter    | "x"
-  space     | " "
-  point     | "."
-}
-
-// Reads a copy as a person would, with none of the program's own search.
-fn shows_acme(sent: Str) -> Bool {
-  words = unicode
-    .split_where(sent.lower_ascii(), char => char is not 'a'..='z' | '0'..='9')
-    .filter(word => not word.is_empty())
-  any start in 0..words.size {
-    any end in start..words.size {
-      joined = words[start..end + 1].join("")
-      joined.starts_with("acme") or joined == "1250000"
-    }
-  }
-}
-
-test "no exported file spells a rival's term, however it's cut up and marked" (
-  scraps: List<(Scrap, Mark)>,
-) {
-  var report = sample("")
-  report.write(
-    Span.at(0),
-    scraps.first_items(30).flat_map(((scrap, mark)) => marked(scrap.text, mark.audience)),
-  )
-  if export_copies(report, "out").exported.has("Birch") {
-    expect not shows_acme(io.read_text("out/export-1/Birch.txt"))
-  } else {
-    expect open_count(flags_of(report), :bidder(birch)) > 0
-  }
-}
-
-expect shows_acme("x Ac{bar}me") and shows_acme("1,250 000.") and not shows_acme("xAcme 1,250")
-
-test "each bidder's file has its own table, or else says that it was excluded" {
-  var report = scored()
-  edit_sheet(edit report, sheet => sheet.set_excluded(2, true))
-  expect export_copies(report, "out").held_back == []
-  expect io.read_text("out/export-1/Acme.txt").ends_with("100%    100     87.33\nEnd")
-  expect io.read_text("out/export-1/Birch.txt").ends_with("100%    100     75.67  87.33\nEnd")
-  expect io.read_text("out/export-1/Cedar.txt") == "Results\nYour tender was excluded.\nEnd"
-}
-
-test "with no winner, only the copies that would have a table are held back" {
-  var report = scored(each("<1>[scores]", "<1>[scores]</>\n<2>See [scores]"))
-  _ = report.add_bidder("Delta")
-  expect export_copies(report, "out").held_back == ["Birch"]
-}
-
-test "a rival's term holds a copy back if it's in the table, or runs into it or out of it" {
-  var report = scored()
-  report.add_term(0, each("87.33", "Quality", "Results: criterion", "87.33 (end)"))
-  expect export_copies(report, "out").held_back == ["Birch", "Cedar"]
-}
-
-test "a line that's been replaced can't hold a copy back" {
-  var report = scored()
-  report.add_term(0, each("Scores", "Results: scores"))
-  expect export_copies(report, "out").held_back == []
 }

@@ -23,16 +23,16 @@ test "text typed over a restricted passage is restricted" {
   expect written("ab<0>c</>de", 1, 4, "x") == "a<0>x</>e"
 }
 
-test "pasted text keeps its own restriction, and takes on that of its place" {
-  expect written("ab", 1, 1, "x<0>y") == "ax<0>y</>b"
-  expect written("<1>ab", 1, 1, "x<0>y") == "<1>ax<P>y<1>b</>"
-}
-
 test "a choice of audience counts at a passage's edge, but can't widen its inside" {
   expect written("<0>ab", 2, 2, "x", :public) == "<0>ab</>x"
   expect written("<0>ab", 1, 1, "x", :public) == "<0>axb</>"
   expect written("<0>ab", 1, 1, "x", :bidder(birch)) == "<0>a<P>x<0>b</>"
   expect written("<0>ab", 1, 1, "x", :panel) == "<0>a<P>x<0>b</>"
+}
+
+test "pasted text keeps its own restriction, and takes on that of its place" {
+  expect written("ab", 1, 1, "x<0>y") == "ax<0>y</>b"
+  expect written("<1>ab", 1, 1, "x<0>y") == "<1>ax<P>y<1>b</>"
 }
 
 test "marking changes only the span" {
@@ -53,14 +53,6 @@ test "two bidders can't have names that read the same" {
   expect report.bidders.map(bidder => bidder.name.text) == ["Acme", "Birch"]
 }
 
-test "a term is listed once, and can be removed" {
-  var report = sample("")
-  expect report.add_term(0, each("1250000", "acme")) fails :already_listed
-  report.add_term(0, " Apex ")
-  report.remove_term(0, 0)
-  expect listed_for(report, acme) == ["Acme", "Apex"]
-}
-
 test "a renamed bidder keeps its passages, and its old name stays listed" {
   var report = sample("<0>a")
   report.rename_bidder(0, "Apex")
@@ -77,13 +69,6 @@ test "a removed bidder's passages go to the panel, and not to the next bidder" {
   expect markup_of(report.cells) == "a<0>b<P>c</>"
 }
 
-test "a term with another's letters is listed only if it has a form that the other lacks" {
-  var report = sample("")
-  report.add_term(1, "Project & Oak")
-  expect report.add_term(1, each("PROJECT&OAK", "Project-Oak")) fails :already_listed
-  expect listed_for(report, birch) == ["Birch", "Project Oak", "Project & Oak"]
-}
-
 test "scores follow a renamed bidder, and go with a removed one" {
   var report = scored()
   report.rename_bidder(2, "Cypress")
@@ -97,6 +82,21 @@ test "removing the winner ends the award, and so does a new bidder with no score
   var report = scored()
   if each(true, false) { report.remove_bidder(0) } else { _ = report.add_bidder("Delta") }
   expect report.sheet.winner is none
+}
+
+test "a term is listed once, and can be removed" {
+  var report = sample("")
+  expect report.add_term(0, each("1250000", "acme")) fails :already_listed
+  report.add_term(0, " Apex ")
+  report.remove_term(0, 0)
+  expect listed_for(report, acme) == ["Acme", "Apex"]
+}
+
+test "a term with another's letters is listed only if it has a form that the other lacks" {
+  var report = sample("")
+  report.add_term(1, "Project & Oak")
+  expect report.add_term(1, each("PROJECT&OAK", "Project-Oak")) fails :already_listed
+  expect listed_for(report, birch) == ["Birch", "Project Oak", "Project & Oak"]
 }
 
 // Cedar's name is allowed for Acme and for Birch, both in the text and at the table's line.

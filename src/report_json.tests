@@ -35,6 +35,62 @@ test "a file that's wrong anywhere is refused" {
   expect decode(saved.replace(right, wrong)) fails Invalid { .. }
 }
 
+test "a report from before there were scores opens with an empty sheet" {
+  sheet = decode(saved).sheet
+  expect sheet.criteria.is_empty() and sheet.winner is none
+  expect sheet.tenders == List.filled(2, Tender { scores: [], is_excluded: false })
+}
+
+const saved_with_sheet = `
+  {"bidders": [{"name": "Acme", "terms": []}, {"name": "Birch", "terms": []}],
+   "passages": [], "exceptions": [],
+   "sheet": {"criteria": [{"name": "Quality", "weight": 100, "top": 10}],
+             "tenders": [{"bidder": "Acme", "scores": [null], "is_excluded": true},
+                         {"bidder": "Birch", "scores": [7.5], "is_excluded": false}],
+             "winner": "Birch"}}
+  `
+
+test "a sheet is read with its blanks, its exclusions and its award" {
+  sheet = decode(saved_with_sheet).sheet
+  expect sheet.criteria == [Criterion { name: "Quality", weight: 100, top: 10 }]
+  expect sheet.tenders.map(each => (each.scores, each.is_excluded))
+    == [([none], true), ([7.5], false)]
+  expect sheet.winner == 1
+}
+
+test "a file whose sheet couldn't have been typed is refused" {
+  (right, wrong) = each(
+    ("Quality", `Two\nlines`),
+    ("100", "0"),
+    ("100", "90"),
+    ("[7.5]", "[10.5]"),
+    ("[7.5]", "[7.555]"),
+    ("[7.5]", "[-1]"),
+    ("[7.5]", "[null]"),
+    ("[null]", "[]"),
+    (`[null], "is_excluded": true`, `[8], "is_excluded": false`),
+    (`, "is_excluded": true`, ""),
+    (`"bidder": "Acme"`, `"bidder": "Birch"`),
+    (`"winner": "Birch"`, `"winner": "Acme"`),
+    (`"winner": "Birch"`, `"winner": "Cedar"`),
+  )
+
+  expect decode(saved_with_sheet.replace(right, wrong)) fails Invalid { .. }
+}
+
+test "numbering is off in a new report and in an older one, and is saved either way" {
+  var report = decode(each(saved, saved_with_sheet))
+  expect not report.is_numbered and not Report.new().is_numbered
+  report.set_numbered(each(false, true))
+  expect reopened(report) == report
+}
+
+test "any text keeps its marks through a save" (parts: List<(Text, Mark)>) {
+  var report = sample("")
+  report.write(Span.at(0), parts.flat_map(((text, mark)) => marked(text, mark.audience)))
+  expect decode(encode(report)) == report
+}
+
 type Change =
   | add_bidder(Text)
   | rename(u8, Text)
@@ -92,6 +148,14 @@ test "any bidders, terms and exceptions come through a save" (changes: List<Chan
   expect_same_for_each_bidder(report, reopened(report))
 }
 
+test "a passage stays with its bidder, though ids are given out afresh" {
+  var report = sample("<0>one<1>two")
+  report.remove_bidder(0)
+  reopened = decode(encode(report))
+  expect copy_text(reopened.cells, :bidder(reopened.bidders[0].id))
+    == copy_text(report.cells, :bidder(birch))
+}
+
 test "an exception stays with its owner and its reader, though ids are given out afresh" {
   var report = sample("Birch")
   cedar = report.add_bidder("Cedar")
@@ -102,73 +166,9 @@ test "an exception stays with its owner and its reader, though ids are given out
   expect_same_for_each_bidder(report, reopened(report))
 }
 
-test "any text keeps its marks through a save" (parts: List<(Text, Mark)>) {
-  var report = sample("")
-  report.write(Span.at(0), parts.flat_map(((text, mark)) => marked(text, mark.audience)))
-  expect decode(encode(report)) == report
-}
-
-test "a passage stays with its bidder, though ids are given out afresh" {
-  var report = sample("<0>one<1>two")
-  report.remove_bidder(0)
-  reopened = decode(encode(report))
-  expect copy_text(reopened.cells, :bidder(reopened.bidders[0].id))
-    == copy_text(report.cells, :bidder(birch))
-}
-
-test "a report from before there were scores opens with an empty sheet" {
-  sheet = decode(saved).sheet
-  expect sheet.criteria.is_empty() and sheet.winner is none
-  expect sheet.tenders == List.filled(2, Tender { scores: [], is_excluded: false })
-}
-
-const saved_with_sheet = `
-  {"bidders": [{"name": "Acme", "terms": []}, {"name": "Birch", "terms": []}],
-   "passages": [], "exceptions": [],
-   "sheet": {"criteria": [{"name": "Quality", "weight": 100, "top": 10}],
-             "tenders": [{"bidder": "Acme", "scores": [null], "is_excluded": true},
-                         {"bidder": "Birch", "scores": [7.5], "is_excluded": false}],
-             "winner": "Birch"}}
-  `
-
-test "a sheet is read with its blanks, its exclusions and its award" {
-  sheet = decode(saved_with_sheet).sheet
-  expect sheet.criteria == [Criterion { name: "Quality", weight: 100, top: 10 }]
-  expect sheet.tenders.map(each => (each.scores, each.is_excluded))
-    == [([none], true), ([7.5], false)]
-  expect sheet.winner == 1
-}
-
-test "a file whose sheet couldn't have been typed is refused" {
-  (right, wrong) = each(
-    ("Quality", `Two\nlines`),
-    ("100", "0"),
-    ("100", "90"),
-    ("[7.5]", "[10.5]"),
-    ("[7.5]", "[7.555]"),
-    ("[7.5]", "[-1]"),
-    ("[7.5]", "[null]"),
-    ("[null]", "[]"),
-    (`[null], "is_excluded": true`, `[8], "is_excluded": false`),
-    (`, "is_excluded": true`, ""),
-    (`"bidder": "Acme"`, `"bidder": "Birch"`),
-    (`"winner": "Birch"`, `"winner": "Acme"`),
-    (`"winner": "Birch"`, `"winner": "Cedar"`),
-  )
-
-  expect decode(saved_with_sheet.replace(right, wrong)) fails Invalid { .. }
-}
-
 test "scores and the award stay with their bidders, though ids are given out afresh" {
   var report = scored()
   report.remove_bidder(0)
   edit_sheet(edit report, sheet => sheet.award(1))
   expect reopened(report).sheet == report.sheet and report.sheet.winner == 1
-}
-
-test "numbering is off in a new report and in an older one, and is saved either way" {
-  var report = decode(each(saved, saved_with_sheet))
-  expect not report.is_numbered and not Report.new().is_numbered
-  report.set_numbered(each(false, true))
-  expect reopened(report) == report
 }

@@ -10,6 +10,8 @@ fn is_found(listed: Str, markup: Str) -> Bool {
   false
 }
 
+test "a term needs a letter or a digit" { expect Term.of(each("", "  ", "£", "--")) is none }
+
 test "a name is found whatever its case, spacing and punctuation" {
   expect is_found("Acme Ltd", each("ACME LTD.", "(acme\n  ltd)", "AcmeLtd", "A.C.M.E. Ltd's bid"))
   expect is_found("O'Neil", each("O’Neil", "Oʼneil", "ONEIL"))
@@ -21,15 +23,8 @@ test "a name is found whatever its accents, ligatures and invisible characters" 
   expect is_found("BT", each("ＢＴ", "BT™", "BT²"))
 }
 
-test "a figure is found however it's grouped" {
-  expect is_found(
-    each("£1,250,000", "1250000", "£1,250,000.00"),
-    each("£1,250,000.", "1 250 000", "GBP1250000", "1,250,000.00"),
-  )
-}
-
-test "a figure isn't found inside another" {
-  expect not is_found("1,250", each("£11,250", "12500", "1,25"))
+test "a name is found whether its accents are joined to their letters or not" {
+  expect is_found(each("Строй", "Строи\u{306}"), each("ООО Строй", "ООО СТРОИ\u{306}"))
 }
 
 test "a longer name may begin a word, but a short one has to be a word" {
@@ -44,19 +39,24 @@ test "a name is found in a script that has no spaces" {
 
 test "the edge of a passage is the edge of a word" { expect is_found("Ace", "<P>pl</>ace<P>s") }
 
-test "a term needs a letter or a digit" { expect Term.of(each("", "  ", "£", "--")) is none }
-
-test "any term is found where it's written as it was listed" (text: Text) {
-  term = Term.of(text) else return
-  expect term.is_at(letters_of(marked("a {text} b", :public)), 1)
+test "a figure is found however it's grouped" {
+  expect is_found(
+    each("£1,250,000", "1250000", "£1,250,000.00"),
+    each("£1,250,000.", "1 250 000", "GBP1250000", "1,250,000.00"),
+  )
 }
 
 test "a figure is found in the digits of any script" {
   expect is_found("1,250", each("١٢٥٠", "१,२५०", "１２５０"))
 }
 
-test "a name is found whether its accents are joined to their letters or not" {
-  expect is_found(each("Строй", "Строи\u{306}"), each("ООО Строй", "ООО СТРОИ\u{306}"))
+test "a figure isn't found inside another" {
+  expect not is_found("1,250", each("£11,250", "12500", "1,25"))
+}
+
+test "any term is found where it's written as it was listed" (text: Text) {
+  term = Term.of(text) else return
+  expect term.is_at(letters_of(marked("a {text} b", :public)), 1)
 }
 
 // The proofs take Unicode's tables as they are, so this goes through every script that has case or
