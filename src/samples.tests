@@ -1,7 +1,8 @@
 // A short way to write marked text in tests. In "a <P>b</> <0>c</>", b is panel only, and c is for
 // the bidder whose id is 0.
 import ./audience { Audience, BidderId }
-import ./cells { Cell, marked }
+import ./cells { Cell, marked, text_of }
+import ./flags { flags_of }
 import ./redact { bar }
 import ./report { Report }
 import ./scores { Criterion, Name, Score }
@@ -77,6 +78,17 @@ pub fn report_on(firms: [List<Text>], markup: Str) -> Report {
 // Returns a report with this text, on bids from Acme and Birch.
 pub fn sample(markup: Str) -> Report {
   report_on([["Acme", "£1,250,000"], ["Birch", "Project Oak"]], markup)
+}
+
+// Lists each open flag's text, and who could see it.
+pub fn open_flags(report: Report) -> List<Text> {
+  flags_of(report).filter(flag => flag.is_open()).map(flag => {
+    names = flag.open.map(reader => {
+      if reader is :bidder(id) { report.bidder(id).name.text } else { Text("public") }
+    })
+
+    "{text_of(report.cells[flag.span.start..flag.span.end])}: {names.join(" ")}"
+  })
 }
 
 // Returns a sheet with these criteria, a row of scores for each bidder, and no winner.
