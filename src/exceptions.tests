@@ -136,3 +136,18 @@ test "an exception for a figure in a longer number outlasts a full stop after it
   screen.press("{end}{backspace.repeat(4)}.")
   expect screen.sent_to(1) == "Budget £1,250,000."
 }
+
+test "an exception for a term with a figure and a name takes in both its number and its word" {
+  text = "Code 1,7 Seasons now"
+  var screen = Driver.of(report_on([["Acme", "7 Seas"], ["Birch"]], text))
+  screen.press("^N^OA false alarm\r")
+  expect screen.sent_to(1) == text
+  (at, count, left_over, sent) = each<(Size, Size, Str, Text?)>(
+    (5, 2, "Code 7 Seasons now", none),
+    (13, 3, "Code 1,7 Seas now", none),
+    (16, 4, "Code 1,7 Seasons", "Code 1,7 Seasons"),
+  )
+
+  screen.press("{home}{right.repeat(at)}{select_right.repeat(count)}{delete}")
+  expect screen.markup() == left_over and screen.sent_to(1) == sent
+}

@@ -81,6 +81,17 @@ test "hiding a term hides the rest of its word or its number" {
   expect screen.sent_to(1) == "Budget £{bar} net"
 }
 
+test "hiding a term reaches both ways, and up to the punctuation where there are no spaces" {
+  (term, text, sent) = each<(Text, Str, Text)>(
+    ("7 Seas", "Code 1,7 Seasons now", "Code {bar} now"),
+    ("三菱", "評価は三菱が高い。次へ", "{bar}。次へ"),
+  )
+
+  var screen = Driver.of(report_on([["Acme", term], ["Birch"]], text))
+  screen.press("^N^D")
+  expect screen.sent_to(1) == sent
+}
+
 test "hiding a term in another firm's passage doesn't say that its own firm can read it" {
   var screen = Driver.of(report_on([["Smith"], ["Smithson Ltd"]], "<1>Smithson Ltd scored well."))
   screen.press("^D")

@@ -7,9 +7,8 @@ import ./preview { Preview }
 import ./redact { bar }
 import ./report { Report }
 import ./report_json
-import ./samples { Mark, acme, birch, edit_sheet, report_on, scored, sheet_of }
+import ./samples { Mark, acme, birch, edit_sheet, on_quality, report_on, scored }
 import ./score_table { table_for }
-import ./scores { Criterion }
 
 const six_lines = "Results\n\nTwo tenders came in.\n  Both were valid.\n   \nEnd"
 const six_numbered = "1. Results\n\n2. Two tenders came in.\n3.   Both were valid.\n   \n4. End"
@@ -69,15 +68,9 @@ test "a hidden line break ends a paragraph only for those who can see it" {
   expect read_by(report, :bidder(birch)) == "1. a\n2. b\n3. c"
 }
 
-// The one criterion is Quality. Acme scores 9 and Birch 7.5, and there's no winner yet.
-fn unawarded(markup: Str) -> Report {
-  var made = numbered(markup)
-  made.set_sheet(sheet_of([Criterion { name: "Quality", weight: 100, top: 10 }], [[9], [7.5]]))
-  made
-}
-
 test "a table is one paragraph, with its number on a line above it" {
-  var report = unawarded("Results\n[scores]\nEnd")
+  var report = on_quality("Results\n[scores]\nEnd")
+  report.set_numbered(true)
   expect read_by(report, :bidder(birch)) == "1. Results\n2. [scores]\n3. End"
 
   edit_sheet(edit report, sheet => sheet.award(0))
@@ -96,7 +89,8 @@ test "a table is one paragraph, with its number on a line above it" {
 
 test "a table beside a blackout has lines of its own, whatever the blackout hides" {
   (above, below) = (each("Low.\n", "Low"), each("\nSound.", "Sound"))
-  var report = unawarded("Results\n<0>{above}</>[scores]<0>{below}</>\nEnd")
+  var report = on_quality("Results\n<0>{above}</>[scores]<0>{below}</>\nEnd")
+  report.set_numbered(true)
   waiting = Driver.of(report)
   expect waiting.sent_to(1) is none and waiting.shows("Birch  no winner")
 
@@ -112,6 +106,35 @@ test "a table beside a blackout has lines of its own, whatever the blackout hide
     4. {bar}
     5. End
     """
+}
+
+test "two tables that share a line with a blackout are each a paragraph, though not for the panel" {
+  var report = on_quality("[scores]<P>note</>[scores]")
+  report.set_numbered(true)
+  edit_sheet(edit report, sheet => sheet.award(0))
+  edit_sheet(edit report, sheet => sheet.set_excluded(1, true))
+  expect read_by(report, :panel) == "1. [scores]note[scores]"
+  expect read_by(report, :bidder(birch))
+    == "1. Your tender was excluded.\n2. {bar}\n3. Your tender was excluded."
+  expect read_by(report, :bidder(acme)) == """
+    1.
+    Criterion  Weight  Out of  Yours
+    Quality    100%    10      9
+    Total      100%    100     90.00
+    2. {bar}
+    3.
+    Criterion  Weight  Out of  Yours
+    Quality    100%    10      9
+    Total      100%    100     90.00
+    """
+}
+
+test "a table that's typed out by hand is numbered line by line" {
+  table = table_for(scored().sheet, scored().bidders, :public) else panic("the public has a table")
+  var report = scored("{table}\n[scores]")
+  report.set_numbered(true)
+  expect read_by(report, :public).starts_with("1. Criterion  Weight  Out of\n2. Quality")
+  expect read_by(report, :public).ends_with("\n5.\n{table}")
 }
 
 // A slow model, which numbers each line that isn't blank, and a table on a line above it. It puts

@@ -136,6 +136,14 @@ pub fn with_criterion(name: Name, terms: [Str], markup: Str = "Results\n[scores]
   report
 }
 
+// Returns a report with this text, in which Acme scores 9 and Birch 7.5 on the one criterion.
+// There's no winner yet.
+pub fn on_quality(markup: Str) -> Report {
+  var made = report_on([["Acme"], ["Birch"]], markup)
+  made.set_sheet(sheet_of([Criterion { ..quality, weight: 100 }], [[9], [7.5]]))
+  made
+}
+
 // A slow model, which puts a table in place of each `[scores]` that has only spaces between it and
 // a line break, a blackout or an end. It's given a finished copy, so it can't know what's hidden.
 pub fn with_table(copy_text: Str, table: Str) -> Text {

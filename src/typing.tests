@@ -89,6 +89,30 @@ test "a bidder's feedback is still its own when it's moved beside or between the
   expect between.warning() is none
 }
 
+// Copies Birch's "Weak", and pastes it once the cursor has gone by these keys from before the "a".
+fn after_pasting(keys: Str) -> Driver {
+  var screen = Driver.new("<1>Weak</> a<P>bc")
+  screen.press("{select_word}^C{text_start}{right.repeat(5)}{keys}^V")
+  screen
+}
+
+test "a bidder's text is still its own at the edge of a hidden passage, even if public is chosen" {
+  screen = after_pasting("{right}{each("", "^Ko")}")
+  expect screen.markup() == "<1>Weak</> a<1>Weak<P>bc</>" and screen.warning() is none
+}
+
+test "a bidder's text is panel only under another's mark, inside a passage or over a selection" {
+  (keys, markup) = each<(Text, Str)>(
+    ("{right}^K1", "<1>Weak</> a<P>Weakbc</>"),
+    ("{right}{right}", "<1>Weak</> a<P>bWeakc</>"),
+    (select_right, "<1>Weak</> <P>Weakbc</>"),
+  )
+
+  screen = after_pasting(keys)
+  expect screen.markup() == markup
+  expect screen.warning() == "Some pasted text lost readers, and is now marked: Panel only."
+}
+
 test "a paste that loses readers says so, and names its new mark" {
   inside = after_moving(2, "{down}{right}")
   expect inside.markup() == "Results\n<0>L<P>Weak.\n<0>ow.\n<2>Late.\n</>End\n"

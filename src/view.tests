@@ -34,6 +34,20 @@ test "quitting asks first only if there's something to lose" {
   expect screen.session.has_quit()
 }
 
+test "a key that has nothing to act on says so, and leaves the report saved" {
+  var screen = Driver.new("Results")
+  for (keys, message) in [
+    ("^D", "The cursor isn't on an open flag. Ctrl-N goes to the next one."),
+    ("^O", "The cursor isn't on an open flag. Ctrl-N goes to the next one."),
+    ("^C", "Nothing is selected. To quit, press Ctrl-Q."),
+    ("^F", "No listed term can be seen by the wrong reader."),
+    ("^C^R1^Z", "To undo, go back to the editor first."),
+  ] {
+    screen.press(keys)
+    expect screen.shows(message) and screen.app.is_saved()
+  }
+}
+
 test "the help lists the keys" {
   var screen = Driver.new("", (80, 24))
   screen.press("^G")
