@@ -2,9 +2,9 @@
 import ./cells { text_of }
 import ./driver { Driver, backspace, down, escape, left, right, up }
 import ./preview { Preview }
-import ./redact { bar, copy_text }
+import ./redact { bar }
 import ./report_json
-import ./samples { scored, with_table }
+import ./samples { blacked_out, scored, with_table }
 
 const for_acme = """
   Results
@@ -144,10 +144,10 @@ test "with the winner removed, or a bidder added, the copies wait for a new awar
 
 test "the [scores] line is marked like any other text" {
   var screen = after("{down}^W^K2")
-  blacked_out = "Results\n{bar}\nEnd"
-  expect screen.sent() == [blacked_out, for_birch, blacked_out]
+  hidden = "Results\n{bar}\nEnd"
+  expect screen.sent() == [hidden, for_birch, hidden]
   screen.press("{sheet_at_cedar}8\r^E")
-  expect screen.sent() == [blacked_out, none, blacked_out]
+  expect screen.sent() == [hidden, none, hidden]
   expect screen.shows("no scores, for: Acme, Cedar")
   expect Driver.of(scored("See [scores] below")).sent()[1] == "See [scores] below"
 }
@@ -181,7 +181,7 @@ test "whatever is beside a table, it waits for a winner and is searched like any
   set_time_limit(120s)
   var report = scored("{each(neighbors)}[scores]{each(neighbors)}")
   reader = Reader.bidder(report.bidders[1].id)
-  plain = copy_text(report.cells, reader)
+  plain = blacked_out(report.cells, reader)
   expected = with_table(plain, for_birch.trim_prefix("Results\n").trim_suffix("\nEnd"))
   expect Driver.of(report).sent()[1] == expected
 

@@ -3,8 +3,8 @@ import system { FakeDisk, FakeLog }
 import tasks
 import ./cells { Cell, Span, marked }
 import ./flags { flags_of, open_count }
-import ./redact { bar, copy_text }
-import ./samples { Mark, acme, birch, edit_sheet, sample, scored }
+import ./redact { bar }
+import ./samples { Mark, acme, birch, blacked_out, edit_sheet, sample, scored }
 
 with Fs, Disk, FileInfo, FileControl = FakeDisk.new(), Log = FakeLog.new()
 
@@ -80,7 +80,7 @@ test "the text that's cleared for Birch never has a term of Acme's" (words: List
 
   report.write(Span.at(0), text)
   has_term =
-    ["Acme", "1,250,000"].any(term => copy_text(report.cells, :bidder(birch)).contains(term))
+    ["Acme", "1,250,000"].any(term => blacked_out(report.cells, :bidder(birch)).contains(term))
   is_cleared = is_clear(report, report.bidder(birch))
   expect not (has_term and is_cleared)
 
@@ -199,7 +199,8 @@ test "an export that fails or crashes leaves a whole folder or none" {
   for name in files() {
     (folder, _) = name.cut_last('/')
     for bidder in report.bidders {
-      expect Fs.files["{folder}/{file_name(bidder)}"] == copy_text(report.cells, :bidder(bidder.id))
+      expect Fs.files["{folder}/{file_name(bidder)}"]
+        == blacked_out(report.cells, :bidder(bidder.id))
     }
   }
 }

@@ -1,7 +1,7 @@
 import ./cells { Span, marked, text_of }
 import ./driver { Driver, backspace, down, end, escape, left, right }
-import ./redact { bar, copy_text }
-import ./samples { acme, sample, scored }
+import ./redact { bar }
+import ./samples { acme, blacked_out, sample, scored }
 
 test "the preview shows each reader only their own text" {
   var screen = Driver.new("Notes: <0>strong</>, <1>weak</>, <P>dispute</>.")
@@ -44,7 +44,7 @@ test "a preview's text is exactly the exported text" (parts: List<(Text, Bool)>)
     parts.flat_map(((text, is_hidden)) => marked(text, if is_hidden { :panel } else { :public })),
   )
   expect text_of(Preview.new(report, :bidder(acme), 0).text)
-    == copy_text(report.cells, :bidder(acme))
+    == blacked_out(report.cells, :bidder(acme))
 }
 
 test "the preview has each reader's table, and marks the row that has a rival's term" {

@@ -1,4 +1,4 @@
-// What a reader gets of the report. The preview and the exported copies both come from here.
+// Blacks out what a reader may not read. It's the second step of a copy, in copies.stet.
 import ./audience { Reader }
 import ./cells { Cell }
 
@@ -69,13 +69,6 @@ pub fn text_of(pieces: [Piece]) -> Text {
   text
 }
 
-// The whole of a reader's copy, without numbers.
-pub fn copy_text(cells: [Cell], reader: Reader) -> Text {
-  claim result.chars.remaining() == drawn(redacted(cells, reader))
-
-  text_of(redact(cells, reader).pieces)
-}
-
 // The rest of this file says what a copy can and can't reveal.
 
 spec fn chars_of(piece: Piece) -> [Char] {
@@ -132,7 +125,7 @@ pub proof fn hidden_text_leaves_no_trace(
   require first == before + one + after and second == before + other + after
   require is_hidden(one, reader) and is_hidden(other, reader)
   claim redacted(first, reader) == redacted(second, reader)
-  claim copy_text(first, reader) == copy_text(second, reader)
+  claim text_of(redact(first, reader).pieces) == text_of(redact(second, reader).pieces)
 
   // Either passage leaves the copy ending in the same blackout, and the rest then reads the same.
   hiding_closes(before, one, reader)

@@ -1,8 +1,8 @@
 import ./cells
-import ./samples { acme, birch, parse }
+import ./samples { acme, birch, blacked_out, parse }
 
 fn copy_of(markup: Str, reader: Reader) -> Text {
-  copy_text(parse(markup), reader).replace(bar, "#")
+  blacked_out(parse(markup), reader).replace(bar, "#")
 }
 
 test "each reader gets their own copy" {
@@ -28,5 +28,5 @@ test "a report may be empty, or all hidden" {
 }
 
 test "a report with nothing hidden is copied exactly" (text: Text) {
-  expect copy_text(cells.marked(text, :public), :public) == text
+  expect blacked_out(cells.marked(text, :public), :public) == text
 }

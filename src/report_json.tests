@@ -1,6 +1,5 @@
 import ./flags { flags_of }
-import ./redact { copy_text }
-import ./samples { Mark, audience_at, birch, edit_sheet, markup_of, sample, scored }
+import ./samples { Mark, audience_at, birch, blacked_out, edit_sheet, markup_of, sample, scored }
 
 const saved = `
   {"bidders": [{"name": "Acme", "terms": []}, {"name": "Birch", "terms": ["9"]}],
@@ -131,7 +130,7 @@ fn expect_same_for_each_bidder(report: Report, opened: Report) {
     == report.bidders.map(bidder => bidder.listed())
   for at, bidder in report.bidders {
     (was, now) = (Reader.bidder(bidder.id), Reader.bidder(opened.bidders[at].id))
-    expect copy_text(opened.cells, now) == copy_text(report.cells, was)
+    expect blacked_out(opened.cells, now) == blacked_out(report.cells, was)
     expect flags_of(opened).map(flag => (flag.span, flag.open.has(now), flag.allowed.has(now)))
       == flags_of(report).map(flag => (flag.span, flag.open.has(was), flag.allowed.has(was)))
   }
@@ -152,8 +151,8 @@ test "a passage stays with its bidder, though ids are given out afresh" {
   var report = sample("<0>one<1>two")
   report.remove_bidder(0)
   reopened = decode(encode(report))
-  expect copy_text(reopened.cells, :bidder(reopened.bidders[0].id))
-    == copy_text(report.cells, :bidder(birch))
+  expect blacked_out(reopened.cells, :bidder(reopened.bidders[0].id))
+    == blacked_out(report.cells, :bidder(birch))
 }
 
 test "an exception stays with its owner and its reader, though ids are given out afresh" {

@@ -1,9 +1,9 @@
 // A short way to write marked text in tests. In "a <P>b</> <0>c</>", b is panel only, and c is for
 // the bidder whose id is 0.
-import ./audience { Audience, BidderId }
+import ./audience { Audience, BidderId, Reader }
 import ./cells { Cell, marked, text_of }
 import ./flags { flags_of }
-import ./redact { bar }
+import ./redact { bar, redact }
 import ./report { Report }
 import ./scores { Criterion, Name, Score }
 import ./sheet { Sheet }
@@ -61,6 +61,11 @@ pub fn markup_of(text: [Cell]) -> Text {
   }
 
   if current is :public { markup } else { markup + "</>" }
+}
+
+// Returns the text as this reader gets it, with no tables or numbers.
+pub fn blacked_out(text: [Cell], reader: Reader) -> Text {
+  redact.text_of(redact(text, reader).pieces)
 }
 
 // Returns a report with this text. Each firm is its name, and then its terms.

@@ -1,11 +1,11 @@
 import ./cells { marked }
-import ./redact { bar, copy_text }
-import ./samples { birch, parse, with_table }
+import ./redact { bar }
+import ./samples { birch, blacked_out, parse, with_table }
 
 const reader = Reader.bidder(birch)
 
 fn copy_of(markup: Str) -> Text {
-  copy_text(fill(parse(markup), reader, parse("A\nB")).cells, reader).replace(bar, "#")
+  blacked_out(fill(parse(markup), reader, parse("A\nB")).cells, reader).replace(bar, "#")
 }
 
 test "a table takes the place of each line that reads just [scores], spaces aside" {
@@ -44,9 +44,9 @@ test "filling a text is the same as replacing lines in its finished copy" (
   scraps: List<(Scrap, u8)>,
 ) {
   cells = cells_of(scraps)
-  plain = copy_text(cells, reader)
+  plain = blacked_out(cells, reader)
   expected = with_table(plain, "A\nB")
-  expect copy_text(fill(cells, reader, parse("A\nB")).cells, reader) == expected
+  expect blacked_out(fill(cells, reader, parse("A\nB")).cells, reader) == expected
   expect has_score_line(cells, reader) == (expected != plain)
   expect has_marker(cells) == printed(cells).map(char => "{char}").join("").contains("[scores]")
 }
