@@ -1,29 +1,17 @@
-// A reader's copy as a whole: the report's text with that reader's table, then its blackouts, and
-// then any numbers.
+// The one path from a report to a reader's copy, which both the preview and the export take.
 import ./audience { Reader }
 import ./cells { Cell, Span, marked }
 import ./exposure { Exposure }
-import ./numbering { labeled, labels_for, unlabeled }
-import ./redact { Piece, drawn, is_hidden, redact, redacted }
+import ./numbering { unlabeled, with_numbers }
+import ./redact { Piece, Traced, drawn, is_hidden, redact, redacted }
 import ./report { Report }
 import ./score_lines {
   Filled, Slot, fill, filling_keeps_hidden, has_marker, has_score_line, shows_scores, source_of,
 }
-import ./score_table { table_for }
+import ./score_table { is_excluded, table_for }
 
-// The search, the preview and the export all start from this. While a reader has no table, their
-// `[scores]` lines stay as they're written.
-pub fn filled_for(report: Report, reader: Reader) -> Filled {
-  claim if not shows_scores(report.cells, reader) {
-    result.cells == report.cells and result.slots.is_empty()
-  }
-
-  if table_for(report.sheet, report.bidders, reader) is some(table) {
-    fill(report.cells, reader, marked(table, reader.own_audience()))
-  } else {
-    Filled { cells: report.cells, slots: [] }
-  }
-}
+// A copy, and the way back from it. `sources` has the position in `filled` of each piece.
+pub data TracedCopy { filled: Filled, pieces: List<Piece>, sources: List<Size> }
 
 pub fn copy_for(report: Report, reader: Reader) -> Text {
   spec plain = redacted(filled_for(report, reader).cells, reader)
@@ -34,15 +22,46 @@ pub fn copy_for(report: Report, reader: Reader) -> Text {
     result.chars.remaining() == drawn(sent) and unlabeled(sent) == plain
   }
 
-  pieces = redact(filled_for(report, reader).cells, reader).pieces
-  redact.text_of(with_numbers(pieces, report, reader))
+  redact.text_of(traced_copy(report, reader).pieces)
 }
 
-// Numbers the `pieces` of this reader's copy, if numbering is on. The search never sees the result.
-pub fn with_numbers(take pieces: List<Piece>, report: Report, reader: Reader) -> List<Piece> {
-  if not report.is_numbered { return pieces }
-  table = table_for(report.sheet, report.bidders, reader)
-  labeled(pieces, labels_for(redact(report.cells, reader).pieces, table))
+// Puts the reader's tables into the text, then blacks it out, and then adds any numbers.
+pub fn traced_copy(report: Report, reader: Reader) -> TracedCopy {
+  filled = filled_for(report, reader)
+  plain = redact(filled.cells, reader)
+  if not report.is_numbered {
+    return TracedCopy { filled, pieces: plain.pieces, sources: plain.sources }
+  }
+
+  // An excluded bidder's one sentence is numbered like any other text.
+  is_sentence = is_excluded(report.sheet, report.bidders, reader)
+  numbered = with_numbers(plain.pieces, if is_sentence { [] } else { tables_in(plain, filled) })
+  sources = numbered.sources.map(at => plain.sources[at])
+  TracedCopy { filled, pieces: numbered.pieces, sources }
+}
+
+fn tables_in(plain: Traced, filled: Filled) -> List<Span> {
+  claim result.size == filled.slots.size
+  claim every i, slot in filled.slots {
+    plain.sources.get(result[i].start) == slot.rows.start
+      and result[i].end - result[i].start == slot.rows.end - slot.rows.start
+  }
+
+  filled.slots.map(slot => plain.place_of(slot.rows))
+}
+
+// The search for terms reads this too, so it never sees a number. While a reader has no table,
+// their `[scores]` lines stay as they're written.
+pub fn filled_for(report: Report, reader: Reader) -> Filled {
+  claim if not shows_scores(report.cells, reader) {
+    result.cells == report.cells and result.slots.is_empty()
+  }
+
+  if table_for(report.sheet, report.bidders, reader) is some(table) {
+    fill(report.cells, reader, marked(table, reader.own_audience()))
+  } else {
+    Filled { cells: report.cells, slots: [] }
+  }
 }
 
 // Returns whether this reader's copy would have a table, but for the lack of a winner.
@@ -113,6 +132,6 @@ pub proof fn hidden_text_leaves_no_trace(
     filling_keeps_hidden(before, one, other, after, reader, marked(table, reader.own_audience()))
   }
 
-  // The numbers come from the text without its tables, and so does a copy that has none.
+  // This is for a reader who has no table.
   redact.hidden_text_leaves_no_trace(first.cells, second.cells, reader, before, one, other, after)
 }

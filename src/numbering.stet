@@ -1,75 +1,62 @@
 // Paragraph numbers. They're worked out whenever the text is shown, and are never part of it.
-import ./cells { Cell, marked }
-import ./redact { Piece }
-import ./score_lines { fill, has_score_line }
+import ./cells { Cell, Span }
+import ./redact { Piece, Traced }
 
-const blackout = Cell { char: '█', audience: :panel }
-
-fn lines_of(text: [Cell]) -> List<[Cell]> { text.split_where(cell => cell.char == '\n') }
-
-fn is_paragraph(line: [Cell]) -> Bool { line.any(cell => not cell.char.is_space()) }
-
-// Returns where each paragraph starts. The first is number 1.
+// Returns where each paragraph starts, for the editor's margin. The first is number 1.
 pub fn paragraph_starts(text: [Cell]) -> List<Size> {
   var starts = List<Size>(), start = 0
-  for line in lines_of(text) {
-    if is_paragraph(line) { starts.push(start) }
+  for line in text.split_where(cell => cell.char == '\n') {
+    if line.any(cell => not cell.char.is_space()) { starts.push(start) }
     start += line.size + 1
   }
 
   starts
 }
 
-// Returns what goes in front of each line of a copy, once `table` is in place of its `[scores]`
-// lines. `seen` is already blacked out, so no number can tell how many paragraphs are hidden.
-pub fn labels_for(seen: [Piece], table: Text?) -> List<Text> {
-  var text = seen.map(piece => {
-    if piece is :shown(char) { Cell { char, audience: :public } } else { blackout }
-  })
+// Puts a number in front of each paragraph of a copy. It's given only what the reader sees, so no
+// number can tell how many paragraphs are hidden. Each of the `tables` is one paragraph, with its
+// number on a line above it to keep its columns aligned.
+pub fn with_numbers(pieces: [Piece], tables: [Span]) -> Traced {
+  claim unlabeled(result.pieces) == unlabeled(pieces)
 
-  // A table beside a blackout starts or ends a line. Its marker stands in for it here.
-  if table is not none {
-    text = fill(text, :public, marked("[scores]", :public)).cells
-  }
+  var numbered = Traced { pieces: [], sources: [] }, number = 0, tables_done = 0, start = 0
+  while start < pieces.size {
+    invariant start <= pieces.size and unlabeled(numbered.pieces) == unlabeled(pieces[..start])
 
-  var labels = List<Text>(), number = 0
-  for line in lines_of(text) {
-    if not is_paragraph(line) {
-      labels.push("")
-      continue
+    is_table = tables.get(tables_done)?.start == start
+    end = next_line(pieces, if is_table { tables[tables_done].end } else { start })
+    if pieces[start..end].any(piece => not piece.is_space()) {
+      number += 1
+      add_label(edit numbered, if is_table { "{number}.\n" } else { "{number}. " }, start)
     }
 
-    number += 1
-
-    // An excluded bidder's "table" is one sentence, with no columns to keep aligned.
-    if table is some(rows) and has_score_line(line, :public) and rows.has('\n') {
-      labels.push("{number}.\n")
-      labels.grow_by(rows.count("\n"), "")
-    } else {
-      labels.push("{number}. ")
-    }
+    add_span(edit numbered, pieces, Span { start, end })
+    if is_table { tables_done += 1 }
+    start = end
   }
 
-  labels
+  numbered
 }
 
-// Puts each label in front of its line.
-pub fn labeled(pieces: [Piece], labels: [Text]) -> List<Piece> {
-  claim unlabeled(result) == unlabeled(pieces)
+// Returns the position just after the next line break, or else the end.
+fn next_line(pieces: [Piece], from: Size) -> Size {
+  line_break = pieces[from..].find(:shown('\n')) else return pieces.size
+  from + line_break + 1
+}
 
-  var all = List<Piece>(), line = 0
-  for at, piece in pieces {
-    invariant unlabeled(all) == unlabeled(pieces[..at])
+// A label has the same source as the piece that it goes in front of.
+fn add_label(edit numbered: Traced, label: Str, source: Size) {
+  claim unlabeled(numbered.pieces) == unlabeled(old numbered.pieces)
 
-    if at == 0 or pieces[at - 1] is :shown('\n') {
-      all.append(labels[line].char_list().map(char => Piece.label(char)))
-      line += 1
-    }
+  numbered.pieces.append(label.char_list().map(char => Piece.label(char)))
+  numbered.sources.grow_to(numbered.pieces.size, source)
+}
 
-    all.push(piece)
-  }
+fn add_span(edit numbered: Traced, pieces: [Piece], span: Span) {
+  claim numbered.pieces == old numbered.pieces + pieces[span.start..span.end]
 
-  all
+  numbered.pieces.extend(pieces[span.start..span.end])
+  for at in span.start..span.end { numbered.sources.push(at) }
 }
 
 pub spec fn unlabeled(pieces: [Piece]) -> [Piece] { pieces.filter(piece => piece is not :label(_)) }

@@ -1,5 +1,5 @@
 import ./audience { Reader }
-import ./cells { Span, text_of }
+import ./cells { marked, text_of }
 import ./copies { copy_for }
 import ./driver { Driver, backspace, down, end, escape, select_word, up }
 import ./layout { paragraph_at }

@@ -1,9 +1,9 @@
 // A reader's copy, laid out to be read on the screen.
 import ./audience { Reader }
 import ./cells { Cell, Span, marked }
-import ./copies { copy_for, filled_for, in_report, with_numbers }
+import ./copies { copy_for, in_report, traced_copy }
 import ./flags { exposures }
-import ./redact { drawn, redact }
+import ./redact { drawn }
 import ./report { Report }
 import ./score_lines { Filled, Slot, source_of }
 import ./terms { letters_of }
@@ -29,18 +29,15 @@ pub fn Preview.new(report: Report, reader: Reader, place: Size) -> Preview {
     result.text.value.map(cell => cell.char) == sent.chars.remaining()
   }
 
-  filled = filled_for(report, reader)
-  redacted = redact(filled.cells, reader)
-  pieces = with_numbers(redacted.pieces, report, reader)
-  wanted = filled.position_of(place)
-  var text = List<Cell>(), sources = List<Size?>(), top = 0, next = 0
-  for at, piece in pieces {
-    invariant text.map(cell => cell.char) == drawn(pieces[..at])
+  traced = traced_copy(report, reader)
+  wanted = traced.filled.position_of(place)
+  var text = List<Cell>(), sources = List<Size?>(), top = 0
+  for at, piece in traced.pieces {
+    invariant text.map(cell => cell.char) == drawn(traced.pieces[..at])
 
-    // A number goes with the piece after it, so that the screen never opens between the two.
-    source = redacted.sources[next]
-    if piece is not :label(_) { next += 1 }
-    if source <= wanted and (at == 0 or pieces[at - 1] is not :label(_)) { top = text.size }
+    // A number has the source of the piece after it, and the screen never opens between the two.
+    source = traced.sources[at]
+    if source <= wanted and traced.sources.get(at - 1) != source { top = text.size }
     text.append(marked(piece.text(), :public))
     sources.grow_to(text.size, if piece is :shown(_) { source } else { none })
   }
@@ -49,8 +46,8 @@ pub fn Preview.new(report: Report, reader: Reader, place: Size) -> Preview {
     reader,
     text: Frozen.of(text),
     sources: Frozen.of(sources),
-    slots: filled.slots,
-    flagged: Frozen.of(open_places(report, filled, reader)),
+    slots: traced.filled.slots,
+    flagged: Frozen.of(open_places(report, traced.filled, reader)),
     top,
   }
 }

@@ -1,6 +1,6 @@
 // Blacks out what a reader may not read. It's the second step of a copy, in copies.stet.
 import ./audience { Reader }
-import ./cells { Cell }
+import ./cells { Cell, Span }
 
 // Stands in for hidden text of any length. It has no letters, so it can't spell a listed term.
 pub const bar = "████████"
@@ -9,16 +9,30 @@ pub const bar = "████████"
 // character of a paragraph's number, which is added once the text has been blacked out.
 pub type Piece = shown(Char) | blackout | label(Char)
 
-// `sources` has the position in the report of each piece, so that a preview can keep its place.
-pub data Redacted { pieces: List<Piece>, sources: List<Size> }
+// Pieces, each with its position in what they were made from, in rising order.
+pub data Traced { pieces: List<Piece>, sources: List<Size> }
 
-fn Piece.is_space(self) -> Bool { self is :shown(char) and char.is_space() }
+// Returns where the cells of `span` are among the pieces. They have to be readable, and the first
+// mustn't be white space, so that no blackout has taken any of them in.
+pub fn Traced.place_of(self, span: Span) -> Span {
+  claim @sources.get(result.start) == span.start
+  claim result.end - result.start == span.end - span.start
+
+  start = @sources.partition_point(source => source < span.start)
+  if @sources[start] != span.start { panic("a readable character has a piece") }
+  Span { start, end: start + (span.end - span.start) }
+}
+
+pub fn Piece.is_space(self) -> Bool { self is :shown(char) and char.is_space() }
 
 // Hidden passages with only white space between them become one blackout. Otherwise, a reader could
 // count the words or the paragraphs that were hidden one at a time.
-pub fn redact(cells: [Cell], reader: Reader) -> Redacted {
+pub fn redact(cells: [Cell], reader: Reader) -> Traced {
   claim result.pieces == redacted(cells, reader)
   claim result.sources.size == result.pieces.size
+  claim every i, source in result.sources {
+    source < cells.size and redacted(cells[..source], reader).size == i
+  }
 
   var pieces = List<Piece>(), sources = List<Size>()
   for at, cell in cells {
@@ -34,7 +48,7 @@ pub fn redact(cells: [Cell], reader: Reader) -> Redacted {
     }
   }
 
-  Redacted { pieces, sources }
+  Traced { pieces, sources }
 }
 
 // Returns the position of a blackout that only white space follows.

@@ -9,7 +9,8 @@ import ./redact { hiding_closes, is_hidden, redacted, same_from_here }
 const marker: List<Char> = ['[', 's', 'c', 'o', 'r', 'e', 's', ']']
 
 // The report's `line` has become the filled text's `table`, with any line breaks that were added.
-pub data Slot { line: Span, table: Span }
+// `rows` is the table without those.
+pub data Slot { line: Span, table: Span, rows: Span }
 
 // The report's text with one reader's tables in it. Nothing has been blacked out yet.
 pub data Filled { cells: List<Cell>, slots: List<Slot> }
@@ -65,6 +66,7 @@ pub fn fill(cells: [Cell], reader: Reader, table: [Cell]) -> Filled {
   claim result.cells == with_tables(cells, reader, table)
   claim result.slots.is_empty() == not shows_scores(cells, reader)
   claim if result.slots.is_empty() { result.cells == cells }
+  claim has_tables_at(result, table_places(cells, reader, table), table.size, reader)
 
   var filled = Filled { cells: [], slots: [] }, start = 0
   filled.cells.reserve(cells.size)
@@ -73,6 +75,7 @@ pub fn fill(cells: [Cell], reader: Reader, table: [Cell]) -> Filled {
     invariant filled.cells == finished_lines(cells[..at], reader, table)
     invariant filled.slots.is_empty() == not has_finished_scores(cells[..at], reader)
     invariant if filled.slots.is_empty() { filled.cells == cells[..start] }
+    invariant has_tables_at(filled, finished_places(cells[..at], reader, table), table.size, reader)
 
     if not ends_line(cell, reader) { continue }
     filled.add_line(cells, Span { start, end: at }, reader, table)
@@ -89,6 +92,16 @@ fn Filled.add_line(edit self, cells: [Cell], line: Span, reader: Reader, table: 
     == with_line(old @cells, cells[line.start..line.end], cells.get(line.end), reader, table)
   claim @slots.size
     == old @slots.size + if reads_scores(cells[line.start..line.end]) { 1 } else { 0 }
+  claim every places: List<Int> {
+    if has_tables_at(old self, places, table.size, reader) {
+      has_tables_at(
+        self,
+        with_place(places, old @cells, cells[line.start..line.end], reader),
+        table.size,
+        reader,
+      )
+    }
+  }
 
   written = cells[line.start..line.end]
   if not is_score_line(written) { return @cells.extend(written) }
@@ -99,30 +112,28 @@ fn Filled.add_line(edit self, cells: [Cell], line: Span, reader: Reader, table: 
     @cells.push(line_break)
   }
 
+  rows = Span { start: @cells.size, end: @cells.size + table.size }
   @cells.extend(table)
   if cells.get(line.end) is some(after) and not reader.can_read(after.audience) {
     @cells.push(line_break)
   }
 
-  @slots.push(Slot { line, table: Span { start, end: @cells.size } })
+  @slots.push(Slot { line, table: Span { start, end: @cells.size }, rows })
 }
 
 // Returns where in the report a cell of the filled text came from. A table's came from its line.
 pub fn source_of(slots: [Slot], at: Size) -> Span {
   passed = slots.partition_point(slot => slot.table.start <= at)
   if passed == 0 { return Span { start: at, end: at + 1 } }
-  Slot { line, table } = slots[passed - 1]
+  Slot { line, table, .. } = slots[passed - 1]
   if at < table.end { return line }
   Span { start: line.end + at - table.end, end: line.end + at - table.end + 1 }
 }
 
-// Goes the other way. Any place in a replaced line leads to the start of its table.
+// Goes the other way. Any place in a replaced line leads to its table's first row.
 pub fn Filled.position_of(self, place: Size) -> Size {
   slot = @slots.last_where(each => each.line.start <= place) else return place
-  if place >= slot.line.end { return slot.table.end + place - slot.line.end }
-
-  // A line break that was added above the table is on its blackout's row.
-  if @cells[slot.table.start].char == '\n' { slot.table.start + 1 } else { slot.table.start }
+  if place < slot.line.end { slot.rows.start } else { slot.table.end + place - slot.line.end }
 }
 
 spec fn reads_scores(line: [Cell]) -> Bool {
@@ -184,4 +195,35 @@ spec fn finished_lines(cells: [Cell], reader: Reader, table: [Cell]) -> [Cell] {
 
 pub spec fn with_tables(cells: [Cell], reader: Reader, table: [Cell]) -> [Cell] {
   with_line(finished_lines(cells, reader, table), last_line(cells, reader), none, reader, table)
+}
+
+// A table's place is the number of pieces that come before it in the reader's copy.
+spec fn with_place(places: [Int], above: [Cell], line: [Cell], reader: Reader) -> [Int] {
+  if not reads_scores(line) { return places }
+  places + [redacted(above + gap(above.last(), reader), reader).size]
+}
+
+// The places of the tables on all the lines but the last.
+spec fn finished_places(cells: [Cell], reader: Reader, table: [Cell]) -> [Int] {
+  last = cells.last() else return []
+  before = cells[..cells.size - 1]
+  places = finished_places(before, reader, table)
+  if is_break(last, reader) {
+    with_place(places, finished_lines(before, reader, table), last_line(before, reader), reader)
+  } else {
+    places
+  }
+}
+
+pub spec fn table_places(cells: [Cell], reader: Reader, table: [Cell]) -> [Int] {
+  above = finished_lines(cells, reader, table)
+  with_place(finished_places(cells, reader, table), above, last_line(cells, reader), reader)
+}
+
+// True if the slots are for tables of this size, at these places.
+pub spec fn has_tables_at(filled: Filled, places: [Int], size: Int, reader: Reader) -> Bool {
+  filled.slots.size == places.size and every i, slot in filled.slots {
+    slot.rows.start + size == slot.rows.end <= filled.cells.size
+      and redacted(filled.cells[..slot.rows.start], reader).size == places[i]
+  }
 }

@@ -1,6 +1,6 @@
 // What each reader is told of the score sheet.
 import unicode
-import ./audience { Reader }
+import ./audience { BidderId, Reader }
 import ./report { Bidder }
 import ./scores { Criterion, Score, score_text, total }
 import ./sheet { Sheet, weight_of }
@@ -12,11 +12,17 @@ pub fn table_for(sheet: Sheet, bidders: [Bidder], reader: Reader) -> Text? {
   match reader {
     :public => laid_out(sheet.criteria, [])
     :panel => laid_out(sheet.criteria, competing(sheet, bidders))
-    :bidder(id) => {
-      at = bidders.find_where(bidder => bidder.id == id) else panic("a reader is a listed bidder")
-      bidder_table(sheet, at)
-    }
+    :bidder(id) => bidder_table(sheet, index_of(bidders, id))
   }
+}
+
+// An excluded bidder has one sentence in place of a table.
+pub fn is_excluded(sheet: Sheet, bidders: [Bidder], reader: Reader) -> Bool {
+  reader is :bidder(id) and sheet.tenders[index_of(bidders, id)].is_excluded
+}
+
+fn index_of(bidders: [Bidder], id: BidderId) -> Size {
+  bidders.find_where(bidder => bidder.id == id) else panic("a reader is a listed bidder")
 }
 
 fn competing(sheet: Sheet, bidders: [Bidder]) -> List<Column> {

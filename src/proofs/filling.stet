@@ -12,6 +12,8 @@ pub proof fn filling_keeps_hidden(
   require is_hidden(one, reader) and is_hidden(other, reader)
   claim redacted(with_tables(before + one + after, reader, table), reader)
     == redacted(with_tables(before + other + after, reader, table), reader)
+  claim table_places(before + one + after, reader, table)
+    == table_places(before + other + after, reader, table)
 
   // Either passage ends the line before it in the same way.
   hidden_text_ends_line(before, one, reader, table)
@@ -42,6 +44,7 @@ spec fn are_alike(first: [Cell], second: [Cell], reader: Reader, table: [Cell]) 
   redacted(above_one, reader) == redacted(above_other, reader)
     and gap(above_one.last(), reader) == gap(above_other.last(), reader)
     and last_line(first, reader) == last_line(second, reader)
+    and finished_places(first, reader, table) == finished_places(second, reader, table)
 }
 
 proof fn hidden_text_ends_line(before: [Cell], passage: [Cell], reader: Reader, table: [Cell]) {
@@ -51,6 +54,7 @@ proof fn hidden_text_ends_line(before: [Cell], passage: [Cell], reader: Reader, 
   claim last_line(before + passage, reader).size == 0
   claim finished_lines(before + passage, reader, table)
     == with_line(above, last_line(before, reader), passage[0], reader, table) + passage
+  claim finished_places(before + passage, reader, table) == table_places(before, reader, table)
 
   if passage.size > 1 {
     hidden_text_ends_line(before, passage[..passage.size - 1], reader, table)
@@ -71,6 +75,7 @@ proof fn alike_once_filled(
   spec line = last_line(first, reader)
   claim redacted(with_line(above_one, line, next, reader, table), reader)
     == redacted(with_line(above_other, line, next, reader, table), reader)
+  claim table_places(first, reader, table) == table_places(second, reader, table)
 
   spec added = if reads_scores(line) {
     gap(above_one.last(), reader) + table + gap(next, reader)
@@ -79,6 +84,7 @@ proof fn alike_once_filled(
   }
 
   same_from_here(above_one, above_other, added, reader)
+  same_from_here(above_one, above_other, gap(above_one.last(), reader), reader)
 }
 
 proof fn alike_after_cell(
