@@ -1,5 +1,5 @@
 // The report, and every way in which it can change.
-part report/bidders, report/patch
+part report/bidders, report/exceptions, report/patch
 
 import unicode
 import ./audience { Audience, BidderId, Reader, stricter }
@@ -64,31 +64,6 @@ pub type Report {
   // No other change turns numbering on or off.
   claim every pub method except [set_numbered] { @is_numbered == old @is_numbered }
 
-pub spec fn keeps_exceptions_in_place(before: Report, after: Report) -> Bool {
-  after.cells.size == before.cells.size and every exposure, reason in after.exceptions {
-    before.exceptions.get(exposure) == reason
-      and every i in exposure.span.start..exposure.span.end {
-        looks_same(exposure.reader, before.cells[i], after.cells[i])
-      }
-  }
-}
-
-spec fn looks_same(reader: Reader, one: Cell, other: Cell) -> Bool {
-  one.char == other.char and reader.can_read(one.audience) == reader.can_read(other.audience)
-}
-
-pub fn is_possible(exposure: Exposure, text_size: Size, bidders: [Bidder]) -> Bool {
-  exposure.span.start < exposure.span.end <= text_size and is_listed(exposure, bidders)
-}
-
-fn is_listed(exposure: Exposure, bidders: [Bidder]) -> Bool {
-  is_known(bidders, exposure.reader.own_audience()) and bidders.any(bidder => {
-    bidder.id == exposure.owner
-      and (bidder.name.text == exposure.term
-        or bidder.terms.any(term => term.text == exposure.term))
-  })
-}
-
 pub fn Report.new() -> Report { Report {} }
 
 pub fn Report.set_numbered(edit self, is_numbered: Bool) {
@@ -107,24 +82,6 @@ pub fn Report.set_sheet(edit self, sheet: Sheet) {
   before = copy self
   @sheet = sheet
   @drop_outdated(before)
-}
-
-// Ends the exceptions for each table that isn't as it was `before`.
-fn Report.drop_outdated(edit self, before: Report) {
-  claim @cells == old @cells and @bidders == old @bidders and @sheet == old @sheet
-  claim every exposure, reason in @exceptions { (old @exceptions).get(exposure) == reason }
-  claim every exposure, _ in old @exceptions {
-    @exceptions.has(exposure) == not is_outdated(exposure, before, @sheet, @bidders)
-  }
-
-  @exceptions.retain((exposure, _) => not is_outdated(exposure, before, @sheet, @bidders))
-}
-
-// An exception for a term in a table is kept at the table's line, so that's how it's recognized.
-fn is_outdated(exposure: Exposure, before: Report, sheet: Sheet, bidders: [Bidder]) -> Bool {
-  has_marker(before.cells[exposure.span.start..exposure.span.end])
-    and table_for(before.sheet, before.bidders, exposure.reader)
-      != table_for(sheet, bidders, exposure.reader)
 }
 
 // Puts typed or pasted text in place of `span`. The text keeps any restriction that it came with,
@@ -242,7 +199,7 @@ pub fn Report.mark(edit self, span: Span, audience: Audience) {
     @cells[i] == if span.start <= i < span.end { Cell { ..cell, audience } } else { cell }
   }
 
-  @drop_exceptions(span, _ => audience)
+  @drop_remarked(span, _ => audience)
   for at in span.start..span.end { @cells[at].audience = audience }
 }
 
@@ -260,7 +217,7 @@ pub fn Report.restrict(edit self, span: Span, readers: [Reader], audience: Audie
       }
   }
 
-  @drop_exceptions(span, before => restricted(before, readers, audience))
+  @drop_remarked(span, before => restricted(before, readers, audience))
   for at in span.start..span.end {
     @cells[at].audience = restricted(@cells[at].audience, readers, audience)
   }
@@ -268,58 +225,4 @@ pub fn Report.restrict(edit self, span: Span, readers: [Reader], audience: Audie
 
 fn restricted(mark: Audience, readers: [Reader], audience: Audience) -> Audience {
   if readers.any(reader => reader.can_read(mark)) { stricter(mark, audience) } else { mark }
-}
-
-// An exception was for the text as it was marked, so it lapses if any of those marks is to change.
-fn Report.drop_exceptions(edit self, span: Span, new_mark: fn(Audience) -> Audience) {
-  proved require span.end <= @cells.size
-  claim @cells == old @cells and @bidders == old @bidders
-  claim every exposure, reason in @exceptions {
-    place = excepted_text(@cells, exposure.span)
-    (old @exceptions).get(exposure) == reason and every i in place.start..place.end {
-      if span.start <= i < span.end { new_mark(@cells[i].audience) == @cells[i].audience }
-    }
-  }
-
-  @exceptions.retain((exposure, _) => {
-    keeps_marks(@cells, span, excepted_text(@cells, exposure.span), new_mark)
-  })
-}
-
-fn keeps_marks(cells: [Cell], span: Span, place: Span, new_mark: fn(Audience) -> Audience) -> Bool {
-  require span.end <= cells.size
-  claim result == every i in place.start..place.end {
-    if span.start <= i < span.end { new_mark(cells[i].audience) == cells[i].audience }
-  }
-
-  for at in max(span.start, place.start)..min(span.end, place.end) {
-    if new_mark(cells[at].audience) != cells[at].audience { return false }
-  }
-
-  true
-}
-
-pub fn Report.allow(edit self, exposure: Exposure, typed_reason: Str) {
-  require is_possible(exposure, @cells.size, @bidders)
-  claim @cells == old @cells and @bidders == old @bidders
-  claim fails == unicode.trim(typed_reason).is_empty()
-  claim if succeeds { @exceptions.get(exposure) == unicode.trim(typed_reason) }
-  claim every other: Exposure {
-    (succeeds and other == exposure) or @exceptions.get(other) == (old @exceptions).get(other)
-  }
-
-  reason = unicode.trim(typed_reason)
-  if reason.is_empty() { fail Refusal.no_reason }
-  @exceptions[exposure] = reason
-}
-
-pub fn Report.withdraw(edit self, exposure: Exposure) {
-  claim @cells == old @cells and not @exceptions.has(exposure)
-
-  @exceptions.retain((other, _) => other != exposure)
-}
-
-// An exception ends with its term or its reader, so listing them again doesn't bring it back.
-fn drop_unlisted(edit exceptions: Exceptions, bidders: [Bidder]) {
-  exceptions.retain((exposure, _) => is_listed(exposure, bidders))
 }
