@@ -47,34 +47,3 @@ pub fn strictest(cells: [Cell]) -> Audience {
 
   audience
 }
-
-// Returns whether the author may start typing for `choice` at this position. Between two restricted
-// characters, that can't be a way to let a new reader in.
-pub fn may_choose(cells: [Cell], at: Size, choice: Audience) -> Bool {
-  if at == 0 or at >= cells.size { return true }
-  before = cells[at - 1].audience
-  after = cells[at].audience
-  before is :public or after is :public or choice is :panel or choice == before or choice == after
-}
-
-// Returns the audience of text that's typed in place of `span`. It's the author's choice, if that's
-// allowed here, and otherwise as strict as both that and all that the text replaces or touches.
-pub fn typing_audience(cells: [Cell], span: Span, choice: Audience?) -> Audience {
-  require span.end <= cells.size
-
-  if choice is some(chosen) and span.is_empty() and may_choose(cells, span.start, chosen) {
-    return chosen
-  }
-
-  around = cells[max(span.start - 1, 0)..min(span.end + 1, cells.size)]
-  stricter(choice else :public, strictest(around))
-}
-
-// Returns whether text with this mark keeps it when it's pasted at `span`. A bidder's text does,
-// unless it's put inside a restricted passage, over a selection or under a chosen mark.
-pub fn is_pasted_as_marked(cells: [Cell], span: Span, choice: Audience?, mark: Audience) -> Bool {
-  is_inside = 0 < span.start < cells.size
-    and cells[span.start].audience is not :public
-    and cells[span.start - 1].audience == cells[span.start].audience
-  mark is :bidder(_) and span.is_empty() and choice is none and not is_inside
-}

@@ -1,9 +1,10 @@
 // A report that's being edited: the cursor, the selection, the clipboard and undo. It knows nothing
 // about keys or the screen.
 import ./audience { Audience, Reader, stricter }
-import ./cells { Cell, Span, is_pasted_as_marked, marked, may_choose, strictest, typing_audience }
+import ./cells { Cell, Span, marked, strictest }
 import ./copies { awaiting_award }
 import ./flags { Flag, flag_at, flags_of }
+import ./new_text { as_pasted, may_choose, typing_audience }
 import ./report { Patch, Report, is_known, is_same_version }
 
 // `anchor` is the other end of the selection. `choice` and `deleted` last until the cursor is
@@ -234,19 +235,10 @@ pub fn Editor.revise<E>(edit self, change: fn(edit Report) fails E) {
   if not is_known(@report.bidders, @caret.deleted) { @caret.deleted = :panel }
 }
 
-fn Editor.write(edit self, span: Span, incoming: [Cell], kind: EditKind, is_pasted: Bool = false) {
-  spec before = old @report.cells
-  spec choice = old @caret.choice
-  claim replaces(before, @report.cells, span, incoming.size)
-  claim every i, cell in incoming {
-    @report.cells[span.start + i]
-      == if is_pasted and is_pasted_as_marked(before, span, choice, cell.audience) {
-        cell
-      } else {
-        Cell { ..cell, audience: stricter(cell.audience, typing_audience(before, span, choice)) }
-      }
-  }
-
+// Puts text that already has its marks in place of `span`, and leaves the cursor after it.
+fn Editor.write(edit self, span: Span, incoming: [Cell], kind: EditKind) {
+  claim replaces(old @report.cells, @report.cells, span, incoming.size)
+  claim every i, cell in incoming { @report.cells[span.start + i] == cell }
   claim @clipboard == old @clipboard
   claim @caret == Caret {
     ..old @caret,
@@ -255,7 +247,7 @@ fn Editor.write(edit self, span: Span, incoming: [Cell], kind: EditKind, is_past
   }
 
   var changed = copy @report.value
-  changed.write(span, incoming, @caret.choice, is_pasted)
+  changed.write(span, incoming)
   @commit(changed, kind)
   @caret.cursor = span.start + incoming.size
   @caret.anchor = @caret.cursor
@@ -307,7 +299,7 @@ pub fn Editor.type_text(edit self, typed: Str) {
   text = cleaned(typed)
   if text.is_empty() { return }
   is_letter = text.char_count() == 1 and not text.is_blank()
-  @write(@selection(), marked(text, @caret.deleted), if is_letter { :typing } else { :other })
+  @write(@selection(), marked(text, @next_audience()), if is_letter { :typing } else { :other })
 }
 
 // Every kind of line break becomes LF, and other control characters are dropped.
@@ -425,12 +417,12 @@ pub fn Editor.paste(edit self) -> List<Audience> {
     if is_known(@report.bidders, cell.audience) { cell } else { Cell { ..cell, audience: :panel } }
   })
 
-  start = @selection().start
-  @write(@selection(), incoming, :other, is_pasted: true)
+  place = @selection()
+  @write(place, as_pasted(@report.cells, place, @caret.choice, incoming), :other)
 
   var new_marks = List<Audience>()
   for at, copied in @clipboard.value {
-    now = @report.cells[start + at].audience
+    now = @report.cells[place.start + at].audience
     if now != copied.audience { new_marks.push_unique(now) }
   }
 

@@ -140,7 +140,7 @@ fn expect_own_files(names: [Text]) {
   var report = Report.new()
   for name in names {
     id = report.add_bidder(name) catch _ { continue }
-    report.write(Span.at(0), marked("#".repeat(report.bidders.size), :bidder(id)), :bidder(id))
+    report.write(Span.at(0), marked("#".repeat(report.bidders.size), :bidder(id)))
   }
 
   expect export_copies(report, "out").exported.size == report.bidders.size

@@ -1,7 +1,8 @@
 // What an exception covers, and the changes to a report that end one.
-import ./cells { Cell, Span, text_of }
+import ./cells { Cell, Span, marked, text_of }
 import ./export { is_clear }
 import ./flags { flags_of }
+import ./new_text { typing_audience }
 import ./report { Report }
 import ./samples { acme, birch, open_flags, parse, report_on, sample }
 
@@ -10,6 +11,10 @@ fn with_exception(markup: Str) -> Report {
   var report = sample(markup)
   report.allow(flags_of(report)[0].exposure(:bidder(birch)), "The winner is named.")
   report
+}
+
+fn type_over(edit report: Report, span: Span, text: Str) {
+  report.write(span, marked(text, typing_audience(report.cells, span, none)))
 }
 
 test "an exception covers one place and one reader, and needs a reason" {
@@ -22,11 +27,11 @@ test "an exception covers one place and one reader, and needs a reason" {
 
 test "an exception follows its text, and doesn't pass to text that takes its place" {
   var report = with_exception("Acme won.")
-  report.write(Span.at(0), parse("Acme and "))
+  type_over(edit report, Span.at(0), "Acme and ")
   expect open_flags(report) == ["Acme: public Birch", "Acme: public"]
-  report.write(Span { start: 0, end: 9 }, [])
+  type_over(edit report, Span { start: 0, end: 9 }, "")
   expect open_flags(report) == ["Acme: public"]
-  report.write(Span { start: 3, end: 4 }, parse("e"))
+  type_over(edit report, Span { start: 3, end: 4 }, "e")
   expect open_flags(report) == ["Acme: public Birch"]
 }
 
@@ -65,7 +70,7 @@ type Change = write(Bool) | mark(Bool) | restrict
 
 fn apply(edit report: Report, change: Change, span: Span) {
   match change {
-    :write(is_deletion) => report.write(span, parse(if is_deletion { "" } else { " " }))
+    :write(is_deletion) => type_over(edit report, span, if is_deletion { "" } else { " " })
     :mark(is_public) => report.mark(span, if is_public { :public } else { :panel })
     :restrict => report.restrict(span, [:public], :bidder(acme))
   }
@@ -116,8 +121,8 @@ test "an exception for a short name or a figure outlasts a slip just after it" {
   (listed, slip) = each(("BT", "s"), ("£90,000", "0"))
   var report = allowing(listed, listed)
   end = report.cells.size
-  report.write(Span.at(end), parse(slip))
-  report.write(Span { start: end, end: end + 1 }, [])
+  type_over(edit report, Span.at(end), slip)
+  type_over(edit report, Span { start: end, end: end + 1 }, "")
   expect is_clear(report, report.bidder(birch))
 }
 
@@ -169,13 +174,13 @@ test "an exception for a figure lasts just while its whole number is as it was" 
     for from in 0..=to {
       span = Span { start: from, end: to }
       is_outside = to <= number.start or number.end <= from
-      var marked = copy report
-      marked.mark(span, :bidder(acme))
-      expect marked.exceptions.is_empty() == not (is_outside or span.is_empty())
+      var remarked = copy report
+      remarked.mark(span, :bidder(acme))
+      expect remarked.exceptions.is_empty() == not (is_outside or span.is_empty())
 
       for typed in ["", " ", ".", "2,", ",2"] {
         var edited = copy report
-        edited.write(span, parse(typed))
+        type_over(edit edited, span, typed)
 
         // A digit that's run into a figure on its own leaves nothing to flag. That's tested above.
         if is_outside and number.end == start + 3 and flags_of(edited).is_empty() { continue }

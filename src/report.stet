@@ -3,7 +3,7 @@ part report/bidders, report/exceptions, report/patch
 
 import unicode
 import ./audience { Audience, BidderId, Reader, stricter }
-import ./cells { Cell, Span, is_pasted_as_marked, typing_audience }
+import ./cells { Cell, Span }
 import ./exposure { Exceptions, Exposure, after_edit, becomes, is_untouched }
 import ./forms { repeats }
 import ./score_lines { has_marker }
@@ -84,67 +84,18 @@ pub fn Report.set_sheet(edit self, sheet: Sheet) {
   @drop_outdated(before)
 }
 
-// Puts typed or pasted text in place of `span`. The text keeps any restriction that it came with,
-// and takes on that of its new place, unless it's a bidder's text that `is_pasted` where it can
-// stay so. `choice` is what the author has asked to type for, if anything.
+// Puts `incoming` in place of `span`, marked just as it is. new_text.stet chooses those marks.
 // allow(slow-guard): it goes through `incoming` anyway
-pub fn Report.write(
-  edit self,
-  span: Span,
-  incoming: [Cell],
-  choice: Audience? = none,
-  is_pasted: Bool = false,
-) {
+pub fn Report.write(edit self, span: Span, incoming: [Cell]) {
   require span.end <= @cells.size
   require incoming.all(cell => is_known(@bidders, cell.audience))
-  require if choice is some(chosen) { is_known(@bidders, chosen) }
   spec before = old @cells
   spec end = span.start + incoming.size
 
   // The text goes in, and the rest of the report keeps its characters and its marks.
   claim @cells.size == before.size - (span.end - span.start) + incoming.size
   claim @cells[..span.start] == before[..span.start] and @cells[end..] == before[span.end..]
-  claim every i, cell in incoming {
-    @cells[span.start + i]
-      == if is_pasted and is_pasted_as_marked(before, span, choice, cell.audience) {
-        cell
-      } else {
-        Cell { ..cell, audience: stricter(cell.audience, typing_audience(before, span, choice)) }
-      }
-  }
-
-  // With no choice, it's read by just those who could read it, what it replaces and its neighbors.
-  // A bidder's pasted text may have that bidder too.
-  claim if choice is none {
-    every reader: Reader {
-      every i in 0..incoming.size {
-        (is_pasted and reader is :bidder(id) and incoming[i].audience == :bidder(id))
-          or reader.can_read(@cells[span.start + i].audience)
-            == (reader.can_read(incoming[i].audience)
-              and every j in max(span.start - 1, 0)..min(span.end + 1, before.size) {
-                reader.can_read(before[j].audience)
-              })
-      }
-    }
-  }
-
-  // Whatever the choice, moving text doesn't reveal it, and nor does typing in a hidden passage.
-  claim every reader: Reader {
-    every i in 0..incoming.size {
-      if reader.can_read(@cells[span.start + i].audience) {
-        reader.can_read(incoming[i].audience)
-          and if 0 < span.start and span.end < before.size {
-            left = before[span.start - 1].audience
-            right = before[span.end].audience
-            left is :public
-              or right is :public
-              or reader.can_read(left)
-              or reader.can_read(right)
-              or (is_pasted and left != right and incoming[i].audience is :bidder(_))
-          }
-      }
-    }
-  }
+  claim every i, cell in incoming { @cells[span.start + i] == cell }
 
   // An exception stays on its own words, for its own reader, unless the edit reaches into them.
   // They include the rest of its word or its number, and the edit mustn't add to that number.
@@ -169,13 +120,7 @@ pub fn Report.write(
   }
 
   @exceptions.retain((exposure, _) => is_untouched(excepted_text(@cells, exposure.span), span))
-  place = typing_audience(@cells, span, choice)
-  written = incoming.map(cell => {
-    if is_pasted and is_pasted_as_marked(@cells, span, choice, cell.audience) { return cell }
-    Cell { ..cell, audience: stricter(cell.audience, place) }
-  })
-
-  @cells.replace_range(span.start, span.end, written)
+  @cells.replace_range(span.start, span.end, copy incoming)
   @exceptions = after_edit(@exceptions, span, incoming.size)
   prove every was, _ in old @exceptions {
     every now: Exposure {

@@ -4,7 +4,7 @@ part proofs/round_trip
 import json { Json }
 import unicode
 import ./audience { Audience, BidderId, Reader }
-import ./cells { Cell, Span, marked, text_of, typing_audience }
+import ./cells { Cell, Span, marked, text_of }
 import ./exposure { Exposure }
 import ./report { Bidder, Refusal, Report, are_distinct, is_known, lists_each_once }
 import ./scores { Criterion, Score, Tender }
@@ -162,12 +162,7 @@ fn rebuild(saved: SavedReport) -> Report {
   var report = with_bidders(saved.bidders)
   report.set_numbered(saved.is_numbered)
   if saved.sheet is some(sheet) { report.set_sheet(sheet_of(sheet, report.bidders)) }
-  text = cells_of(report, saved.passages)
-  prove typing_audience(report.cells, Span.at(0), none) is :public by {
-    prove Reader.public.can_read(typing_audience(report.cells, Span.at(0), none))
-  }
-
-  report.write(Span.at(0), text)
+  report.write(Span.at(0), cells_of(report, saved.passages))
   prove every original: Report {
     if describes(saved, original) {
       are_sound(saved.exceptions, report.cells.size, report.bidders)

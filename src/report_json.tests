@@ -113,11 +113,7 @@ fn apply(edit report: Report, change: Change) {
     }
     :mention(which, n) => if count > 0 {
       terms = report.bidders.flat_map(bidder => bidder.listed())
-      report.write(
-        Span.at(0),
-        marked("{terms[which % terms.size].text} ", audience_at(report, n)),
-        :public,
-      )
+      report.write(Span.at(0), marked("{terms[which % terms.size].text} ", audience_at(report, n)))
     }
     :allow(n, reason) => if not open.is_empty() { report.allow(open[n % open.size], reason) }
   }
