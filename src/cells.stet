@@ -32,6 +32,19 @@ pub fn text_of(cells: [Cell]) -> Text {
   text
 }
 
+// Returns the text with `incoming` in place of `span`. It runs for every key, so it copies once.
+pub fn spliced(cells: [Cell], span: Span, incoming: [Cell]) -> List<Cell> {
+  require span.end <= cells.size
+  claim result == cells[..span.start] + incoming + cells[span.end..]
+
+  var text = List<Cell>()
+  text.reserve(cells.size + incoming.size)
+  text.extend(cells[..span.start])
+  text.extend(incoming)
+  text.extend(cells[span.end..])
+  text
+}
+
 // Returns the audience of those who can read all of these cells.
 pub fn strictest(cells: [Cell]) -> Audience {
   claim every reader: Reader {

@@ -246,9 +246,7 @@ fn Editor.write(edit self, span: Span, incoming: [Cell], kind: EditKind) {
     anchor: span.start + incoming.size,
   }
 
-  var changed = copy @report.value
-  changed.write(span, incoming)
-  @commit(changed, kind)
+  @commit(@report.replaced(span, incoming), kind)
   @caret.cursor = span.start + incoming.size
   @caret.anchor = @caret.cursor
 }

@@ -78,7 +78,7 @@ test "the text that's cleared for Birch never has a term of Acme's" (words: List
     marked(if word is :head { word.text } else { "{word.text} " }, mark.audience)
   })
 
-  report.write(Span.at(0), text)
+  report = report.replaced(Span.at(0), text)
   has_term =
     ["Acme", "1,250,000"].any(term => blacked_out(report.cells, :bidder(birch)).contains(term))
   is_cleared = is_clear(report, report.bidder(birch))
@@ -118,7 +118,7 @@ test "no exported file spells a rival's term, however it's cut up and marked" (
   scraps: List<(Scrap, Mark)>,
 ) {
   var report = sample("")
-  report.write(
+  report = report.replaced(
     Span.at(0),
     scraps.first_items(30).flat_map(((scrap, mark)) => marked(scrap.text, mark.audience)),
   )
@@ -140,7 +140,7 @@ fn expect_own_files(names: [Text]) {
   var report = Report.new()
   for name in names {
     id = report.add_bidder(name) catch _ { continue }
-    report.write(Span.at(0), marked("#".repeat(report.bidders.size), :bidder(id)))
+    report = report.replaced(Span.at(0), marked("#".repeat(report.bidders.size), :bidder(id)))
   }
 
   expect export_copies(report, "out").exported.size == report.bidders.size

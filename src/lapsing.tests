@@ -14,7 +14,7 @@ fn with_exception(markup: Str) -> Report {
 }
 
 fn type_over(edit report: Report, span: Span, text: Str) {
-  report.write(span, marked(text, typing_audience(report.cells, span, none)))
+  report = report.replaced(span, marked(text, typing_audience(report.cells, span, none)))
 }
 
 test "an exception covers one place and one reader, and needs a reason" {

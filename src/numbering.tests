@@ -173,7 +173,7 @@ test "any copy is numbered by its own lines, whatever is hidden and wherever its
 ) {
   half_public: List<Mark> = [:public, :public, :public, :panel, :for_acme, :for_birch]
   var plain = scored("")
-  plain.write(
+  plain = plain.replaced(
     Span.at(0),
     parts.flat_map(((scrap, mark)) => {
       marked(scraps[scrap % scraps.size], half_public[mark % half_public.size].audience)

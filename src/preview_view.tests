@@ -39,7 +39,7 @@ test "the preview scrolls, and keeps its place from one reader to the next" {
 
 test "a preview's text is exactly the exported text" (parts: List<(Text, Bool)>) {
   var report = sample("")
-  report.write(
+  report = report.replaced(
     Span.at(0),
     parts.flat_map(((text, is_hidden)) => marked(text, if is_hidden { :panel } else { :public })),
   )

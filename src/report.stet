@@ -3,8 +3,8 @@ part report/bidders, report/exceptions, report/patch
 
 import unicode
 import ./audience { Audience, BidderId, Reader, stricter }
-import ./cells { Cell, Span }
-import ./exposure { Exceptions, Exposure, after_edit, becomes, is_untouched }
+import ./cells { Cell, Span, spliced }
+import ./exposure { Exceptions, Exposure, after_edit, becomes, is_untouched, moved }
 import ./forms { repeats }
 import ./score_lines { has_marker }
 import ./score_table { table_for }
@@ -18,6 +18,8 @@ pub table Refusal | message: Str {
   no_reason       | "An exception needs a reason."
 }
 
+// The claims on every method are about those that edit a report in place. `replaced` and `patched`
+// make a new one, and have claims of their own.
 pub type Report {
   pub readonly cells: List<Cell> = [],
   pub readonly bidders: List<Bidder> = [],
@@ -37,9 +39,9 @@ pub type Report {
   // An exception is for some of the text, a listed term and a reader who's still there.
   claim every exposure, _ in @exceptions { is_possible(exposure, @cells.size, @bidders) }
   // No other change makes an exception, moves one, or changes what its reader sees there.
-  claim every pub method except [allow, write] { keeps_exceptions_in_place(old self, self) }
+  claim every pub method except [allow] { keeps_exceptions_in_place(old self, self) }
   // Nor does one hide the rest of the word or the number that an exception's term is part of.
-  claim every pub method except [allow, write] {
+  claim every pub method except [allow] {
     every exposure, _ in @exceptions {
       if excepted_text(old @cells, exposure.span) returns word {
         every i in word.start..word.end { looks_same(exposure.reader, (old @cells)[i], @cells[i]) }
@@ -56,7 +58,7 @@ pub type Report {
   claim every pub method except [set_sheet, add_bidder, remove_bidder] { @sheet == old @sheet }
   // An exception at a `[scores]` line lasts only while its reader's table stays the same. Nothing
   // is flagged for the panel.
-  claim every pub method except [allow, write] {
+  claim every pub method except [allow] {
     every exposure, _ in @exceptions {
       exposure.reader is :panel or not is_outdated(exposure, old self, @sheet, @bidders)
     }
@@ -84,56 +86,50 @@ pub fn Report.set_sheet(edit self, sheet: Sheet) {
   @drop_outdated(before)
 }
 
-// Puts `incoming` in place of `span`, marked just as it is. new_text.stet chooses those marks.
+// Returns the report with `incoming` in place of `span`. It goes in just as it's marked, so typed
+// or pasted text has to get its marks from new_text.stet first.
 // allow(slow-guard): it goes through `incoming` anyway
-pub fn Report.write(edit self, span: Span, incoming: [Cell]) {
+pub fn Report.replaced(self, span: Span, incoming: [Cell]) -> Report {
   require span.end <= @cells.size
   require incoming.all(cell => is_known(@bidders, cell.audience))
-  spec before = old @cells
-  spec end = span.start + incoming.size
+  spec added = Span { start: span.start, end: span.start + incoming.size }
 
   // The text goes in, and the rest of the report keeps its characters and its marks.
-  claim @cells.size == before.size - (span.end - span.start) + incoming.size
-  claim @cells[..span.start] == before[..span.start] and @cells[end..] == before[span.end..]
-  claim every i, cell in incoming { @cells[span.start + i] == cell }
+  claim result.cells == @cells[..span.start] + incoming + @cells[span.end..]
+  claim result.bidders == @bidders and result.sheet == @sheet and result.is_numbered == @is_numbered
 
   // An exception stays on its own words, for its own reader, unless the edit reaches into them.
   // They include the rest of its word or its number, and the edit mustn't add to that number.
-  claim every now, reason in @exceptions {
-    any was, given in old @exceptions {
+  claim every now, reason in result.exceptions {
+    any was, given in @exceptions {
       becomes(was, now, span, incoming.size)
         and given == reason
-        and @cells[now.span.start..now.span.end] == before[was.span.start..was.span.end]
-        and is_untouched(excepted_text(before, was.span), span)
-        and is_untouched(number_around(@cells, now.span), Span { start: span.start, end })
+        and result.cells[now.span.start..now.span.end] == @cells[was.span.start..was.span.end]
+        and is_untouched(excepted_text(@cells, was.span), span)
+        and is_untouched(number_around(result.cells, now.span), added)
     }
   }
 
-  claim every was, _ in old @exceptions {
+  claim every was, _ in @exceptions {
     every now: Exposure {
       if becomes(was, now, span, incoming.size)
-          and is_untouched(excepted_text(before, was.span), span)
-          and is_untouched(number_around(@cells, now.span), Span { start: span.start, end }) {
-        @exceptions.has(now)
+          and is_untouched(excepted_text(@cells, was.span), span)
+          and is_untouched(number_around(result.cells, now.span), added) {
+        result.exceptions.has(now)
       }
     }
   }
 
-  @exceptions.retain((exposure, _) => is_untouched(excepted_text(@cells, exposure.span), span))
-  @cells.replace_range(span.start, span.end, copy incoming)
-  @exceptions = after_edit(@exceptions, span, incoming.size)
-  prove every was, _ in old @exceptions {
-    every now: Exposure {
-      if becomes(was, now, span, incoming.size)
-          and is_untouched(excepted_text(before, was.span), span) {
-        @exceptions.has(now)
-      }
-    }
+  text = spliced(@cells, span, incoming)
+  exceptions = @exceptions_after(span, incoming.size, text)
+  Report {
+    cells: text,
+    bidders: copy @bidders,
+    exceptions,
+    sheet: copy @sheet,
+    is_numbered: @is_numbered,
+    next_id: @next_id,
   }
-
-  // Text that's written at the edge of a number, or deleted there, may have made it longer.
-  added = Span { start: span.start, end: span.start + incoming.size }
-  @exceptions.retain((exposure, _) => is_untouched(number_around(@cells, exposure.span), added))
 }
 
 // Gives all of `span` this audience, whether that's wider or narrower than before.

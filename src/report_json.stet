@@ -162,7 +162,7 @@ fn rebuild(saved: SavedReport) -> Report {
   var report = with_bidders(saved.bidders)
   report.set_numbered(saved.is_numbered)
   if saved.sheet is some(sheet) { report.set_sheet(sheet_of(sheet, report.bidders)) }
-  report.write(Span.at(0), cells_of(report, saved.passages))
+  report = report.replaced(Span.at(0), cells_of(report, saved.passages))
   prove every original: Report {
     if describes(saved, original) {
       are_sound(saved.exceptions, report.cells.size, report.bidders)

@@ -86,7 +86,8 @@ test "numbering is off in a new report and in an older one, and is saved either 
 
 test "any text keeps its marks through a save" (parts: List<(Text, Mark)>) {
   var report = sample("")
-  report.write(Span.at(0), parts.flat_map(((text, mark)) => marked(text, mark.audience)))
+  report =
+    report.replaced(Span.at(0), parts.flat_map(((text, mark)) => marked(text, mark.audience)))
   expect decode(encode(report)) == report
 }
 
@@ -109,11 +110,15 @@ fn apply(edit report: Report, change: Change) {
     :remove_bidder(n) => if count > 0 { report.remove_bidder(n % count) }
     :add_term(n, term) => if count > 0 { report.add_term(n % count, term) }
     :write(at, text, n) => {
-      report.write(Span.at(at % (report.cells.size + 1)), marked(text, audience_at(report, n)))
+      report =
+        report.replaced(Span.at(at % (report.cells.size + 1)), marked(text, audience_at(report, n)))
     }
     :mention(which, n) => if count > 0 {
       terms = report.bidders.flat_map(bidder => bidder.listed())
-      report.write(Span.at(0), marked("{terms[which % terms.size].text} ", audience_at(report, n)))
+      report = report.replaced(
+        Span.at(0),
+        marked("{terms[which % terms.size].text} ", audience_at(report, n)),
+      )
     }
     :allow(n, reason) => if not open.is_empty() { report.allow(open[n % open.size], reason) }
   }

@@ -76,8 +76,7 @@ pub fn report_on(firms: [List<Text>], markup: Str) -> Report {
     for term in firm[1..] { made.add_term(index, term) }
   }
 
-  made.write(cells.Span.at(0), parse(markup))
-  made
+  made.replaced(cells.Span.at(0), parse(markup))
 }
 
 // Returns a report with this text, on bids from Acme and Birch.

@@ -33,6 +33,22 @@ fn is_listed(exposure: Exposure, bidders: [Bidder]) -> Bool {
   })
 }
 
+// Returns the exceptions that are left once `span` has made way for `count` new cells, giving
+// `text`. One lapses if the edit reaches into its words, or makes its number longer.
+fn Report.exceptions_after(self, span: Span, count: Size, text: [Cell]) -> Exceptions {
+  added = Span { start: span.start, end: span.start + count }
+  var kept = Exceptions()
+  for exposure, reason in @exceptions {
+    now = moved(exposure.span, span, count) else continue
+    if is_untouched(excepted_text(@cells, exposure.span), span)
+        and is_untouched(number_around(text, now), added) {
+      kept[Exposure { ..exposure, span: now }] = reason
+    }
+  }
+
+  kept
+}
+
 // An exception was for the text as it was marked, so it lapses if any of those marks is to change.
 fn Report.drop_remarked(edit self, span: Span, new_mark: fn(Audience) -> Audience) {
   proved require span.end <= @cells.size

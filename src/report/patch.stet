@@ -81,7 +81,7 @@ pub fn Report.patched(self, patch: Patch) -> Report {
   proved require is_same_version(self, patch.source)
   claim is_same_version(result, patch.target)
 
-  text = @cells[..patch.span.start] + patch.cells + @cells[patch.span.end..]
+  text = spliced(@cells, patch.span, patch.cells)
   bidders = patch.bidders else @bidders
   if bidders.any(bidder => u32(bidder.id) >= @next_id) { panic("an id was never given out") }
 
