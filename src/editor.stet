@@ -160,19 +160,34 @@ fn Editor.commit(edit self, take changed: Report, kind: EditKind = :other) {
       and @past().size == (old self).past().size
       and every i, version in @past() { is_same_version(version, (old self).past()[i]) })
 
-  step = if kind is not :other and kind == @last_edit and @undo_steps.pop() is some(last) {
+  var undo_steps = copy @undo_steps
+  step = if kind is not :other and kind == @last_edit and undo_steps.pop() is some(last) {
     Step { patch: changed.patch_to(@report.patched(last.patch)), caret: last.caret }
   } else {
     Step { patch: changed.patch_to(@report), caret: @caret }
   }
 
-  @undo_steps.push(Frozen.of(step))
-  @redo_steps.clear()
+  undo_steps.push(Frozen.of(step))
+  @switch_to(changed, undo_steps, [], kind)
+}
+
+// Every change to the report ends here. The steps come with it, since they have to lead from it.
+fn Editor.switch_to(
+  edit self,
+  take version: Report,
+  take undo_steps: List<Frozen<Step>>,
+  take redo_steps: List<Frozen<Step>>,
+  kind: EditKind,
+) {
+  proved require leads_away(undo_steps, version) and leads_away(redo_steps, version)
+
+  @undo_steps = undo_steps
+  @redo_steps = redo_steps
   @last_edit = kind
   @chosen_flag = none
-  @flags = Frozen.of(flags_of(changed))
-  @waiting = awaiting_award(changed)
-  @report = Frozen.of(changed)
+  @flags = Frozen.of(flags_of(version))
+  @waiting = awaiting_award(version)
+  @report = Frozen.of(version)
   @revision += 1
 }
 
@@ -204,17 +219,13 @@ pub fn Editor.redo(edit self) {
 
 // Takes the latest step from one list, and puts the way back on the other.
 fn Editor.follow(edit self, is_undo: Bool) {
-  step = (if is_undo { @undo_steps.pop() } else { @redo_steps.pop() }) else return
+  var undo_steps = copy @undo_steps, redo_steps = copy @redo_steps
+  step = (if is_undo { undo_steps.pop() } else { redo_steps.pop() }) else return
   other = @report.patched(step.patch)
   way_back = Frozen.of(Step { patch: other.patch_to(@report), caret: @caret })
-  if is_undo { @redo_steps.push(way_back) } else { @undo_steps.push(way_back) }
+  if is_undo { redo_steps.push(way_back) } else { undo_steps.push(way_back) }
+  @switch_to(other, undo_steps, redo_steps, :other)
   @caret = step.caret
-  @last_edit = :other
-  @chosen_flag = none
-  @flags = Frozen.of(flags_of(other))
-  @waiting = awaiting_award(other)
-  @report = Frozen.of(other)
-  @revision += 1
 }
 
 // Makes a change that leaves the characters where they are. If it fails, nothing changes.
