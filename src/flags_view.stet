@@ -6,7 +6,7 @@ import ./audience { Reader }
 import ./flags { Flag, granted_with, in_turn, places_like }
 import ./labels { alarm, muted, reader_name }
 import ./report { Report }
-import ./terms { with_run_on }
+import ./surroundings { text_to_hide }
 import ./widgets { hints }
 
 pub fn current_flag(app: App) -> Flag? { app.editor.flags[try app.editor.current_flag()] }
@@ -64,7 +64,7 @@ pub fn hide_term(edit app: App) {
   }
 
   before = app.editor.report
-  span = with_run_on(before.cells, flag.span)
+  span = text_to_hide(before.cells, flag.span)
   readers = flag.open + flag.allowed
   app.editor.revise(changed => changed.restrict(span, readers, :bidder(flag.owner)))
 

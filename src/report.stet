@@ -9,7 +9,8 @@ import ./forms { repeats }
 import ./score_lines { has_marker }
 import ./score_table { table_for }
 import ./sheet { Sheet }
-import ./terms { Term, excepted_text, number_around }
+import ./surroundings { excepted_number, excepted_text }
+import ./terms { Term }
 
 pub table Refusal | message: Str {
   no_letters      | "That needs at least one letter or digit."
@@ -106,7 +107,7 @@ pub fn Report.replaced(self, span: Span, incoming: [Cell]) -> Report {
         and given == reason
         and result.cells[now.span.start..now.span.end] == @cells[was.span.start..was.span.end]
         and is_untouched(excepted_text(@cells, was.span), span)
-        and is_untouched(number_around(result.cells, now.span), added)
+        and is_untouched(excepted_number(result.cells, now.span), added)
     }
   }
 
@@ -114,7 +115,7 @@ pub fn Report.replaced(self, span: Span, incoming: [Cell]) -> Report {
     every now: Exposure {
       if becomes(was, now, span, incoming.size)
           and is_untouched(excepted_text(@cells, was.span), span)
-          and is_untouched(number_around(result.cells, now.span), added) {
+          and is_untouched(excepted_number(result.cells, now.span), added) {
         result.exceptions.has(now)
       }
     }

@@ -60,124 +60,8 @@ pub fn Term.is_at(self, letters: [Letter], at: Size) -> Bool {
   may_run_on(@key)
 }
 
-fn may_run_on(key: [Char]) -> Bool {
+pub fn may_run_on(key: [Char]) -> Bool {
   key.size >= min_letters_to_run_on and not key[key.size - 1].is_digit()
-}
-
-// Where the name in `span` runs on into a longer word, returns the span with the rest of that word.
-pub fn with_rest_of_word(text: [Cell], span: Span) -> Span {
-  claim result.start == span.start and span.end <= result.end <= max(span.end, text.size)
-
-  if span.end >= text.size or kind_of(text[span.end].char) is :separator | :accent { return span }
-  flagged = text[span.start..span.end]
-  name = letters_of(flagged)
-  if not may_run_on(name.map(letter => letter.char)) { return span }
-
-  var previous = kind_of(flagged[name[name.size - 1].span.start].char), end = span.end
-  while end < text.size and text[end].audience == text[end - 1].audience {
-    kind = kind_of(text[end].char)
-    if kind is not :accent {
-      if not continues_word(previous, kind) { break }
-      previous = kind
-    }
-
-    end += 1
-  }
-
-  Span { start: span.start, end }
-}
-
-// Where `span` begins or ends inside a number, returns it with the rest of that number, however
-// that's marked.
-pub fn with_rest_of_number(text: [Cell], span: Span) -> Span {
-  require span.start < span.end <= text.size
-  claim result.encloses(span) and result.end <= text.size
-
-  // It takes in only that number, and all of it.
-  claim every at in result.start..result.end {
-    span.start <= at < span.end or is_in_number(text, at)
-  }
-
-  claim if is_digit_at(text, span.start) {
-    not is_in_number(text, result.start - 1)
-  } else {
-    result.start == span.start
-  }
-
-  claim if is_digit_at(text, span.end - 1) {
-    not is_in_number(text, result.end)
-  } else {
-    result.end == span.end
-  }
-
-  var start = span.start, end = span.end
-  if is_digit_at(text, start) {
-    while is_in_number(text, start - 1) { start -= 1 }
-  }
-
-  if is_digit_at(text, end - 1) {
-    while is_in_number(text, end) { end += 1 }
-  }
-
-  Span { start, end }
-}
-
-// A comma or a point between two digits doesn't end a number.
-fn is_in_number(text: [Cell], at: Int) -> Bool {
-  cell = text.get(at) else return false
-  is_digit_at(text, at)
-    or (cell.char is ',' | '.' and is_digit_at(text, at - 1) and is_digit_at(text, at + 1))
-}
-
-fn is_digit_at(text: [Cell], at: Int) -> Bool {
-  text.get(at) is some(cell) and kind_of(cell.char) is :digit
-}
-
-// Returns the figure in `span` with the number that it's flagged in. It isn't flagged in a plain
-// run of digits, as "950" isn't in "9500", so a stray digit beside it is no such number.
-pub fn number_around(text: [Cell], span: Span) -> Span {
-  require span.start < span.end <= text.size
-  spec whole = with_rest_of_number(text, span)
-  claim result == whole
-    or (result == span and every at in whole.start..whole.end {
-      span.start <= at < span.end or is_digit_at(text, at)
-    })
-
-  number = with_rest_of_number(text, span)
-  is_plain_run = are_digits_for(text[number.start..span.start], text[span.start].audience)
-    and are_digits_for(text[span.end..number.end], text[span.end - 1].audience)
-  if is_plain_run { span } else { number }
-}
-
-fn are_digits_for(cells: [Cell], audience: Audience) -> Bool {
-  cells.all(cell => kind_of(cell.char) is :digit and cell.audience == audience)
-}
-
-// Returns all the text that an exception at `span` is for, with the rest of its word or its number.
-pub fn excepted_text(text: [Cell], span: Span) -> Span {
-  require span.start < span.end <= text.size
-  claim result.encloses(number_around(text, span))
-    and result.encloses(with_rest_of_word(text, span))
-  claim result.encloses(span) and result.end <= text.size
-
-  number = number_around(text, span)
-  Span { start: number.start, end: max(number.end, with_rest_of_word(text, span).end) }
-}
-
-// Returns what has to be hidden with the term in `span`: the letters and digits that run on from
-// either end, whatever their case or their marks, and the rest of its number.
-pub fn with_run_on(text: [Cell], span: Span) -> Span {
-  require span.start < span.end <= text.size
-
-  var start = span.start, end = span.end
-  while start > 0 and kind_of(text[start - 1].char) is not :separator { start -= 1 }
-  while end < text.size and kind_of(text[end].char) is not :separator { end += 1 }
-
-  // An accent goes with the character before it.
-  while start < span.start and kind_of(text[start].char) is :accent { start += 1 }
-
-  number = with_rest_of_number(text, span)
-  Span { start: min(start, number.start), end: max(end, number.end) }
 }
 
 pub spec fn occurs(term: Term, letters: [Letter], at: Int) -> Bool {
@@ -191,9 +75,9 @@ pub spec fn occurs(term: Term, letters: [Letter], at: Int) -> Bool {
       or (term.key.size >= 4 and term.key[term.key.size - 1] is not '0'..='9'))
 }
 
-type Kind = lower | upper | caseless | digit | accent | separator
+pub type Kind = lower | upper | caseless | digit | accent | separator
 
-fn kind_of(char: Char) -> Kind {
+pub fn kind_of(char: Char) -> Kind {
   if char is 'a'..='z' { return :lower }
   if char is 'A'..='Z' { return :upper }
   if char is '0'..='9' { return :digit }
@@ -213,7 +97,7 @@ fn kind_of(char: Char) -> Kind {
 
 // Words also divide as in "AcmeLtd" and "GBP500". Scripts without case often have no spaces either,
 // so there any letter may start one.
-table continues_word(previous: Kind, next: Kind) -> Bool {
+pub table continues_word(previous: Kind, next: Kind) -> Bool {
   :lower or :upper | :lower => true
   :upper           | :upper => true
   :digit           | :digit => true

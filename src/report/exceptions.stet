@@ -41,7 +41,7 @@ fn Report.exceptions_after(self, span: Span, count: Size, text: [Cell]) -> Excep
   for exposure, reason in @exceptions {
     now = moved(exposure.span, span, count) else continue
     if is_untouched(excepted_text(@cells, exposure.span), span)
-        and is_untouched(number_around(text, now), added) {
+        and is_untouched(excepted_number(text, now), added) {
       kept[Exposure { ..exposure, span: now }] = reason
     }
   }
