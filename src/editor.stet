@@ -3,7 +3,8 @@
 import ./audience { Audience, Reader, stricter }
 import ./cells { Cell, Span, marked, strictest }
 import ./copies { awaiting_award }
-import ./flags { Flag, flag_at, flags_of }
+import ./flag_order { flag_at }
+import ./flags { Flag, flags_of }
 import ./new_text { as_pasted, may_choose, typing_audience }
 import ./report { Patch, Report, is_known, is_same_version }
 

@@ -1,7 +1,7 @@
 // Going from flag to flag, and which of several at one place is acted on.
 import ./audience { Reader }
 import ./driver { Driver, down, escape, left, right, select_right, text_end }
-import ./flags { Flag, flags_of }
+import ./flags { flags_of }
 import ./flags_view { current_flag, describe }
 import ./samples { report_on, with_criterion }
 

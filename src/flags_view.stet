@@ -3,7 +3,9 @@ import extra/term_ui as ui
 import extra/tui { Run, Style }
 import ./app { App }
 import ./audience { Reader }
-import ./flags { Flag, granted_with, in_turn, places_like }
+import ./flag_order { in_turn }
+import ./flags { Flag }
+import ./grants { granted_with, places_like }
 import ./labels { alarm, muted, reader_name }
 import ./report { Report }
 import ./surroundings { text_to_hide }

@@ -2,7 +2,8 @@
 import extra/term_ui as ui
 import extra/tui { Event, Frame, Style }
 import ./app { App }
-import ./flags { in_turn, open_count }
+import ./flag_order { in_turn }
+import ./flags { open_count }
 import ./labels { alarm, audience_style, muted, reader_name }
 import ./layout { row_near, rows_from }
 import ./menus { all_audiences }

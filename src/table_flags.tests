@@ -1,6 +1,7 @@
 // Flags and exceptions for a term that's in a reader's table.
 import ./driver { Driver, down, end, right }
-import ./flags { flags_of, granted_with }
+import ./flags { flags_of }
+import ./grants { granted_with }
 import ./scores { Criterion, Name }
 import ./samples { edit_sheet, report_on, sheet_of, with_criterion }
 
