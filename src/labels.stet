@@ -1,4 +1,5 @@
-// The words and the colors that stand for each audience.
+// The words and the colors that stand for each audience, and names as a message has them.
+import unicode
 import extra/tui { Style }
 import ./audience { Audience, Reader }
 import ./report { Report }
@@ -8,6 +9,12 @@ pub const alarm = Style { color: :numbered(231), background: :numbered(160), bol
 
 // Pale colors, none of them near the red of a flag.
 const bidder_colors: [u8; 6] = [153, 157, 222, 183, 123, 229]
+
+// A name can be of any length, and a pasted list can have hundreds of terms. A message that has
+// them mustn't push the report off the screen.
+const max_columns_in_message = 160
+
+pub fn shortened(text: Str) -> Text { unicode.truncate(text, max_columns_in_message) }
 
 pub fn audience_name(report: Report, audience: Audience) -> Text {
   match audience {

@@ -1,12 +1,12 @@
 // Puts into words what has happened to the score sheet and the award.
-import ./list_change { quoted }
+import ./labels { shortened }
 import ./report { Bidder, Report }
 import ./scores { score_text }
 import ./sheet { Obstacle, obstacle_to }
 
 fn winner_of(report: Report) -> Bidder? { report.sheet.winner.map(at => report.bidders[at]) }
 
-fn name_at(report: Report, bidder: Size) -> Text { quoted(report.bidders[bidder].name.text) }
+fn name_at(report: Report, bidder: Size) -> Text { shortened(report.bidders[bidder].name.text) }
 
 // Says why this bidder can't be the winner.
 pub fn explain(report: Report, bidder: Size, obstacle: Obstacle) -> Text {
@@ -14,7 +14,7 @@ pub fn explain(report: Report, bidder: Size, obstacle: Obstacle) -> Text {
     :excluded => "{name_at(report, bidder)} is excluded."
     :weights(sum) => "The weights add up to {sum}, not 100."
     :blank(other, criterion) => {
-      "{name_at(report, other)} has no score for {quoted(report.sheet.criteria[criterion].name)}."
+      "{name_at(report, other)} has no score for {shortened(report.sheet.criteria[criterion].name)}."
     }
     :beaten_by(other) => "{name_at(report, other)} has a higher total."
   }
@@ -24,7 +24,7 @@ pub fn explain(report: Report, bidder: Size, obstacle: Obstacle) -> Text {
 pub fn ended_award(before: Report, after: Report) -> Text? {
   winner = try winner_of(before)
   if after.sheet.winner is not none { return none }
-  ended = "The award to {quoted(winner.name.text)} has ended."
+  ended = "The award to {shortened(winner.name.text)} has ended."
   at = after.bidders.find_where(bidder => bidder.id == winner.id) else return ended
   obstacle = obstacle_to(after.sheet.criteria, after.sheet.tenders, at) else return ended
   "{ended} {explain(after, at, obstacle)}"
@@ -40,7 +40,7 @@ pub fn describe(before: Report, after: Report) -> Text? {
 
   if ended_award(before, after) is some(ended) { sentences.push(ended) }
   if winner_of(after) is some(winner) and winner_of(before)?.id != winner.id {
-    sentences.push("{quoted(winner.name.text)} is the winner again.")
+    sentences.push("{shortened(winner.name.text)} is the winner again.")
   }
 
   if sentences.is_empty() { none } else { sentences.join(" ") }
@@ -60,7 +60,7 @@ fn tender_changes(before: Report, after: Report) -> List<Text> {
       score = now.scores[index]
       if score == was.scores[index] { continue }
       shown = if score is none { Text("blank") } else { score_text(score) }
-      sentences.push("{name}'s score for {quoted(criterion.name)} is {shown} again.")
+      sentences.push("{name}'s score for {shortened(criterion.name)} is {shown} again.")
     }
   }
 

@@ -2,8 +2,7 @@
 import extra/term_ui as ui
 import extra/tui { Key }
 import ./app { App, CriterionDraft }
-import ./labels { muted }
-import ./list_change { quoted }
+import ./labels { muted, shortened }
 import ./scores { Criterion, read_score, score_text }
 import ./sheet { Sheet }
 import ./sheet_change { explain }
@@ -52,7 +51,7 @@ fn toggle_exclusion(edit app: App, bidder: Size) {
 }
 
 fn award(edit app: App, bidder: Size) {
-  name = quoted(app.editor.report.bidders[bidder].name.text)
+  name = shortened(app.editor.report.bidders[bidder].name.text)
   revise(edit app, sheet => sheet.award(bidder)) catch obstacle {
     return app.warn("{name} can't be the winner. {explain(app.editor.report, bidder, obstacle)}")
   }
@@ -61,7 +60,7 @@ fn award(edit app: App, bidder: Size) {
 }
 
 fn remove_criterion(edit app: App, index: Size) {
-  app.tell("{quoted(app.editor.report.sheet.criteria[index].name)} and its scores are removed.")
+  app.tell("{shortened(app.editor.report.sheet.criteria[index].name)} and its scores are removed.")
   revise(edit app, sheet => sheet.remove_criterion(index))
 }
 
@@ -74,7 +73,7 @@ pub fn score_dialog(edit app: App) {
   report = app.editor.report
   criterion = report.sheet.criteria[app.selected]
   ui.dialog("score", report.bidders[app.column].name.text, width: :fixed(60), () => {
-    ui.text("{quoted(criterion.name)}, out of {criterion.top}", style: muted)
+    ui.text("{shortened(criterion.name)}, out of {criterion.top}", style: muted)
     if ui.text_input("score", edit app.draft, placeholder: "Blank") {
       submit_score(edit app, copy app.draft)
     }
