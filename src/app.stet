@@ -5,6 +5,7 @@ import ./flags { Flag }
 import ./list_change
 import ./preview { Preview }
 import ./report { Report }
+import ./sheet { Sheet }
 import ./sheet_change
 
 // What has the keyboard.
@@ -71,11 +72,19 @@ pub fn App.tell(edit self, text: Str) { @notice = Notice { text, is_warning: fal
 
 pub fn App.warn(edit self, text: Str) { @notice = Notice { text, is_warning: true } }
 
-// Makes a change that may end the award, and says so if it does.
-pub fn App.revise<E>(edit self, change: fn(edit Report) fails E) {
+// Whatever the screen changes in the report goes through this, unless the editor has a method for
+// it, as it has for typing and marking. If the change ends the award, it says so.
+pub fn App.change_report<E>(edit self, change: fn(edit Report) fails E) {
   before = @editor.report
   @editor.revise(change)
   if sheet_change.ended_award(before, @editor.report) is some(ended) { @warn(ended) }
+}
+
+// A change that's refused, or that leaves the sheet as it was, leaves nothing to undo.
+pub fn App.change_sheet<E>(edit self, change: fn(edit Sheet) fails E) {
+  var sheet = copy @editor.report.sheet
+  change(edit sheet)
+  if sheet != @editor.report.sheet { @change_report(changed => changed.set_sheet(sheet)) }
 }
 
 pub fn App.undo(edit self) {

@@ -67,7 +67,7 @@ fn remove(edit app: App, line: Line) {
   }
 
   app.tell("{app.editor.report.bidders[line.bidder].terms[term].text} is no longer listed.")
-  app.editor.revise(changed => changed.remove_term(line.bidder, term))
+  app.change_report(changed => changed.remove_term(line.bidder, term))
 }
 
 pub fn removal_dialog(edit app: App, bidder: Size) {
@@ -79,7 +79,7 @@ pub fn removal_dialog(edit app: App, bidder: Size) {
     hints([("y", "Remove"), ("Esc", "Keep")])
     if ui.is_pressed(:escape) { app.mode = :bidders }
     if ui.is_pressed(:char('y')) {
-      app.revise(changed => changed.remove_bidder(bidder))
+      app.change_report(changed => changed.remove_bidder(bidder))
       app.mode = :bidders
     }
   })
@@ -104,7 +104,7 @@ pub fn entry_dialog(edit app: App, entry: Entry) {
 // If the entry is refused, its dialog stays open so that it can be put right.
 fn submit(edit app: App, entry: Entry) {
   typed = app.draft
-  app.revise(changed => match entry {
+  app.change_report(changed => match entry {
     :bidder => _ = changed.add_bidder(typed)
     :new_name(bidder) => changed.rename_bidder(bidder, typed)
     :term(bidder) => add_terms(edit changed, bidder, typed)

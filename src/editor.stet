@@ -229,7 +229,8 @@ fn Editor.follow(edit self, is_undo: Bool) {
   @caret = step.caret
 }
 
-// Makes a change that leaves the characters where they are. If it fails, nothing changes.
+// Makes a change that leaves the characters where they are. If it fails, nothing changes. The
+// screen's code calls `App.change_report` instead.
 pub fn Editor.revise<E>(edit self, change: fn(edit Report) fails E) {
   claim if fails { identical(self, old self) }
 

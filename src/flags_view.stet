@@ -68,7 +68,7 @@ pub fn hide_term(edit app: App) {
   before = app.editor.report
   span = text_to_hide(before.cells, flag.span)
   readers = flag.open + flag.allowed
-  app.editor.revise(changed => changed.restrict(span, readers, :bidder(flag.owner)))
+  app.change_report(changed => changed.restrict(span, readers, :bidder(flag.owner)))
 
   // What was in another bidder's passage is now for the panel alone.
   can_owner_read = before.cells[span.start..span.end]
@@ -137,7 +137,7 @@ pub fn exception_dialog(edit app: App, flag: Flag, everywhere: Bool) {
 fn allow(edit app: App, places: [Flag], readers: [Reader]) {
   reason = app.draft
   granted = granted_with(app.editor.flags, places, readers)
-  app.editor.revise(
+  app.change_report(
     changed => for exposure in granted {
       // allow(slow-guard): it goes through the bidders, once for each new exception
       changed.allow(exposure, reason)
@@ -169,7 +169,7 @@ pub fn list_dialog(edit app: App) {
     flag = all.get(app.selected) else return
     if ui.is_pressed(:enter) { app.jump_to_flag(app.selected) }
     if not flag.allowed.is_empty() and ui.is_pressed(:char('w')) {
-      app.editor.revise(
+      app.change_report(
         changed => for reader in flag.allowed { changed.withdraw(flag.exposure(reader)) }
       )
     }

@@ -26,7 +26,7 @@ test "removing a loser warns of its scores, and leaves the award alone" {
 
 test "undoing a score says so, and doesn't clear the news of a term that has been unlisted" {
   var screen = Driver.of(scored())
-  screen.app.revise(changed => edit_sheet(edit changed, sheet => sheet.set_score(1, 1, 24)))
+  screen.app.change_sheet(sheet => sheet.set_score(1, 1, 24))
   screen.press("^TtSeal\r{escape}^Z^Z")
   expect screen.shows("Seal is no longer listed. Birch's score for Price is 23 again.")
 }

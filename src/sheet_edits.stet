@@ -4,16 +4,8 @@ import extra/tui { Key }
 import ./app { App, CriterionDraft }
 import ./labels { muted, shortened }
 import ./scores { Criterion, read_score, score_text }
-import ./sheet { Sheet }
 import ./sheet_change { explain }
 import ./widgets { hints }
-
-// A change that's refused, or that changes nothing, leaves nothing to undo.
-fn revise<E>(edit app: App, change: fn(edit Sheet) fails E) {
-  var sheet = copy app.editor.report.sheet
-  change(edit sheet)
-  if sheet != app.editor.report.sheet { app.revise(changed => changed.set_sheet(sheet)) }
-}
 
 // Returns false if the key does nothing here.
 pub fn handle(edit app: App, key: Key) -> Bool {
@@ -47,12 +39,12 @@ fn handle_score(edit app: App, key: Key) -> Bool {
 }
 
 fn toggle_exclusion(edit app: App, bidder: Size) {
-  revise(edit app, sheet => sheet.set_excluded(bidder, not sheet.tenders[bidder].is_excluded))
+  app.change_sheet(sheet => sheet.set_excluded(bidder, not sheet.tenders[bidder].is_excluded))
 }
 
 fn award(edit app: App, bidder: Size) {
   name = shortened(app.editor.report.bidders[bidder].name.text)
-  revise(edit app, sheet => sheet.award(bidder)) catch obstacle {
+  app.change_sheet(sheet => sheet.award(bidder)) catch obstacle {
     return app.warn("{name} can't be the winner. {explain(app.editor.report, bidder, obstacle)}")
   }
 
@@ -61,7 +53,7 @@ fn award(edit app: App, bidder: Size) {
 
 fn remove_criterion(edit app: App, index: Size) {
   app.tell("{shortened(app.editor.report.sheet.criteria[index].name)} and its scores are removed.")
-  revise(edit app, sheet => sheet.remove_criterion(index))
+  app.change_sheet(sheet => sheet.remove_criterion(index))
 }
 
 fn open_score(edit app: App, draft: Str) {
@@ -87,7 +79,7 @@ pub fn score_dialog(edit app: App) {
 // If an entry is refused, its dialog stays open so that it can be put right.
 fn submit_score(edit app: App, typed: Str) {
   (bidder, criterion) = (app.column, app.selected)
-  revise(edit app, sheet => sheet.set_score(bidder, criterion, read_score(typed))) catch bad {
+  app.change_sheet(sheet => sheet.set_score(bidder, criterion, read_score(typed))) catch bad {
     return app.warn(bad.message)
   }
 
@@ -143,7 +135,7 @@ fn field(name: Str, edit typed: Text) -> Bool {
 
 fn submit_criterion(edit app: App, index: Size?) {
   draft = copy app.criterion
-  revise(edit app, sheet => {
+  app.change_sheet(sheet => {
     criterion = Criterion.read(draft.name, draft.weight, draft.top)
     if index is some(at) {
       sheet.change_criterion(at, criterion)

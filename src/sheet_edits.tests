@@ -1,5 +1,6 @@
 import ./driver { Driver, backspace, delete, down, escape, home, left, pasted, right, up }
 import ./samples { awarded_sheet, report_on, scored, sheet_of }
+import ./sheet { Sheet }
 
 fn Driver.sheet(self) -> Sheet { @app.editor.report.sheet }
 

@@ -163,7 +163,7 @@ fn run_editor_command(edit app: App, event: Event) -> Bool {
 }
 
 fn switch_numbering(edit app: App) {
-  app.revise(changed => changed.set_numbered(not changed.is_numbered))
+  app.change_report(changed => changed.set_numbered(not changed.is_numbered))
   app.tell(
     if app.editor.report.is_numbered {
       "Numbering is on. A bidder's numbers can differ: look them up with Ctrl-R."
