@@ -2,7 +2,7 @@
 // out.
 import ./editor { Editor }
 import ./flags { Flag }
-import ./list_change
+import ./notice { Notice, after_undo_or_redo }
 import ./preview { Preview }
 import ./report { Report }
 import ./sheet { Sheet }
@@ -34,16 +34,6 @@ pub data CriterionDraft { name: Text = "", weight: Text = "", top: Text = "" }
 
 pub type Request = save | save_and_quit | export
 
-// A message that's shown until the next key. News of a change to the list or the sheet outlasts
-// undo and redo, since those keys are often pressed several times in a row.
-pub data Notice {
-  text: Text,
-  is_warning: Bool,
-  outlasts_undo: Bool = false,
-  // The part that's about the list, which news of the sheet mustn't clear.
-  list_news: Text? = none,
-}
-
 pub data App {
   title: Text,
   editor: Editor,
@@ -68,9 +58,9 @@ pub fn App.new(title: Str, take opened: Report) -> App { App { title, editor: Ed
 
 pub fn App.is_saved(self) -> Bool { @saved_revision == @editor.revision }
 
-pub fn App.tell(edit self, text: Str) { @notice = Notice { text, is_warning: false } }
+pub fn App.tell(edit self, text: Str) { @notice = :message(text) }
 
-pub fn App.warn(edit self, text: Str) { @notice = Notice { text, is_warning: true } }
+pub fn App.warn(edit self, text: Str) { @notice = :warning(text) }
 
 // Whatever the screen changes in the report goes through this, unless the editor has a method for
 // it, as it has for typing and marking. If the change ends the award, it says so.
@@ -90,23 +80,13 @@ pub fn App.change_sheet<E>(edit self, change: fn(edit Sheet) fails E) {
 pub fn App.undo(edit self) {
   before = @editor.report
   @editor.undo()
-  @tell_unseen_change(before)
+  @notice = after_undo_or_redo(@notice, before, @editor.report)
 }
 
 pub fn App.redo(edit self) {
   before = @editor.report
   @editor.redo()
-  @tell_unseen_change(before)
-}
-
-// Neither the list nor the sheet is on the screen, so nothing else would show that it has changed.
-fn App.tell_unseen_change(edit self, before: Report) {
-  of_list = list_change.describe(before.bidders, @editor.report.bidders)
-  of_sheet = sheet_change.describe(before, @editor.report)
-  if of_list is none and of_sheet is none { return }
-  list_news = of_list else @notice?.list_news
-  text = [list_news, of_sheet].filter_map(news => news).join(" ")
-  @notice = Notice { text, is_warning: false, outlasts_undo: true, list_news }
+  @notice = after_undo_or_redo(@notice, before, @editor.report)
 }
 
 pub fn App.jump_to_flag(edit self, index: Size) {

@@ -84,7 +84,7 @@ test "any undo or redo names what it changes in the list, and otherwise keeps th
       if after == before { expect undoing.app.notice == message }
       for entry in before + after {
         if before.has(entry) != after.has(entry) {
-          expect undoing.app.notice is some(notice) and notice.text.contains(entry.2)
+          expect undoing.app.notice is some(notice) and notice.text().contains(entry.2)
         }
       }
     }

@@ -76,8 +76,8 @@ fn after_moving(line: Size, keys: Str) -> Driver {
 // Returns the warning on the message line, if there is one.
 fn Driver.warning(self) -> Text? {
   notice = try @app.notice
-  expect notice.is_warning and @shows(notice.text)
-  notice.text
+  expect notice is :warning(_) and @shows(notice.text())
+  notice.text()
 }
 
 test "a bidder's feedback is still its own when it's moved beside or between the others'" {

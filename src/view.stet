@@ -72,8 +72,7 @@ pub fn show(edit app: App) {
 
 // In the editor, Ctrl-C copies and Ctrl-Z undoes. Elsewhere they mustn't stop the program instead.
 fn before_any_key(edit app: App, event: Event) -> Bool {
-  is_undo_or_redo = event is :key(:char('z' | 'y'), :ctrl)
-  if not (is_undo_or_redo and (app.notice?.outlasts_undo else false)) { app.notice = none }
+  if app.notice is some(notice) and not notice.outlasts(event) { app.notice = none }
   if app.mode is :editing { return false }
   match event {
     :key(:char('c'), :ctrl) => app.mode = :editing

@@ -1,10 +1,11 @@
 // Small pieces that several screens share.
 import extra/term_ui as ui
 import extra/tui { Run, Style }
-import ./app { App, Notice }
+import ./app { App }
 import ./editor { Editor }
 import ./flags { open_count }
 import ./labels { alarm, audience_style }
+import ./notice { Notice }
 
 pub const key_style = Style { color: :cyan, bold: true }
 
@@ -17,7 +18,7 @@ pub fn hints(keys: [(Str, Str)]) {
 }
 
 pub fn show_notice(notice: Notice) {
-  ui.text(notice.text, style: if notice.is_warning { alarm } else { Style { bold: true } })
+  ui.text(notice.text(), style: if notice is :warning(_) { alarm } else { Style { bold: true } })
 }
 
 // The right of the bar names whoever the screen is for.
