@@ -47,10 +47,11 @@ pub data App {
   // The column that Up and Down aim for, so that a short row doesn't pull the cursor left for good.
   goal_column: Size? = none,
   // The selected row and the typed text of whichever dialog is open.
-  selected: Size = 0,
+  dialog_row: Size = 0,
   draft: Text = "",
-  // The bidder who's selected in the score sheet.
-  column: Size = 0,
+  // The positions of the criterion and the bidder that are selected in the score sheet.
+  sheet_row: Size = 0,
+  sheet_column: Size = 0,
   criterion: CriterionDraft = CriterionDraft {},
 }
 
@@ -97,7 +98,7 @@ pub fn App.jump_to_flag(edit self, index: Size) {
 }
 
 pub fn App.open(edit self, take mode: Mode) {
-  if @mode is :editing { @selected = 0 }
+  if @mode is :editing { @dialog_row = 0 }
   @draft = ""
   @mode = mode
 }

@@ -26,7 +26,7 @@ pub fn list_dialog(edit app: App) {
     if lines.is_empty() {
       ui.label("There are no bidders yet. Press b to add one.", style: muted)
     } else {
-      app.selected = ui.list("lines", lines.size, app.selected, height: :at_most(14), at => {
+      app.dialog_row = ui.list("lines", lines.size, app.dialog_row, height: :at_most(14), at => {
         show_line(app.editor.report, lines[at])
       })
     }
@@ -40,7 +40,7 @@ pub fn list_dialog(edit app: App) {
     ])
     if ui.is_pressed(:char('b')) { app.open(:entering(:bidder)) }
     if ui.is_pressed(:escape) { app.mode = :editing }
-    line = lines.get(app.selected) else return
+    line = lines.get(app.dialog_row) else return
     if ui.is_pressed(:char('t')) { app.open(:entering(:term(line.bidder))) }
     if ui.is_pressed(:char('r')) {
       app.open(:entering(:new_name(line.bidder)))
@@ -113,7 +113,7 @@ fn submit(edit app: App, entry: Entry) {
   }
 
   app.mode = :bidders
-  if entry is :bidder { app.selected = lines_of(app.editor.report).size - 1 }
+  if entry is :bidder { app.dialog_row = lines_of(app.editor.report).size - 1 }
 }
 
 // Lists each line, and each cell between tabs. It's refused only if none of them can be listed.

@@ -92,10 +92,10 @@ pub fn exception_dialog(edit app: App, flag: Flag, everywhere: Bool) {
   choices = if flag.open.size > 1 { [flag.open] + each_alone } else { each_alone }
   ui.dialog("exception", "Make an exception for “{flag.term}”", width: :fixed(70), () => {
     ui.label("Who may see it?", style: muted)
-    app.selected = ui.list(
+    app.dialog_row = ui.list(
       "readers",
       choices.size,
-      app.selected,
+      app.dialog_row,
       takes_focus: false,
       height: :at_most(8),
       at => {
@@ -105,7 +105,7 @@ pub fn exception_dialog(edit app: App, flag: Flag, everywhere: Bool) {
       },
     )
 
-    readers = choices[app.selected]
+    readers = choices[app.dialog_row]
     places = places_like(report, app.editor.flags, flag, readers)
 
     ui.label("Where?", style: muted)
@@ -156,7 +156,7 @@ pub fn list_dialog(edit app: App) {
     if all.is_empty() {
       ui.label("No listed term can be seen by the wrong reader.", style: muted)
     } else {
-      app.selected = ui.list("all", all.size, app.selected, height: :at_most(14), at => {
+      app.dialog_row = ui.list("all", all.size, app.dialog_row, height: :at_most(14), at => {
         ui.styled_text(describe(report, all[at]))
         if all[at].is_open() and not all[at].allowed.is_empty() {
           ui.styled_text(describe(report, Flag { ..all[at], open: [] }))
@@ -166,8 +166,8 @@ pub fn list_dialog(edit app: App) {
 
     hints([("Enter", "Go there"), ("w", "Withdraw its exceptions"), ("Esc", "Close")])
     if ui.is_pressed(:escape) { app.mode = :editing }
-    flag = all.get(app.selected) else return
-    if ui.is_pressed(:enter) { app.jump_to_flag(app.selected) }
+    flag = all.get(app.dialog_row) else return
+    if ui.is_pressed(:enter) { app.jump_to_flag(app.dialog_row) }
     if not flag.allowed.is_empty() and ui.is_pressed(:char('w')) {
       app.change_report(
         changed => for reader in flag.allowed { changed.withdraw(flag.exposure(reader)) }

@@ -17,7 +17,7 @@ pub fn all_audiences(report: Report) -> List<Audience> {
 fn pick(edit app: App, name_of: fn(Audience) -> Text) -> Audience? {
   shortcuts = "op123456789".char_list()
   audiences = all_audiences(app.editor.report)
-  app.selected = ui.list("choices", audiences.size, app.selected, height: :at_most(12), at => {
+  app.dialog_row = ui.list("choices", audiences.size, app.dialog_row, height: :at_most(12), at => {
     ui.row(gap: 1, () => {
       ui.label(if shortcuts.get(at) is some(key) { "{key}" } else { "" }, width: :fixed(1))
       ui.label(" ", style: audience_style(audiences[at]), width: :fixed(1))
@@ -26,7 +26,7 @@ fn pick(edit app: App, name_of: fn(Audience) -> Text) -> Audience? {
   })
 
   if ui.is_pressed(:escape) { app.mode = :editing }
-  if ui.is_pressed(:enter) { return audiences[app.selected] }
+  if ui.is_pressed(:enter) { return audiences[app.dialog_row] }
   for at, key in shortcuts.first_items(audiences.size) {
     if ui.is_pressed(:char(key)) { return audiences[at] }
   }
@@ -38,7 +38,7 @@ fn pick(edit app: App, name_of: fn(Audience) -> Text) -> Audience? {
 pub fn open_mark_menu(edit app: App) {
   app.open(:marking)
   current = app.editor.next_audience()
-  app.selected = all_audiences(app.editor.report).find(current) else panic("every mark is known")
+  app.dialog_row = all_audiences(app.editor.report).find(current) else panic("every mark is known")
 }
 
 pub fn mark_menu(edit app: App) {

@@ -10,14 +10,14 @@ import ./widgets { hints }
 // Returns false if the key does nothing here.
 pub fn handle(edit app: App, key: Key) -> Bool {
   sheet = app.editor.report.sheet
-  has_row = app.selected < sheet.criteria.size
-  has_column = app.column < sheet.tenders.size
+  has_row = app.sheet_row < sheet.criteria.size
+  has_column = app.sheet_column < sheet.tenders.size
   match key {
     :char('a') => open_criterion(edit app, none)
-    :char('c') => if has_row { open_criterion(edit app, app.selected) }
-    :char('d') => if has_row { remove_criterion(edit app, app.selected) }
-    :char('x') => if has_column { toggle_exclusion(edit app, app.column) }
-    :char('w') => if has_column { award(edit app, app.column) }
+    :char('c') => if has_row { open_criterion(edit app, app.sheet_row) }
+    :char('d') => if has_row { remove_criterion(edit app, app.sheet_row) }
+    :char('x') => if has_column { toggle_exclusion(edit app, app.sheet_column) }
+    :char('w') => if has_column { award(edit app, app.sheet_column) }
     else => return has_row and has_column and handle_score(edit app, key)
   }
 
@@ -25,7 +25,7 @@ pub fn handle(edit app: App, key: Key) -> Bool {
 }
 
 fn handle_score(edit app: App, key: Key) -> Bool {
-  score = app.editor.report.sheet.tenders[app.column].scores[app.selected]
+  score = app.editor.report.sheet.tenders[app.sheet_column].scores[app.sheet_row]
   match key {
     :enter => open_score(edit app, score_text(score))
     :delete | :backspace => submit_score(edit app, "")
@@ -63,8 +63,8 @@ fn open_score(edit app: App, draft: Str) {
 
 pub fn score_dialog(edit app: App) {
   report = app.editor.report
-  criterion = report.sheet.criteria[app.selected]
-  ui.dialog("score", report.bidders[app.column].name.text, width: :fixed(60), () => {
+  criterion = report.sheet.criteria[app.sheet_row]
+  ui.dialog("score", report.bidders[app.sheet_column].name.text, width: :fixed(60), () => {
     ui.text("{shortened(criterion.name)}, out of {criterion.top}", style: muted)
     if ui.text_input("score", edit app.draft, placeholder: "Blank") {
       submit_score(edit app, copy app.draft)
@@ -78,7 +78,7 @@ pub fn score_dialog(edit app: App) {
 
 // If an entry is refused, its dialog stays open so that it can be put right.
 fn submit_score(edit app: App, typed: Str) {
-  (bidder, criterion) = (app.column, app.selected)
+  (bidder, criterion) = (app.sheet_column, app.sheet_row)
   app.change_sheet(sheet => sheet.set_score(bidder, criterion, read_score(typed))) catch bad {
     return app.warn(bad.message)
   }
@@ -147,5 +147,5 @@ fn submit_criterion(edit app: App, index: Size?) {
   }
 
   app.mode = :sheet
-  if index is none { app.selected = app.editor.report.sheet.criteria.size - 1 }
+  if index is none { app.sheet_row = app.editor.report.sheet.criteria.size - 1 }
 }

@@ -41,7 +41,7 @@ fn columns_for(report: Report, chosen: Size, width: Size) -> Columns {
 
 pub fn open(edit app: App) {
   app.open(:sheet)
-  (app.selected, app.column) = (0, 0)
+  (app.sheet_row, app.sheet_column) = (0, 0)
 }
 
 pub fn screen(edit app: App) {
@@ -49,7 +49,9 @@ pub fn screen(edit app: App) {
   reader_bar(app.editor)
   ui.separator()
   ui.on_event(event => handle(edit app, event))
-  ui.with_size((width, _) => grid(edit app, columns_for(app.editor.report, app.column, width)))
+  ui.with_size(
+    (width, _) => grid(edit app, columns_for(app.editor.report, app.sheet_column, width))
+  )
   ui.separator()
   caption(app)
   if app.notice is some(notice) { show_notice(notice) } else { ui.label("") }
@@ -67,17 +69,20 @@ fn grid(edit app: App, columns: Columns) {
   sheet = report.sheet
   row(columns, ["Criterion", "Weight", "Out of"], bold, at => {
     bidder = report.bidders[at]
-    (bidder.name.text, Style { ..audience_style(:bidder(bidder.id)), underline: at == app.column })
+    (
+      bidder.name.text,
+      Style { ..audience_style(:bidder(bidder.id)), underline: at == app.sheet_column },
+    )
   })
 
   if sheet.criteria.is_empty() {
     ui.text(" There are no criteria yet. Press a to add one.", style: muted)
   } else {
-    app.selected = ui.list("criteria", sheet.criteria.size, app.selected, height: :fit, index => {
+    app.sheet_row = ui.list("criteria", sheet.criteria.size, app.sheet_row, height: :fit, index => {
       Criterion { name, weight, top } = sheet.criteria[index]
       row(columns, [name, "{weight}%", "{top}"], Style {}, at => {
         score = score_text(sheet.tenders[at].scores[index])
-        is_chosen = index == app.selected and at == app.column
+        is_chosen = index == app.sheet_row and at == app.sheet_column
         if is_chosen { ("[{score}]", bold) } else { (score, Style {}) }
       })
     })
@@ -118,13 +123,13 @@ fn row(columns: Columns, heads: [Text], style: Style, cell: fn(Size) -> (Text, S
 // Says whose the chosen score is, and what it's for.
 fn caption(app: App) {
   report = app.editor.report
-  if report.bidders.get(app.column) is some(bidder) {
-    caption_line("Bidder {app.column + 1} of {report.bidders.size}: {bidder.name.text}")
+  if report.bidders.get(app.sheet_column) is some(bidder) {
+    caption_line("Bidder {app.sheet_column + 1} of {report.bidders.size}: {bidder.name.text}")
   }
 
   criteria = report.sheet.criteria
-  if criteria.get(app.selected) is some(criterion) {
-    caption_line("Criterion {app.selected + 1} of {criteria.size}: {criterion.name}")
+  if criteria.get(app.sheet_row) is some(criterion) {
+    caption_line("Criterion {app.sheet_row + 1} of {criteria.size}: {criterion.name}")
   }
 }
 
@@ -136,8 +141,8 @@ fn handle(edit app: App, event: Event) -> Bool {
   :key(key, :plain) = event else return false
   match key {
     :escape => app.mode = :editing
-    :left => app.column = max(app.column - 1, 0)
-    :right => if app.column + 1 < app.editor.report.bidders.size { app.column += 1 }
+    :left => app.sheet_column = max(app.sheet_column - 1, 0)
+    :right => if app.sheet_column + 1 < app.editor.report.bidders.size { app.sheet_column += 1 }
     else => return sheet_edits.handle(edit app, key)
   }
 
