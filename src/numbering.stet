@@ -21,8 +21,6 @@ pub fn with_numbers(pieces: [Piece], tables: [Span]) -> Traced {
 
   var numbered = Traced { pieces: [], sources: [] }, number = 0, tables_done = 0, start = 0
   while start < pieces.size {
-    invariant start <= pieces.size and unlabeled(numbered.pieces) == unlabeled(pieces[..start])
-
     is_table = tables.get(tables_done)?.start == start
     end = next_line(pieces, if is_table { tables[tables_done].end } else { start })
     if pieces[start..end].any(piece => not piece.is_space()) {

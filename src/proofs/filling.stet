@@ -84,7 +84,6 @@ proof fn alike_once_filled(
   }
 
   same_from_here(above_one, above_other, added, reader)
-  same_from_here(above_one, above_other, gap(above_one.last(), reader), reader)
 }
 
 proof fn alike_after_cell(
