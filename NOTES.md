@@ -6,8 +6,8 @@ None.
 ## Rules that must always hold
 A copy here is the whole of it, with any tables and paragraph numbers.
 
-1. A bidder's copy has nothing of the text that's hidden from that bidder. It's the same whatever its
-   blackouts hide and however much, line breaks included.
+1. A bidder's copy has nothing of the text that's hidden from that bidder. It's the same whatever
+   its blackouts hide and however much, line breaks included.
 2. A bidder gets every word that's public or marked for that bidder, just as the preview showed it,
    and with the same numbers.
 3. What I type inside a restricted passage is restricted too.
@@ -30,7 +30,7 @@ A copy here is the whole of it, with any tables and paragraph numbers.
 ### Marks and typing
 - Every blackout is the same eight blocks. Hidden passages with only white space between them share
   one, so that they can't be counted.
-- Text that's typed straight after a deletion keeps the deleted text's restriction only until the
+- Text that's typed straight after a deletion takes the deleted text's restriction only until the
   cursor moves. A key that moves neither the cursor nor the selection, such as Escape, ends neither
   that nor a mark that's been chosen.
 - A choice of public also ends when something is deleted. If an edit leaves a choice of one bidder
@@ -57,13 +57,14 @@ A copy here is the whole of it, with any tables and paragraph numbers.
   The dialog warns of that.
 
 ### What's flagged
-- A match ignores accents too. It starts where a word does, so "Acme" isn't flagged in "myacme". A
-  name that may run on into a longer word is flagged in ordinary ones, as "Capita" is in "capital".
+- A match ignores accents. A name that may run on is flagged in ordinary words too, as "Capita" is
+  in "capital".
 - A term's final ".00" is ignored, and a figure isn't found inside a longer run of digits. Figures
   aren't compared as numbers, and a comma starts a word, so "£250,000" is flagged in "£1,250,000".
 - A sum is a number of 1,000 or more that has thousands commas, or has a currency sign, or the word
-  GBP, EUR or USD in any case, just before or after it, spaces aside. Beside a currency, "90 000" and
-  "8200,50" are numbers too. A point always starts the decimals, so "EUR 90.000" has no sum in it.
+  GBP, EUR or USD in any case, just before or after it, spaces aside. Beside a currency, "90 000"
+  and "8200,50" are numbers too. A point always starts the decimals, so "EUR 90.000" has no sum in
+  it.
 - A term's other forms have every "&" written as "and", every word "and" written as "&", or both at
   once. Punctuation is ignored, so "Hale and Webb" is flagged in "Hale Webb" too.
 - A term's other forms aren't shown on the list. Their flags and exceptions go by the listed term.
@@ -91,9 +92,9 @@ A copy here is the whole of it, with any tables and paragraph numbers.
 - It lapses if its text is marked differently, even if its reader sees the same.
 - The rest of a name's word is judged as it stands before each edit, so typing "s" after an allowed
   "Acme" and deleting it again ends the exception.
-- The rest of a figure's number counts however it's marked. A comma or a point between two digits
-  doesn't end a number, but a space does. A stray digit against a figure that stood alone doesn't
-  end its exception, since "£950" isn't flagged in "£9500".
+- The rest of a figure's number counts however it's marked, and a space ends a number. A stray digit
+  against a figure that stood alone doesn't end its exception, since "£950" isn't flagged in
+  "£9500".
 
 ### The score sheet
 - A criterion's name can't be blank, or have a tab or another control character. Two criteria may
@@ -112,7 +113,8 @@ A copy here is the whole of it, with any tables and paragraph numbers.
 - `[scores]` counts as a line for a reader if they can read all of it, and on each side only white
   space separates it from a line break, a blackout or an end of the text. The table takes the place
   of that white space too. There may be several such lines. Blocks that are typed aren't a blackout.
-- White space inside the brackets is ignored too, so `[ scores ]` gets the table. `[Scores]` doesn't.
+- White space inside the brackets is ignored too, so `[ scores ]` gets the table. `[Scores]`
+  doesn't.
 - With no winner, a bidder's preview shows the `[scores]` line as it's written, numbered like any
   other text and with no line breaks of its own. The bar at the top says "no winner" for each copy
   that this holds back. The public and the panel have their tables with or without one.

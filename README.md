@@ -1,29 +1,114 @@
 # One Report, Several Readers
 
-A terminal editor for a tender evaluation report. You write one report, mark each passage as public,
-panel only or for one bidder, and list each firm's names and confidential figures. The editor flags
-those terms wherever the wrong reader could see them, previews the report as any reader, and exports
-a blacked-out text file for each bidder.
+This is a terminal editor for a tender evaluation report. A council's panel writes one report that
+compares the firms that bid for a contract, and then owes each firm its own feedback, without the
+others' secrets.
+
+You mark each passage as public, panel only or for one bidder, and you list each firm's *terms*,
+which are its names and its confidential figures. The editor flags a term wherever the wrong reader
+could see it. It previews the report as any reader, and exports a blacked-out text file for each
+bidder.
+
+**Send only the exported files.** The report's own file has everything in it. The editor finds only
+the terms that you list, so read each preview for anything that gives a firm away in other words.
+
+## From a new report to its copies
+Build the program, and name a file that doesn't exist yet:
 
     stet build
-    tmp/main examples/library-roof.json
+    tmp/main roof.json
 
-Name a file that doesn't exist to start a new report. Exports go in `./copies`, or in the folder that
-`--copies FOLDER` names.
+1. Press Ctrl-T to list the bidders. Press `b`, type `Acme` and press Enter.
+2. Press `t`, type `£1,250,000` and press Enter, to list Acme's price as a term.
+3. Press `b`, type `Birch` and press Enter. Then press Escape.
+4. Type `Acme won, at £1,250,000.` and press Enter. That line is public, so the bar at the top shows
+   two flags that hold back Birch's copy.
+5. Press Ctrl-K and then `2`, to write for Birch alone. Type `Your method was thin.`
+6. Press Ctrl-N to go to the first flag. Everyone should be told who won, so press Ctrl-O to make an
+   exception, type `The winner` as the reason, and press Enter.
+7. Press Ctrl-N to go to the price, and Ctrl-D to hide it from all but Acme and the panel.
+8. Press Ctrl-R and then `2` to read the report as Birch will. Left and Right change the reader, and
+   Escape goes back.
+9. Press Ctrl-E and then Enter to export. Press Ctrl-S to save the report, and Ctrl-Q to quit.
 
-## A first try
-The example has three slips. The bar at the top counts the flags that hold back each bidder's copy.
+Now `copies/export-1/Acme.txt` has:
 
-1. Ctrl-N goes to the winner's name, which everyone should be told. Press Ctrl-O, type a reason and
-   press Enter, to make an exception.
-2. Ctrl-N goes to the winner's price. Ctrl-D hides it from the other readers.
-3. Ctrl-N goes to a rival's product in Birch's feedback. Ctrl-D hides that too.
-4. Ctrl-R and then 2 shows the report as Birch will get it. Left and Right change the reader.
-5. Ctrl-E and then Enter writes three files in `copies/export-1`.
+    Acme won, at £1,250,000.
+    ████████
+
+And `copies/export-1/Birch.txt` has:
+
+    Acme won, at £████████.
+    Your method was thin.
+
+To export somewhere other than `./copies`, start the program with `--copies FOLDER`. For a longer
+report with three flags to deal with, open `examples/library-roof.json`.
+
+## Keys
+| Key | What it does |
+|-|-|
+| Shift-arrows, Ctrl-W, Ctrl-A | Select text, the paragraph or everything |
+| Ctrl-K | Mark the selection, or what you type next: `o` public (open), `p` panel only, `1`–`9` a bidder |
+| Ctrl-T | List the bidders, with their names and figures. A pasted list gives a term for each line or cell |
+| Ctrl-L | Open the score sheet |
+| Ctrl-N, Ctrl-P | Go to the next flag, or the previous one |
+| Ctrl-D, Ctrl-O | Hide the flagged term, or make an exception for it |
+| Ctrl-F | List all flags and exceptions, and withdraw exceptions |
+| Ctrl-B | Turn paragraph numbers on or off |
+| Ctrl-R | Read the report as the public, the panel or a bidder |
+| Ctrl-E | Export |
+| Ctrl-X, Ctrl-C, Ctrl-V | Cut, copy and paste, keeping the marks |
+| Ctrl-Z, Ctrl-Y | Undo and redo |
+| Ctrl-S, Ctrl-Q, Ctrl-G | Save, quit and help |
+
+## Marking, typing and pasting
+Ctrl-K marks the selection. With nothing selected, it chooses who you're typing for, until you move
+the cursor. Otherwise, what you type is as restricted as the characters on both sides of it, and as
+anything that it replaces or that you've just deleted there. So text at the edge of a restricted
+passage joins it, and text between two bidders' passages is panel only.
+
+Ctrl-V keeps one bidder's text for that bidder, even between two other bidders' passages, unless the
+characters on both sides have the same restricted mark, something is selected, or you've chosen a
+mark. Then, like any other pasted text, it also takes on the restriction that typing there would
+get. Whenever some of it is left with fewer readers, the message line warns you and names its new
+mark.
+
+## Terms
+A term is flagged whatever its case, spacing and punctuation, even if it's partly hidden or has
+hidden text in its middle. It has to start a word. A figure, or a name of under four letters, has to
+end one too, but a longer name may run on, as "Acme" does in "acmeroofing.com".
+
+A term is also flagged with "and" for "&" or "&" for "and", and so is each sum of 1,000 or more in
+it, without its currency or its pence. So "GBP 90,000.50" is flagged in "£90,000". **Other forms
+have to be listed too,** such as "£1.25m", "BTs", or "Limited" for "Ltd".
+
+## Flags
+A bidder's copy is held back while it has an open flag. You close one by changing the text, by
+hiding the term or by making an exception.
+
+Several flags can start at one place. The one that you go to, by Ctrl-F, Ctrl-N or Ctrl-P, is the
+one that's described and that Ctrl-D and Ctrl-O act on, until you move the cursor or change the
+report. Ctrl-N stops at each open one, longest first. From a preview, it goes to one that's open for
+that reader.
+
+### Hiding a term
+Ctrl-D hides the flagged text, the letters and digits that run on from either end of it, and the
+rest of its number. A comma or a point between two digits doesn't end a number. **It goes no
+further,** so "acmeroofing.com" becomes "████████.com", "£90,000.50" becomes "£████████", and
+"Acme-Roofing" becomes "████████-Roofing". Read what's left beside the blackout.
+
+### Making an exception
+Ctrl-O lets the readers that you choose see a term, here or wherever they see it now. Each exception
+is for one term, one place and one reader, and it ends if its words are edited.
+
+For "Acme" in "Acmeroofing", those words include the "roofing". **Typing more letters straight after
+them doesn't end it.** For "£250,000" in "£1,250,000", they include the "1,", and making that number
+longer does end it.
 
 ## The score sheet
-Ctrl-L opens the sheet, with a row for each criterion and a column for each bidder. Put `[scores]` on
-a line by itself in the report, and each loser's copy has its own scores there, beside the winner's:
+Ctrl-L opens the sheet, with a row for each criterion and a column for each bidder. Put `[scores]`
+on a line by itself in the report, and each loser's copy has its own scores there, beside the
+winner's:
 
     Criterion    Weight  Out of  Yours  Winner
     Menus        45%     10      7.5    9
@@ -35,7 +120,8 @@ A blackout sets `[scores]` apart as a line break does, whatever it hides, and th
 break between the two. So a reader has a table even if the break beside it is in another's feedback.
 
 The winner gets just its own, and an excluded bidder gets "Your tender was excluded." The public's
-preview has no scores, and the panel's has those of each bidder that isn't excluded. To try it:
+preview has no scores, and the panel's has those of each bidder that isn't excluded. There's a
+report to try this on:
 
     tmp/main examples/school-meals.json
 
@@ -76,49 +162,9 @@ however many paragraphs it hides. Otherwise, a gap in the numbers would tell how
     3. Your method was sound.     3. End
     4. End
 
-## Keys
-| Key | What it does |
-|-|-|
-| Shift-arrows, Ctrl-W, Ctrl-A | Select text, the paragraph or everything |
-| Ctrl-K | Mark the selection, or what you type next: `o` public (open), `p` panel only, `1`–`9` a bidder |
-| Ctrl-T | List the bidders, with their names and figures. A pasted list gives a term for each line or cell |
-| Ctrl-L | Open the score sheet |
-| Ctrl-N, Ctrl-P | Go to the next flag, or the previous one |
-| Ctrl-D, Ctrl-O | Hide the flagged term, or make an exception for it |
-| Ctrl-F | List all flags and exceptions, and withdraw exceptions |
-| Ctrl-B | Turn paragraph numbers on or off |
-| Ctrl-R | Read the report as the public, the panel or a bidder |
-| Ctrl-E | Export |
-| Ctrl-X, Ctrl-C, Ctrl-V | Cut, copy and paste, keeping the marks |
-| Ctrl-Z, Ctrl-Y | Undo and redo |
-| Ctrl-S, Ctrl-Q, Ctrl-G | Save, quit and help |
-
-Several flags can start at one place. The one that you go to, by Ctrl-F, Ctrl-N or Ctrl-P, is the
-one that's described and that Ctrl-D and Ctrl-O act on, until you move the cursor or change the
-report. Ctrl-N stops at each open one, longest first. From a preview, it goes to one that's open for
-that reader.
-
-Ctrl-D hides the flagged text, the letters and digits that run on from either end of it, and the
-rest of its number. A comma or a point between two digits doesn't end a number. **It goes no
-further,** so "acmeroofing.com" becomes "████████.com", "£90,000.50" becomes "£████████", and
-"Acme-Roofing" becomes "████████-Roofing". Read what's left beside the blackout.
-
-Ctrl-V keeps one bidder's text for that bidder, even between two other bidders' passages, unless the
-characters on both sides have the same restricted mark, something is selected, or you've chosen a
-mark. Then, like any other pasted text, it also takes on the restriction that typing there would
-get. Whenever some of it is left with fewer readers, the message line warns you and names its new
-mark.
-
-**Send only the exported files.** The report's own file has everything in it. The editor finds only
-the terms that you list, so read each preview for anything that gives a firm away in other words.
-
-A term is also flagged with "and" for "&" or "&" for "and", and so is each sum of 1,000 or more in
-it, without its currency or its pence. So "GBP 90,000.50" is flagged in "£90,000". Other forms, such
-as "£1.25m", "BTs", or "Limited" for "Ltd", have to be listed too.
-
 ## What's proved
-These hold whenever the operation finishes. It isn't proved that the program never panics. The gaps
-that several rules share are under "What's only tested".
+The compiler proves these rules for every report, whenever the operation finishes. It isn't proved
+that the program never panics. The gaps that several rules share are under "What's only tested".
 
 ### Copies
 - **Hidden text leaves only a blackout.** Swap a passage that's hidden from a bidder for any other
@@ -148,10 +194,9 @@ that several rules share are under "What's only tested".
 - **Nothing else holds a copy back,** apart from a table that's waiting for a winner.
 - **An exception stays on its own words, for its own reader,** as the text around them is edited. It
   ends if those words are edited, if its reader could see more or less of them, or if its term or
-  its reader is removed. For "Acme" in "Acmeroofing", those words include the "roofing". Typing more
-  letters straight after them doesn't end it. For "£250,000" in "£1,250,000", they include the "1,",
-  and making that number longer does end it. An exception at a `[scores]` line ends if its reader's
-  table changes.
+  its reader is removed. Those words include the rest of a name's word or a figure's number, and how
+  far a name runs on is only tested. An exception at a `[scores]` line ends if its reader's table
+  changes.
 - **Only you make an exception,** though undo and redo can bring one back. It covers only that
   firm's terms, inside the places that you chose, for readers who were flagged there.
 - **A term stays listed** through typing, deleting, pasting, marking and exceptions. Removing one
@@ -174,8 +219,9 @@ that several rules share are under "What's only tested".
 - **Typing stays within the mark that you choose.** It reaches nobody outside that mark, until you
   move the cursor, choose again, undo or redo. Whatever you choose, text that's typed between two
   restricted characters reaches nobody who can read neither.
-- **Ctrl-V keeps a bidder's text for that bidder,** where the rule under "Keys" says so. Any new mark
-  that loses pasted text a reader is passed on for the warning. Showing that is only tested.
+- **Ctrl-V keeps a bidder's text for that bidder,** where "Marking, typing and pasting" says so. If
+  pasted text loses a reader, its new mark is passed on for the warning. Showing that is only
+  tested.
 - **Editing reveals nothing.** Typing, deleting and pasting leave the marks on all other text alone.
   What Ctrl-V pastes keeps any restriction that it had when you cut or copied it. Marking changes
   only the selection. Hiding a term shows it to nobody new, and leaves alone what the flag's readers
@@ -190,27 +236,32 @@ that several rules share are under "What's only tested".
   during the save is only tested.
 
 ## What's only tested
-- **Keys and the screen.** Which edit each key leads to, including the flag and the readers that
-  Ctrl-D and Ctrl-O act on. Everything that's drawn, including previews, the editor's numbers and
-  messages. How many keys make one undo, and where it leaves the cursor and who you're typing for.
-- **The flags that you see.** They're proved to be worked out afresh after every change, but not to
-  agree with what the export decides.
-- **Tables.** Putting the reader's table in place of each `[scores]` line, its layout, and which
-  column has whose scores. Tracing a term in a copy with a table back to its place in the report,
-  and telling which exceptions are at a `[scores]` line.
-- **Words.** Which characters beyond ASCII are letters, and what each is compared as. Where a word
-  ends without a space, as in "AcmeLtd", how far a name runs on, and how far Ctrl-D reaches.
-  Whether one term repeats another, and that a term's own sum isn't a second flag.
-- **Entries.** Reading what you type in the sheet and putting it in the right place, and splitting a
-  pasted list into terms.
-- **Files.** Refusing a damaged file, rescuing unsaved work, and leaving earlier exports and rescues
-  alone. Saving and exporting are tested on a failing disk, with a power cut, and with two runs at
-  once.
+- **Keys and the screen.** Tests check which edit each key leads to, including the flag and the
+  readers that Ctrl-D and Ctrl-O act on. They check what's drawn, including previews, the editor's
+  numbers and messages. They also check how many keys make one undo, and where it leaves the cursor
+  and who you're typing for.
+- **The flags that you see.** They're proved to be worked out afresh after every change, but only
+  tests show that they agree with what the export decides.
+- **Tables.** Tests check that the reader's table takes the place of each `[scores]` line, how it's
+  laid out, and which column has whose scores. They also check that a term in a copy with a table is
+  traced back to its place in the report, and which exceptions count as being at a `[scores]` line.
+- **Words.** Tests check which characters beyond ASCII are letters, and what each is compared as.
+  They check where a word ends without a space, as in "AcmeLtd", how far a name runs on, and how far
+  Ctrl-D reaches. They also check whether one term repeats another, and that a term's own sum isn't
+  a second flag.
+- **Entries.** Tests check that what you type in the sheet is read and put in the right place, and
+  that a pasted list is split into terms.
+- **Files.** Tests check that a damaged file is refused, that unsaved work is rescued, and that
+  earlier exports and rescues are left alone. Saving and exporting are tested on a failing disk,
+  with a power cut, and with two runs at once.
 
-Some things are checked as the program runs, and a failure abandons that key: that an edit lies
-inside the text, that a mark is for a listed bidder, that a new exception is for a listed term, and
-that a sheet has a column for each bidder.
+Some things are checked as the program runs, and a failure abandons that key. It checks that an edit
+lies inside the text, that a mark is for a listed bidder, that a new exception is for a listed term,
+that a sheet has a column for each bidder, and that a numbered copy has the start of each table.
 
+To run the proofs and the tests, use `stet prove` and `stet test --scripts`.
+
+## Speed
 The whole report is searched after each edit. With ten bidders and over a hundred pages, as in
 test/large.py, that takes about 50 ms a key. With twelve who each have a table, as in
 test/large_sheet.py, it takes about 90.

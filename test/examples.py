@@ -1,9 +1,9 @@
 #!/usr/bin/env python3
-"""Goes through both example reports as README.md does, in the built program."""
+"""Writes a new report as README.md does, and goes through both examples, in the built program."""
 import pathlib
 import shutil
 
-from terminal import Terminal, ctrl
+from terminal import ESCAPE, Terminal, ctrl
 
 examples = pathlib.Path(__file__).parent.parent / "examples"
 
@@ -11,6 +11,21 @@ examples = pathlib.Path(__file__).parent.parent / "examples"
 def copies(folder):
     return {path.stem: path.read_text("utf-8") for path in pathlib.Path(folder, "export-1").iterdir()}
 
+
+editor = Terminal("roof.json")
+editor.press(f"{ctrl('T')}bAcme\rt£1,250,000\rbBirch\r{ESCAPE}", "Birch")
+editor.press("Acme won, at £1,250,000.\r", " 2! ")
+editor.press(f"{ctrl('K')}2Your method was thin.", "Your method was thin.")
+editor.press(f"{ctrl('N')}{ctrl('O')}The winner\r", "is allowed for Public, Birch: The winner")
+editor.press(f"{ctrl('N')}{ctrl('D')}", "Hidden from all but the panel and Acme.")
+editor.press(f"{ctrl('R')}2", "No flags are open for this reader.")
+editor.press(f"{ESCAPE}{ctrl('E')}\r", "Exported 2 copies to copies/export-1.")
+editor.press(ctrl("S"), "Saved.")
+editor.quit()
+assert copies("copies") == {
+    "Acme": "Acme won, at £1,250,000.\n████████",
+    "Birch": "Acme won, at £████████.\nYour method was thin.",
+}
 
 editor = Terminal(shutil.copy(examples / "library-roof.json", "."), "--copies", "roof")
 editor.press(ctrl("L"), "There are no criteria yet.")

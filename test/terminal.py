@@ -9,6 +9,7 @@ import subprocess
 import termios
 import time
 
+ESCAPE = "\x1b[27u"
 TEXT_END = "\x1b[1;5F"
 
 
